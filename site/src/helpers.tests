@@ -1,0 +1,24 @@
+import ./layout { Build }
+import ./parts { Part }
+import ./places { Place }
+
+// A small robot whose figures are worked out by hand in the tests. It carries a watering can.
+pub fn gardener() -> Build {
+  parts: List<(Place, Part)> = [
+    (:base, :saucer), (:wheel_1, :caster), (:wheel_2, :caster), (:bay_1, :tin_cell),
+    (:waist, :swivel), (:body, :can), (:arm_1, :noodle_arm), (:arm_2, :girder_arm),
+    (:hand_1, :glove), (:hand_2, :watering_can), (:head, :box_head), (:hat, :antenna),
+  ]
+
+  Map.of(parts, pair => pair)
+}
+
+pub fn changed(take build: Build, changes: [(Place, Part)]) -> Build {
+  for (place, part) in changes { build[place] = part }
+  build
+}
+
+pub fn without(take build: Build, gone: Place) -> Build {
+  build.retain((place, _) => place != gone)
+  build
+}
