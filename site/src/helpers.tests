@@ -22,3 +22,8 @@ pub fn without(take build: Build, gone: Place) -> Build {
   build.retain((place, _) => place != gone)
   build
 }
+
+// The gardener on a base that's wide enough for it. It uses exactly the 40 watts that it has.
+pub fn steady_gardener() -> Build {
+  changed(gardener(), [(:base, :tea_tray), (:wheel_3, :caster), (:hat, :bow)])
+}
