@@ -7,6 +7,11 @@ import ./places { Place }
 // The part in each place, so no socket can hold two plugs. It may be unfinished, or not work.
 pub type Build = Map<Place, Part>
 
+// Whether `build` has each of the `kept` parts, in the same place.
+pub spec fn keeps(build: Build, kept: Build) -> Bool {
+  every place, part in kept { build.get(place) == part }
+}
+
 // `at` is where the part's plug meets its socket. `rise` is how far an arm's wrist is above its
 // shoulder, and is 0 for other parts.
 pub data Piece { place: Place, part: Part, at: Point, rise: Int }

@@ -1,0 +1,55 @@
+import ./helpers { changed, gardener, without }
+import ./parts { parts_of }
+
+// The gardener with its weight evened out, so that it can stand on the smallest base.
+fn light_plan() -> Build {
+  plan = changed(gardener(), [(:arm_2, :noodle_arm), (:hand_2, :glove)])
+  without(without(plan, :wheel_2), :bay_1)
+}
+
+fn supported(plan: Build, fixed: Build = Map()) -> Build {
+  support(plan, Set(), fixed, parts_of(:base)).build
+}
+
+fn batteries(build: Build) -> List<Part> { places_of(:battery).filter_map(bay => build.get(bay)) }
+
+test "a light robot gets the smallest base, two wheels and one battery" {
+  build = supported(light_plan())
+  expect build.get(:base) == Part.saucer and build.get(:wheel_2) == Part.caster
+  expect not build.has(:wheel_3)
+  expect batteries(build) == [Part.tin_cell]
+}
+
+test "a hungry part brings a second battery" {
+  build = supported(changed(light_plan(), [(:hand_1, :whisk)]))
+  expect physics.watts_used(build) == 49
+  expect build.get(:base) == Part.saucer and batteries(build) == [Part.tin_cell, :tin_cell]
+}
+
+test "when the bays run out, the base grows and gains a wheel" {
+  plan = changed(light_plan(), [(:hand_1, :whisk), (:hand_2, :whisk), (:head, :television)])
+  build = supported(plan)
+  expect physics.watts_used(build) == 87
+  expect build.get(:base) == Part.tea_tray and build.get(:wheel_3) == Part.caster
+  expect batteries(build).size == 3
+  expect support(plan, Set(), Map(), [Part.saucer]) fails Unsupported {
+    base: :saucer,
+    fault: :underpowered(84, 80),
+  }
+}
+
+test "the base grows under a robot that would tip" {
+  expect supported(changed(light_plan(), [(:waist, :mast)])).get(:base) == Part.tea_tray
+}
+
+test "a spare battery comes out, unless it's fixed or is one that someone chose" {
+  plan = changed(light_plan(), [(:bay_1, :tin_cell), (:bay_2, :tin_cell)])
+  expect batteries(supported(plan)) == [Part.tin_cell]
+  expect not supported(plan, fixed: changed(Map(), [(:bay_2, :tin_cell)])).has(:bay_1)
+  expect batteries(supported(changed(plan, [(:bay_2, :potato)]))) == [Part.tin_cell, :potato]
+}
+
+test "a fixed battery keeps a base that has its bay" {
+  expect supported(light_plan(), fixed: changed(Map(), [(:bay_5, :potato)])).get(:base)
+    == Part.wagon
+}
