@@ -171,6 +171,11 @@ pub fn fits(part: Part, host: Part, place: Place) -> Bool {
   part.plug() is some(plug) and host.socket(place) == plug
 }
 
+// The shape of an arm's wrist, or of the wrist that a tool needs.
+pub fn Part.wrist(self) -> Fitting? {
+  if @role is :arm(shape) | :tool(shape) { shape } else { none }
+}
+
 pub fn Part.supply(self) -> Int {
   if @role is :battery(supply) { supply } else { 0 }
 }
