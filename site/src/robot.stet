@@ -59,6 +59,13 @@ pub fn Robot.new(take build: Build, take chores: Set<Chore>) -> Robot {
   Robot { build, chores }
 }
 
+// The same robot, with one chore fewer to do.
+pub fn Robot.excused_from(self, chore: Chore) -> Robot {
+  var chores = copy @chores
+  chores.swap_remove(chore)
+  Robot { build: @build, chores }
+}
+
 fn check_plugs(build: Build) {
   claim succeeds == is_joined(build)
 

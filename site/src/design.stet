@@ -1,0 +1,157 @@
+// A robot with some of its parts locked, and the ways that a customer can change it. Each gives a
+// new Design, or fails with a Refusal and leaves the old one as it was.
+import random
+import ./chores { Chore }
+import ./layout { Build, keeps }
+import ./parts { Part, can_do, parts_of }
+import ./places { Place }
+import ./planner { Clash, Wish }
+import ./robot { Robot }
+import ./support { Unsupported }
+
+// A plan may be too heavy or too hungry where another isn't, so this many are tried.
+const plans_to_try = 24
+
+pub type Design { pub readonly robot: Robot, pub readonly locks: Set<Place> }
+  claim every place in @locks { @robot.build.has(place) }
+
+pub type Refusal = locked(Part) | clash(Clash) | no_room | unsupported(Unsupported)
+
+pub fn Design.new(take robot: Robot) -> Design { Design { robot, locks: Set() } }
+
+// Each part that was locked is still there, and still locked.
+spec fn respects_locks(after: Design, before: Design) -> Bool {
+  after.locks == before.locks and every place in before.locks {
+    after.robot.build.get(place) == before.robot.build.get(place)
+  }
+}
+
+pub fn Design.is_locked(self, place: Place) -> Bool { @locks.has(place.lead()) }
+
+// Does nothing if the place is empty.
+pub fn Design.set_lock(edit self, place: Place, is_locked: Bool) {
+  claim identical(@robot, old @robot)
+  claim if @robot.build.has(place) { @is_locked(place) == is_locked }
+  claim every other: Place {
+    other == place.lead() or @locks.has(other) == old @locks.has(other)
+  }
+
+  if not is_locked {
+    @locks.swap_remove(place.lead())
+  } else if @robot.build.has(place) {
+    @locks.add(place.lead())
+  }
+}
+
+pub fn Design.with_chore(self, chore: Chore, seed: Int) -> Design {
+  claim if succeeds { respects_locks(result, self) }
+  claim if succeeds {
+    every other: Chore {
+      result.robot.chores.has(other) == (other == chore or @robot.chores.has(other))
+    }
+  }
+
+  var chores = copy @robot.chores
+  chores.add(chore)
+  @grown(Wish { chores, fixed: @locked_parts(), liked: @robot.build, may_shrink: false }, seed)
+}
+
+// The parts that were there only for this chore come off, and the robot shrinks if it can.
+pub fn Design.without_chore(self, chore: Chore, seed: Int) -> Design {
+  claim never fails
+  claim respects_locks(result, self)
+  claim every other: Chore {
+    result.robot.chores.has(other) == (other != chore and @robot.chores.has(other))
+  }
+
+  excused = @robot.excused_from(chore)
+  var liked = copy excused.build
+  liked.retain(
+    (_, part) => not can_do(part, chore) or part.chores().any(job => excused.chores.has(job))
+  )
+  wish = Wish { chores: excused.chores, fixed: @locked_parts(), liked, may_shrink: true }
+  @grown(wish, seed) catch _ { Design { robot: excused, locks: @locks } }
+}
+
+// Starts afresh from the chores and the locked parts.
+pub fn Design.regrown(self, seed: Int) -> Design {
+  claim if succeeds {
+    respects_locks(result, self) and result.robot.chores == @robot.chores
+  }
+
+  @grown(
+    Wish { chores: @robot.chores, fixed: @locked_parts(), liked: Map(), may_shrink: true },
+    seed,
+  )
+}
+
+// The same swap always gives the same robot, so the page can say beforehand what it will do.
+pub fn Design.swapped(self, place: Place, part: Part) -> Design {
+  claim if succeeds { result.robot.build.get(place.lead()) == part }
+  claim if succeeds {
+    respects_locks(result, self) and result.robot.chores == @robot.chores
+  }
+
+  var fixed = @locked_parts()
+  if fixed.get(place.lead()) is some(held) { fail Refusal.locked(held) }
+  fixed[place.lead()] = part
+  if planner.find_clash(fixed) is some(clash) { fail Refusal.clash(clash) }
+
+  liked = left_after_swap(@robot.build, place.lead(), part)
+  @grown(Wish { chores: @robot.chores, fixed, liked, may_shrink: false }, 0)
+}
+
+// The part that's swapped out goes, and so does a tool that doesn't fit its new arm.
+fn left_after_swap(take build: Build, swapped: Place, part: Part) -> Build {
+  build.retain((place, other) => {
+    is_misfit = place.kind == :tool and place.host() == swapped and other.wrist() != part.wrist()
+    place.lead() != swapped and not is_misfit
+  })
+
+  build
+}
+
+fn Design.locked_parts(self) -> Build {
+  claim every place in @locks { result.get(place) == @robot.build.get(place) }
+
+  var fixed = copy @robot.build
+  fixed.retain((place, _) => @locks.has(place))
+  fixed
+}
+
+fn Design.grown(self, wish: Wish, seed: Int) -> Design {
+  proved require every place in @locks { wish.fixed.get(place) == @robot.build.get(place) }
+  claim if succeeds {
+    respects_locks(result, self) and keeps(result.robot.build, wish.fixed)
+  }
+
+  claim if succeeds { result.robot.chores == wish.chores }
+
+  Design { robot: grow(wish, seed), locks: @locks }
+}
+
+// If no plan can support itself, the refusal gives the first one's trouble.
+fn grow(wish: Wish, seed: Int) -> Robot {
+  claim if succeeds {
+    keeps(result.build, wish.fixed) and result.chores == wish.chores
+  }
+
+  var rng = random.new(seed), stock = Part.all.map(part => part)
+  var refusal: Refusal? = none
+  for _ in 0..plans_to_try {
+    rng.shuffle(edit stock)
+    plan = planner.plan(wish, stock) else break
+    return support.support(plan, wish.chores, wish.fixed, bases_to_try(wish)) catch trouble {
+      if refusal is none { refusal = Refusal.unsupported(trouble) }
+      continue
+    }
+  }
+
+  fail refusal else Refusal.no_room
+}
+
+fn bases_to_try(wish: Wish) -> List<Part> {
+  if wish.fixed.get(:base) is some(base) { return [base] }
+  narrowest = if wish.may_shrink { 0 } else { wish.liked.get(:base)?.width else 0 }
+  parts_of(:base).filter(base => base.width >= narrowest)
+}

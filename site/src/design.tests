@@ -1,0 +1,116 @@
+import ./helpers { changed, steady_gardener }
+import ./physics
+
+fn gardener(locks: [Place] = []) -> Design {
+  var design = Design(Robot(steady_gardener(), Set.of([Chore.plants])))
+  for place in locks { design.set_lock(place, true) }
+  design
+}
+
+test "a swap that needs nothing more changes only that part" {
+  expect gardener().swapped(:hat, :bowler).robot.build
+    == changed(steady_gardener(), [(:hat, :bowler)])
+}
+
+test "a swap that's one watt over adds a battery" {
+  expected = changed(steady_gardener(), [(:hat, :antenna), (:bay_2, :tin_cell)])
+  expect gardener().swapped(:hat, :antenna).robot.build == expected
+}
+
+test "a swap is refused if a locked base has no bay left" {
+  var design = gardener(locks: [:base]).swapped(:waist, :scissor_lift).swapped(:hat, :rain_cloud)
+  design = design.swapped(:bay_1, :potato).swapped(:bay_2, :potato).swapped(:bay_3, :potato)
+  expect physics.watts_used(design.robot.build) == 80
+  expect design.swapped(:head, :radio) fails :unsupported(Unsupported {
+    base: :tea_tray,
+    fault: :underpowered(90, 85),
+  })
+}
+
+test "swapping one wheel swaps them all" {
+  build = gardener().swapped(:wheel_3, :spoked_wheel).robot.build
+  expect [Place.wheel_1, :wheel_2, :wheel_3].all(place => build.get(place) == Part.spoked_wheel)
+}
+
+test "a chore whose tool is swapped out goes to another part" {
+  build = gardener().swapped(:hand_2, :magnet).robot.build
+  expect build.get(:hand_2) == Part.magnet
+  expect build.get(:hand_1) is some(:mister | :watering_can)
+}
+
+test "a new arm gets a tool that fits it" {
+  build = gardener(locks: [:hand_1]).swapped(:arm_2, :twig_arm).robot.build
+  expect build.get(:hand_2) == Part.mister and build.get(:body) == Part.can
+}
+
+test "a swap can't disturb a locked part" {
+  expect gardener(locks: [:hat]).swapped(:hat, :bowler) fails :locked(:bow)
+  expect gardener(locks: [:wheel_2]).swapped(:wheel_3, :boot) fails :locked(:caster)
+  expect gardener(locks: [:hand_2]).swapped(:arm_2, :twig_arm) fails :clash(_)
+  expect gardener(locks: [:arm_2]).swapped(:hand_2, :mister) fails :clash(_)
+  expect gardener(locks: [:body, :hand_1, :hat]).swapped(:hand_2, :magnet) fails :no_room
+}
+
+test "a base that's too small is refused, and a larger one stays" {
+  expect gardener().swapped(:base, :saucer) fails :unsupported(Unsupported {
+    base: :saucer,
+    fault: :unsteady,
+  })
+
+  expect gardener().swapped(:base, :barge).swapped(:hat, :bowler).robot.build.get(:base)
+    == Part.barge
+}
+
+test "unticking a chore takes its tool off, and the base shrinks" {
+  build = gardener().swapped(:base, :barge).without_chore(:plants, 1).robot.build
+  expect build.get(:hand_2) == Part.magnet and build.get(:base) == Part.tea_tray
+  expect gardener(locks: [:hand_2]).without_chore(:plants, 1).robot.build.get(:hand_2)
+    == Part.watering_can
+}
+
+test "with nothing locked, the chores can be ticked in any order" (seed: u32) {
+  var order = Chore.all.map(chore => chore), rng = random.new(seed)
+  rng.shuffle(edit order)
+  var design = gardener().regrown(seed)
+  for chore in order { design = design.with_chore(chore, rng.below(1000)) }
+  expect design.robot.chores.size == 12
+
+  for chore in order { design = design.without_chore(chore, rng.below(1000)) }
+  expect design.robot.build.get(:body)?.shoulders() == 2
+}
+
+type Step = tick(Chore) | untick(Chore) | lock(Place) | swap(Place, u8) | regrow(u8)
+
+fn after(take design: Design, step: Step) -> Design {
+  match step {
+    :tick(chore) => design.with_chore(chore, 1)
+    :untick(chore) => design.without_chore(chore, 1)
+    :regrow(seed) => design.regrown(seed)
+    :swap(place, pick) => {
+      choices = parts_of(place.kind)
+      if design.robot.build.has(place) {
+        design.swapped(place, choices[Int(pick) % choices.size])
+      } else {
+        design
+      }
+    }
+    :lock(place) => {
+      design.set_lock(place, not design.is_locked(place))
+      design
+    }
+  }
+}
+
+// The other faults would be slips in the planner, and would mean nothing to a customer.
+test "a plan is only ever refused for its power, its weight or its balance" (steps: List<Step>) {
+  var design = gardener()
+  for step in steps {
+    design = after(copy design, step) catch refusal {
+      if refusal is :unsupported(trouble) {
+        expect trouble.fault is :underpowered(_, _) | :overloaded(_, _) | :unsteady
+      }
+
+      continue
+    }
+  }
+}
