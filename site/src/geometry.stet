@@ -8,6 +8,8 @@ pub fn Point.plus(self, other: Point) -> Point { Point { x: @x + other.x, y: @y 
 
 pub fn Point.times(self, factor: Int) -> Point { Point { x: @x * factor, y: @y * factor } }
 
+pub fn Point.shrunk(self, factor: Int) -> Point { Point { x: @x / factor, y: @y / factor } }
+
 pub fn Point.mirrored(self) -> Point { Point { x: -@x, y: @y } }
 
 pub data Bounds { left: Int, top: Int, right: Int, bottom: Int }
@@ -24,6 +26,15 @@ pub fn Bounds.moved(self, step: Point) -> Bounds {
     top: @top + step.y,
     right: @right + step.x,
     bottom: @bottom + step.y,
+  }
+}
+
+pub fn Bounds.widened(self, margin: Int) -> Bounds {
+  Bounds {
+    left: @left - margin,
+    top: @top - margin,
+    right: @right + margin,
+    bottom: @bottom + margin,
   }
 }
 

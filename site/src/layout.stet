@@ -2,7 +2,7 @@
 // balance go by this. The origin is the middle of the base's deck.
 import ./geometry { Bounds, Point }
 import ./parts { Fitting, Part }
-import ./places { Place }
+import ./places { Place, places_of }
 
 // The part in each place, so no socket can hold two plugs. It may be unfinished, or not work.
 pub type Build = Map<Place, Part>
@@ -28,6 +28,12 @@ pub fn lay_out(build: Build) -> List<Piece> {
   }
 
   pieces
+}
+
+// A part that isn't on any robot, as it's shown in the shop.
+pub fn loose_piece(part: Part) -> Piece {
+  place = places_of(part.kind())[0]
+  Piece { place, part, at: geometry.origin, rise: if place.kind == :arm { 40 } else { 0 } }
 }
 
 // Where the socket for `place` is, among the pieces that have been fitted so far.
