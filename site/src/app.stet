@@ -1,10 +1,28 @@
-import ./parts { Part }
-import ./views/drawing { PartIcon }
+// The Household Robot Catalog: tick chores and swap parts to grow a little robot.
+import icons { Icon }
+import ./views/chore_form { ChoreForm }
+import ./views/portrait { Portrait }
+import ./workshop
 
 view Page() {
-  <main>
-    for part in Part.all {
-      <figure><PartIcon part={part} paint={:mint}/><figcaption>{part.label}</figcaption></figure>
-    }
-  </main>
+  <div class="catalog light">
+    <header class="masthead">
+      <h1><small>"The"</small> " Household Robot " <small>"Catalog"</small></h1>
+    </header>
+    <main class="spread">
+      <Bench/>
+      <div class="counter">
+        <Portrait/>
+        <section class="order" aria-label="Order form"><ChoreForm/></section>
+      </div>
+    </main>
+  </div>
+}
+
+// Says what has just happened, beside the buttons that change the whole robot.
+view Bench() {
+  <div class="bench" class.refused={workshop.news.is_refusal}>
+    <p class="news" role="status">{workshop.news.text}</p>
+    <button class="primary" on.click={workshop.regrow()}><Icon name={icons.dices}/>"Regrow"</button>
+  </div>
 }

@@ -1,5 +1,48 @@
 import test_tabs { css, open_tab }
+import ./chores { Chore }
+import ./page_helpers { drawn }
 
-test "every part in the catalog has a picture" with test_tabs {
-  expect open_tab("/").count(css("figure svg")) == Part.all.size
+with test_tabs
+
+test "the first visit shows a robot with two chores, and the parts that do them" {
+  tab = open_tab("/")
+  expect tab.texts(css(".portrait h2")) == ["Benny"]
+  expect tab.texts(css(".model")) == ["The Sprinkle-Stretch-o-Matic"]
+  expect tab.texts(css(".blurb")) == ["It waters the plants and reaches high shelves."]
+  expect tab.texts(css(".chores small")) == ["Watering can", "Scissor lift"]
+  expect tab.count(css(".portrait .piece")) == 14
+  expect tab.texts(css(".price strong"))
+    == ["{18 + 3 * 3 + 2 * 4 + 14 + 10 + 8 + 4 + 6 + 2 + 9 + 1}"]
+}
+
+test "ticking a chore grows a part for it, and unticking takes that off" {
+  tab = open_tab("/")
+  tab.click("Carry the laundry")
+  expect tab.texts(css(".chores small")) == ["Watering can", "Scissor lift", "Laundry hamper"]
+  expect tab.texts(css(".news"))[0]
+    .starts_with("Added: Piston arm and Laundry hamper. Taken off: Noodle arm and Waving glove.")
+  expect drawn(tab, ".portrait").has(:hamper)
+
+  tab.click("Carry the laundry")
+  expect not tab.is_checked("Carry the laundry")
+  expect not drawn(tab, ".portrait").has(:hamper)
+}
+
+test "a robot can have no chores, or all of them" {
+  tab = open_tab("/")
+  tab.click("Water the plants")
+  tab.click("Reach high shelves")
+  expect tab.texts(css(".blurb")) == ["It has no chores yet, but it's very good company."]
+
+  for chore in Chore.all { tab.click(chore.label) }
+  expect tab.texts(css(".model")) == ["The Everything-o-Matic"]
+  expect tab.count(css(".chores small")) == 12
+}
+
+test "regrowing gives another robot for the same chores" {
+  tab = open_tab("/")
+  before = drawn(tab, ".portrait")
+  tab.click("Regrow")
+  expect drawn(tab, ".portrait") != before
+  expect tab.texts(css(".blurb")) == ["It waters the plants and reaches high shelves."]
 }

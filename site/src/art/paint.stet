@@ -1,12 +1,14 @@
 // The colors of the drawings. A part is drawn in inks, and a paint job says what color each one is.
 
-// `coat`, `shade` and `trim` come from the paint job, and `clear` is no color at all.
+// The inks from `coat` to `ray` come from the paint job, and `clear` is no color at all.
 pub table Ink | color: Literal {
   clear       | "none"
   outline     | "#33272a"
   coat        | "none"
   shade       | "none"
   trim        | "none"
+  sky         | "none"
+  ray         | "none"
   metal       | "#cdd3d6"
   steel       | "#8d989f"
   rubber      | "#5a5257"
@@ -42,6 +44,8 @@ pub fn Paint.color(self, ink: Ink) -> Literal {
     :coat => @coat
     :shade => @shade
     :trim => @trim
+    :sky => @sky
+    :ray => @ray
     else => if self == :blank { Ink.white.color } else { ink.color }
   }
 }

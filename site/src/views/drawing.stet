@@ -2,8 +2,9 @@
 import ../art/paint { Paint }
 import ../art/pieces
 import ../art/shapes { Drawing }
-import ../layout
+import ../layout { Piece }
 import ../parts { Part }
+import ../staging { Framing }
 
 pub view Shapes(drawing: Drawing, paint: Paint) {
   for i, shape in drawing key i {
@@ -16,6 +17,34 @@ pub view Shapes(drawing: Drawing, paint: Paint) {
       transform={shape.transform}
     />
   }
+}
+
+// Holds a robot's pieces, and glides to a new size when the robot changes.
+pub view Stage(framing: Framing, children: view()) {
+  <g
+    class="glides"
+    style.transform="translate({framing.x}px, {framing.y}px) scale({framing.scale})"
+  >
+    children()
+  </g>
+}
+
+// A piece at its own `at`. A new part in the same place is drawn afresh, so that it pops in.
+pub view PieceArt(piece: Piece, paint: Paint, ...g) {
+  <g
+    class="piece glides"
+    data-part={piece.part.name}
+    data-place={piece.place.name}
+    style.transform="translate({piece.at.x}px, {piece.at.y}px)"
+    ...
+  >
+    <title>{piece.part.label}</title>
+    <g transform={if piece.is_mirrored() { "scale(-1 1)" }}>
+      <g class="pops" key={piece.part}>
+        <Shapes drawing={pieces.drawing_of(piece)} paint={paint}/>
+      </g>
+    </g>
+  </g>
 }
 
 // A small picture of a part by itself, to go beside its name.

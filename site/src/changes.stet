@@ -1,0 +1,32 @@
+// Tells how one robot differs from the one before it.
+import ./layout { Build }
+import ./parts { Part }
+import ./wording { listed }
+
+// The parts that `after` has more of than `before`. The base is left out, and a set of wheels
+// counts once, since a base that grows always brings another wheel.
+pub fn gained(before: Build, after: Build) -> List<Text> {
+  Part.all.filter_map(part => match tally(after, part) - tally(before, part) {
+    1 => some("{part.label}")
+    more if more > 1 => some("{more} × {part.label}")
+    else => none
+  })
+}
+
+fn tally(build: Build, part: Part) -> Int {
+  build.count((place, other) => other == part and place != :base and place == place.lead())
+}
+
+pub fn describe(before: Build, after: Build) -> Text {
+  var sentences = List<Text>()
+  (added, removed) = (gained(before, after), gained(after, before))
+  if not added.is_empty() { sentences.push("Added: {listed(added)}.") }
+  if not removed.is_empty() { sentences.push("Taken off: {listed(removed)}.") }
+  if before.get(:base) is some(was) and after.get(:base) is some(now) and was != now {
+    sentences.push(
+      "It stands on a {if now.width > was.width { "bigger" } else { "smaller" }} base now."
+    )
+  }
+
+  if sentences.is_empty() { "It needed no new parts." } else { sentences.join(" ") }
+}

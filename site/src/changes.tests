@@ -1,0 +1,18 @@
+import ./helpers { changed, gardener, steady_gardener }
+
+test "a change names what came and went, and counts parts that are alike" {
+  after = changed(gardener(), [
+    (:hand_1, :whisk), (:bay_2, :tin_cell), (:wheel_1, :boot), (:wheel_2, :boot),
+  ])
+  expect describe(gardener(), after)
+    == "Added: Stomping boot, Tin battery and Whizzy whisk. Taken off: Button caster and Waving glove."
+  expect gained(gardener(), changed(gardener(), [(:arm_1, :twig_arm), (:arm_2, :twig_arm)]))
+    == ["2 × Twig arm"]
+}
+
+test "a base is said to grow or shrink, and its extra wheel isn't news" {
+  wider = changed(steady_gardener(), [(:hat, :antenna)])
+  expect describe(gardener(), wider) == "It stands on a bigger base now."
+  expect describe(wider, gardener()) == "It stands on a smaller base now."
+  expect describe(wider, wider) == "It needed no new parts."
+}

@@ -1,0 +1,36 @@
+// The catalog's portrait of the robot, with its name and its price.
+import ../art/backdrop { backdrop }
+import ../layout
+import ../staging { stage_size }
+import ../wording
+import ../workshop
+import ./drawing { PieceArt, Shapes, Stage }
+
+pub view Portrait() {
+  live robot = workshop.design.robot
+
+  <figure class="plate portrait">
+    <div class="picture">
+      <svg
+        class="art"
+        viewBox="0 0 {stage_size} {stage_size}"
+        role="img"
+        aria-label="A portrait of {workshop.name}"
+      >
+        <Shapes drawing={backdrop()} paint={workshop.paint}/>
+        <Stage framing={staging.on_floor(layout.extent(workshop.pieces))}>
+          // Each piece is drawn behind its host, so that the socket hides its plug.
+          for piece in workshop.pieces.reversed() key piece.place {
+            <PieceArt piece={piece} paint={workshop.paint}/>
+          }
+        </Stage>
+      </svg>
+      <p class="price">"Only " <strong>"{wording.price(@robot.build)}"</strong> " buttons"</p>
+    </div>
+    <figcaption>
+      <h2>{workshop.name}</h2>
+      <p class="model">{wording.model_name(@robot)}</p>
+      <p class="blurb">{wording.blurb(@robot)}</p>
+    </figcaption>
+  </figure>
+}

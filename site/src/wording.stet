@@ -1,0 +1,86 @@
+// What the catalog says about a robot, and what the workshop says when it can't make one.
+import ./chores { Chore }
+import ./design { Design, Refusal }
+import ./layout { Build }
+import ./parts { Part }
+import ./robot { Robot }
+import ./support { Unsupported }
+
+// Joins items as in "a, b and c".
+pub fn listed(items: [Text]) -> Text {
+  if items.size < 2 { return items.join("") }
+  "{items[..items.size - 1].join(", ")} and {items[items.size - 1]}"
+}
+
+pub fn kilograms(grams: Int) -> Text { "{(F64(grams) / 1000.0).to_fixed(1)} kg" }
+
+pub fn price(build: Build) -> Int { build.values().sum(part => part.price) }
+
+fn chosen_chores(robot: Robot) -> List<Chore> { Chore.all.filter(chore => robot.chores.has(chore)) }
+
+// A robot is named for its face, until its owner thinks of something better.
+pub fn pet_name(robot: Robot) -> Str {
+  match robot.build.get(:head) else Part.box_head {
+    :dome_head => "Pip"
+    :cat_head => "Mittens"
+    :television => "Telly"
+    :bookworm => "Professor Page"
+    :spyglass => "Blinky"
+    :radio => "Marconi"
+    else => "Benny"
+  }
+}
+
+pub fn model_name(robot: Robot) -> Text {
+  chores = chosen_chores(robot)
+  brand = match chores {
+    [] => "Loaf"
+    [only] => "{only.brand}"
+    [first, .., last] => if chores.size == Chore.all.size {
+      "Everything"
+    } else {
+      "{first.brand}-{last.brand}"
+    }
+  }
+
+  "The {brand}-o-Matic"
+}
+
+pub fn blurb(robot: Robot) -> Text {
+  doings = chosen_chores(robot).map(chore => "{chore.doing}")
+  if doings.is_empty() { return "It has no chores yet, but it's very good company." }
+  "It {listed(doings)}."
+}
+
+// Says why `design` couldn't be changed, and what to try.
+pub fn explain(refusal: Refusal, design: Design) -> Text {
+  match refusal {
+    :locked(part) => "The {part.label} is locked. Unlock it first."
+    :clash(clash) => {
+      locked = if design.is_locked(clash.place) { clash.guest } else { clash.host }
+      "The {clash.host.label} has no socket for the {clash.guest.label}, and the {locked.label} is locked."
+    }
+    :no_room => {
+      advice = if design.locks.is_empty() {
+        "Untick a chore."
+      } else {
+        "Unlock a part, or untick a chore."
+      }
+
+      "There'd be no room for the parts that do all your chores. {advice}"
+    }
+    :unsupported(trouble) => explain_support(trouble, design.is_locked(:base))
+  }
+}
+
+fn explain_support(trouble: Unsupported, is_base_locked: Bool) -> Text {
+  base = if is_base_locked { "the locked {trouble.base.label}" } else { "the {trouble.base.label}" }
+  match trouble.fault {
+    :underpowered(used, supplied) =>
+      "It would need {used} watts, but with every bay full {base} has only {supplied}."
+    :overloaded(load, capacity) =>
+      "It would put {kilograms(load)} on {base}, which carries only {kilograms(capacity)}."
+    :unsteady => "It would tip over on {base}."
+    else => "Those parts don't fit together on {base}."
+  }
+}

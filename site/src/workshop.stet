@@ -1,0 +1,48 @@
+// The robot that's on the page, and the things that a customer can do to it.
+import ./art/paint { Paint }
+import ./changes
+import ./chores { Chore }
+import ./design { Design, Refusal }
+import ./layout
+import ./showroom
+import ./wording
+
+pub data News { text: Text, is_refusal: Bool = false }
+
+pub var design = showroom.first_design()
+pub var paint = Paint.mint
+pub var news = News { text: "Tick some chores, and watch your robot grow the parts to do them." }
+
+pub live pieces = layout.lay_out(@design.robot.build)
+pub live name = wording.pet_name(@design.robot)
+
+pub fn set_chore(chore: Chore, is_wanted: Bool) {
+  next = if is_wanted {
+    @design.with_chore(chore, new_seed()) catch refusal {
+      return refuse("“{chore.label}” can't be added.", refusal)
+    }
+  } else {
+    @design.without_chore(chore, new_seed())
+  }
+
+  accept(next, changes.describe(@design.robot.build, next.robot.build))
+}
+
+pub fn regrow() {
+  next = @design.regrown(new_seed()) catch refusal {
+    return refuse("That new robot didn't work out.", refusal)
+  }
+
+  accept(next, "Here's a new robot for the same chores.")
+}
+
+fn accept(take next: Design, text: Str) {
+  @news = News { text }
+  @design = next
+}
+
+fn refuse(what: Str, refusal: Refusal) {
+  @news = News { text: "{what} {wording.explain(refusal, @design)}", is_refusal: true }
+}
+
+fn new_seed() -> Int { Random.below(1_000_000) }
