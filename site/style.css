@@ -150,6 +150,37 @@ h2, h3 { font-family: var(--font-heading); font-weight: 700 }
 
 .price strong { font: 800 1.45rem/1.05 var(--font-heading) }
 
+/* The gauges and the parts list */
+
+.paperwork { grid-area: list; display: grid; gap: 0.9rem; align-content: start }
+.inspection { display: grid; grid-template-columns: repeat(auto-fit, minmax(15rem, 1fr)); gap: 0.6rem 1.2rem }
+.gauge { display: flex; gap: 0.7rem; align-items: center; font-size: 0.85rem; line-height: 1.3 }
+.gauge svg { flex: none; width: 5.4rem }
+.gauge h3 { font-size: 1rem }
+.dial { fill: var(--sheet); stroke: var(--ink); stroke-width: 2.5 }
+.calm, .tight { fill: none; stroke-width: 11; stroke-linecap: butt }
+.calm { stroke: #8fd0a0 }
+.tight { stroke: #ffc94d }
+.needle { fill: var(--ink); stroke: var(--ink) }
+
+.parts-list > header { display: flex; flex-wrap: wrap; gap: 0 1rem; align-items: baseline; justify-content: space-between; padding: 0.7rem 1rem }
+.named-part { display: flex; gap: 0.6rem; align-items: center }
+.named-part .part-icon { width: 3rem; height: 2.7rem }
+.named-part small { display: block; color: #6b5543 }
+
+.item-number {
+  display: inline-grid;
+  place-content: center;
+  width: 1.75rem;
+  height: 1.75rem;
+  border: 2px solid var(--blue);
+  border-radius: 50%;
+  background: white;
+  color: var(--blue);
+  font-size: 0.8rem;
+  font-weight: 700;
+}
+
 @media (prefers-reduced-motion: no-preference) {
   .glides { transition: transform 0.45s cubic-bezier(0.3, 1.2, 0.5, 1) }
   .pops { animation: pop 0.4s cubic-bezier(0.3, 1.5, 0.5, 1) }

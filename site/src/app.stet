@@ -1,6 +1,8 @@
 // The Household Robot Catalog: tick chores and swap parts to grow a little robot.
 import icons { Icon }
 import ./views/chore_form { ChoreForm }
+import ./views/inspection { Inspection }
+import ./views/parts_table { PartsTable }
 import ./views/portrait { Portrait }
 import ./workshop
 
@@ -15,6 +17,7 @@ view Page() {
         <Portrait/>
         <section class="order" aria-label="Order form"><ChoreForm/></section>
       </div>
+      <div class="paperwork"><Inspection/><PartsTable/></div>
     </main>
   </div>
 }

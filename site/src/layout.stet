@@ -21,8 +21,21 @@ pub data Socket { place: Place, fitting: Fitting, at: Point }
 
 // Returns the pieces in assembly order.
 pub fn lay_out(build: Build) -> List<Piece> {
+  // There's a piece for each part of the build, and for nothing else.
+  claim every piece in result { build.get(piece.place) == piece.part }
+  claim every place, _ in build {
+    any piece in result { piece.place == place }
+  }
+
+  // No place comes twice, and so by `Place.host`, no piece comes before its host.
+  claim every i in 1..result.size { Int(result[i - 1].place) < Int(result[i].place) }
+
   var pieces = List<Piece>()
-  for place in Place.all {
+  for done, place in Place.all {
+    invariant every earlier, _ in build {
+      Int(earlier) >= done or any piece in pieces { piece.place == earlier }
+    }
+
     part = build.get(place) else continue
     pieces.push(Piece { place, part, at: seat(pieces, place), rise: rise_at(build, place) })
   }

@@ -8,3 +8,15 @@ pub fn drawn(tab: BrowserTab, picture: Str) -> List<Part> {
     part => List.filled(tab.count(css("{picture} .piece[data-part={part.name}]")), part)
   )
 }
+
+// The parts that the list names, in the same form as `drawn` gives them.
+pub fn listed(tab: BrowserTab) -> List<Part> {
+  (names, quantities) = (tab.texts(css("tbody .part-name")), tab.texts(css("tbody .quantity")))
+  var parts = List<Part>()
+  for i, name in names {
+    part = Part.all.first_where(known => known.label == name) else panic("{name} isn't a part")
+    parts += List.filled(quantities[i].to_int() else panic("that isn't a quantity"), part)
+  }
+
+  parts.sorted_by(part => Int(part))
+}

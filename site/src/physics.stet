@@ -41,3 +41,11 @@ pub fn is_steady(build: Build) -> Bool {
   Balance { height, margin } = balance(build)
   margin * ramp_run >= height
 }
+
+// The steepest slope that the build could stand on without tipping.
+pub fn tipping_degrees(build: Build) -> F64 {
+  Balance { height, margin } = balance(build)
+  F64(margin).atan2(F64(height)).to_degrees()
+}
+
+pub fn ramp_degrees() -> F64 { (1.0 / F64(ramp_run)).atan().to_degrees() }

@@ -4,6 +4,7 @@ import ./changes
 import ./chores { Chore }
 import ./design { Design, Refusal }
 import ./layout
+import ./parts_list
 import ./showroom
 import ./wording
 
@@ -14,6 +15,7 @@ pub var paint = Paint.mint
 pub var news = News { text: "Tick some chores, and watch your robot grow the parts to do them." }
 
 pub live pieces = layout.lay_out(@design.robot.build)
+pub live lines = parts_list.list_parts(@pieces)
 pub live name = wording.pet_name(@design.robot)
 
 pub fn set_chore(chore: Chore, is_wanted: Bool) {

@@ -1,0 +1,82 @@
+// The parts list, as a table.
+import fields
+import extra/data_table
+import ../parts { Part }
+import ../parts_list { Line }
+import ../wording
+import ../workshop
+import ./drawing { PartIcon }
+
+// The figures are for the whole line. `power` is negative for what's used.
+data Row { number: Int, name: Text, part: Part, quantity: Int, grams: Int, power: Int, price: Int }
+Row is fields.Fields
+
+fn row_for(line: Line) -> Row {
+  Line { number, part, quantity } = line
+  power = quantity * (part.supply() - part.watts)
+  Row {
+    number,
+    name: part.label,
+    part,
+    quantity,
+    grams: quantity * part.grams,
+    power,
+    price: quantity * part.price,
+  }
+}
+
+pub view PartsTable() {
+  live columns = [
+    data_table.column("number", "No."),
+    data_table.column("name", "Part"),
+    data_table.column("quantity", "Qty"),
+    data_table.column("grams", "Weight", cell_class: "wide-only"),
+    data_table.column("power", "Watts", cell_class: "wide-only"),
+    data_table.column("price", "Buttons"),
+  ]
+
+  live rows = workshop.lines.map(row_for)
+
+  // A robot has at most 21 different parts, so they all fit on the table's first page.
+  live table = data_table.table(@rows, row => row.part.name, @columns, default_sort: "number")
+
+  <section class="plate parts-list">
+    <header>
+      <h2>"Parts list"</h2>
+      <p class="totals">
+        "{@rows.sum(row => row.quantity)} pieces · {wording.kilograms(@rows.sum(row => row.grams))} · "
+        "{@rows.sum(row => row.price)} buttons"
+      </p>
+    </header>
+    <data_table.Table table={@table} label="Parts list" cards={false}>
+      view cell(row, field) {
+        match field {
+          "number" => <span class="item-number">"{row.number}"</span>
+          "name" => <PartName part={row.part}/>
+          "quantity" => <strong class="quantity">"{row.quantity}"</strong>
+          "grams" => "{wording.kilograms(row.grams)}"
+          "power" => if row.power > 0 {
+            "gives {row.power}"
+          } else if row.power < 0 {
+            "uses {-row.power}"
+          } else {
+            "–"
+          }
+          else => "{row.price}"
+        }
+      }
+    </data_table.Table>
+  </section>
+}
+
+view PartName(part: Part) {
+  live doings = part.chores().map(chore => "{chore.doing}")
+
+  <div class="named-part">
+    <PartIcon part={part} paint={workshop.paint}/>
+    <div>
+      <strong class="part-name">{part.label}</strong>
+      if not @doings.is_empty() { <small>{wording.listed(@doings)}</small> }
+    </div>
+  </div>
+}

@@ -1,0 +1,31 @@
+import test_tabs { css, open_tab }
+import ../chores { Chore }
+import ../page_helpers { drawn, listed }
+
+with test_tabs
+
+test "the first robot's list and gauges have the figures that were worked out by hand" {
+  tab = open_tab("/")
+  expect tab.texts(css("tbody .part-name")) == [
+    "Tea-tray base", "Buggy wheel", "Tin battery", "Scissor lift", "Soup-can body", "Piston arm",
+    "Noodle arm", "Watering can", "Waving glove", "Lunchbox head", "Bobble antenna",
+  ]
+
+  expect tab.texts(css("tr:has(.part-name) td:nth-child(n+3)"))[..12]
+    == ["1", "6.5 kg", "–", "18", "3", "1.8 kg", "uses 9", "9", "2", "2.0 kg", "gives 80", "8"]
+
+  expect tab.texts(css(".totals")) == ["14 pieces · 22.2 kg · 89 buttons"]
+  expect tab.texts(css(".gauge p")) == [
+    "Uses 65 of its 80 watts.",
+    "Its base holds 13.9 kg, and could hold 25.0 kg.",
+    "Steady up to a 14° tilt. Our test ramp is 14°.",
+  ]
+}
+
+test "the list counts what's drawn as the robot grows to its largest" {
+  tab = open_tab("/")
+  for chore in Chore.all[2..] {
+    tab.click(chore.label)
+    expect listed(tab) == drawn(tab, ".portrait")
+  }
+}
