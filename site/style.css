@@ -127,10 +127,32 @@ h2, h3 { font-family: var(--font-heading); font-weight: 700 }
 .model { color: var(--red); font: italic 700 1rem var(--font-heading) }
 .blurb { margin-top: 0.3rem }
 
+.exploded { grid-area: exploded }
+.exploded figcaption { display: grid; gap: 0.35rem }
+.exploded h2 { font-size: 1.15rem }
+
+.exploded .picture {
+  background:
+    linear-gradient(#23618f14 1px, transparent 0) center / 1.25rem 1.25rem,
+    linear-gradient(90deg, #23618f14 1px, transparent 0) center / 1.25rem 1.25rem,
+    #f3f9fb;
+}
+
+.steps { display: flex; flex-wrap: wrap; gap: 0.4rem 0.8rem; align-items: center }
+.steps h2 { flex: 1 }
+.steps input { flex: 1 0 100%; margin: 0 }
+.instruction { min-height: 2.6em; line-height: 1.3 }
+.guide { stroke: var(--blue); stroke-width: 2.5; stroke-dasharray: 2 7 }
+.string { stroke: var(--blue); stroke-width: 2 }
+.balloon circle { fill: white; stroke: var(--blue); stroke-width: 2.5 }
+.balloon text { fill: var(--blue); font-size: 20px; font-weight: 700; letter-spacing: -1px; text-anchor: middle }
+.balloon.current circle { fill: var(--blue) }
+.balloon.current text { fill: white }
+
 .price {
   position: absolute;
-  top: 0.7rem;
-  right: 0.7rem;
+  right: 2%;
+  bottom: 2.5%;
   display: grid;
   place-content: center;
   width: 4.9rem;
@@ -164,6 +186,10 @@ h2, h3 { font-family: var(--font-heading); font-weight: 700 }
 .needle { fill: var(--ink); stroke: var(--ink) }
 
 .parts-list > header { display: flex; flex-wrap: wrap; gap: 0 1rem; align-items: baseline; justify-content: space-between; padding: 0.7rem 1rem }
+.parts-list :is(th, td) { background: none }
+.parts-list td { padding-block: 0.2rem }
+.parts-list :is(th, td):first-child { width: 4rem }
+.parts-list :is(th, td):last-child { padding-inline-end: 1rem }
 .named-part { display: flex; gap: 0.6rem; align-items: center }
 .named-part .part-icon { width: 3rem; height: 2.7rem }
 .named-part small { display: block; color: #6b5543 }

@@ -1,6 +1,7 @@
 // The Household Robot Catalog: tick chores and swap parts to grow a little robot.
 import icons { Icon }
 import ./views/chore_form { ChoreForm }
+import ./views/exploded { ExplodedView }
 import ./views/inspection { Inspection }
 import ./views/parts_table { PartsTable }
 import ./views/portrait { Portrait }
@@ -17,6 +18,7 @@ view Page() {
         <Portrait/>
         <section class="order" aria-label="Order form"><ChoreForm/></section>
       </div>
+      <ExplodedView/>
       <div class="paperwork"><Inspection/><PartsTable/></div>
     </main>
   </div>

@@ -1,6 +1,9 @@
+import random
+import ./chores { Chore }
 import ./layout { Build }
-import ./parts { Part }
+import ./parts { Part, parts_of }
 import ./places { Place }
+import ./showroom
 
 // A small robot whose figures are worked out by hand in the tests. It carries a watering can.
 pub fn gardener() -> Build {
@@ -26,4 +29,21 @@ pub fn without(take build: Build, gone: Place) -> Build {
 // The gardener on a base that's wide enough for it. It uses exactly the 40 watts that it has.
 pub fn steady_gardener() -> Build {
   changed(gardener(), [(:base, :tea_tray), (:wheel_3, :caster), (:hat, :bow)])
+}
+
+// A robot with up to twelve chores and a dozen swaps, all picked by `seed`.
+pub fn random_build(seed: Int) -> Build {
+  var rng = random.new(seed), design = showroom.first_design()
+  for chore in rng.sample(Chore.all, rng.below(13)) {
+    design = design.with_chore(chore, seed) catch _ { continue }
+  }
+
+  for place in rng.sample(design.robot.build.keys(), 12) {
+    part = rng.choice(parts_of(place.kind)) else panic("every kind has parts")
+    if design.robot.build.has(place) {
+      design = design.swapped(place, part) catch _ { continue }
+    }
+  }
+
+  design.robot.build
 }

@@ -17,3 +17,9 @@ pub fn on_floor(extent: Bounds) -> Framing {
   scale = min(1.0, min(284.0 / half_width, 530.0 / F64(extent.height())))
   Framing { x: F64(stage_size / 2), y: F64(floor) - F64(extent.bottom) * scale, scale }
 }
+
+pub fn centered(extent: Bounds) -> Framing {
+  half_width = F64(max(-extent.left, extent.right))
+  scale = min(290.0 / half_width, 576.0 / F64(extent.height()))
+  Framing { x: F64(stage_size / 2), y: F64(stage_size / 2) - F64(extent.middle().y) * scale, scale }
+}

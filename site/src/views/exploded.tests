@@ -1,0 +1,45 @@
+import test_tabs { css, open_tab, wait }
+import ../page_helpers { drawn, listed }
+
+with test_tabs
+
+test "each piece has a balloon with the number of its line" {
+  tab = open_tab("/")
+  expect tab.texts(css(".balloon")).join(" ") == "1 2 2 2 3 3 4 5 6 7 8 9 10 11"
+  expect tab.texts(css(".item-number")).join(" ") == "1 2 3 4 5 6 7 8 9 10 11"
+  expect drawn(tab, ".exploded") == listed(tab)
+}
+
+test "the robot goes together step by step, and comes apart again" {
+  tab = open_tab("/")
+  tab.click("Put it together")
+  expect tab.texts(css(".instruction")) == ["Step 1 of 11. Start with the Tea-tray base."]
+  wait(1s)
+  tab.click("Pause")
+  wait(5s)
+  expect tab.texts(css(".instruction"))
+    == ["Step 2 of 11. Plug 3 × Buggy wheel into the Tea-tray base."]
+
+  tab.click("Put it together")
+  wait(20s)
+  expect tab.texts(css(".instruction"))
+    == ["Step 11 of 11. Plug the Bobble antenna into the Lunchbox head."]
+  expect tab.texts(css(".balloon")) == ["11"]
+
+  tab.click("Pull it apart")
+  expect tab.count(css(".balloon")) == 14
+}
+
+test "moving the slider or changing the robot stops the assembly" {
+  tab = open_tab("/")
+  tab.click("Put it together")
+  tab.type("Assembly step", "8")
+  wait(5s)
+  expect tab.texts(css(".instruction"))
+    == ["Step 8 of 11. Plug the Watering can into the Piston arm."]
+
+  tab.click("Put it together")
+  tab.click("Play music")
+  wait(5s)
+  expect tab.value("Assembly step") == "0" and tab.is_visible("Put it together")
+}
