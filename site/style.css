@@ -102,6 +102,25 @@ h2, h3 { font-family: var(--font-heading); font-weight: 700 }
 .part-icon { flex: none; width: 3.9rem; height: 3.9rem }
 .chores .part-icon { margin-top: 0.5rem }
 
+/* The order form */
+
+.order [role="tablist"] { margin-bottom: 0.6rem }
+.order [role="tab"] { flex: 1; justify-content: center; font: 700 1.05rem var(--font-heading) }
+.order [role="tabpanel"] { margin: 0; padding: 0 }
+
+.swap-form { display: grid; gap: 0.45rem }
+.prompt, .joint { color: #6b5543; font-size: 0.82rem; font-weight: 400 }
+.swap-form select { width: 100%; border: var(--edge); background-color: var(--sheet); font-weight: 700 }
+.locks { display: flex; align-items: center; justify-content: space-between; font-weight: 700 }
+.offers { grid-auto-rows: max-content; align-content: start; max-height: calc(100dvh - 18rem); min-height: 12rem; overflow-y: auto; scrollbar-width: thin }
+.offers .tile { flex-direction: column; gap: 0; justify-content: start; height: auto; text-align: center; white-space: normal }
+.offers .part-icon { width: 100%; height: 4.6rem }
+.offers .unavailable { border-style: dashed; background: none }
+.offers .unavailable .part-icon { opacity: 0.45 }
+.tile .outcome { font-weight: 700 }
+.tile .extra { color: var(--blue) }
+.tile .reason { color: #a52a19 }
+
 /* The pictures */
 
 .art { display: block; stroke-linecap: round; stroke-linejoin: round }
@@ -116,6 +135,13 @@ h2, h3 { font-family: var(--font-heading); font-weight: 700 }
   background: var(--sheet);
   box-shadow: 4px 4px 0 var(--rule);
 }
+
+.piece, .balloon { cursor: pointer }
+.piece:hover { filter: drop-shadow(0 0 5px white) drop-shadow(0 0 2px white) }
+.piece.selected { filter: drop-shadow(0 0 2px white) drop-shadow(0 0 4px #ff2d87) drop-shadow(0 0 4px #ff2d87) }
+.padlock { pointer-events: none }
+.padlock circle { fill: var(--ink); stroke: white; stroke-width: 2.5 }
+.padlock path { fill: none; stroke: #ffd04d; stroke-width: 3 }
 
 .picture { position: relative; border-bottom: var(--edge) }
 .picture .art { width: 100% }
@@ -190,6 +216,8 @@ h2, h3 { font-family: var(--font-heading); font-weight: 700 }
 .parts-list td { padding-block: 0.2rem }
 .parts-list :is(th, td):first-child { width: 4rem }
 .parts-list :is(th, td):last-child { padding-inline-end: 1rem }
+.parts-list tr:has([aria-pressed="true"]) { background: var(--butter) }
+.place-buttons { display: flex; flex-wrap: wrap; gap: 0.25rem }
 .named-part { display: flex; gap: 0.6rem; align-items: center }
 .named-part .part-icon { width: 3rem; height: 2.7rem }
 .named-part small { display: block; color: #6b5543 }

@@ -1,8 +1,8 @@
 // The Household Robot Catalog: tick chores and swap parts to grow a little robot.
 import icons { Icon }
-import ./views/chore_form { ChoreForm }
 import ./views/exploded { ExplodedView }
 import ./views/inspection { Inspection }
+import ./views/order_form { OrderForm }
 import ./views/parts_table { PartsTable }
 import ./views/portrait { Portrait }
 import ./workshop
@@ -16,7 +16,7 @@ view Page() {
       <Bench/>
       <div class="counter">
         <Portrait/>
-        <section class="order" aria-label="Order form"><ChoreForm/></section>
+        <OrderForm/>
       </div>
       <ExplodedView/>
       <div class="paperwork"><Inspection/><PartsTable/></div>

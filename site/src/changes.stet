@@ -1,6 +1,7 @@
 // Tells how one robot differs from the one before it.
 import ./layout { Build }
 import ./parts { Part }
+import ./places { Place }
 import ./wording { listed }
 
 // The parts that `after` has more of than `before`. The base is left out, and a set of wheels
@@ -17,7 +18,25 @@ fn tally(build: Build, part: Part) -> Int {
   build.count((place, other) => other == part and place != :base and place == place.lead())
 }
 
+// `before`, with just the one part swapped. It differs from the result by what the swap brought.
+pub fn bare_swap(take before: Build, place: Place, part: Part) -> Build {
+  before[place.lead()] = part
+  before
+}
+
 pub fn describe(before: Build, after: Build) -> Text {
+  sentences = sentences_for(before, after)
+  if sentences.is_empty() { "It has the same parts as before." } else { sentences.join(" ") }
+}
+
+pub fn describe_swap(before: Build, after: Build, place: Place) -> Text {
+  (some(was), some(now)) = (before.get(place), after.get(place)) else return describe(before, after)
+  var sentences = sentences_for(bare_swap(before, place, now), after)
+  sentences.insert(0, "Swapped the {was.label} for the {now.label}.")
+  sentences.join(" ")
+}
+
+fn sentences_for(before: Build, after: Build) -> List<Text> {
   var sentences = List<Text>()
   (added, removed) = (gained(before, after), gained(after, before))
   if not added.is_empty() { sentences.push("Added: {listed(added)}.") }
@@ -28,5 +47,5 @@ pub fn describe(before: Build, after: Build) -> Text {
     )
   }
 
-  if sentences.is_empty() { "It needed no new parts." } else { sentences.join(" ") }
+  sentences
 }

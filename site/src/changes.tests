@@ -14,5 +14,11 @@ test "a base is said to grow or shrink, and its extra wheel isn't news" {
   wider = changed(steady_gardener(), [(:hat, :antenna)])
   expect describe(gardener(), wider) == "It stands on a bigger base now."
   expect describe(wider, gardener()) == "It stands on a smaller base now."
-  expect describe(wider, wider) == "It needed no new parts."
+  expect describe(wider, wider) == "It has the same parts as before."
+}
+
+test "a swap's news has the battery that it added, though another one came out" {
+  after = changed(gardener(), [(:bay_1, :potato), (:bay_2, :tin_cell)])
+  expect describe_swap(gardener(), after, :bay_1)
+    == "Swapped the Tin battery for the Potato cell. Added: Tin battery."
 }

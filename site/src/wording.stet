@@ -3,7 +3,8 @@ import ./chores { Chore }
 import ./design { Design, Refusal }
 import ./layout { Build }
 import ./parts { Part }
-import ./robot { Robot }
+import ./places { Place }
+import ./robot { Robot, host_of }
 import ./support { Unsupported }
 
 // Joins items as in "a, b and c".
@@ -82,5 +83,45 @@ fn explain_support(trouble: Unsupported, is_base_locked: Bool) -> Text {
       "It would put {kilograms(load)} on {base}, which carries only {kilograms(capacity)}."
     :unsteady => "It would tip over on {base}."
     else => "Those parts don't fit together on {base}."
+  }
+}
+
+// The reason for a refusal, in a few words.
+pub fn in_brief(refusal: Refusal) -> Str {
+  match refusal {
+    :locked(_) => "Unlock to swap"
+    :clash(_) => "Clashes with a lock"
+    :no_room => "No room for the chores"
+    :unsupported(trouble) => match trouble.fault {
+      :underpowered(_, _) => "Not enough power"
+      :overloaded(_, _) => "Too heavy"
+      :unsteady => "Would tip over"
+      else => "Doesn't fit"
+    }
+  }
+}
+
+// What a part is good for, or failing that, what it costs to run.
+pub fn selling_point(part: Part) -> Text {
+  doings = part.chores().map(chore => "{chore.doing}")
+  if not doings.is_empty() { return listed(doings) }
+  match part.role {
+    :base(_, bays, capacity) => "{bays} bays, carries {kilograms(capacity)}"
+    :battery(supply) => "gives {supply} watts"
+    :body(shoulders) => "takes {shoulders} arms"
+    :arm(wrist) => "takes a {wrist.label}"
+    else => if part.watts == 0 {
+      "needs no power"
+    } else {
+      "uses {part.watts.with_noun("watt", "watts")}"
+    }
+  }
+}
+
+// How the part in `place` is attached.
+pub fn joint(build: Build, place: Place) -> Text {
+  match (build.get(place)?.plug(), host_of(build, place)) {
+    (some(plug), some(host)) => "Its {plug.label} plugs into the {host.label}."
+    else => "Everything else is built on this."
   }
 }

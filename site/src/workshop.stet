@@ -4,7 +4,9 @@ import ./changes
 import ./chores { Chore }
 import ./design { Design, Refusal }
 import ./layout
+import ./parts { Part }
 import ./parts_list
+import ./places { Place }
 import ./showroom
 import ./wording
 
@@ -35,8 +37,39 @@ pub fn regrow() {
     return refuse("That new robot didn't work out.", refusal)
   }
 
-  accept(next, "Here's a new robot for the same chores.")
+  if next == @design {
+    @news = News { text: "It grew back just the same. Unlock some parts to see something new." }
+  } else if next.locks.is_empty() {
+    accept(next, "Here's a new robot for the same chores.")
+  } else {
+    accept(next, "Here's a new robot for the same chores, with your locked parts.")
+  }
 }
+
+pub fn swap(place: Place, part: Part) {
+  if @design.robot.build.get(place) == part { return }
+  next = @design.swapped(place, part) catch refusal {
+    return refuse("The {part.label} can't go on.", refusal)
+  }
+
+  accept(next, changes.describe_swap(@design.robot.build, next.robot.build, place))
+}
+
+pub fn set_lock(place: Place, is_locked: Bool) {
+  part = @design.robot.build.get(place) else return
+  var next = copy @design
+  next.set_lock(place, is_locked)
+  accept(
+    next,
+    if is_locked {
+      "The {part.label} is locked, so it stays when you regrow."
+    } else {
+      "The {part.label} is unlocked."
+    },
+  )
+}
+
+pub fn unlock_all() { accept(Design(@design.robot), "Every part is unlocked.") }
 
 fn accept(take next: Design, text: Str) {
   @news = News { text }

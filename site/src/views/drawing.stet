@@ -4,6 +4,7 @@ import ../art/pieces
 import ../art/shapes { Drawing }
 import ../layout { Piece }
 import ../parts { Part }
+import ../selection
 import ../staging { Framing }
 
 pub view Shapes(drawing: Drawing, paint: Paint) {
@@ -29,17 +30,32 @@ pub view Stage(framing: Framing, children: view()) {
   </g>
 }
 
-// A piece at its own `at`. A new part in the same place is drawn afresh, so that it pops in.
-pub view PieceArt(piece: Piece, paint: Paint, ...g) {
+// A piece at its own `at`, which can be clicked to pick it. A new part in the same place is drawn
+// afresh, so that it pops in.
+pub view PieceArt(piece: Piece, paint: Paint) {
+  live box = piece.outline()
+
   <g
     class="piece glides"
+    class.selected={selection.is_selected(piece.place)}
     data-part={piece.part.name}
     data-place={piece.place.name}
     style.transform="translate({piece.at.x}px, {piece.at.y}px)"
-    ...
+    on.click={selection.pick(piece.place)}
   >
     <title>{piece.part.label}</title>
     <g transform={if piece.is_mirrored() { "scale(-1 1)" }}>
+      // This catches a click that just misses a thin part. The boxes of arms overlap, so they have
+      // none.
+      if piece.place.kind != :arm {
+        <rect
+          x={@box.left}
+          y={@box.top}
+          width={@box.width()}
+          height={@box.height()}
+          fill="transparent"
+        />
+      }
       <g class="pops" key={piece.part}>
         <Shapes drawing={pieces.drawing_of(piece)} paint={paint}/>
       </g>

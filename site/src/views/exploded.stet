@@ -2,6 +2,8 @@
 import icons { Icon }
 import extra/zoomable { Zoomable }
 import ../exploding { Callout, balloon_radius }
+import ../geometry { Point }
+import ../selection
 import ../staging { stage_size }
 import ../workshop
 import ./drawing { PieceArt, Stage }
@@ -51,6 +53,11 @@ pub view ExplodedView() {
               <PieceArt piece={callout.piece} paint={workshop.paint}/>
             }
             for callout in @callouts key callout.piece.place { <Balloon callout={callout}/> }
+            for callout in @callouts
+                if workshop.design.is_locked(callout.piece.place)
+                key callout.piece.place {
+              <Padlock at={callout.piece.bounds().middle()}/>
+            }
           </Stage>
         </svg>
       </Zoomable>
@@ -85,6 +92,7 @@ view Balloon(callout: Callout) {
   if callout.number >= @steps_done {
     <g
       class="balloon glides"
+      on.click={selection.pick(callout.piece.place)}
       class.current={callout.number == @steps_done}
       style.transform="translate({@at.x}px, {@at.y}px)"
     >
@@ -92,6 +100,13 @@ view Balloon(callout: Callout) {
       <text y="7">"{callout.number}"</text>
     </g>
   }
+}
+
+view Padlock(at: Point) {
+  <g class="padlock glides" style.transform="translate({at.x}px, {at.y}px)">
+    <circle r="17"/>
+    <path d="M-5-2v-3a5 5 0 0 1 10 0v3M-8-2h16v11h-16z"/>
+  </g>
 }
 
 view Steps() {

@@ -1,8 +1,10 @@
 // The parts list, as a table.
 import fields
+import icons { Icon }
 import extra/data_table
 import ../parts { Part }
 import ../parts_list { Line }
+import ../selection
 import ../wording
 import ../workshop
 import ./drawing { PartIcon }
@@ -29,6 +31,7 @@ pub view PartsTable() {
   live columns = [
     data_table.column("number", "No."),
     data_table.column("name", "Part"),
+    data_table.column("places", "Swap or lock", cell_class: "wrap", has_data: false),
     data_table.column("quantity", "Qty"),
     data_table.column("grams", "Weight", cell_class: "wide-only"),
     data_table.column("power", "Watts", cell_class: "wide-only"),
@@ -53,6 +56,7 @@ pub view PartsTable() {
         match field {
           "number" => <span class="item-number">"{row.number}"</span>
           "name" => <PartName part={row.part}/>
+          "places" => <PlaceButtons part={row.part}/>
           "quantity" => <strong class="quantity">"{row.quantity}"</strong>
           "grams" => "{wording.kilograms(row.grams)}"
           "power" => if row.power > 0 {
@@ -78,5 +82,29 @@ view PartName(part: Part) {
       <strong class="part-name">{part.label}</strong>
       if not @doings.is_empty() { <small>{wording.listed(@doings)}</small> }
     </div>
+  </div>
+}
+
+view PlaceButtons(part: Part) {
+  live places = workshop.pieces.filter(piece => piece.part == part).map(piece => piece.place)
+
+  <div class="place-buttons">
+    for place in @places if place == place.lead() key place {
+      is_locked = workshop.design.is_locked(place)
+      <button
+        class="small"
+        aria-label={
+          if is_locked { "Change {place.label} (locked)" } else { "Change {place.label}" }
+        }
+        aria-pressed={selection.is_selected(place)}
+        on.click={
+          selection.pick(place)
+          Window.focus("part-picker")
+        }
+      >
+        if is_locked { <Icon name={icons.lock}/> }
+        {place.label}
+      </button>
+    }
   </div>
 }

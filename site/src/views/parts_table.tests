@@ -11,7 +11,7 @@ test "the first robot's list and gauges have the figures that were worked out by
     "Noodle arm", "Watering can", "Waving glove", "Lunchbox head", "Bobble antenna",
   ]
 
-  expect tab.texts(css("tr:has(.part-name) td:nth-child(n+3)"))[..12]
+  expect tab.texts(css("tr:has(.part-name) td:nth-child(n+4)"))[..12]
     == ["1", "6.5 kg", "–", "18", "3", "1.8 kg", "uses 9", "9", "2", "2.0 kg", "gives 80", "8"]
 
   expect tab.texts(css(".totals")) == ["14 pieces · 22.2 kg · 89 buttons"]

@@ -1,0 +1,21 @@
+import ./chores { Chore }
+import ./helpers { steady_gardener }
+import ./robot { Robot }
+
+fn outcome(place: Place, part: Part) -> Outcome? {
+  design = Design(Robot(steady_gardener(), Set.of([Chore.plants])))
+  offers_for(design, place).first_where(offer => offer.part == part)?.outcome
+}
+
+test "an offer names what else its swap would bring" {
+  expect outcome(:hat, :bow) == Outcome.fitted
+  expect outcome(:hat, :bowler) == Outcome.possible([])
+  expect outcome(:hat, :antenna) == Outcome.possible(["Tin battery"])
+  expect outcome(:hand_1, :magnet) == Outcome.possible(["Tin battery", "Girder arm"])
+  expect outcome(:wheel_2, :spoked_wheel) == Outcome.possible([])
+  expect outcome(:base, :saucer) is some(:refused(_))
+}
+
+test "a base that's chosen isn't its own extra" {
+  expect outcome(:base, :wagon) == Outcome.possible(["Tin battery"])
+}

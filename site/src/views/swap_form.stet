@@ -1,0 +1,73 @@
+// The page of the order form where one part is locked or swapped.
+import icons { Icon }
+import ../offers { Offer }
+import ../places { Place }
+import ../selection
+import ../wording
+import ../workshop
+import ./drawing { PartIcon }
+
+pub view SwapForm() {
+  live place = selection.place
+  live is_locked = workshop.design.is_locked(@place)
+  live lock_count = workshop.design.locks.size
+  live choices = offers.offers_for(workshop.design, @place)
+
+  <div class="swap-form">
+    <label>
+      <span class="prompt">"Click a part in either picture, or pick it here"</span>
+      <select
+        id="part-picker"
+        aria-label="Part to change"
+        value={@place}
+        on.change={selection.pick(value)}
+      >
+        for piece in workshop.pieces if piece.place == piece.place.lead() key piece.place {
+          <option value={piece.place.name}>"{piece.part.label} ({piece.place.label})"</option>
+        }
+      </select>
+    </label>
+    <p class="joint">{wording.joint(workshop.design.robot.build, @place)}</p>
+    <div class="locks">
+      <label>
+        <input
+          type="checkbox"
+          role="switch"
+          checked={@is_locked}
+          on.change={workshop.set_lock(@place, checked)}
+        />
+        "Lock this part"
+      </label>
+      <button class="ghost small" disabled={@lock_count == 0} on.click={workshop.unlock_all()}>
+        <Icon name={icons.lock_open}/>"Unlock all"
+      </button>
+    </div>
+    <div class="tiles offers" role="group" aria-label="Parts to swap in" key={@place}>
+      for offer in @choices { <OfferTile offer={offer} place={@place}/> }
+    </div>
+  </div>
+}
+
+// A swap that would be refused can still be pressed, to hear why.
+view OfferTile(offer: Offer, place: Place) {
+  <button
+    class="plain tile"
+    class.unavailable={offer.outcome is :refused(_)}
+    data-offer={offer.part.name}
+    aria-pressed={offer.outcome is :fitted}
+    on.click={workshop.swap(place, offer.part)}
+  >
+    <PartIcon part={offer.part} paint={workshop.paint}/>
+    <span>
+      {offer.part.label}
+      <small>{wording.selling_point(offer.part)}</small>
+      match offer.outcome {
+        :fitted => <small class="outcome">"On your robot"</small>
+        :possible(extras) => for extra in extras {
+          <small class="outcome extra">"+ {extra}"</small>
+        }
+        :refused(refusal) => <small class="outcome reason">{wording.in_brief(refusal)}</small>
+      }
+    </span>
+  </button>
+}

@@ -1,0 +1,114 @@
+import test_tabs { BrowserTab, css, open_tab }
+import ../page_helpers { drawn, listed }
+import ../parts { Part }
+
+with test_tabs
+
+fn swap_in(tab: BrowserTab, part: Part) { tab.click(css("[data-offer={part.name}]")) }
+
+fn outcome(tab: BrowserTab, part: Part) -> List<Text> {
+  tab.texts(css("[data-offer={part.name}] .outcome"))
+}
+
+fn news(tab: BrowserTab) -> Text { tab.texts(css(".news")).join("") }
+
+test "clicking a part in either picture offers the others of its kind" {
+  tab = open_tab("/")
+  tab.click(css(".portrait [data-place=hand_1]"))
+  expect tab.value("Part to change") == "hand_1"
+  expect tab.texts(css(".joint")) == ["Its square peg plugs into the Piston arm."]
+  expect outcome(tab, :watering_can) == ["On your robot"]
+
+  tab.click(css(".exploded [data-place=wheel_3]"))
+  expect tab.value("Part to change") == "wheel_1"
+  expect tab.count(css(".offers button")) == 6 and tab.count(css(".portrait .selected")) == 3
+}
+
+test "a swap that exceeds the power supply adds a battery, as its tile says it will" {
+  tab = open_tab("/")
+  tab.click("Change head")
+  expect outcome(tab, :television)[0] == "+ Tin battery" and outcome(tab, :dome_head).is_empty()
+  swap_in(tab, :television)
+  expect news(tab)
+    .starts_with("Swapped the Lunchbox head for the Television head. Added: Tin battery.")
+  expect drawn(tab, ".portrait").count(part => part == :tin_cell) == 3
+  expect drawn(tab, ".portrait") == listed(tab) and drawn(tab, ".exploded") == listed(tab)
+}
+
+test "a swap that can't be powered is refused with its reason, and changes nothing" {
+  tab = open_tab("/")
+  tab.click("Change base")
+  tab.click("Lock this part")
+  for bay in ["bay_1", "bay_3", "bay_2"] {
+    tab.type("Part to change", bay)
+    swap_in(tab, :potato)
+  }
+
+  before = listed(tab)
+  tab.click("Change bay 4")
+  expect outcome(tab, :potato) == ["Not enough power"]
+  swap_in(tab, :potato)
+  expect news(tab)
+    == "The Potato cell can't go on. It would need 65 watts, but with every bay full the locked Tea-tray base has only 60."
+  expect listed(tab) == before
+}
+
+test "a locked part stays through regrowing, until it's unlocked" {
+  tab = open_tab("/")
+  tab.click("Change head")
+  tab.click("Lock this part")
+  expect tab.count(css(".padlock")) == 1 and tab.is_visible("Change head (locked)")
+  for _ in 0..4 {
+    tab.click("Regrow")
+    expect tab.texts(css(".portrait h2")) == ["Benny"]
+  }
+
+  swap_in(tab, :radio)
+  expect news(tab) == "The Radio head can't go on. The Lunchbox head is locked. Unlock it first."
+  tab.click("Unlock all")
+  expect not tab.is_checked("Lock this part") and tab.count(css(".padlock")) == 0
+  swap_in(tab, :radio)
+  expect tab.texts(css(".portrait h2")) == ["Marconi"]
+}
+
+test "an arm that wouldn't fit a locked tool is refused" {
+  tab = open_tab("/")
+  tab.click("Change left hand")
+  tab.click("Lock this part")
+  tab.click("Change left arm")
+  swap_in(tab, :twig_arm)
+  expect news(tab)
+    == "The Twig arm can't go on. The Twig arm has no socket for the Watering can, and the Watering can is locked."
+}
+
+test "a chore that the locks leave no room for stays unticked" {
+  tab = open_tab("/")
+  tab.click("Change wheels")
+  tab.click("Lock this part")
+  tab.click("Chores")
+  tab.click("Climb the stairs")
+  expect not tab.is_checked("Climb the stairs")
+  expect news(tab).starts_with("“Climb the stairs” can't be added. There'd be no room")
+}
+
+test "with everything locked, regrowing says that nothing can change" {
+  tab = open_tab("/")
+  tab.click("Parts")
+  for place in "base wheel_1 bay_1 bay_2 waist body arm_1 arm_2 hand_1 hand_2 head hat".words() {
+    tab.type("Part to change", place)
+    tab.click("Lock this part")
+  }
+
+  tab.click("Regrow")
+  expect news(tab) == "It grew back just the same. Unlock some parts to see something new."
+}
+
+test "when the picked part comes off, the form moves to the body" {
+  tab = open_tab("/")
+  tab.click("Change bay 2")
+  tab.click("Chores")
+  tab.click("Reach high shelves")
+  tab.click("Water the plants")
+  tab.click("Parts")
+  expect not tab.is_visible("Change bay 2") and tab.value("Part to change") == "body"
+}
