@@ -76,7 +76,7 @@ h2, h3 { font-family: var(--font-heading); font-weight: 700 }
 /* Tiles, for the chores and for the parts to swap in */
 
 .tiles { display: grid; grid-template-columns: 1fr 1fr; gap: 0.5rem; margin: 0; padding: 0; border: 0 }
-.tiles legend { margin-bottom: 0.6rem; font: 700 1.05rem var(--font-heading) }
+.tiles legend, .heading { margin-bottom: 0.6rem; font: 700 1.05rem var(--font-heading) }
 
 .tile {
   position: relative;
@@ -120,6 +120,12 @@ h2, h3 { font-family: var(--font-heading); font-weight: 700 }
 .tile .outcome { font-weight: 700 }
 .tile .extra { color: var(--blue) }
 .tile .reason { color: #a52a19 }
+
+.finish-form { display: grid; gap: 1rem }
+.finish-form .heading { margin: 0 }
+.finish-form input:not([type]) { width: 100%; border: var(--edge); background: var(--sheet); font-size: 1.1rem }
+.paints .part-icon { margin-left: 0.6rem }
+.paints .tile:last-child { grid-column: span 2 }
 
 /* The pictures */
 

@@ -28,6 +28,30 @@ view Page() {
 view Bench() {
   <div class="bench" class.refused={workshop.news.is_refusal}>
     <p class="news" role="status">{workshop.news.text}</p>
-    <button class="primary" on.click={workshop.regrow()}><Icon name={icons.dices}/>"Regrow"</button>
+    <button
+      class="ghost icon"
+      aria-label="Undo"
+      title="Undo"
+      disabled={not workshop.can_undo}
+      on.click={workshop.undo()}
+    >
+      <Icon name={icons.undo_2}/>
+    </button>
+    <button
+      class="ghost icon"
+      aria-label="Redo"
+      title="Redo"
+      disabled={not workshop.can_redo}
+      on.click={workshop.redo()}
+    >
+      <Icon name={icons.redo_2}/>
+    </button>
+    <button
+      class="primary"
+      title="Pick new parts for everything that isn't locked"
+      on.click={workshop.regrow()}
+    >
+      <Icon name={icons.dices}/>"Regrow"
+    </button>
   </div>
 }

@@ -46,3 +46,47 @@ test "regrowing gives another robot for the same chores" {
   expect drawn(tab, ".portrait") != before
   expect tab.texts(css(".blurb")) == ["It waters the plants and reaches high shelves."]
 }
+
+test "a name and a paint job stay when the robot is regrown" {
+  tab = open_tab("/")
+  tab.click("Paint")
+  tab.type("Its name", " Sir <Clanks> ")
+  tab.click("Tomato")
+  tab.click("Regrow")
+  expect tab.texts(css(".portrait h2")) == ["Sir <Clanks>"]
+  expect tab.count(css(".portrait path[fill='#f0705a']")) > 0
+  expect tab.count(css(".portrait path[fill='#6fcbb8']")) == 0
+}
+
+test "a blank name gives the robot its own again" {
+  tab = open_tab("/")
+  tab.click("Paint")
+  tab.type("Its name", "Ada")
+  tab.type("Its name", "   ")
+  expect tab.texts(css(".portrait h2")) == ["Benny"]
+}
+
+test "a robot to color in has only black lines and white paper" {
+  tab = open_tab("/")
+  tab.click("Paint")
+  colored = css(".portrait path:not([fill='none'], [fill='#ffffff'], [fill='#33272a'])")
+  expect tab.count(colored) > 0
+  tab.click("Color it in")
+  expect tab.count(colored) == 0
+}
+
+test "undo and redo go through the changes, and a refusal isn't one" {
+  tab = open_tab("/")
+  first = drawn(tab, ".portrait")
+  expect tab.is_disabled("Undo") and tab.is_disabled("Redo")
+  tab.click("Play music")
+  musical = drawn(tab, ".portrait")
+  tab.click("Change base")
+  tab.click(css("[data-offer=saucer]"))
+  expect tab.count(css(".refused")) == 1
+
+  tab.click("Undo")
+  expect drawn(tab, ".portrait") == first and tab.is_disabled("Undo")
+  tab.click("Redo")
+  expect drawn(tab, ".portrait") == musical and tab.is_disabled("Redo")
+}

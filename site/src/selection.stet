@@ -5,6 +5,7 @@ import ./workshop
 pub table Panel | label: Str {
   chores        | "Chores"
   parts         | "Parts"
+  finish        | "Paint"
 }
 
 pub var panel = Panel.chores

@@ -1,4 +1,5 @@
 // What the catalog says about a robot, and what the workshop says when it can't make one.
+import unicode
 import ./chores { Chore }
 import ./design { Design, Refusal }
 import ./layout { Build }
@@ -6,6 +7,9 @@ import ./parts { Part }
 import ./places { Place }
 import ./robot { Robot, host_of }
 import ./support { Unsupported }
+
+// A longer name wouldn't fit under the portrait.
+pub const longest_name = 24
 
 // Joins items as in "a, b and c".
 pub fn listed(items: [Text]) -> Text {
@@ -30,6 +34,12 @@ pub fn pet_name(robot: Robot) -> Str {
     :radio => "Marconi"
     else => "Benny"
   }
+}
+
+// What the robot is called, given what its owner has typed.
+pub fn name(robot: Robot, given: Str) -> Text {
+  trimmed = unicode.trim(given)
+  if trimmed.is_empty() { pet_name(robot) } else { trimmed }
 }
 
 pub fn model_name(robot: Robot) -> Text {

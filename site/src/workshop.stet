@@ -1,4 +1,5 @@
 // The robot that's on the page, and the things that a customer can do to it.
+import extra/undo { History }
 import ./art/paint { Paint }
 import ./changes
 import ./chores { Chore }
@@ -14,11 +15,16 @@ pub data News { text: Text, is_refusal: Bool = false }
 
 pub var design = showroom.first_design()
 pub var paint = Paint.mint
+pub var given_name = ""
 pub var news = News { text: "Tick some chores, and watch your robot grow the parts to do them." }
+
+var history = History<Design>.new()
 
 pub live pieces = layout.lay_out(@design.robot.build)
 pub live lines = parts_list.list_parts(@pieces)
-pub live name = wording.pet_name(@design.robot)
+pub live name = wording.name(@design.robot, @given_name)
+pub live can_undo = @history.can_undo()
+pub live can_redo = @history.can_redo()
 
 pub fn set_chore(chore: Chore, is_wanted: Bool) {
   next = if is_wanted {
@@ -71,7 +77,20 @@ pub fn set_lock(place: Place, is_locked: Bool) {
 
 pub fn unlock_all() { accept(Design(@design.robot), "Every part is unlocked.") }
 
+pub fn set_paint(next: Paint) { @paint = next }
+
+pub fn set_name(next: Str) { @given_name = next }
+
+pub fn undo() {
+  if @history.undo(edit @design) { @news = News { text: "That change has been undone." } }
+}
+
+pub fn redo() {
+  if @history.redo(edit @design) { @news = News { text: "That change has been made again." } }
+}
+
 fn accept(take next: Design, text: Str) {
+  @history.record(@design)
   @news = News { text }
   @design = next
 }

@@ -1,6 +1,8 @@
+// The order form, which has a page each for the chores, the parts and the paint.
 import widgets/tabs
 import ../selection { Panel }
 import ./chore_form { ChoreForm }
+import ./finish_form { FinishForm }
 import ./swap_form { SwapForm }
 
 pub view OrderForm() {
@@ -18,6 +20,7 @@ pub view OrderForm() {
       match selection.panel {
         :chores => <ChoreForm/>
         :parts => <SwapForm/>
+        :finish => <FinishForm/>
       }
     </tabs.Panel>
   </section>
