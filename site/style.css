@@ -39,6 +39,8 @@ h2, h3 { font-family: var(--font-heading); font-weight: 700 }
 .masthead h1 { color: var(--red); font-size: clamp(1.25rem, 3.4vw, 2.1rem); font-weight: 800; line-height: 1.1 }
 .masthead h1 small { color: var(--ink); font-size: 0.72em; font-style: italic; font-weight: 400 }
 
+.keepsakes { display: flex; gap: 0.25rem }
+
 /* The spread */
 
 .spread {

@@ -1,16 +1,22 @@
 // The Household Robot Catalog: tick chores and swap parts to grow a little robot.
 import icons { Icon }
+import site
+import widgets/toasts
 import ./views/exploded { ExplodedView }
 import ./views/inspection { Inspection }
+import ./views/keepsakes { Keepsakes }
 import ./views/order_form { OrderForm }
 import ./views/parts_table { PartsTable }
 import ./views/portrait { Portrait }
 import ./workshop
 
+const config = site.Config { base: "./" }
+
 view Page() {
   <div class="catalog light">
     <header class="masthead">
       <h1><small>"The"</small> " Household Robot " <small>"Catalog"</small></h1>
+      <Keepsakes/>
     </header>
     <main class="spread">
       <Bench/>
@@ -21,6 +27,7 @@ view Page() {
       <ExplodedView/>
       <div class="paperwork"><Inspection/><PartsTable/></div>
     </main>
+    <toasts.ToastList/>
   </div>
 }
 

@@ -36,6 +36,16 @@ pub fn pet_name(robot: Robot) -> Str {
   }
 }
 
+pub fn shortened(name: Str) -> Text {
+  var kept = ""
+  for letter in name.chars {
+    if kept.char_count() == longest_name { break }
+    kept.push_char(letter)
+  }
+
+  kept
+}
+
 // What the robot is called, given what its owner has typed.
 pub fn name(robot: Robot, given: Str) -> Text {
   trimmed = unicode.trim(given)

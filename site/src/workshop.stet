@@ -1,10 +1,12 @@
 // The robot that's on the page, and the things that a customer can do to it.
+import router
 import extra/undo { History }
 import ./art/paint { Paint }
 import ./changes
 import ./chores { Chore }
 import ./design { Design, Refusal }
 import ./layout
+import ./link { Order }
 import ./parts { Part }
 import ./parts_list
 import ./places { Place }
@@ -13,10 +15,10 @@ import ./wording
 
 pub data News { text: Text, is_refusal: Bool = false }
 
-pub var design = showroom.first_design()
-pub var paint = Paint.mint
-pub var given_name = ""
-pub var news = News { text: "Tick some chores, and watch your robot grow the parts to do them." }
+pub var design = linked_order()?.design else showroom.first_design()
+pub var paint = linked_order()?.paint else Paint.mint
+pub var given_name = wording.shortened(router.query("name") else "")
+pub var news = greeting()
 
 var history = History<Design>.new()
 
@@ -25,6 +27,34 @@ pub live lines = parts_list.list_parts(@pieces)
 pub live name = wording.name(@design.robot, @given_name)
 pub live can_undo = @history.can_undo()
 pub live can_redo = @history.can_redo()
+
+// The address holds the whole robot, so that it can be reloaded, bookmarked or sent to a friend.
+pub live address = address_of(link.write(Order { design: @design, paint: @paint }), @given_name)
+
+fn address_of(robot: Str, name: Str) -> Href {
+  if name.is_empty() { "?robot={robot}" } else { "?name={name}&robot={robot}" }
+}
+
+fn linked_order() -> Order? { try link.read(try router.query("robot")) }
+
+fn greeting() -> News {
+  if router.query("robot") is not none and linked_order() is none {
+    News {
+      text: "That link doesn't hold a robot that works, so here's ours instead.",
+      is_refusal: true,
+    }
+  } else {
+    News {
+      text: "Tick some chores and watch your robot grow. Click any part to swap it or lock it.",
+    }
+  }
+}
+
+task follow_in_address {
+  restart on @address
+
+  router.replace(@address)
+}
 
 pub fn set_chore(chore: Chore, is_wanted: Bool) {
   next = if is_wanted {

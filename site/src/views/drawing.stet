@@ -30,13 +30,14 @@ pub view Stage(framing: Framing, children: view()) {
   </g>
 }
 
-// A piece at its own `at`, which can be clicked to pick it. A new part in the same place is drawn
-// afresh, so that it pops in.
+// A piece at its own `at`, which can be clicked to pick it. The keyboard's way to do that is the
+// parts list. A new part in the same place is drawn afresh, so that it pops in.
 pub view PieceArt(piece: Piece, paint: Paint) {
   live box = piece.outline()
 
   <g
     class="piece glides"
+    role="presentation"
     class.selected={selection.is_selected(piece.place)}
     data-part={piece.part.name}
     data-place={piece.place.name}

@@ -92,6 +92,7 @@ view Balloon(callout: Callout) {
   if callout.number >= @steps_done {
     <g
       class="balloon glides"
+      role="presentation"
       on.click={selection.pick(callout.piece.place)}
       class.current={callout.number == @steps_done}
       style.transform="translate({@at.x}px, {@at.y}px)"
