@@ -3,6 +3,8 @@ import browser
 import icons { Icon }
 import router
 import widgets/toasts
+import ../sheet
+import ../workshop
 
 action copy_link() {
   skip if running
@@ -14,10 +16,18 @@ action copy_link() {
   }
 }
 
+fn download() {
+  page = sheet.catalog_page(workshop.design.robot, workshop.name, workshop.paint)
+  Files.download(Files.from_bytes("{workshop.name}.svg", "image/svg+xml", page))
+}
+
 pub view Keepsakes() {
   <div class="keepsakes">
     <button class="ghost" on.click={copy_link()}>
       <Icon name={icons.link}/><span>"Copy link"</span>
+    </button>
+    <button class="ghost" on.click={download()}>
+      <Icon name={icons.download}/><span>"Save as SVG"</span>
     </button>
   </div>
 }

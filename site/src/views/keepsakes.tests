@@ -32,3 +32,13 @@ test "a broken link says so, and shows a robot that works" {
   expect drawn(tab, ".portrait").size == 14
   expect tab.texts(css(".portrait h2")) == ["é".repeat(24)]
 }
+
+test "the saved file is the robot that's on the page" {
+  tab = open_tab("/")
+  tab.click("Change head")
+  tab.click(css("[data-offer=cat_head]"))
+  tab.click("Save as SVG")
+  [file] = tab.downloads()[..] else panic("there should be one download")
+  expect file.name == "Mittens.svg"
+  expect file.text().contains(">1 × Kitten head<") and file.text().contains("· 91 buttons<")
+}
