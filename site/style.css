@@ -55,7 +55,7 @@ h2, h3 { font-family: var(--font-heading); font-weight: 700 }
 
 .spread > *, .counter > * { min-width: 0 }
 .counter { display: contents }
-.order { grid-area: order; position: sticky; top: 0.75rem; align-self: start }
+.order { grid-area: order; position: sticky; top: 0.75rem; align-self: start; max-height: calc(100dvh - 1.5rem); overflow-y: auto; scrollbar-width: thin }
 
 .bench {
   grid-area: bench;
@@ -172,6 +172,8 @@ h2, h3 { font-family: var(--font-heading); font-weight: 700 }
     #f3f9fb;
 }
 
+.exploded .picture :has(> button) { inset: 0.5rem 0.5rem auto auto }
+
 .steps { display: flex; flex-wrap: wrap; gap: 0.4rem 0.8rem; align-items: center }
 .steps h2 { flex: 1 }
 .steps input { flex: 1 0 100%; margin: 0 }
@@ -242,6 +244,70 @@ h2, h3 { font-family: var(--font-heading); font-weight: 700 }
   font-size: 0.8rem;
   font-weight: 700;
 }
+
+/* Narrow screens */
+
+@media screen and (max-width: 68rem) {
+  .spread {
+    grid-template: "bench bench" "order portrait" "order exploded" "list list" / 21rem 1fr;
+  }
+
+  .order { top: 4.75rem; max-height: calc(100dvh - 5.5rem) }
+}
+
+/* On a phone, the portrait stays at the top while the form scrolls under it. */
+@media screen and (max-width: 44rem) {
+  .catalog { padding: 0 0.75rem 8rem }
+  .masthead { flex-wrap: nowrap; gap: 0.25rem }
+  .masthead h1 { font-size: 1.15rem }
+  .keepsakes { gap: 0 }
+  .keepsakes button { padding-inline: 0.6rem }
+  .keepsakes span { position: absolute; width: 1px; height: 1px; overflow: hidden; clip-path: inset(50%) }
+
+  .spread { display: flex; flex-direction: column }
+  .counter { display: block }
+  .bench { position: fixed; inset: auto 0.5rem 0.5rem; z-index: 3; gap: 0; padding-left: 0.7rem; font-size: 0.8rem }
+  .bench .icon { width: 2.1rem; min-width: 0; padding: 0 }
+  .bench .primary { padding-inline: 0.6rem }
+  .bench .primary svg { display: none }
+  .portrait { display: contents }
+
+  .portrait .picture {
+    position: sticky;
+    z-index: 2;
+    top: 0;
+    overflow: hidden;
+    border: var(--edge);
+    border-radius: 14px;
+    background: var(--sheet);
+  }
+
+  .portrait .art { max-height: 36dvh }
+  .price { scale: 0.8; right: 0; bottom: 0 }
+  .order { position: static; max-height: none; overflow: visible }
+  .offers { max-height: none }
+  #part-picker { scroll-margin: calc(36dvh + 5.5rem) 0 35dvh }
+  .tile { font-size: 0.82rem }
+  .parts-list :is(th, td) { min-width: 0; padding-inline: 0.3rem; white-space: normal }
+  .parts-list :is(th, td):first-child { width: auto }
+  .parts-list :is(th, td):nth-child(n + 5), .named-part :is(small, .part-icon), .blurb { display: none }
+}
+
+/* On paper there are just the two pictures and the list. */
+@media print {
+  body { background: none }
+  .catalog { padding: 0; print-color-adjust: exact }
+  .spread { grid-template: "portrait exploded" "list list" / 1fr 1fr }
+  .keepsakes, .bench, .order, .steps :is(button, input), .padlock, .inspection, .picture button { display: none }
+  .parts-list :is(th, td):nth-child(3) { display: none }
+  .parts-list tr:has([aria-pressed="true"]) { background: none }
+  .plate { display: block; background: none; box-shadow: none }
+  .piece.selected { filter: none }
+  .named-part .part-icon { height: 1.9rem }
+  .named-part small { display: none }
+}
+
+/* Movement */
 
 @media (prefers-reduced-motion: no-preference) {
   .glides { transition: transform 0.45s cubic-bezier(0.3, 1.2, 0.5, 1) }

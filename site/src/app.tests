@@ -1,6 +1,6 @@
 import test_tabs { css, open_tab }
 import ./chores { Chore }
-import ./page_helpers { drawn }
+import ./page_helpers { drawn, listed }
 
 with test_tabs
 
@@ -89,4 +89,24 @@ test "undo and redo go through the changes, and a refusal isn't one" {
   expect drawn(tab, ".portrait") == first and tab.is_disabled("Undo")
   tab.click("Redo")
   expect drawn(tab, ".portrait") == musical and tab.is_disabled("Redo")
+}
+
+test "the largest robot's page fits a phone" {
+  set_time_limit(120s)
+  tab = open_tab("/")
+  for chore in Chore.all[2..] { tab.click(chore.label) }
+  tab.resize(390, 800)
+  expect not tab.overflows_horizontally(css("html"))
+  quantity = tab.bounding_box(css("tr:has([aria-label='Change hat']) .quantity"))
+  expect quantity.x + quantity.width < 375.0
+  tab.click(css(".exploded [data-place=body]"))
+  expect not tab.overflows_horizontally(css("html"))
+  expect 290.0 < tab.bounding_box("Part to change").y < 600.0
+}
+
+test "no run of clicks makes the page panic" {
+  set_time_limit(120s)
+  tab = open_tab("/")
+  tab.run_random_steps(120)
+  expect drawn(tab, ".portrait") == listed(tab)
 }

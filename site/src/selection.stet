@@ -21,4 +21,7 @@ pub fn open(next: Panel) { @panel = next }
 pub fn pick(next: Place) {
   @picked = next.lead()
   @panel = :parts
+
+  // On a phone, the form may be a long way from the part that was picked.
+  Window.scroll_into_view("part-picker")
 }

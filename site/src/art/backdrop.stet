@@ -2,6 +2,9 @@
 import ../staging { floor, stage_size }
 import ./shapes { Drawing, Shape, blob, line, oval, rect, ring }
 
+// The scenery goes on past the sides of the picture, which a phone shows in a wider frame.
+const overhang = 600
+
 fn sparkle(x: Int, y: Int, size: Int) -> Shape {
   (far, near) = (size, -size)
   blob(
@@ -12,12 +15,13 @@ fn sparkle(x: Int, y: Int, size: Int) -> Shape {
 
 pub fn backdrop() -> Drawing {
   horizon = floor - 34
-  [rect(0, 0, stage_size, stage_size, 0, :sky).flat()]
-    + ring([blob("M0 0L-44-460H44Z", :ray).flat()], stage_size / 2, 290, 16)
+  width = stage_size + 2 * overhang
+  [rect(-overhang, 0, width, stage_size, 0, :sky).flat()]
+    + ring([blob("M0 0L-96-1000H96Z", :ray).flat()], stage_size / 2, 290, 16)
     + [sparkle(62, 168, 16), sparkle(104, 70, 10), sparkle(538, 400, 14), sparkle(70, 420, 10)]
     + [
-      rect(0, horizon, stage_size, stage_size - horizon, 0, :cream).flat(),
-      line("M0 {horizon}H{stage_size}"),
+      rect(-overhang, horizon, width, stage_size - horizon, 0, :cream).flat(),
+      line("M{-overhang} {horizon}h{width}"),
     ]
     + [oval(stage_size / 2, floor, 190, 15, :sky).flat()]
 }

@@ -29,13 +29,13 @@ pub table Ink | color: Literal {
 // `sky` and `ray` are the backdrop of the portrait.
 pub table Paint | label: Str | coat: Literal | shade: Literal | trim: Literal | sky: Literal
     | ray: Literal {
-  mint      | "Mint"        | "#6fcbb8" | "#45a896" | "#f47f5f" | "#ffe29a" | "#ffecb9"
-  tomato    | "Tomato"      | "#f0705a" | "#cf4f3e" | "#ffd97a" | "#bfe6df" | "#d5f0ea"
-  custard   | "Custard"     | "#ffd45e" | "#eaae36" | "#4fa9d6" | "#c9e4f7" | "#dfeffb"
-  bluebell  | "Bluebell"    | "#7dbcf0" | "#5597d6" | "#ffc94d" | "#ffd9c2" | "#ffe8d9"
-  bubblegum | "Bubblegum"   | "#f9a8c4" | "#e580a5" | "#6fcbb8" | "#e0f2c4" | "#edf8db"
-  plum      | "Plum"        | "#ab90dd" | "#8a6cc4" | "#b9e06b" | "#ffe3a8" | "#ffeec9"
-  blank     | "Color it in" | "#ffffff" | "#ffffff" | "#ffffff" | "#ffffff" | "#ffffff"
+  mint     | "Mint"        | "#6fcbb8" | "#45a896" | "#f47f5f" | "#ffe29a" | "#ffecb9"
+  tomato   | "Tomato"      | "#f0705a" | "#cf4f3e" | "#ffd97a" | "#bfe6df" | "#d5f0ea"
+  custard  | "Custard"     | "#ffd45e" | "#eaae36" | "#4fa9d6" | "#c9e4f7" | "#dfeffb"
+  bluebell | "Bluebell"    | "#7dbcf0" | "#5597d6" | "#ffc94d" | "#ffd9c2" | "#ffe8d9"
+  candy    | "Candy"       | "#f9a8c4" | "#e580a5" | "#6fcbb8" | "#e0f2c4" | "#edf8db"
+  plum     | "Plum"        | "#ab90dd" | "#8a6cc4" | "#b9e06b" | "#ffe3a8" | "#ffeec9"
+  blank    | "Color it in" | "#ffffff" | "#ffffff" | "#ffffff" | "#ffffff" | "#ffffff"
 }
 
 pub fn Paint.color(self, ink: Ink) -> Literal {

@@ -29,5 +29,8 @@ pub view Keepsakes() {
     <button class="ghost" on.click={download()}>
       <Icon name={icons.download}/><span>"Save as SVG"</span>
     </button>
+    <button class="ghost" on.click={Window.print()}>
+      <Icon name={icons.printer}/><span>"Print"</span>
+    </button>
   </div>
 }

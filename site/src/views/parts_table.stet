@@ -33,8 +33,8 @@ pub view PartsTable() {
     data_table.column("name", "Part"),
     data_table.column("places", "Swap or lock", cell_class: "wrap", has_data: false),
     data_table.column("quantity", "Qty"),
-    data_table.column("grams", "Weight", cell_class: "wide-only"),
-    data_table.column("power", "Watts", cell_class: "wide-only"),
+    data_table.column("grams", "Weight"),
+    data_table.column("power", "Watts"),
     data_table.column("price", "Buttons"),
   ]
 
