@@ -2,6 +2,7 @@
 import ./layout { Build }
 import ./parts { Part }
 import ./places { Place }
+import ./robot { Robot, is_done }
 import ./wording { listed }
 
 // The parts that `after` has more of than `before`. The base is left out, and a set of wheels
@@ -29,10 +30,19 @@ pub fn describe(before: Build, after: Build) -> Text {
   if sentences.is_empty() { "It has the same parts as before." } else { sentences.join(" ") }
 }
 
-pub fn describe_swap(before: Build, after: Build, place: Place) -> Text {
-  (some(was), some(now)) = (before.get(place), after.get(place)) else return describe(before, after)
-  var sentences = sentences_for(bare_swap(before, place, now), after)
+pub fn describe_swap(before: Build, after: Robot, place: Place) -> Text {
+  (some(was), some(now)) =
+    (before.get(place), after.build.get(place)) else return describe(before, after.build)
+  bare = bare_swap(before, place, now)
+  var sentences = sentences_for(bare, after.build)
   sentences.insert(0, "Swapped the {was.label} for the {now.label}.")
+
+  // Without this, it would be a puzzle why a tool that was swapped out comes back on another hand.
+  rescued = was.chores().filter(chore => after.chores.has(chore) and not is_done(bare, chore))
+  if not rescued.is_empty() {
+    sentences.push("That way it still {wording.doings(rescued)}.")
+  }
+
   sentences.join(" ")
 }
 

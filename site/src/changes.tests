@@ -1,3 +1,5 @@
+import ./chores { Chore }
+import ./design { Design }
 import ./helpers { changed, gardener, steady_gardener }
 
 test "a change names what came and went, and counts parts that are alike" {
@@ -17,8 +19,17 @@ test "a base is said to grow or shrink, and its extra wheel isn't news" {
   expect describe(wider, wider) == "It has the same parts as before."
 }
 
+fn news_of_swap(place: Place, part: Part) -> Text {
+  design = Design(Robot(steady_gardener(), Set.of([Chore.plants])))
+  describe_swap(steady_gardener(), design.swapped(place, part).robot, place)
+}
+
 test "a swap's news has the battery that it added, though another one came out" {
-  after = changed(gardener(), [(:bay_1, :potato), (:bay_2, :tin_cell)])
-  expect describe_swap(gardener(), after, :bay_1)
+  expect news_of_swap(:bay_1, :potato)
     == "Swapped the Tin battery for the Potato cell. Added: Tin battery."
+}
+
+test "a swap's news says why a chore's tool has turned up somewhere else" {
+  expect news_of_swap(:hand_2, :magnet).ends_with(" That way it still waters the plants.")
+  expect news_of_swap(:hat, :bowler) == "Swapped the Best bow for the Daisy bowler."
 }

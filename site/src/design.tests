@@ -1,5 +1,6 @@
-import ./helpers { changed, steady_gardener }
+import ./helpers { changed, random_build, steady_gardener }
 import ./physics
+import ./places
 
 fn gardener(locks: [Place] = []) -> Design {
   var design = Design(Robot(steady_gardener(), Set.of([Chore.plants])))
@@ -77,6 +78,24 @@ test "with nothing locked, the chores can be ticked in any order" (seed: u32) {
 
   for chore in order { design = design.without_chore(chore, rng.below(1000)) }
   expect design.robot.build.get(:body)?.shoulders() == 2
+}
+
+test "a swap that upsets no chore or socket changes only the batteries and the base besides" (
+  seed: u32,
+  part: Part,
+) {
+  before = random_build(seed)
+  place = places.places_of(part.kind())[0]
+  was = before.get(place) else return
+  if part.wrist() != was.wrist() or part.shoulders() != was.shoulders() { return }
+
+  var others = copy before
+  others.retain((other, _) => other.lead() != place)
+  design = Design(Robot(before, Set.of(others.values().flat_map(other => other.chores()))))
+  after = (design.swapped(place, part) catch :unsupported(_) { return }).robot.build
+  for other, kept in others {
+    if other.kind is not :base | :battery and after.has(other) { expect after.get(other) == kept }
+  }
 }
 
 type Step = tick(Chore) | untick(Chore) | lock(Place) | swap(Place, u8) | regrow(u8)

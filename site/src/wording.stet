@@ -17,6 +17,8 @@ pub fn listed(items: [Text]) -> Text {
   "{items[..items.size - 1].join(", ")} and {items[items.size - 1]}"
 }
 
+pub fn doings(chores: [Chore]) -> Text { listed(chores.map(chore => "{chore.doing}")) }
+
 pub fn kilograms(grams: Int) -> Text { "{(F64(grams) / 1000.0).to_fixed(1)} kg" }
 
 pub fn price(build: Build) -> Int { build.values().sum(part => part.price) }
@@ -68,9 +70,8 @@ pub fn model_name(robot: Robot) -> Text {
 }
 
 pub fn blurb(robot: Robot) -> Text {
-  doings = chosen_chores(robot).map(chore => "{chore.doing}")
-  if doings.is_empty() { return "It has no chores yet, but it's very good company." }
-  "It {listed(doings)}."
+  if robot.chores.is_empty() { return "It has no chores yet, but it's very good company." }
+  "It {doings(chosen_chores(robot))}."
 }
 
 // Says why `design` couldn't be changed, and what to try.
@@ -123,8 +124,7 @@ pub fn in_brief(refusal: Refusal) -> Str {
 
 // What a part is good for, or failing that, what it costs to run.
 pub fn selling_point(part: Part) -> Text {
-  doings = part.chores().map(chore => "{chore.doing}")
-  if not doings.is_empty() { return listed(doings) }
+  if not part.chores().is_empty() { return doings(part.chores()) }
   match part.role {
     :base(_, bays, capacity) => "{bays} bays, carries {kilograms(capacity)}"
     :battery(supply) => "gives {supply} watts"

@@ -88,7 +88,7 @@ pub fn swap(place: Place, part: Part) {
     return refuse("The {part.label} can't go on.", refusal)
   }
 
-  accept(next, changes.describe_swap(@design.robot.build, next.robot.build, place))
+  accept(next, changes.describe_swap(@design.robot.build, next.robot, place))
 }
 
 pub fn set_lock(place: Place, is_locked: Bool) {

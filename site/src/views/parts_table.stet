@@ -74,13 +74,11 @@ pub view PartsTable() {
 }
 
 view PartName(part: Part) {
-  live doings = part.chores().map(chore => "{chore.doing}")
-
   <div class="named-part">
     <PartIcon part={part} paint={workshop.paint}/>
     <div>
       <strong class="part-name">{part.label}</strong>
-      if not @doings.is_empty() { <small>{wording.listed(@doings)}</small> }
+      if not part.chores().is_empty() { <small>{wording.doings(part.chores())}</small> }
     </div>
   </div>
 }
