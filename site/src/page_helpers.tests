@@ -20,3 +20,7 @@ pub fn listed(tab: BrowserTab) -> List<Part> {
 
   parts.sorted_by(part => Int(part))
 }
+
+pub fn is_styled(tab: BrowserTab, selector: Str, wanted: Str) -> Bool {
+  tab.attribute(css(selector), "style") is some(style) and style.contains(wanted)
+}

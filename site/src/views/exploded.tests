@@ -1,5 +1,5 @@
 import test_tabs { css, open_tab, wait }
-import ../page_helpers { drawn, listed }
+import ../page_helpers { drawn, is_styled, listed }
 
 with test_tabs
 
@@ -42,4 +42,15 @@ test "moving the slider or changing the robot stops the assembly" {
   tab.click("Play music")
   wait(5s)
   expect tab.value("Assembly step") == "0" and tab.is_visible("Put it together")
+}
+
+test "a left-hand tool is drawn at its wrist and mirrored, and two gaps out when exploded" {
+  tab = open_tab("/")
+  expect is_styled(tab, ".portrait [data-place=hand_1]", "translate(-152px, -236px)")
+  expect is_styled(tab, ".exploded [data-place=hand_1]", "translate(-244px, -328px)")
+  expect tab.attribute(css(".portrait [data-place=hand_1] > g"), "transform") == "scale(-1 1)"
+  expect tab.attribute(css(".portrait [data-place=hand_2] > g"), "transform") is none
+
+  tab.type("Assembly step", "8")
+  expect is_styled(tab, ".exploded [data-place=hand_1]", "translate(-152px, -236px)")
 }

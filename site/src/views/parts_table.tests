@@ -1,6 +1,6 @@
 import test_tabs { css, open_tab }
 import ../chores { Chore }
-import ../page_helpers { drawn, listed }
+import ../page_helpers { drawn, is_styled, listed }
 
 with test_tabs
 
@@ -28,4 +28,18 @@ test "the list counts what's drawn as the robot grows to its largest" {
     tab.click(chore.label)
     expect listed(tab) == drawn(tab, ".portrait")
   }
+}
+
+test "each needle shows the share of its limit that's used" {
+  tab = open_tab("/")
+  expect is_styled(tab, ".gauge:nth-child(1) .needle", "rotate(146.25deg)")
+  expect is_styled(tab, ".gauge:nth-child(2) .needle", "rotate(100.0")
+  expect is_styled(tab, ".gauge:nth-child(3) .needle", "rotate(170.1")
+}
+
+test "sorting the list keeps each part's number and quantity" {
+  tab = open_tab("/")
+  tab.click("Qty")
+  expect listed(tab) == drawn(tab, ".exploded")
+  expect tab.texts(css(".item-number"))[9..] == ["3", "2"]
 }
