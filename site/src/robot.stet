@@ -128,6 +128,14 @@ pub proof fn every_plug_is_in_a_matching_socket(robot: Robot, place: Place, part
   }
 }
 
+// The second rule again, without the helpers that the check uses.
+pub proof fn only_a_bay_is_left_empty(robot: Robot, place: Place, under: Place, host: Part) {
+  require place.host() == under
+    and robot.build.get(under) == host
+    and host.socket(place) is not none
+  claim robot.build.has(place) or place.kind == :battery
+}
+
 // No rule names these parts, but a child who got a robot without them would be let down.
 pub proof fn has_wheels_a_head_and_two_hands(robot: Robot) {
   claim robot.build.has(:wheel_1) and robot.build.has(:wheel_2)

@@ -27,6 +27,7 @@ pub fn support(plan: Build, chores: Set<Chore>, fixed: Build, bases: [Part]) -> 
 
 fn stand_on(base: Part, take plan: Build, fixed: Build) -> Build {
   claim keeps(result, fixed)
+  claim physics.is_powered(result) or every bay: Place { not is_free_bay(result, bay) }
 
   plan[Place.base] = base
   plan.retain((place, _) => place.kind != :battery or place.number <= base.bays())
