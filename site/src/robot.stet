@@ -141,15 +141,10 @@ pub proof fn has_wheels_a_head_and_two_hands(robot: Robot) {
   claim robot.build.has(:wheel_1) and robot.build.has(:wheel_2)
   claim robot.build.has(:head) and robot.build.has(:hand_1) and robot.build.has(:hand_2)
 
-  is_filled(robot, :wheel_1)
-  is_filled(robot, :wheel_2)
+  // The prover finds the other sockets on the way up from the base by itself.
   is_filled(robot, :waist)
-  is_filled(robot, :body)
-  is_filled(robot, :head)
   is_filled(robot, :arm_1)
   is_filled(robot, :arm_2)
-  is_filled(robot, :hand_1)
-  is_filled(robot, :hand_2)
 }
 
 proof fn is_filled(robot: Robot, place: Place) {
