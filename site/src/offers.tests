@@ -19,3 +19,8 @@ test "an offer names what else its swap would bring" {
 test "a base that's chosen isn't its own extra" {
   expect outcome(:base, :wagon) == Outcome.possible(["Tin battery"])
 }
+
+test "an offer says when the base would have to grow" {
+  expect outcome(:waist, :mast) == Outcome.possible(["Tin battery"])
+  expect outcome(:body, :boiler) is some(:possible(extras)) and extras.last() == "bigger base"
+}

@@ -1,0 +1,39 @@
+import ./helpers { steady_gardener }
+import ./planner { Clash }
+import ./robot { Fault }
+
+fn locking(locks: [Place]) -> Design {
+  var design = Design(Robot(steady_gardener(), Set()))
+  for place in locks { design.set_lock(place, true) }
+  design
+}
+
+fn on_a_wagon(fault: Fault) -> Refusal { :unsupported(Unsupported { base: :wagon, fault }) }
+
+test "a clash names whichever part is locked" {
+  clash = Refusal.clash(Clash { host: :girder_arm, guest: :mister, place: :hand_2 })
+  expect explain(clash, locking([:arm_2])).ends_with(", and the Girder arm is locked.")
+  expect explain(clash, locking([:hand_2])).ends_with(", and the Plant mister is locked.")
+}
+
+test "each way of falling over has its own reason" {
+  (heavy, tippy) = (on_a_wagon(:overloaded(38_200, 37_000)), on_a_wagon(:unsteady))
+  expect explain(heavy, locking([]))
+    == "It would put 38.2 kg on the Wagon base, which carries only 37.0 kg."
+  expect explain(tippy, locking([:base])) == "It would tip over on the locked Wagon base."
+  expect in_brief(heavy) == "Too heavy" and in_brief(tippy) == "Would tip over"
+}
+
+test "unlocking is only suggested if something is locked" {
+  expect explain(:no_room, locking([])).ends_with("chores. Untick a chore.")
+  expect explain(:no_room, locking([:hat])).ends_with("chores. Unlock a part, or untick a chore.")
+}
+
+test "a part's selling point has its own figures" {
+  expect selling_point(:wagon) == "6 bays, carries 37.0 kg"
+  expect selling_point(:lightning_jar) == "gives 70 watts"
+  expect selling_point(:barrel) == "takes 4 arms"
+  expect selling_point(:piston_arm) == "takes a square peg"
+  expect selling_point(:antenna) == "uses 1 watt"
+  expect selling_point(:vacuum) == "sweeps the floor and does the dusting"
+}
