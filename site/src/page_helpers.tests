@@ -1,4 +1,5 @@
 import test_tabs { BrowserTab, css }
+import ./chores { Chore }
 import ./parts { Part }
 
 // The parts that are in a picture, in the catalog's order, and once for each time that they're
@@ -24,3 +25,12 @@ pub fn listed(tab: BrowserTab) -> List<Part> {
 pub fn is_styled(tab: BrowserTab, selector: Str, wanted: Str) -> Bool {
   tab.attribute(css(selector), "style") is some(style) and style.contains(wanted)
 }
+
+pub fn tick_every_chore(tab: BrowserTab) {
+  for chore in Chore.all {
+    if not tab.is_checked(chore.label) { tab.click(chore.label) }
+  }
+}
+
+// The wheel is turned over the message bar, which is always in the window.
+pub fn scroll_page(tab: BrowserTab, pixels: F64) { tab.scroll_by("Regrow", 0.0, pixels) }
