@@ -2,6 +2,11 @@ import test_tabs { BrowserTab, css }
 import ./chores { Chore }
 import ./parts { Part }
 
+// The narrowest and lowest windows that the page is made for, some larger ones, and a width on each
+// side of every change of layout. README.md lists them.
+pub const widths: List<Int> = [360, 704, 705, 844, 1088, 1089, 1920]
+pub const heights: List<Int> = [390, 600, 768, 1180]
+
 // The parts that are in a picture, in the catalog's order, and once for each time that they're
 // drawn.
 pub fn drawn(tab: BrowserTab, picture: Str) -> List<Part> {

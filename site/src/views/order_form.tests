@@ -1,5 +1,6 @@
 import test_tabs { BrowserTab, css, open_tab }
-import ../page_helpers { scroll_page, tick_every_chore }
+import ../page_helpers { heights, scroll_page, tick_every_chore, widths }
+import ../selection { Panel }
 
 with test_tabs
 
@@ -47,5 +48,19 @@ test "the Parts and Paint pages stay clear of the largest robot's gauges and lis
   for panel in ["Parts", "Paint"] {
     tab.click(panel)
     expect overlaps_from_top_to_foot(tab) == []
+  }
+}
+
+test "no page of the form ever covers the gauges or the list, in any window" {
+  set_time_limit(240s)
+  tab = open_tab("/")
+  if each(false, true) { tick_every_chore(tab) }
+  tab.click(each(Panel.all).label)
+  for width in widths {
+    for height in heights {
+      tab.resize(width, height)
+      expect (width, height, overlaps_from_top_to_foot(tab)) == (width, height, [])
+      expect not tab.overflows_horizontally(css("html"))
+    }
   }
 }
