@@ -53,8 +53,8 @@ h2, h3 { font-family: var(--font-heading); font-weight: 700 }
   gap: 0.9rem 1.1rem;
 }
 
-.spread > *, .counter > * { min-width: 0 }
-.counter { display: contents }
+.spread > *, .showcase > *, .counter > * { min-width: 0 }
+.showcase, .counter { display: contents }
 .order { grid-area: order; position: sticky; top: 0.75rem; align-self: start; max-height: calc(100dvh - 1.5rem); overflow-y: auto; scrollbar-width: thin }
 
 .bench {
@@ -248,10 +248,10 @@ h2, h3 { font-family: var(--font-heading); font-weight: 700 }
 /* Narrow screens */
 
 @media screen and (max-width: 68rem) {
-  .spread {
-    grid-template: "bench bench" "order portrait" "order exploded" "list list" / 21rem 1fr;
-  }
+  .spread { grid-template: "bench" "showcase" "list" / 1fr }
 
+  /* A sticky form can slide out of its grid area, but not out of this box, which ends above the list. */
+  .showcase { grid-area: showcase; display: grid; grid-template: "order portrait" "order exploded" / 21rem 1fr; gap: inherit }
   .order { top: 4.75rem; max-height: calc(100dvh - 5.5rem) }
 }
 
@@ -264,7 +264,7 @@ h2, h3 { font-family: var(--font-heading); font-weight: 700 }
   .keepsakes button { padding-inline: 0.6rem }
   .keepsakes span { position: absolute; width: 1px; height: 1px; overflow: hidden; clip-path: inset(50%) }
 
-  .spread { display: flex; flex-direction: column }
+  .spread, .showcase { display: flex; flex-direction: column }
   .counter { display: block }
   .bench { position: fixed; inset: auto 0.5rem 0.5rem; z-index: 3; gap: 0; padding-left: 0.7rem; font-size: 0.8rem }
   .bench .icon { width: 2.1rem; min-width: 0; padding: 0 }

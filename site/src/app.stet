@@ -20,11 +20,13 @@ view Page() {
     </header>
     <main class="spread">
       <Bench/>
-      <div class="counter">
-        <Portrait/>
-        <OrderForm/>
+      <div class="showcase">
+        <div class="counter">
+          <Portrait/>
+          <OrderForm/>
+        </div>
+        <ExplodedView/>
       </div>
-      <ExplodedView/>
       <div class="paperwork"><Inspection/><PartsTable/></div>
     </main>
     <toasts.ToastList/>
