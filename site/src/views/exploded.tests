@@ -1,4 +1,4 @@
-import test_tabs { css, open_tab, wait }
+import test_tabs { BoundingBox, BrowserTab, css, open_tab, wait }
 import ../page_helpers { drawn, is_styled, listed }
 
 with test_tabs
@@ -53,4 +53,65 @@ test "a left-hand tool is drawn at its wrist and mirrored, and two gaps out when
 
   tab.type("Assembly step", "8")
   expect is_styled(tab, ".exploded [data-place=hand_1]", "translate(-152px, -236px)")
+}
+
+// What shows of the exploded view, on the screen or on paper. The pieces and balloons are measured
+// from the picture's own corner, in whole pixels.
+data Sight { pieces: List<BoundingBox>, balloons: List<BoundingBox>, numbers: Text, caption: Text }
+
+const figure = "figure:not(.portrait)"
+
+fn look(tab: BrowserTab) -> Sight {
+  Sight {
+    pieces: boxes_in_picture(tab, ".piece"),
+    balloons: boxes_in_picture(tab, ".balloon"),
+    numbers: tab.texts(css("{figure} .balloon")).join(" "),
+    caption: tab.texts(css("{figure} .instruction")).join(" "),
+  }
+}
+
+fn boxes_in_picture(tab: BrowserTab, selector: Str) -> List<BoundingBox> {
+  frame = tab.bounding_box(css("{figure} .picture"))
+  tab.bounding_boxes(css("{figure} {selector}")).map(box => BoundingBox {
+    x: (box.x - frame.x).round(),
+    y: (box.y - frame.y).round(),
+    width: box.width.round(),
+    height: box.height.round(),
+  })
+}
+
+// Prints as the browser's own command does, and checks that nothing is cut off.
+fn printout(tab: BrowserTab) -> Sight {
+  tab.set_printing(true)
+  sight = look(tab)
+  frame = tab.bounding_box(css("{figure} .picture"))
+  for box in sight.pieces + sight.balloons {
+    expect 0.0 <= box.x <= frame.width - box.width and 0.0 <= box.y <= frame.height - box.height
+  }
+
+  tab.set_printing(false)
+  sight
+}
+
+test "a robot that has been put together is printed apart, and stays together on the screen" {
+  tab = open_tab("/")
+  wait(1s)
+  apart = printout(tab)
+  expect apart.pieces.size == 14 and apart.numbers == "1 2 2 2 3 3 4 5 6 7 8 9 10 11"
+  expect apart.caption == "The numbers show the order of assembly, and match the parts list."
+
+  tab.click("Put it together")
+  wait(11s)
+  expect printout(tab) == apart
+  expect look(tab).caption.starts_with("Step 11 of 11.")
+}
+
+test "a half-built robot that has been zoomed in on is printed whole" {
+  tab = open_tab("/")
+  wait(1s)
+  apart = printout(tab)
+  tab.type("Assembly step", "5")
+  for _ in 0..2 { tab.click("Zoom in") }
+  wait(1s)
+  expect printout(tab) == apart
 }
