@@ -1,4 +1,5 @@
 import test_tabs { BoundingBox, BrowserTab, css, open_tab, wait }
+import ../chores { Chore }
 import ../page_helpers { drawn, is_styled, listed }
 
 with test_tabs
@@ -114,4 +115,72 @@ test "a half-built robot that has been zoomed in on is printed whole" {
   for _ in 0..2 { tab.click("Zoom in") }
   wait(1s)
   expect printout(tab) == apart
+}
+
+type Play = assemble | step(u8) | zoom_in | pan | regrow | toggle(Chore) | lock | sort | pause
+type Plays = List<Play> where it.size <= 6
+
+fn play(tab: BrowserTab, move: Play) {
+  match move {
+    :assemble => tab.click(css(".steps button"))
+    :step(step) => tab.type("Assembly step", "{Int(step) % (tab.count(css(".item-number")) + 1)}")
+    :zoom_in => tab.press_in(css(".exploded [tabindex='0']"), "+")
+    :pan => tab.press_in(css(".exploded [tabindex='0']"), "up")
+    :regrow => tab.click("Regrow")
+    :toggle(chore) => {
+      tab.click("Chores")
+      tab.click(chore.label)
+    }
+    :lock => {
+      tab.click("Parts")
+      tab.click("Lock this part")
+    }
+    :sort => tab.click("Qty")
+    :pause => wait(2s)
+  }
+}
+
+// Each line's number, once for each of its pieces.
+fn listed_numbers(tab: BrowserTab) -> List<Text> {
+  var numbers = List<Text>()
+  quantities = tab.texts(css("tbody .quantity"))
+  for i, number in tab.texts(css(".item-number")) {
+    numbers += List.filled(quantities[i].to_int() else panic("that isn't a quantity"), number)
+  }
+
+  numbers.sorted()
+}
+
+fn check_printing_after(plays: [Play]) {
+  tab = open_tab("/")
+  tab.set_frame_rate(4)
+  for move in plays { play(tab, move) }
+
+  // The pieces may still be moving.
+  printed = printout(tab)
+  expect printed.numbers.words().map(number => "{number}").sorted() == listed_numbers(tab)
+  expect printed.pieces.size == listed(tab).size
+
+  wait(21s)
+  on_screen = look(tab)
+  expect printout(tab) == printed
+  wait(1s)
+  expect look(tab) == on_screen
+
+  tab.reload()
+  wait(1s)
+  expect printout(tab) == printed
+}
+
+test "any play leaves the printout as a new visit's, and printing leaves the screen" (
+  plays: Plays,
+) {
+  set_time_limit(240s)
+  check_printing_after(plays)
+}
+
+test "the largest robot is printed whole, straight after a change and in the middle of playing" {
+  set_time_limit(120s)
+  largest = Chore.all[2..].map(chore => Play.toggle(chore))
+  check_printing_after(largest + each([], [:assemble, :pause, :zoom_in, :pan, :sort]))
 }
