@@ -161,11 +161,12 @@ h2, h3 { font-family: var(--font-heading); font-weight: 700 }
 .model { color: var(--red); font: italic 700 1rem var(--font-heading) }
 .blurb { margin-top: 0.3rem }
 
-.exploded { grid-area: exploded }
-.exploded figcaption { display: grid; gap: 0.35rem }
-.exploded h2 { font-size: 1.15rem }
+.blueprint { grid-area: exploded }
+.blueprint figcaption { display: grid; gap: 0.35rem }
+.blueprint h2 { font-size: 1.15rem }
+.printed { display: none }
 
-.exploded .picture {
+.blueprint .picture {
   background:
     linear-gradient(#23618f14 1px, transparent 0) center / 1.25rem 1.25rem,
     linear-gradient(90deg, #23618f14 1px, transparent 0) center / 1.25rem 1.25rem,
@@ -298,18 +299,18 @@ h2, h3 { font-family: var(--font-heading); font-weight: 700 }
   body { background: none }
   .catalog { padding: 0; print-color-adjust: exact }
   .spread { grid-template: "portrait exploded" "list list" / 1fr 1fr }
-  .keepsakes, .bench, .order, .steps :is(button, input), .padlock, .inspection, .picture button { display: none }
   .parts-list :is(th, td):nth-child(3) { display: none }
   .parts-list tr:has([aria-pressed="true"]) { background: none }
   .plate { display: block; background: none; box-shadow: none }
+  .keepsakes, .bench, .order, .exploded, .inspection { display: none }
   .piece.selected { filter: none }
   .named-part .part-icon { height: 1.9rem }
   .named-part small { display: none }
 }
 
-/* Movement */
+/* Movement, which a printout would catch halfway */
 
-@media (prefers-reduced-motion: no-preference) {
+@media screen and (prefers-reduced-motion: no-preference) {
   .glides { transition: transform 0.45s cubic-bezier(0.3, 1.2, 0.5, 1) }
   .pops { animation: pop 0.4s cubic-bezier(0.3, 1.5, 0.5, 1) }
   .portrait :is(.blink, .whirl) { transform-box: fill-box; transform-origin: center }

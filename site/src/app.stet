@@ -2,7 +2,7 @@
 import icons { Icon }
 import site
 import widgets/toasts
-import ./views/exploded { ExplodedView }
+import ./views/exploded { ExplodedView, PrintedView }
 import ./views/inspection { Inspection }
 import ./views/keepsakes { Keepsakes }
 import ./views/order_form { OrderForm }
@@ -26,6 +26,7 @@ view Page() {
           <OrderForm/>
         </div>
         <ExplodedView/>
+        <PrintedView/>
       </div>
       <div class="paperwork"><Inspection/><PartsTable/></div>
     </main>

@@ -9,11 +9,11 @@ import ../workshop
 import ./drawing { PieceArt, Stage }
 
 const step_time = 900ms
+const legend = "The numbers show the order of assembly, and match the parts list."
 
 var steps_done = 0
 
 live step_count = workshop.lines.size
-live callouts = exploding.pull_apart(workshop.pieces, workshop.lines, @steps_done)
 
 // The steps of one robot mean nothing for the next.
 task start_over {
@@ -38,43 +38,61 @@ fn go_to_step(step: Int) {
 }
 
 pub view ExplodedView() {
-  <figure class="plate exploded">
+  <figure class="plate blueprint exploded">
     <div class="picture">
       <Zoomable label="Exploded view" most={4.0}>
-        <svg
-          class="art"
-          viewBox="0 0 {stage_size} {stage_size}"
-          role="img"
-          aria-label="The pieces of {workshop.name}, numbered as in the parts list"
-        >
-          <Stage framing={staging.centered(exploding.extent(workshop.pieces, workshop.lines))}>
-            for callout in @callouts key callout.piece.place { <Guide callout={callout}/> }
-            for callout in @callouts.reversed() key callout.piece.place {
-              <PieceArt piece={callout.piece} paint={workshop.paint}/>
-            }
-            for callout in @callouts key callout.piece.place { <Balloon callout={callout}/> }
-            for callout in @callouts
-                if workshop.design.is_locked(callout.piece.place)
-                key callout.piece.place {
-              <Padlock at={callout.piece.bounds().middle()}/>
-            }
-          </Stage>
-        </svg>
+        <Diagram step={@steps_done} shows_locks={true}/>
       </Zoomable>
     </div>
     <figcaption><Steps/></figcaption>
   </figure>
 }
 
+// Paper has a drawing of its own, which no step or zoom on the screen can reach.
+pub view PrintedView() {
+  <figure class="plate blueprint printed">
+    <div class="picture"><Diagram step={0} shows_locks={false}/></div>
+    <figcaption>
+      <h2>"Exploded view"</h2>
+      <p class="instruction">{legend}</p>
+    </figcaption>
+  </figure>
+}
+
+// The robot as it is after `step` steps of its assembly.
+view Diagram(step: Int, shows_locks: Bool) {
+  live callouts = exploding.pull_apart(workshop.pieces, workshop.lines, step)
+
+  <svg
+    class="art"
+    viewBox="0 0 {stage_size} {stage_size}"
+    role="img"
+    aria-label="The pieces of {workshop.name}, numbered as in the parts list"
+  >
+    <Stage framing={staging.centered(exploding.extent(workshop.pieces, workshop.lines))}>
+      for callout in @callouts key callout.piece.place { <Guide callout={callout} step={step}/> }
+      for callout in @callouts.reversed() key callout.piece.place {
+        <PieceArt piece={callout.piece} paint={workshop.paint}/>
+      }
+      for callout in @callouts key callout.piece.place { <Balloon callout={callout} step={step}/> }
+      for callout in @callouts
+          if shows_locks and workshop.design.is_locked(callout.piece.place)
+          key callout.piece.place {
+        <Padlock at={callout.piece.bounds().middle()}/>
+      }
+    </Stage>
+  </svg>
+}
+
 // The lines from a plug to its socket and from a piece to its balloon, which go behind the pieces.
-view Guide(callout: Callout) {
+view Guide(callout: Callout, step: Int) {
   live at = callout.piece.at
   live pull = exploding.pull(callout.piece.place)
   live balloon = exploding.balloon_for(callout.piece)
 
   <g class="glides" style.transform="translate({@at.x}px, {@at.y}px)">
     if not callout.is_fitted { <line class="guide" x2={-@pull.x} y2={-@pull.y}/> }
-    if callout.number >= @steps_done {
+    if callout.number >= step {
       <line
         class="string"
         x1={@balloon.tied_to.x}
@@ -86,15 +104,15 @@ view Guide(callout: Callout) {
   </g>
 }
 
-view Balloon(callout: Callout) {
+view Balloon(callout: Callout, step: Int) {
   live at = callout.piece.at.plus(exploding.balloon_for(callout.piece).at)
 
-  if callout.number >= @steps_done {
+  if callout.number >= step {
     <g
       class="balloon glides"
       role="presentation"
       on.click={selection.pick(callout.piece.place)}
-      class.current={callout.number == @steps_done}
+      class.current={callout.number == step}
       style.transform="translate({@at.x}px, {@at.y}px)"
     >
       <circle r={balloon_radius}/>
@@ -136,7 +154,7 @@ view Steps() {
       <strong>"Step {line.number} of {@step_count}. "</strong>
       {exploding.instruction(line, workshop.pieces)}
     } else {
-      "The numbers show the order of assembly, and match the parts list."
+      {legend}
     }
   </p>
 }

@@ -1,3 +1,4 @@
+import random
 import test_tabs { BoundingBox, BrowserTab, css, open_tab, wait }
 import ../chores { Chore }
 import ../page_helpers { drawn, is_styled, listed }
@@ -28,7 +29,7 @@ test "the robot goes together step by step, and comes apart again" {
   expect tab.texts(css(".balloon")) == ["11"]
 
   tab.click("Pull it apart")
-  expect tab.count(css(".balloon")) == 14
+  expect tab.count(css(".exploded .balloon")) == 14
 }
 
 test "moving the slider or changing the robot stops the assembly" {
@@ -118,7 +119,27 @@ test "a half-built robot that has been zoomed in on is printed whole" {
 }
 
 type Play = assemble | step(u8) | zoom_in | pan | regrow | toggle(Chore) | lock | sort | pause
-type Plays = List<Play> where it.size <= 6
+
+fn random_plays(seed: Int) -> List<Play> {
+  var rng = random.new(seed), plays = List<Play>()
+  for _ in 0..8 {
+    kinds: List<Play> = [
+      :assemble,
+      :step(u8(rng.below(256))),
+      :zoom_in,
+      :pan,
+      :regrow,
+      :toggle(Chore.all[rng.below(Chore.all.size)]),
+      :lock,
+      :sort,
+      :pause,
+    ]
+
+    plays.push(kinds[rng.below(kinds.size)])
+  }
+
+  plays
+}
 
 fn play(tab: BrowserTab, move: Play) {
   match move {
@@ -172,11 +193,9 @@ fn check_printing_after(plays: [Play]) {
   expect printout(tab) == printed
 }
 
-test "any play leaves the printout as a new visit's, and printing leaves the screen" (
-  plays: Plays,
-) {
+test "any play leaves the printout as a new visit's, and printing leaves the screen as it was" {
   set_time_limit(240s)
-  check_printing_after(plays)
+  check_printing_after(random_plays(each(0..12)))
 }
 
 test "the largest robot is printed whole, straight after a change and in the middle of playing" {
