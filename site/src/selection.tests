@@ -1,0 +1,76 @@
+import test_tabs { BoundingBox, BrowserTab, css, open_tab, wait }
+import ./page_helpers { drawn, scroll_page }
+
+with test_tabs
+
+// A tab that knows its size. Nothing in it glides, so it can be measured at once.
+data Screen { tab: BrowserTab, window: BoundingBox }
+
+fn screen_of(tab: BrowserTab, width: Int, height: Int) -> Screen {
+  tab.set_reduced_motion(true)
+  tab.resize(width, height)
+  Screen { tab, window: BoundingBox { x: 0.0, y: 0.0, width: F64(width), height: F64(height) } }
+}
+
+// The browser scrolls by whole pixels, so an edge may be out by a part of one.
+fn inset(box: BoundingBox) -> BoundingBox {
+  BoundingBox { x: box.x + 1.0, y: box.y + 1.0, width: box.width - 2.0, height: box.height - 2.0 }
+}
+
+fn is_inside(box: BoundingBox, frame: BoundingBox) -> Bool {
+  frame.x <= box.x <= frame.x + frame.width - box.width
+    and frame.y <= box.y <= frame.y + frame.height - box.height
+}
+
+// Whether every match is in the window, clear of the message bar, and inside all of `frames`.
+fn Screen.shows(self, selector: Str, frames: Str) -> Bool {
+  edges = @tab.bounding_boxes(css(frames)) + [@window]
+  bench = @tab.bounding_box(css(".bench"))
+  @tab.bounding_boxes(css(selector))
+    .map(inset)
+    .all(box => edges.all(frame => is_inside(box, frame)) and not box.overlaps(bench))
+}
+
+fn Screen.shows_robot(self) -> Bool {
+  @shows(".portrait .piece", ".portrait .picture")
+    or @shows(".exploded .piece", ".exploded .picture")
+}
+
+fn Screen.shows_choices(self, selector: Str) -> Bool {
+  portrait = @tab.bounding_box(css(".portrait .picture"))
+  @shows(selector, ".order, .offers")
+    and not @tab.bounding_boxes(css(selector)).any(box => inset(box).overlaps(portrait))
+}
+
+const first_row = ".offers .tile:nth-child(-n + 2)"
+
+// Tries to put the picture just under the message bar, or else at the top of the window.
+fn Screen.can_scroll_to(self, picture: Str) -> Bool {
+  for _ in 0..2 {
+    bench = @tab.bounding_box(css(".bench"))
+    top = if bench.y < @window.height / 2.0 { bench.y + bench.height } else { 0.0 }
+    scroll_page(@tab, @tab.bounding_box(css(picture)).y - top - 2.0)
+  }
+
+  @shows(picture, ".catalog")
+}
+
+test "a hat that's picked in the list is tried on in sight of the whole robot" {
+  (width, height) = each((1366, 768), (1024, 768), (390, 800))
+  tab = open_tab("/")
+  screen = screen_of(tab, width, height)
+  tab.click("Change hat")
+  expect screen.shows_robot() and screen.shows_choices(first_row)
+
+  tab.click(css("[data-offer=party_hat]"))
+  expect screen.shows_robot() and drawn(tab, ".portrait").has(:party_hat)
+  expect tab.texts(css(".totals")) == ["14 pieces · 22.2 kg · 90 buttons"]
+}
+
+test "a phone held sideways has room for each picture, and for the robot beside its heads" {
+  tab = open_tab("/")
+  screen = screen_of(tab, 844, 390)
+  expect screen.can_scroll_to(".portrait .picture") and screen.can_scroll_to(".exploded .picture")
+  tab.click("Change head")
+  expect screen.shows_robot() and screen.shows_choices(first_row)
+}
