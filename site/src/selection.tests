@@ -1,5 +1,6 @@
+import random
 import test_tabs { BoundingBox, BrowserTab, css, open_tab, wait }
-import ./page_helpers { drawn, scroll_page }
+import ./page_helpers { drawn, heights, scroll_page, tick_every_chore, widths }
 
 with test_tabs
 
@@ -73,4 +74,42 @@ test "a phone held sideways has room for each picture, and for the robot beside 
   expect screen.can_scroll_to(".portrait .picture") and screen.can_scroll_to(".exploded .picture")
   tab.click("Change head")
   expect screen.shows_robot() and screen.shows_choices(first_row)
+}
+
+// Presses a choice, whether or not it can go on. Its message may make the message bar taller.
+fn Screen.try_on(self, index: Int) {
+  tile = ".offers .tile:nth-child({index % @tab.count(css(".offers .tile")) + 1})"
+  @tab.click(css(tile))
+  expect (@window, @shows_robot(), @shows_choices(tile)) == (@window, true, true)
+}
+
+test "however a part is picked, its choices and the whole robot show together, in any window" {
+  set_time_limit(240s)
+  tab = open_tab("/")
+  if each(false, true) { tick_every_chore(tab) }
+  width = each(widths)
+  var rng = random.new(width)
+  for height in heights {
+    screen = screen_of(tab, width, height)
+    for source in [".portrait", ".exploded", ".parts-list"] {
+      if source == ".parts-list" {
+        row = rng.below(tab.count(css(".item-number"))) + 1
+        tab.click(css("tbody tr:nth-child({row}) .place-buttons button:first-child"))
+      } else {
+        tab.click(css("{source} [data-place={["body", "head", "hat"][rng.below(3)]}]"))
+      }
+
+      expect (screen.window, source, screen.shows_robot(), screen.shows_choices(first_row))
+        == (screen.window, source, true, true)
+      screen.try_on(rng.below(100))
+    }
+
+    // On a wide page the form comes along, and can still be used.
+    scroll_page(tab, 10_000.0)
+    screen.try_on(rng.below(100))
+    for picture in [".portrait .picture", ".exploded .picture"] {
+      expect (screen.window, picture, screen.can_scroll_to(picture))
+        == (screen.window, picture, true)
+    }
+  }
 }
