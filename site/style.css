@@ -12,6 +12,11 @@
   --blue: #23618f;
   --edge: 2px solid var(--ink);
   --radius: 10px;
+
+  /* The message bar floats, and is never taller than this. What has to be seen leaves it room. */
+  --bench-height: 5.5rem;
+  --bench-room: calc(var(--bench-height) + 1rem);
+
   --font-sans: ui-rounded, "Nunito", "Trebuchet MS", system-ui, sans-serif;
   --font-heading: "Rockwell", "Roboto Slab", "Bookman Old Style", Georgia, "DejaVu Serif", serif;
 }
@@ -73,7 +78,7 @@ h2, h3 { font-family: var(--font-heading); font-weight: 700 }
 }
 
 .bench.refused { border-color: var(--red); background: #ffe4dc; color: #8c2214 }
-.news { flex: 1; line-height: 1.3 }
+.news { flex: 1; max-height: calc(var(--bench-height) - 0.85rem); overflow-y: auto; scrollbar-width: thin; line-height: 1.3 }
 
 /* Tiles, for the chores and for the parts to swap in */
 
@@ -246,6 +251,13 @@ h2, h3 { font-family: var(--font-heading); font-weight: 700 }
   font-weight: 700;
 }
 
+/* Each picture fits in the window, clear of the message bar. */
+@media screen {
+  .picture .art { max-height: calc(100dvh - var(--bench-room) - 1rem) }
+  #portrait { scroll-margin: var(--bench-room) 0 0.5rem }
+  #part-picker { scroll-margin-top: 4.5rem }
+}
+
 /* Narrow screens */
 
 @media screen and (max-width: 68rem) {
@@ -253,12 +265,15 @@ h2, h3 { font-family: var(--font-heading); font-weight: 700 }
 
   /* A sticky form can slide out of its grid area, but not out of this box, which ends above the list. */
   .showcase { grid-area: showcase; display: grid; grid-template: "order portrait" "order exploded" / 21rem 1fr; gap: inherit }
-  .order { top: 4.75rem; max-height: calc(100dvh - 5.5rem) }
+  .order { top: var(--bench-room); max-height: calc(100dvh - var(--bench-room) - 0.75rem) }
+  .offers { max-height: calc(100dvh - var(--bench-room) - 13rem) }
+  #part-picker { scroll-margin-top: calc(var(--bench-room) + 4.5rem) }
 }
 
 /* On a phone, the portrait stays at the top while the form scrolls under it. */
 @media screen and (max-width: 44rem) {
-  .catalog { padding: 0 0.75rem 8rem }
+  :root { --bench-height: max(5.5rem, 22dvh) }
+  .catalog { padding: 0 0.75rem calc(var(--bench-room) + 1rem) }
   .masthead { flex-wrap: nowrap; gap: 0.25rem }
   .masthead h1 { font-size: 1.15rem }
   .keepsakes { gap: 0 }
@@ -283,15 +298,28 @@ h2, h3 { font-family: var(--font-heading); font-weight: 700 }
     background: var(--sheet);
   }
 
-  .portrait .art { max-height: 36dvh }
+  #portrait { scroll-margin: 0 }
+
+  /* The backdrop is three times as wide as it's high. */
+  .portrait .art { max-width: 108dvh; max-height: 36dvh; margin-inline: auto }
   .price { scale: 0.8; right: 0; bottom: 0 }
   .order { position: static; max-height: none; overflow: visible }
   .offers { max-height: none }
   #part-picker { scroll-margin: calc(36dvh + 5.5rem) 0 35dvh }
+  .offers .tile { scroll-margin: calc(36dvh + 0.25rem) 0 calc(var(--bench-height) + 0.5rem) }
   .tile { font-size: 0.82rem }
   .parts-list :is(th, td) { min-width: 0; padding-inline: 0.3rem; white-space: normal }
   .parts-list :is(th, td):first-child { width: auto }
   .parts-list :is(th, td):nth-child(n + 5), .named-part :is(small, .part-icon), .blurb { display: none }
+}
+
+/* In a low window the choices are smaller, and scroll with the rest of the form. */
+@media screen and (max-height: 36rem) {
+  .swap-form { gap: 0.15rem }
+  .offers { max-height: none }
+  .offers .tile { padding-block: 0.2rem }
+  .offers .part-icon { height: 2.5rem }
+  .price { scale: 0.7; right: -0.4rem; bottom: -0.4rem }
 }
 
 /* On paper there are just the two pictures and the list. */

@@ -1,4 +1,6 @@
 // Which page of the order form is open, and which part has been picked for swapping.
+import page
+import ./parts { Part, parts_of }
 import ./places { Place }
 import ./workshop
 
@@ -24,4 +26,29 @@ pub fn pick(next: Place) {
 
   // On a phone, the form may be a long way from the part that was picked.
   Window.scroll_into_view("part-picker")
+  show_with_robot(parts_of(next.kind)[0])
+}
+
+// Scrolls until this choice and a picture of the whole robot are both in the window. That's the
+// portrait, unless the customer is watching the exploded view.
+pub action show_with_robot(choice: Part) {
+  restart if running
+
+  was_watching = is_exploded_view_in_sight()
+
+  // A swap's message may make the message bar taller.
+  await next_draw()
+  if not (was_watching and is_exploded_view_in_sight()) { Window.scroll_into_view("portrait") }
+  Window.scroll_into_view("offer-{choice.name}")
+}
+
+// A drawing that has been zoomed in on is taller than its frame.
+fn is_exploded_view_in_sight() -> Bool {
+  drawing = page.rect(".exploded .art") else return false
+  frame = page.rect(".exploded .picture") else return false
+  bench = page.rect(".bench") else return false
+  (_, window_height) = Window.size()
+  drawing.height <= frame.height
+    and 0.0 <= frame.y <= F64(window_height) - frame.height
+    and not frame.overlaps(bench)
 }

@@ -113,3 +113,17 @@ test "however a part is picked, its choices and the whole robot show together, i
     }
   }
 }
+
+test "picking and swapping stay with the exploded view, until it's zoomed in on" {
+  tab = open_tab("/")
+  screen = screen_of(tab, 1024, 768)
+  expect screen.can_scroll_to(".exploded .picture")
+  before = tab.bounding_box(css(".exploded .picture"))
+  tab.click(css(".exploded [data-place=hat]"))
+  tab.click(css("[data-offer=party_hat]"))
+  expect tab.bounding_box(css(".exploded .picture")) == before
+
+  tab.click("Zoom in")
+  tab.click(css("[data-offer=bow]"))
+  expect screen.shows(".portrait .piece", ".portrait .picture")
+}

@@ -10,7 +10,7 @@ pub view Portrait() {
   live robot = workshop.design.robot
 
   <figure class="plate portrait">
-    <div class="picture">
+    <div class="picture" id="portrait">
       <svg
         class="art"
         viewBox="0 0 {stage_size} {stage_size}"

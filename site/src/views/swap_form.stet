@@ -51,11 +51,15 @@ pub view SwapForm() {
 // A swap that would be refused can still be pressed, to hear why.
 view OfferTile(offer: Offer, place: Place) {
   <button
+    id="offer-{offer.part.name}"
     class="plain tile"
     class.unavailable={offer.outcome is :refused(_)}
     data-offer={offer.part.name}
     aria-pressed={offer.outcome is :fitted}
-    on.click={workshop.swap(place, offer.part)}
+    on.click={
+      workshop.swap(place, offer.part)
+      selection.show_with_robot(offer.part)
+    }
   >
     <PartIcon part={offer.part} paint={workshop.paint}/>
     <span>
