@@ -42,6 +42,16 @@ pub fn Bounds.mirrored(self) -> Bounds { Bounds { ..self, left: -@right, right: 
 
 // The smallest box that holds the origin and all of `boxes`.
 pub fn enclose(boxes: [Bounds]) -> Bounds {
+  claim every box in boxes {
+    result.left <= box.left
+      and result.top <= box.top
+      and box.right <= result.right
+      and box.bottom <= result.bottom
+  }
+
+  claim result.bottom >= 0
+    and (result.bottom == 0 or any box in boxes { box.bottom == result.bottom })
+
   var all = Bounds { left: 0, top: 0, right: 0, bottom: 0 }
   for box in boxes {
     all.left = min(all.left, box.left)

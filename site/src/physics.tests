@@ -1,4 +1,4 @@
-import ./helpers { changed, gardener }
+import ./helpers { changed, gardener, random_build }
 
 test "the totals count every piece" {
   expect watts_used(gardener()) == 3 + 3 + 2 + 5 + 4 + 8 + 1 + 5 + 6 + 1
@@ -26,4 +26,28 @@ test "a tall robot tips even though it's even" {
   even = changed(gardener(), [(:hand_2, :glove), (:arm_2, :noodle_arm)])
   expect is_steady(even)
   expect not is_steady(changed(even, [(:waist, :mast)]))
+}
+
+// Tilts each piece about an outermost wheel, and sees which side of that wheel the weight is on.
+fn tips_at(build: Build, degrees: F64) -> Bool {
+  pieces = layout.lay_out(build)
+  wheels = pieces.filter(piece => piece.place.kind == :wheel)
+  tilt = degrees.to_radians()
+  [(wheels[0], -1), (wheels[wheels.size - 1], 1)].any(((wheel, side)) => {
+    var torque = 0.0
+    for piece in pieces {
+      middle = piece.bounds().middle()
+      (beyond, above) = (side * (middle.x - wheel.at.x), wheel.bounds().bottom - middle.y)
+      torque += F64(piece.part.grams) * (F64(beyond) * tilt.cos() + F64(above) * tilt.sin())
+    }
+
+    torque > 0.0
+  })
+}
+
+test "a robot tips at just the angle that its gauge gives, and not on the ramp" (seed: u32) {
+  build = random_build(seed)
+  expect not tips_at(build, tipping_degrees(build) - 0.01)
+  expect tips_at(build, tipping_degrees(build) + 0.01)
+  expect not tips_at(build, ramp_degrees() - 0.000001)
 }

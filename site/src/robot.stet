@@ -23,6 +23,8 @@ spec fn is_whole(build: Build) -> Bool {
   every place: Place { not is_gap(build, place) }
 }
 
+pub spec fn is_assembled(build: Build) -> Bool { is_joined(build) and is_whole(build) }
+
 spec fn does_all(build: Build, chores: Set<Chore>) -> Bool {
   every chore in chores {
     any _, part in build { can_do(part, chore) }
@@ -32,7 +34,7 @@ spec fn does_all(build: Build, chores: Set<Chore>) -> Bool {
 spec fn supports_itself(build: Build) -> Bool {
   physics.watts_used(build) <= physics.watts_supplied(build)
     and physics.load(build) <= physics.capacity(build)
-    and physics.is_steady(build)
+    and physics.stays_upright(build)
 }
 
 // Why a build isn't a robot.
@@ -91,6 +93,7 @@ fn check_chores(build: Build, chores: Set<Chore>) {
 }
 
 fn check_support(build: Build) {
+  proved require is_assembled(build)
   claim succeeds == supports_itself(build)
 
   (used, supplied) = (physics.watts_used(build), physics.watts_supplied(build))
@@ -141,23 +144,43 @@ pub proof fn has_wheels_a_head_and_two_hands(robot: Robot) {
   claim robot.build.has(:wheel_1) and robot.build.has(:wheel_2)
   claim robot.build.has(:head) and robot.build.has(:hand_1) and robot.build.has(:hand_2)
 
-  // The prover finds the other sockets on the way up from the base by itself.
-  is_filled(robot, :waist)
-  is_filled(robot, :arm_1)
-  is_filled(robot, :arm_2)
+  has_a_frame(robot.build)
 }
 
-proof fn is_filled(robot: Robot, place: Place) {
-  require place is :wheel_1 | :wheel_2 | :waist | :body | :head | :arm_1 | :arm_2 | :hand_1
-    | :hand_2
-  require place.host() is some(under) and robot.build.has(under)
-  claim robot.build.has(place)
+pub proof fn has_a_frame(build: Build) {
+  require is_assembled(build)
+  claim build.has(:base)
+    and build.has(:wheel_1)
+    and build.has(:wheel_2)
+    and build.has(:waist)
+    and build.has(:body)
+  claim build.has(:head) and build.has(:hand_1) and build.has(:hand_2)
 
-  prove not is_gap(robot.build, place)
+  // The prover finds the other sockets on the way up from the base by itself.
+  is_filled(build, :wheel_1)
+  is_filled(build, :waist)
+  is_filled(build, :arm_1)
+  is_filled(build, :arm_2)
+}
+
+pub proof fn is_filled(build: Build, place: Place) {
+  require is_assembled(build)
+  require place is :wheel_1 | :wheel_2 | :waist | :body | :head | :arm_1 | :arm_2 | :hand_1
+      | :hand_2
+    or (place.kind == :wheel and has_socket(build, place))
+  require place.host() is some(under) and build.has(under)
+  claim build.has(place)
 
   spec under = place.host() else Place.base
-  spec host = robot.build.get(under) else Part.saucer
-  prove is_seated(robot.build, under, host)
-  prove host.kind() == under.kind
-  prove host.socket(place) is not none by { cases place }
+  spec host = build.get(under) else Part.saucer
+  is_in_its_socket(build, under)
+  prove host.socket(place) is not none
+}
+
+pub proof fn is_in_its_socket(build: Build, place: Place) {
+  require is_assembled(build), build.has(place)
+  claim build[place].kind() == place.kind and build.get(place.lead()) == build[place]
+  claim if place.host() is some(under) {
+    build.has(under) and fits(build[place], build[under], place)
+  }
 }
