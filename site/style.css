@@ -178,7 +178,8 @@ h2, h3 { font-family: var(--font-heading); font-weight: 700 }
     #f3f9fb;
 }
 
-.exploded .picture :has(> button) { inset: 0.5rem 0.5rem auto auto }
+/* The zoom buttons stand beside the base, under the arms, where no robot has a piece. */
+.exploded .picture :has(> button) { inset: auto 0.25rem 0.25rem auto; flex-direction: column }
 
 .steps { display: flex; flex-wrap: wrap; gap: 0.4rem 0.8rem; align-items: center }
 .steps h2 { flex: 1 }

@@ -1,4 +1,4 @@
-// The exploded view: each piece is pulled straight out of its socket, and takes along whatever is
+// The exploded view: each piece is pulled out of its socket, and takes along whatever is
 // plugged into it.
 import ./geometry { Bounds, Point }
 import ./layout { Piece }
@@ -47,12 +47,21 @@ pub fn pull_apart(pieces: [Piece], lines: [Line], steps_done: Int) -> List<Callo
 
 // The way from a socket to its plug, when they're apart.
 pub fn pull(place: Place) -> Point {
+  outward = if place.is_on_left() { -gap } else { gap }
   match place.kind {
     :base => geometry.origin
     :wheel => Point { x: 0, y: gap }
-    :arm | :tool => Point { x: if place.is_on_left() { -gap } else { gap }, y: 0 }
+    :arm => Point { x: outward, y: -lift(place.number) }
+    :tool => Point { x: outward, y: 0 }
     else => Point { x: 0, y: -gap }
   }
+}
+
+// An upper arm is lifted too, until it's clear of the arm, the tool and the balloon below it.
+table lift(arm_number: Int) -> Int {
+  1..=2 => 0
+  3..=4 => 24
+  else  => 112
 }
 
 // A numbered balloon, and the point on its piece that it's tied to. Both are measured from the

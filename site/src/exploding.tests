@@ -38,11 +38,10 @@ test "a piece's number is always later than its host's" (seed: u32) {
   }
 }
 
-// An arm is a thin line across its box, so its box may well overlap something.
 test "no piece or balloon hides another" (seed: u32) {
   pieces = exploded(random_build(seed), 0).map(callout => callout.piece)
-  solid = pieces.filter(piece => piece.place.kind != :arm).map(piece => piece.bounds())
-  boxes = solid + pieces.map(piece => balloon_bounds(piece).widened(-3))
+  boxes =
+    pieces.map(piece => piece.bounds()) + pieces.map(piece => balloon_bounds(piece).widened(-3))
   for i, box in boxes {
     for other in boxes[..i] { expect not overlap(box, other) }
   }

@@ -5,26 +5,34 @@ import ../geometry { Point }
 
 fn shoulder() -> Drawing { [circle(10, 0, 13, :trim), dot(10, 0, radius: 3)] }
 
+// How far a steep arm's bend is tucked in, so that it clears the arm below it.
+fn tuck(rise: Int) -> Int { max(rise - 60, 0) / 6 }
+
 // The elbow hangs below the straight line, as it does when someone holds up a tray.
 fn elbow(reach: Int, rise: Int) -> Point {
-  Point { x: reach / 2 + rise / 16, y: 16 - rise * 2 / 5 }
+  Point { x: reach / 2 + rise / 16 - tuck(rise), y: 16 - rise * 2 / 5 - tuck(rise) }
 }
+
+// The point that a curved arm sets off toward.
+fn sag(rise: Int) -> Point { Point { x: 52 - tuck(rise), y: 20 - 2 * tuck(rise) } }
 
 fn cuff(reach: Int, rise: Int) -> Point { Point { x: reach - 17, y: -rise } }
 
 // A point on a curve from the shoulder to the cuff, from 0 to `steps`.
 fn along_curve(reach: Int, rise: Int, step: Int, steps: Int) -> Point {
-  end = cuff(reach, rise)
+  (low, end) = (sag(rise), cuff(reach, rise))
   (done, left) = (step, steps - step)
-  x = 10 * left * left * left + 3 * 52 * left * left * done + 3 * (end.x - 32) * left * done * done
-  y = 3 * 20 * left * left * done + 3 * end.y * left * done * done
+  x = 10 * left * left * left
+    + 3 * low.x * left * left * done
+    + 3 * (end.x - 32) * left * done * done
+  y = 3 * low.y * left * left * done + 3 * end.y * left * done * done
   cube = done * done * done
   Point { x: x + end.x * cube, y: y + end.y * cube }.shrunk(steps * steps * steps)
 }
 
 pub fn noodle_arm(reach: Int, rise: Int) -> Drawing {
-  end = cuff(reach, rise)
-  hose = "M10 0C52 20 {end.x - 32} {end.y} {end.x} {end.y}"
+  (low, end) = (sag(rise), cuff(reach, rise))
+  hose = "M10 0C{low.x} {low.y} {end.x - 32} {end.y} {end.x} {end.y}"
   tube(hose, :coat, 13) + [line(hose, ink: :cream, weight: 3)] + shoulder()
 }
 
@@ -51,7 +59,7 @@ pub fn long_arm(reach: Int, rise: Int) -> Drawing {
     for joint in 0..4 {
       at = Point { x: 10 + (end.x - 10) * (2 * joint + 1) / 8, y: end.y * (2 * joint + 1) / 8 }
       lean = if joint % 2 == 0 { side } else { -side }
-      path.add("L{at.x + lean * rise / 160} {at.y + lean}")
+      path.add("L{at.x + lean * rise / 160} {at.y + lean - lean * tuck(rise) / 30}")
     }
 
     lattice += tube("{path}L{end.x} {end.y}", if side < 0 { :steel } else { :yellow }, 4)
