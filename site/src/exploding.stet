@@ -1,10 +1,14 @@
 // The exploded view: each piece is pulled out of its socket, and takes along whatever is
 // plugged into it.
 import ./geometry { Bounds, Point }
-import ./layout { Piece }
+import ./layout { Build, Piece, Room }
+import ./parts { Part }
 import ./parts_list { Line }
 import ./places { Place }
+import ./robot { Robot, is_assembled }
 import ./wording
+
+part proofs/exploding
 
 // How far a plug is pulled from its socket.
 const gap = 46
@@ -28,8 +32,34 @@ pub fn pull_apart(pieces: [Piece], lines: [Line], steps_done: Int) -> List<Callo
     }
   }
 
+  claim every i, callout in result {
+    callout.piece.rise == pieces[i].rise and callout.is_fitted == (callout.number <= steps_done)
+  }
+
+  // Each piece goes along with its host, and is pulled away from it unless it has been fitted.
+  claim if layout.is_in_order(pieces) {
+    every i in 0..result.size { follows_its_host(pieces, result, i) }
+  }
+
   var callouts = List<Callout>(), shifts = Map<Place, Point>()
-  for piece in pieces {
+  for done, piece in pieces {
+    invariant callouts.size == done
+    invariant every i, callout in callouts {
+      callout.piece.place == pieces[i].place and shifts.has(callout.piece.place)
+    }
+
+    invariant if layout.is_in_order(pieces) {
+      every i, callout in callouts {
+        shifts.get(callout.piece.place) is some(shift)
+          and callout.piece.at.x == pieces[i].at.x + shift.x
+          and callout.piece.at.y == pieces[i].at.y + shift.y
+      }
+    }
+
+    invariant if layout.is_in_order(pieces) {
+      every i in 0..done { follows_its_host(pieces, callouts, i) }
+    }
+
     line = lines.first_where(line => line.part == piece.part) else panic("every piece is listed")
     is_fitted = line.number <= steps_done
     carried = shifts.get(piece.place.host() else piece.place) else geometry.origin
@@ -43,6 +73,19 @@ pub fn pull_apart(pieces: [Piece], lines: [Line], steps_done: Int) -> List<Callo
   }
 
   callouts
+}
+
+spec fn follows_its_host(pieces: [Piece], callouts: [Callout], i: Int) -> Bool {
+  require 0 <= i < callouts.size <= pieces.size
+
+  (was, now) = (pieces[i], callouts[i].piece)
+  way = if callouts[i].is_fitted { geometry.origin } else { pull(was.place) }
+  (was.place != :base or now.at == was.at) and every host in 0..i {
+    if was.place.host() == pieces[host].place {
+      now.at.x - callouts[host].piece.at.x == was.at.x - pieces[host].at.x + way.x
+        and now.at.y - callouts[host].piece.at.y == was.at.y - pieces[host].at.y + way.y
+    }
+  }
 }
 
 // The way from a socket to its plug, when they're apart.
@@ -70,12 +113,14 @@ pub data Balloon { at: Point, tied_to: Point }
 
 // Each kind of part has its balloon on a side where there's never another part.
 pub fn balloon_for(piece: Piece) -> Balloon {
+  claim never panics
+
   Bounds { left, top, right, bottom } = piece.outline()
   ((x, y), (away_x, away_y)) = match piece.place.kind {
     :base => ((left + 14, bottom / 2), (-44, 0))
     :wheel => ((0, bottom - 6), (0, 32))
     :battery => ((0, top + 4), (0, -28))
-    :waist => ((-12, top + 8), (-18, -30))
+    :waist => ((-12, top + 8), (-16, -30))
     :body => ((-30, top + 14), (-24, -38))
     :arm => ((right - 8, -piece.rise), (22, -36))
     :tool => ((right / 2, 0), (right / 2 + 24, 0))
@@ -93,6 +138,8 @@ pub fn balloon_for(piece: Piece) -> Balloon {
 }
 
 pub fn balloon_bounds(piece: Piece) -> Bounds {
+  claim layout.is_room(result, balloon_room(piece))
+
   Point { x, y } = piece.at.plus(balloon_for(piece).at)
   Bounds { left: x, top: y, right: x, bottom: y }.widened(balloon_radius)
 }

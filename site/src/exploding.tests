@@ -40,8 +40,7 @@ test "a piece's number is always later than its host's" (seed: u32) {
 
 test "no piece or balloon hides another" (seed: u32) {
   pieces = exploded(random_build(seed), 0).map(callout => callout.piece)
-  boxes =
-    pieces.map(piece => piece.bounds()) + pieces.map(piece => balloon_bounds(piece).widened(-3))
+  boxes = pieces.map(piece => piece.bounds()) + pieces.map(balloon_bounds)
   for i, box in boxes {
     for other in boxes[..i] { expect not overlap(box, other) }
   }

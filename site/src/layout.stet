@@ -86,15 +86,19 @@ pub spec fn is_in_place(piece: Piece, build: Build) -> Bool {
 }
 
 // There's a piece for each part of the build, and for nothing else, and each plug is in its socket.
-// No place comes twice, and so by `Place.host`, no piece comes before its host.
 pub spec fn is_layout_of(pieces: [Piece], build: Build) -> Bool {
   (every piece in pieces { is_in_place(piece, build) })
     and (every place, _ in build {
       any piece in pieces { piece.place == place }
     })
-    and every later in 0..pieces.size {
-      every earlier in 0..later { Int(pieces[earlier].place) < Int(pieces[later].place) }
-    }
+    and is_in_order(pieces)
+}
+
+// No place comes twice, and so by `Place.host`, no piece comes before its host.
+pub spec fn is_in_order(pieces: [Piece]) -> Bool {
+  every later in 0..pieces.size {
+    every earlier in 0..later { Int(pieces[earlier].place) < Int(pieces[later].place) }
+  }
 }
 
 // Returns the pieces in assembly order.
@@ -168,7 +172,7 @@ fn axle_x(base: Part, wheel: Place) -> Int {
 
 // How far up the body a shoulder is, in percent, and how far its arm rises. The arms fan out, so
 // that each tool has room.
-table pose(shoulders: Int, number: Int) -> (Int, Rise) {
+pub table pose(shoulders: Int, number: Int) -> (Int, Rise) {
   2 | 1     => (58, 6)
   2 | _     => (58, 46)
   4 | 1..=2 => (32, 0)
@@ -178,7 +182,7 @@ table pose(shoulders: Int, number: Int) -> (Int, Rise) {
   _ | _     => (78, 120)
 }
 
-fn rise_at(build: Build, place: Place) -> Rise {
+pub fn rise_at(build: Build, place: Place) -> Rise {
   if place.kind != :arm { return 0 }
   body = build.get(:body) else return 0
   pose(body.shoulders(), place.number).1
