@@ -133,3 +133,40 @@ test "a plan is only ever refused for its power, its weight or its balance" (ste
     }
   }
 }
+
+test "a spare battery stays in if the robot would tip without it" {
+  var design = Design(Robot(top_heavy(), Set()))
+  expected = changed(top_heavy(), [(:bay_4, :lightning_jar)])
+  expect design.swapped(:bay_4, :lightning_jar).robot.build == expected
+  design.set_lock(:base, true)
+  expect design.swapped(:bay_4, :lightning_jar).robot.build == expected
+}
+
+fn top_heavy() -> Build {
+  changed(steady_gardener(), [
+    (:wheel_1, :spoked_wheel), (:wheel_2, :spoked_wheel), (:wheel_3, :spoked_wheel),
+    (:bay_1, :potato), (:bay_2, :tin_cell), (:bay_3, :tin_cell), (:bay_4, :tin_cell),
+    (:waist, :scissor_lift), (:body, :washer), (:arm_1, :piston_arm), (:arm_2, :twig_arm),
+    (:arm_3, :noodle_arm), (:arm_4, :piston_arm), (:hand_1, :magnet), (:hand_2, :storybook),
+    (:hand_3, :magnifier), (:hand_4, :watering_can), (:hat, :gramophone),
+  ])
+}
+
+test "a swap that would work just as it is is accepted, on the same base" (
+  seed: u32,
+  part: Part,
+  is_base_locked: Bool,
+) {
+  before = random_build(seed)
+  var design = Design(Robot(copy before, Set()))
+  design.set_lock(:base, is_base_locked)
+  for place in before.keys() {
+    if place.kind != part.kind() or place.kind == :base { continue }
+    bare = changed(
+      copy before,
+      before.keys().filter(other => other.lead() == place.lead()).map(other => (other, part)),
+    )
+    _ = Robot(bare, Set()) catch _ { continue }
+    expect design.swapped(place, part).robot.build.get(:base) == before.get(:base)
+  }
+}

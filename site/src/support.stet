@@ -18,11 +18,24 @@ pub fn support(plan: Build, chores: Set<Chore>, fixed: Build, bases: [Part]) -> 
   claim if succeeds { result.chores == chores and keeps(result.build, fixed) }
 
   for base in bases[..bases.size - 1] {
-    return Robot(stand_on(base, copy plan, fixed), copy chores) catch _ { continue }
+    return robot_on(base, plan, chores, fixed) catch _ { continue }
   }
 
   base = bases[bases.size - 1]
-  Robot(stand_on(base, plan, fixed), chores) catch fault { fail Unsupported { base, fault } }
+  robot_on(base, plan, chores, fixed) catch fault { fail Unsupported { base, fault } }
+}
+
+// The spare batteries come out, unless the robot needs their weight to stay upright.
+fn robot_on(base: Part, plan: Build, chores: Set<Chore>, fixed: Build) -> Robot {
+  claim if succeeds { result.chores == chores and keeps(result.build, fixed) }
+
+  with_spares = stand_on(base, copy plan, fixed)
+  var trimmed = copy with_spares
+  remove_spare_batteries(edit trimmed, fixed)
+  Robot(trimmed, copy chores) catch fault {
+    if trimmed.size == with_spares.size { fail fault }
+    Robot(with_spares, copy chores) catch _ { fail fault }
+  }
 }
 
 fn stand_on(base: Part, take plan: Build, fixed: Build) -> Build {
@@ -33,7 +46,6 @@ fn stand_on(base: Part, take plan: Build, fixed: Build) -> Build {
   plan.retain((place, _) => place.kind != :battery or place.number <= base.bays())
   fill_axles(edit plan)
   for place, part in fixed { plan[place] = part }
-  remove_spare_batteries(edit plan, fixed)
   add_batteries(edit plan)
   plan
 }
