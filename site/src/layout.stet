@@ -15,6 +15,10 @@ pub spec fn keeps(build: Build, kept: Build) -> Bool {
   every place, part in kept { build.get(place) == part }
 }
 
+pub spec fn is_same(one: Build, other: Build) -> Bool {
+  every place: Place { one.get(place) == other.get(place) }
+}
+
 // `at` is where the part's plug meets its socket. `rise` is how far an arm's wrist is above its
 // shoulder, and is 0 for other parts.
 pub data Piece { place: Place, part: Part, at: Point, rise: Rise }

@@ -9,13 +9,30 @@ part proofs/physics
 // A robot has to stay upright on a ramp that climbs one step for every this many along.
 pub const ramp_run = 4
 
+// These three are what the claims mean by the watts that are used, the watts that are given, and
+// the load.
+pub spec fn demand(build: Build) -> Int { build.entry_list().sum(entry => entry.value.watts) }
+
+pub spec fn supply(build: Build) -> Int {
+  build.entry_list().sum(entry => if entry.value.role is :battery(watts) { watts } else { 0 })
+}
+
+pub spec fn burden(build: Build) -> Int {
+  build.entry_list()
+    .sum(entry => if entry.value.role is :base(_, _, _) | :wheel { 0 } else { entry.value.grams })
+}
+
+pub spec fn has_power(build: Build) -> Bool { demand(build) <= supply(build) }
+
 pub fn watts_used(build: Build) -> Int {
+  claim result == demand(build)
   claim never panics
 
   build.values().sum(part => part.watts)
 }
 
 pub fn watts_supplied(build: Build) -> Int {
+  claim result == supply(build)
   claim never panics
 
   build.values().sum(part => part.supply())
@@ -31,6 +48,7 @@ pub fn grams(build: Build) -> Int {
 
 // The grams that stand on the deck, which is everything but the base and its wheels.
 pub fn load(build: Build) -> Int {
+  claim result == burden(build)
   claim never panics
 
   build.values().sum(part => if part.kind() is :base | :wheel { 0 } else { part.grams })
@@ -84,15 +102,16 @@ pub spec fn stays_upright(build: Build) -> Bool {
 }
 
 // How hard the parts press the build back onto its wheels, when its left (-1) or its right (1) is
-// downhill. It would tip about its outermost wheel on that side. A weight hangs one step further
-// downhill for each four that it's above the floor.
+// downhill.
 spec fn righting(build: Build, side: Int) -> Int {
-  build.entry_list().sum(
-    entry => entry.value.grams * (
-      4 * (track_of(build) - side * middle_x(build, entry.key, entry.value))
-        - altitude(build, entry.key, entry.value)
-    )
-  )
+  build.entry_list().sum(entry => leverage(build, entry.key, entry.value, side))
+}
+
+// The build would tip about its outermost wheel on the downhill side. On the ramp, a weight hangs
+// one step further downhill for each four that it's above the floor.
+spec fn leverage(build: Build, place: Place, part: Part, side: Int) -> Int {
+  inside_wheel = track_of(build) - side * middle_x(build, place, part)
+  part.grams * (4 * inside_wheel - altitude(build, place, part))
 }
 
 // How far the first wheel is to the left of the middle. The last one is as far to the right.

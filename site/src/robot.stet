@@ -5,6 +5,8 @@ import ./parts { Part, can_do, fits }
 import ./physics
 import ./places { Place }
 
+part proofs/robot
+
 pub type Robot { pub readonly build: Build, pub readonly chores: Set<Chore> }
   claim is_joined(@build)
   claim is_whole(@build)
@@ -25,16 +27,21 @@ spec fn is_whole(build: Build) -> Bool {
 
 pub spec fn is_assembled(build: Build) -> Bool { is_joined(build) and is_whole(build) }
 
-spec fn does_all(build: Build, chores: Set<Chore>) -> Bool {
+pub spec fn does_all(build: Build, chores: Set<Chore>) -> Bool {
   every chore in chores {
     any _, part in build { can_do(part, chore) }
   }
 }
 
 spec fn supports_itself(build: Build) -> Bool {
-  physics.watts_used(build) <= physics.watts_supplied(build)
-    and physics.load(build) <= physics.capacity(build)
+  physics.has_power(build)
+    and physics.burden(build) <= physics.capacity(build)
     and physics.stays_upright(build)
+}
+
+// The build keeps all four rules.
+pub spec fn works(build: Build, chores: Set<Chore>) -> Bool {
+  is_joined(build) and is_whole(build) and does_all(build, chores) and supports_itself(build)
 }
 
 // Why a build isn't a robot.
@@ -47,9 +54,22 @@ pub type Fault =
   | overloaded(load: Int, capacity: Int)
   | unsteady
 
+// The build really has that fault, with those figures.
+pub spec fn has_fault(build: Build, chores: Set<Chore>, fault: Fault) -> Bool {
+  match fault {
+    :loose(_) | :missing(_) | :odd_wheel => not is_assembled(build)
+    :undone(chore) => chores.has(chore) and not is_done(build, chore)
+    :underpowered(used, supplied) =>
+      used == physics.demand(build) and supplied == physics.supply(build) and used > supplied
+    :overloaded(load, capacity) =>
+      load == physics.burden(build) and capacity == physics.capacity(build) and load > capacity
+    :unsteady => not physics.stays_upright(build)
+  }
+}
+
 pub fn Robot.new(take build: Build, take chores: Set<Chore>) -> Robot {
-  claim succeeds
-    == (is_joined(build) and is_whole(build) and does_all(build, chores) and supports_itself(build))
+  claim succeeds == works(build, chores)
+  claim if fails fault { has_fault(build, chores, fault) }
   claim if succeeds {
     identical(result.build, build) and identical(result.chores, chores)
   }
@@ -120,67 +140,3 @@ fn is_gap(build: Build, place: Place) -> Bool {
 }
 
 pub fn is_done(build: Build, chore: Chore) -> Bool { build.any((_, part) => can_do(part, chore)) }
-
-// The first rule again, without the helpers that the check uses.
-pub proof fn every_plug_is_in_a_matching_socket(robot: Robot, place: Place, part: Part) {
-  require robot.build.get(place) == part
-  claim if part.plug() is some(plug) {
-    place.host() is some(under)
-      and robot.build.get(under) is some(host)
-      and host.socket(place) == plug
-  }
-}
-
-// The second rule again, without the helpers that the check uses.
-pub proof fn only_a_bay_is_left_empty(robot: Robot, place: Place, under: Place, host: Part) {
-  require place.host() == under
-    and robot.build.get(under) == host
-    and host.socket(place) is not none
-  claim robot.build.has(place) or place.kind == :battery
-}
-
-// No rule names these parts, but a child who got a robot without them would be let down.
-pub proof fn has_wheels_a_head_and_two_hands(robot: Robot) {
-  claim robot.build.has(:wheel_1) and robot.build.has(:wheel_2)
-  claim robot.build.has(:head) and robot.build.has(:hand_1) and robot.build.has(:hand_2)
-
-  has_a_frame(robot.build)
-}
-
-pub proof fn has_a_frame(build: Build) {
-  require is_assembled(build)
-  claim build.has(:base)
-    and build.has(:wheel_1)
-    and build.has(:wheel_2)
-    and build.has(:waist)
-    and build.has(:body)
-  claim build.has(:head) and build.has(:hand_1) and build.has(:hand_2)
-
-  // The prover finds the other sockets on the way up from the base by itself.
-  is_filled(build, :wheel_1)
-  is_filled(build, :waist)
-  is_filled(build, :arm_1)
-  is_filled(build, :arm_2)
-}
-
-pub proof fn is_filled(build: Build, place: Place) {
-  require is_assembled(build)
-  require place is :wheel_1 | :wheel_2 | :waist | :body | :head | :arm_1 | :arm_2 | :hand_1
-      | :hand_2
-    or (place.kind == :wheel and has_socket(build, place))
-  require place.host() is some(under) and build.has(under)
-  claim build.has(place)
-
-  spec under = place.host() else Place.base
-  spec host = build.get(under) else Part.saucer
-  is_in_its_socket(build, under)
-  prove host.socket(place) is not none
-}
-
-pub proof fn is_in_its_socket(build: Build, place: Place) {
-  require is_assembled(build), build.has(place)
-  claim build[place].kind() == place.kind and build.get(place.lead()) == build[place]
-  claim if place.host() is some(under) {
-    build.has(under) and fits(build[place], build[under], place)
-  }
-}

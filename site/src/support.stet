@@ -4,7 +4,9 @@ import ./layout { Build, keeps }
 import ./parts { Part }
 import ./physics
 import ./places { Place, places_of }
-import ./robot { Fault, Robot, has_socket }
+import ./robot { Fault, Robot, has_fault, has_socket, is_assembled, works }
+
+part proofs/support
 
 // The kind of battery that the workshop adds, and takes out again when it's spare.
 pub const standard_battery = Part.tin_cell
@@ -12,12 +14,82 @@ pub const standard_battery = Part.tin_cell
 // Why a plan couldn't stand on `base`, which is the largest one that it was allowed.
 pub data Unsupported { base: Part, fault: Fault }
 
+// `build` has just the parts that `plan` has, but for its base, the number of its wheels and its
+// Tin batteries. Another battery goes only if the base has no bay for it.
+pub spec fn is_refit_of(build: Build, plan: Build) -> Bool {
+  every place: Place {
+    (was, now) = (plan.get(place), build.get(place))
+    match place.kind {
+      :base => true
+      :wheel if place != :wheel_1 => true
+      :battery => now == was
+        or (was is none and now == standard_battery)
+        or (now is none and (was == standard_battery or not has_socket(build, place)))
+      else => now == was
+    }
+  }
+}
+
+// `build` is `plan` with Tin batteries in its first free bays, and with no more of them than it
+// needs.
+pub spec fn is_topped_up(build: Build, plan: Build) -> Bool {
+  keeps(build, plan) and every added, part in build {
+    plan.has(added)
+      or (part == standard_battery
+        and is_free_bay(plan, added)
+        and physics.supply(build) - standard_battery.supply() < physics.demand(build)
+        and every bay: Place { not is_free_bay(build, bay) or Int(bay) > Int(added) })
+  }
+}
+
+// The build was tried on that base and has that fault. If it's short of power, every bay is full.
+pub spec fn shows(tried: Build, chores: Set<Chore>, trouble: Unsupported) -> Bool {
+  tried.get(:base) == trouble.base
+    and has_fault(tried, chores, trouble.fault)
+    and is_powered_or_full(tried)
+}
+
+// The plan has the fixed parts, and can have that base.
+pub spec fn agrees(plan: Build, fixed: Build, base: Part) -> Bool {
+  keeps(plan, fixed) and (not fixed.has(:base) or fixed.get(:base) == base)
+}
+
+spec fn is_powered_or_full(build: Build) -> Bool {
+  physics.has_power(build) or every bay: Place { not is_free_bay(build, bay) }
+}
+
 // Stands `plan` on the first of `bases` that will do. The parts that are `fixed` stay as they are.
 pub fn support(plan: Build, chores: Set<Chore>, fixed: Build, bases: [Part]) -> Robot {
   require not bases.is_empty()
+  spec is_consistent = every base in bases { agrees(plan, fixed, base) }
   claim if succeeds { result.chores == chores and keeps(result.build, fixed) }
+  claim if succeeds and is_consistent {
+    is_refit_of(result.build, plan) and any base in bases { result.build.get(:base) == base }
+  }
 
-  for base in bases[..bases.size - 1] {
+  // A refusal is about the last base, and is true.
+  claim if fails trouble and is_consistent {
+    trouble.base == bases[bases.size - 1]
+      and any tried: Build { is_refit_of(tried, plan) and shows(tried, chores, trouble) }
+  }
+
+  // A plan that needs nothing but batteries, or nothing at all, stays on its base.
+  claim if is_consistent and is_assembled(plan) and plan.get(:base) == bases[0] {
+    every better: Build {
+      if is_topped_up(better, plan) and works(better, chores) {
+        succeeds and result.build.get(:base) == bases[0]
+      }
+    }
+  }
+
+  for tried, base in bases[..bases.size - 1] {
+    invariant if tried > 0
+        and is_consistent
+        and is_assembled(plan)
+        and plan.get(:base) == bases[0] {
+      every better: Build { not (is_topped_up(better, plan) and works(better, chores)) }
+    }
+
     return robot_on(base, plan, chores, fixed) catch _ { continue }
   }
 
@@ -27,59 +99,182 @@ pub fn support(plan: Build, chores: Set<Chore>, fixed: Build, bases: [Part]) -> 
 
 // The spare batteries come out, unless the robot needs their weight to stay upright.
 fn robot_on(base: Part, plan: Build, chores: Set<Chore>, fixed: Build) -> Robot {
+  spec is_consistent = agrees(plan, fixed, base)
   claim if succeeds { result.chores == chores and keeps(result.build, fixed) }
+  claim if succeeds and is_consistent {
+    is_refit_of(result.build, plan) and result.build.get(:base) == base
+  }
 
-  with_spares = stand_on(base, copy plan, fixed)
+  claim if fails fault and is_consistent {
+    any tried: Build {
+      is_refit_of(tried, plan) and shows(tried, chores, Unsupported { base, fault })
+    }
+  }
+
+  claim if is_consistent and is_assembled(plan) and plan.get(:base) == base {
+    every better: Build {
+      if is_topped_up(better, plan) and works(better, chores) { succeeds }
+    }
+  }
+
+  bare = stand_on(base, copy plan, fixed)
+  var with_spares = copy bare
+  add_batteries(edit with_spares)
   var trimmed = copy with_spares
-  remove_spare_batteries(edit trimmed, fixed)
+  had_spares = remove_spare_batteries(edit trimmed, fixed)
+
+  prove if is_consistent {
+    is_refit_of(with_spares, plan) and is_refit_of(trimmed, plan)
+  }
+
+  prove if is_consistent and is_assembled(plan) and plan.get(:base) == base {
+    every better: Build {
+      if is_topped_up(better, plan) and works(better, chores) { works(with_spares, chores) }
+    }
+  } by {
+    prove every better: Build {
+      if is_topped_up(better, plan) and works(better, chores) { works(with_spares, chores) }
+    } by {
+      one_way_to_top_up(better, with_spares, plan, bare)
+      robot.same_parts_work_alike(better, with_spares, chores)
+    }
+  }
+
   Robot(trimmed, copy chores) catch fault {
-    if trimmed.size == with_spares.size { fail fault }
+    if not had_spares { fail fault }
     Robot(with_spares, copy chores) catch _ { fail fault }
   }
 }
 
 fn stand_on(base: Part, take plan: Build, fixed: Build) -> Build {
+  spec is_consistent = agrees(old plan, fixed, base)
   claim keeps(result, fixed)
-  claim physics.is_powered(result) or every bay: Place { not is_free_bay(result, bay) }
+  claim if is_consistent { result.get(:base) == base }
+  claim if is_consistent {
+    every place: Place {
+      place.kind == :base
+        or (place.kind == :wheel and place != :wheel_1)
+        or result.get(place) == plan.get(place)
+        or (place.kind == :battery and not result.has(place) and place.number > base.bays())
+    }
+  }
+
+  claim if is_consistent and is_assembled(plan) and plan.get(:base) == base {
+    layout.is_same(result, plan)
+  }
+
+  prove if is_assembled(plan) {
+    every place, _ in plan {
+      place.kind != :battery or plan.get(:base) != base or place.number <= base.bays()
+    }
+  }
 
   plan[Place.base] = base
   plan.retain((place, _) => place.kind != :battery or place.number <= base.bays())
   fill_axles(edit plan)
-  for place, part in fixed { plan[place] = part }
-  add_batteries(edit plan)
+  spec filled = plan
+  for place, part in fixed {
+    invariant every other: Place {
+      plan.get(other)
+        == if fixed.has(other) and not _rest.has(other) {
+          fixed.get(other)
+        } else {
+          filled.get(other)
+        }
+    }
+
+    plan[place] = part
+  }
+
+  prove if is_consistent and is_assembled(old plan) and (old plan).get(:base) == base {
+    every place: Place { plan.get(place) == (old plan).get(place) }
+  } by {
+    robot.has_a_frame(old plan)
+    prove every place: Place { filled.get(place) == (old plan).get(place) } by {
+      if place.kind == :wheel and has_socket(old plan, place) {
+        robot.is_filled(old plan, place)
+        robot.is_in_its_socket(old plan, place)
+      }
+    }
+  }
+
   plan
 }
 
 // A plan names only the first wheel, since the base decides how many there are.
 fn fill_axles(edit build: Build) {
+  claim every place: Place {
+    build.get(place)
+      == if place.kind == :wheel and has_socket(old build, place) and (old build).has(:wheel_1) {
+        (old build).get(:wheel_1)
+      } else {
+        (old build).get(place)
+      }
+  }
+
   wheel = build.get(:wheel_1) else return
-  for place in places_of(:wheel) {
-    if has_socket(build, place) { build[place] = wheel }
+  for done, place in Place.all {
+    invariant every other: Place {
+      build.get(other)
+        == if Int(other) < done and other.kind == :wheel and has_socket(old build, other) {
+          some(wheel)
+        } else {
+          (old build).get(other)
+        }
+    }
+
+    if place.kind == :wheel and has_socket(build, place) { build[place] = wheel }
   }
 }
 
-fn remove_spare_batteries(edit build: Build, fixed: Build) {
+// Returns whether there were any.
+fn remove_spare_batteries(edit build: Build, fixed: Build) -> Bool {
   proved require keeps(build, fixed)
+  claim result or identical(build, old build)
   claim keeps(build, fixed)
+  claim every place: Place {
+    build.get(place) == (old build).get(place)
+      or (place.kind == :battery
+        and (old build).get(place) == standard_battery
+        and not build.has(place))
+  }
 
+  // It takes out none that's needed.
+  claim if physics.has_power(old build) {
+    physics.has_power(build)
+  } else {
+    identical(build, old build)
+  }
+
+  var had_spares = false
   for bay in reverse places_of(:battery) {
     spare_watts = physics.watts_supplied(build) - physics.watts_used(build)
     is_spare = build.get(bay) == standard_battery and spare_watts >= standard_battery.supply()
-    if is_spare and not fixed.has(bay) { _ = build.swap_remove(bay) }
+    if is_spare and not fixed.has(bay) {
+      _ = build.swap_remove(bay)
+      had_spares = true
+    }
   }
+
+  had_spares
 }
 
 fn add_batteries(edit build: Build) {
   // It stops only when there's enough power, or no bay is left.
-  claim physics.is_powered(build) or every bay: Place { not is_free_bay(build, bay) }
+  claim is_powered_or_full(build)
 
   // It takes nothing away, and adds nothing to a build that had enough.
-  claim keeps(build, old build)
-  claim if physics.is_powered(old build) { identical(build, old build) }
+  claim is_topped_up(build, old build)
+  claim if physics.has_power(old build) { identical(build, old build) }
 
   while not physics.is_powered(build) {
+    invariant is_topped_up(build, old build)
+
     bay = Place.all.first_where(place => is_free_bay(build, place)) else return
+    spec before = build
     build[bay] = standard_battery
+    proof physics.one_more_part(before, build, bay, standard_battery)
+    proof one_more_battery(old build, before, build, bay)
   }
 }
 

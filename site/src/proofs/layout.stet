@@ -68,3 +68,26 @@ pub proof fn where_plug_is(build: Build, place: Place) {
     where_plug_is(build, under)
   }
 }
+
+pub proof fn same_parts_same_plugs(one: Build, other: Build, place: Place) {
+  require one == other
+  decreases Int(place)
+  claim plug_x(one, place) == plug_x(other, place) and plug_y(one, place) == plug_y(other, place)
+  claim rise_at(one, place) == rise_at(other, place)
+
+  if place.host() is some(under) { same_parts_same_plugs(one, other, under) }
+}
+
+// A sum over a build's parts can be added up place by place.
+pub proof fn sum_by_place(build: Build, figure: fn(Part) -> Int) {
+  claim build.entry_list().sum(entry => figure(entry.value))
+    == Place.all.sum(place => if build.get(place) is some(part) { figure(part) } else { 0 })
+
+  sum_by_rows_or_columns(
+    build.entry_list(),
+    Place.all,
+    (entry, place) => if entry.key == place { figure(entry.value) } else { 0 },
+    entry => figure(entry.value),
+    place => if build.get(place) is some(part) { figure(part) } else { 0 },
+  )
+}

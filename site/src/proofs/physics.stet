@@ -54,10 +54,7 @@ proof fn righting_in_parts(build: Build, side: Int) {
     entry => entry.value.grams * track_of(build),
   )
   prove every entry in build.entry_list() {
-    entry.value.grams * (
-      4 * (track_of(build) - side * middle_x(build, entry.key, entry.value))
-        - altitude(build, entry.key, entry.value)
-    )
+    leverage(build, entry.key, entry.value, side)
       == 4 * (entry.value.grams * track_of(build))
         - 4 * side * (entry.value.grams * middle_x(build, entry.key, entry.value))
         - entry.value.grams * altitude(build, entry.key, entry.value)
@@ -145,4 +142,77 @@ proof fn floor_is_lowest(build: Build, pieces: [Piece], lowest: Int) {
   prove any piece in pieces { piece.place == :wheel_1 }
   prove floor_of(build) > 0
   prove lowest >= floor_of(build)
+}
+
+pub proof fn same_parts_same_sums(one: Build, other: Build) {
+  require one == other
+  claim demand(one) == demand(other) and supply(one) == supply(other)
+  claim burden(one) == burden(other) and capacity(one) == capacity(other)
+  claim stays_upright(one) == stays_upright(other)
+
+  permutation_of_equal_maps(one, other)
+  same_righting(one, other, -1)
+  same_righting(one, other, 1)
+}
+
+proof fn same_righting(one: Build, other: Build, side: Int) {
+  require one == other
+  claim righting(one, side) == righting(other, side)
+
+  permutation_of_equal_maps(one, other)
+  layout.same_parts_same_plugs(one, other, :wheel_1)
+  prove every entry in one.entry_list() {
+    leverage(one, entry.key, entry.value, side) == leverage(other, entry.key, entry.value, side)
+  } by {
+    layout.same_parts_same_plugs(one, other, entry.key)
+  }
+
+  sum_same(
+    one.entry_list(),
+    entry => leverage(one, entry.key, entry.value, side),
+    entry => leverage(other, entry.key, entry.value, side),
+  )
+  permutation_sum(
+    one.entry_list(),
+    other.entry_list(),
+    entry => leverage(other, entry.key, entry.value, side),
+  )
+}
+
+pub spec fn demand_at(build: Build, place: Place) -> Int { build.get(place)?.watts else 0 }
+
+pub spec fn supply_at(build: Build, place: Place) -> Int { build.get(place)?.supply() else 0 }
+
+// Two builds' watts can be compared place by place.
+pub proof fn by_place(build: Build) {
+  claim demand(build) == Place.all.sum(place => demand_at(build, place))
+  claim supply(build) == Place.all.sum(place => supply_at(build, place))
+
+  layout.sum_by_place(build, part => part.watts)
+  layout.sum_by_place(build, part => part.supply())
+}
+
+pub proof fn one_more_part(before: Build, after: Build, place: Place, part: Part) {
+  require not before.has(place)
+  require every other: Place {
+    after.get(other) == if other == place { some(part) } else { before.get(other) }
+  }
+
+  claim demand(after) == demand(before) + part.watts
+  claim supply(after) == supply(before) + part.supply()
+
+  by_place(before)
+  by_place(after)
+  sum_differs_at(
+    Place.all,
+    Int(place),
+    other => demand_at(after, other),
+    other => demand_at(before, other),
+  )
+  sum_differs_at(
+    Place.all,
+    Int(place),
+    other => supply_at(after, other),
+    other => supply_at(before, other),
+  )
 }

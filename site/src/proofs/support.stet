@@ -1,0 +1,77 @@
+part of support
+
+// If a build that has enough power is one way to top up a plan, there's no other.
+proof fn one_way_to_top_up(one: Build, other: Build, plan: Build, same_plan: Build) {
+  require layout.is_same(same_plan, plan),
+    plan.has(:base),
+    is_topped_up(one, plan),
+    is_topped_up(other, same_plan)
+  require physics.has_power(one), is_powered_or_full(other)
+  claim one == other
+
+  prove every place: Place { plan.get(place) == same_plan.get(place) }
+  prove is_topped_up(other, plan)
+  prove every bay: Place { one.has(bay) or not other.has(bay) } by {
+    if other.has(bay) and not one.has(bay) { has_a_battery_more(other, one, plan, bay) }
+  }
+
+  prove every bay: Place { other.has(bay) or not one.has(bay) } by {
+    if one.has(bay) and not other.has(bay) {
+      has_a_battery_more(one, other, plan, bay)
+      prove is_free_bay(other, bay)
+    }
+  }
+
+  prove every place: Place { one.get(place) == other.get(place) }
+}
+
+proof fn has_a_battery_more(more: Build, fewer: Build, plan: Build, bay: Place) {
+  require is_topped_up(more, plan), is_topped_up(fewer, plan), more.has(bay), not fewer.has(bay)
+  claim physics.demand(more) == physics.demand(fewer)
+  claim physics.supply(more) >= physics.supply(fewer) + standard_battery.supply()
+
+  prove more.get(:base) == plan.get(:base) and fewer.get(:base) == plan.get(:base)
+  prove is_free_bay(fewer, bay)
+  prove every place, part in fewer { more.get(place) == part } by {
+    if not plan.has(place) {
+      prove Int(bay) > Int(place)
+      prove not is_free_bay(more, place)
+    }
+  }
+
+  physics.by_place(more)
+  physics.by_place(fewer)
+  sum_same(
+    Place.all,
+    place => physics.demand_at(more, place),
+    place => physics.demand_at(fewer, place),
+  )
+  sum_le(
+    Place.all,
+    place => physics.supply_at(fewer, place) + if place == bay { 40 } else { 0 },
+    place => physics.supply_at(more, place),
+  )
+  sum_differs_at(
+    Place.all,
+    Int(bay),
+    place => physics.supply_at(fewer, place) + if place == bay { 40 } else { 0 },
+    place => physics.supply_at(fewer, place),
+  )
+}
+
+proof fn one_more_battery(plan: Build, before: Build, after: Build, bay: Place) {
+  require is_topped_up(before, plan), is_free_bay(before, bay)
+  require every other: Place { Int(other) >= Int(bay) or not is_free_bay(before, other) }
+  require every place: Place {
+    after.get(place) == if place == bay { some(standard_battery) } else { before.get(place) }
+  }
+
+  require physics.supply(after) - standard_battery.supply() < physics.demand(after)
+  claim is_topped_up(after, plan)
+
+  prove before.get(:base) == plan.get(:base) and after.get(:base) == plan.get(:base)
+  prove is_free_bay(plan, bay)
+  prove every other: Place {
+    is_free_bay(after, other) == (other != bay and is_free_bay(before, other))
+  }
+}
