@@ -4,16 +4,21 @@ import random
 import ./chores { Chore }
 import ./layout { Build, keeps }
 import ./parts { Part, can_do, parts_of }
+import ./physics
 import ./places { Place }
 import ./planner { Clash, Wish }
-import ./robot { Robot }
-import ./support { Unsupported }
+import ./robot { Robot, is_assembled }
+import ./support { Unsupported, is_refit_of, needs_only_batteries, shows, standard_battery }
+
+part swapping, proofs/design
 
 // A plan may be too heavy or too hungry where another isn't, so this many are tried.
 const plans_to_try = 24
 
+const all_bases = parts_of(:base)
+
 pub type Design { pub readonly robot: Robot, pub readonly locks: Set<Place> }
-  claim every place in @locks { @robot.build.has(place) }
+  claim every place in @locks { @robot.build.has(place) and place == place.lead() }
 
 pub type Refusal = locked(Part) | clash(Clash) | no_room | unsupported(Unsupported)
 
@@ -85,34 +90,10 @@ pub fn Design.regrown(self, seed: Int) -> Design {
   )
 }
 
-// The same swap always gives the same robot, so the page can say beforehand what it will do.
-pub fn Design.swapped(self, place: Place, part: Part) -> Design {
-  claim if succeeds { result.robot.build.get(place.lead()) == part }
-  claim if succeeds {
-    respects_locks(result, self) and result.robot.chores == @robot.chores
-  }
-
-  var fixed = @locked_parts()
-  if fixed.get(place.lead()) is some(held) { fail Refusal.locked(held) }
-  fixed[place.lead()] = part
-  if planner.find_clash(fixed) is some(clash) { fail Refusal.clash(clash) }
-
-  liked = left_after_swap(@robot.build, place.lead(), part)
-  @grown(Wish { chores: @robot.chores, fixed, liked, may_shrink: false }, 0)
-}
-
-// The part that's swapped out goes, and so does a tool that doesn't fit its new arm.
-fn left_after_swap(take build: Build, swapped: Place, part: Part) -> Build {
-  build.retain((place, other) => {
-    is_misfit = place.kind == :tool and place.host() == swapped and other.wrist() != part.wrist()
-    place.lead() != swapped and not is_misfit
-  })
-
-  build
-}
-
 fn Design.locked_parts(self) -> Build {
-  claim every place in @locks { result.get(place) == @robot.build.get(place) }
+  claim every place: Place {
+    result.get(place) == if @locks.has(place) { @robot.build.get(place) } else { none }
+  }
 
   var fixed = copy @robot.build
   fixed.retain((place, _) => @locks.has(place))
@@ -126,6 +107,7 @@ fn Design.grown(self, wish: Wish, seed: Int) -> Design {
   }
 
   claim if succeeds { result.robot.chores == wish.chores }
+  claim if fails refusal { is_true_of(refusal, wish) }
 
   Design { robot: grow(wish, seed), locks: @locks }
 }
@@ -136,9 +118,13 @@ fn grow(wish: Wish, seed: Int) -> Robot {
     keeps(result.build, wish.fixed) and result.chores == wish.chores
   }
 
+  claim if fails refusal { is_true_of(refusal, wish) }
+
   var rng = random.new(seed), stock = Part.all.map(part => part)
   var refusal: Refusal? = none
   for _ in 0..plans_to_try {
+    invariant if refusal is some(first) { is_true_of(first, wish) }
+
     rng.shuffle(edit stock)
     plan = planner.plan(wish, stock) else break
     return support.support(plan, wish.chores, wish.fixed, bases_to_try(wish)) catch trouble {
@@ -151,7 +137,16 @@ fn grow(wish: Wish, seed: Int) -> Robot {
 }
 
 fn bases_to_try(wish: Wish) -> List<Part> {
+  claim if wish.fixed.get(:base) is some(base) { result == [base] }
+  claim if not wish.fixed.has(:base) and not result.is_empty() { result[result.size - 1] == :barge }
+  claim if not wish.fixed.has(:base)
+      and not wish.may_shrink
+      and wish.liked.get(:base) is some(was)
+      and was.kind() == :base {
+    result.first() == was and every base in result { base.axles() >= was.axles() }
+  }
+
   if wish.fixed.get(:base) is some(base) { return [base] }
   narrowest = if wish.may_shrink { 0 } else { wish.liked.get(:base)?.width else 0 }
-  parts_of(:base).filter(base => base.width >= narrowest)
+  all_bases.filter(base => base.width >= narrowest)
 }

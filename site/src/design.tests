@@ -170,3 +170,74 @@ test "a swap that would work just as it is is accepted, on the same base" (
     expect design.swapped(place, part).robot.build.get(:base) == before.get(:base)
   }
 }
+
+// A robot grown for a few chores, which leaves room for any of them to move.
+fn lightly_worked(seed: Int) -> Design {
+  var rng = random.new(seed), design = gardener().without_chore(:plants, seed)
+  for chore in rng.sample(Chore.all, 4) { design = design.with_chore(chore, seed) }
+  design.regrown(seed)
+}
+
+fn is_in_limb(place: Place, other: Place) -> Bool {
+  place == other
+    or (place.kind == :tool and place.host() == other)
+    or (other.kind == :tool and other.host() == place)
+}
+
+// The claims leave out these swaps, in which the planner has to find a chore another part.
+test "swapping out a worker changes only what its chore needs, and nothing to save power" (
+  seed: u32,
+) {
+  design = lightly_worked(seed)
+  before = design.robot.build
+  for place, worker in before {
+    if place != place.lead() or not worker.chores().any(chore => design.robot.chores.has(chore)) {
+      continue
+    }
+
+    for part in parts_of(place.kind) {
+      after = (design.swapped(place, part) catch :no_room {
+        expect place.kind == :wheel and design.robot.chores.has(:stairs)
+        continue
+      }).robot.build
+
+      // Another worker may move, but it isn't traded for a different part.
+      others = before.keys().filter(other => not is_in_limb(other.lead(), place))
+      for chore in design.robot.chores {
+        workers = others.map(other => before[other]).filter(other => can_do(other, chore))
+        expect workers.is_empty()
+          or can_do(part, chore)
+          or workers.any(other => after.values().has(other))
+      }
+
+      hired = after.keys().filter(other => {
+        after.get(other) != before.get(other)
+          and after[other].chores().any(chore => design.robot.chores.has(chore))
+      })
+
+      for other in others {
+        if other.kind is :base | :battery
+            or other != other.lead()
+            or after.get(other) == before.get(other) {
+          continue
+        }
+
+        expect hired.any(job => is_in_limb(job, other))
+          or after[other].shoulders() > before[other].shoulders()
+      }
+    }
+  }
+}
+
+test "there's always room for a swap that leaves each chore its worker" (
+  seed: u32,
+  part: Part,
+  locks: List<Place>,
+) {
+  var design = lightly_worked(seed)
+  for place in locks { design.set_lock(place, true) }
+  for place in design.robot.build.keys() {
+    if place.kind != part.kind() or not keeps_its_workers(design.robot, place, part) { continue }
+    _ = design.swapped(place, part) catch refusal { expect refusal != :no_room }
+  }
+}

@@ -1,7 +1,7 @@
 // Picks tools, limbs and wheels whose sockets fit, so that every chore gets done. It leaves the
 // base and the number of batteries to support.stet.
 import ./chores { Chore }
-import ./layout { Build }
+import ./layout { Build, keeps }
 import ./parts { Part, can_do, fits }
 import ./places { Place }
 import ./robot { host_of, is_done }
@@ -16,6 +16,8 @@ data Search { wish: read Wish, stock: [Part], places: List<Place>, keeps_workers
 
 // Returns none if no robot with the fixed parts has room for all the chores.
 pub fn plan(wish: Wish, stock: [Part]) -> Build? {
+  claim if result is some(draft) { keeps(draft, wish.fixed) }
+
   for keeps_workers in [true, false] {
     for body in bodies_to_try(wish, stock) {
       var draft = copy wish.fixed
@@ -35,6 +37,8 @@ pub fn plan(wish: Wish, stock: [Part]) -> Build? {
 
 // Bodies with as many shoulders can hold the same parts, so one of each size is enough.
 fn bodies_to_try(wish: Wish, stock: [Part]) -> List<Part> {
+  claim every body in result { not wish.fixed.has(:body) or wish.fixed.get(:body) == body }
+
   if wish.fixed.get(:body) is some(body) { return [body] }
 
   liked = wish.liked.get(:body)
@@ -59,8 +63,19 @@ fn places_on(body: Part) -> List<Place> {
 // The `host` has no socket for the `guest`, or for the arm that the guest needs.
 pub data Clash { host: Part, guest: Part, place: Place }
 
+// With the host in `under`, the guest can't be in its place.
+pub spec fn rules_out(clash: Clash, under: Place) -> Bool {
+  if clash.place.host() == under { return not fits(clash.guest, clash.host, clash.place) }
+  under == :body and clash.place.kind == :tool and clash.place.number > clash.host.shoulders()
+}
+
 // Looks for two parts of an unfinished build that can't be on one robot.
 pub fn find_clash(draft: Build) -> Clash? {
+  claim if result is some(clash) {
+    draft.get(clash.place) == clash.guest
+      and any under: Place { draft.get(under) == clash.host and rules_out(clash, under) }
+  }
+
   for place, guest in draft {
     if host_of(draft, place) is some(host) and not fits(guest, host, place) {
       return Clash { host, guest, place }
@@ -76,8 +91,13 @@ pub fn find_clash(draft: Build) -> Clash? {
 
 // Adds parts until every chore is done, and backs out of a choice that leaves no room for the rest.
 fn Search.cover(self, edit draft: Build) -> Bool {
+  claim keeps(draft, old draft)
+  claim result or layout.is_same(draft, old draft)
+
   chore = @next_chore(draft) else return true
   for (place, part) in @choices(draft, chore) {
+    invariant layout.is_same(draft, old draft)
+
     draft[place] = part
     if @cover(edit draft) { return true }
     _ = draft.swap_remove(place)
@@ -94,6 +114,8 @@ fn Search.next_chore(self, draft: Build) -> Chore? {
 
 // The ways to get a chore done, with the one that changes the robot least first.
 fn Search.choices(self, draft: Build, chore: Chore) -> List<(Place, Part)> {
+  claim every choice in result { not draft.has(choice.0) }
+
   only_liked = @keeps_workers and is_done(@wish.liked, chore)
   workers = @stock.filter(part => can_do(part, chore) and (not only_liked or @is_liked(part)))
   workers
@@ -104,6 +126,8 @@ fn Search.choices(self, draft: Build, chore: Chore) -> List<(Place, Part)> {
 // Two free hands with the same arm, or with none yet, are as good as each other. Trying just one of
 // them keeps the search small.
 fn Search.places_for(self, draft: Build, part: Part) -> List<Place> {
+  claim every place in result { not draft.has(place) }
+
   free = @places.filter(place => can_join(draft, place, part))
   var distinct = List<Place>()
   for place in free.sorted_by(place => @upheaval(place, part)) {
@@ -132,6 +156,8 @@ fn Search.is_liked(self, part: Part) -> Bool { @wish.liked.any((_, liked) => lik
 
 // Puts something in each place that no chore needed, and keeps the liked batteries.
 fn Search.fill(self, edit draft: Build) {
+  claim keeps(draft, old draft)
+
   for place in @places {
     if not draft.has(place) { draft[place] = @filler(draft, place) }
   }

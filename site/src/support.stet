@@ -42,6 +42,11 @@ pub spec fn is_topped_up(build: Build, plan: Build) -> Bool {
   }
 }
 
+// The plan works as it is, or would with the batteries that it needs.
+pub spec fn needs_only_batteries(plan: Build, chores: Set<Chore>) -> Bool {
+  any better: Build { is_topped_up(better, plan) and works(better, chores) }
+}
+
 // The build was tried on that base and has that fault. If it's short of power, every bay is full.
 pub spec fn shows(tried: Build, chores: Set<Chore>, trouble: Unsupported) -> Bool {
   tried.get(:base) == trouble.base
@@ -62,6 +67,10 @@ spec fn is_powered_or_full(build: Build) -> Bool {
 pub fn support(plan: Build, chores: Set<Chore>, fixed: Build, bases: [Part]) -> Robot {
   require not bases.is_empty()
   spec is_consistent = every base in bases { agrees(plan, fixed, base) }
+  spec is_ready = is_consistent
+    and is_assembled(plan)
+    and plan.get(:base) == bases[0]
+    and needs_only_batteries(plan, chores)
   claim if succeeds { result.chores == chores and keeps(result.build, fixed) }
   claim if succeeds and is_consistent {
     is_refit_of(result.build, plan) and any base in bases { result.build.get(:base) == base }
@@ -69,26 +78,16 @@ pub fn support(plan: Build, chores: Set<Chore>, fixed: Build, bases: [Part]) -> 
 
   // A refusal is about the last base, and is true.
   claim if fails trouble and is_consistent {
-    trouble.base == bases[bases.size - 1]
-      and any tried: Build { is_refit_of(tried, plan) and shows(tried, chores, trouble) }
+    trouble.base == bases[bases.size - 1] and any tried: Build {
+      is_refit_of(tried, plan) and keeps(tried, fixed) and shows(tried, chores, trouble)
+    }
   }
 
   // A plan that needs nothing but batteries, or nothing at all, stays on its base.
-  claim if is_consistent and is_assembled(plan) and plan.get(:base) == bases[0] {
-    every better: Build {
-      if is_topped_up(better, plan) and works(better, chores) {
-        succeeds and result.build.get(:base) == bases[0]
-      }
-    }
-  }
+  claim if is_ready { succeeds and result.build.get(:base) == bases[0] }
 
   for tried, base in bases[..bases.size - 1] {
-    invariant if tried > 0
-        and is_consistent
-        and is_assembled(plan)
-        and plan.get(:base) == bases[0] {
-      every better: Build { not (is_topped_up(better, plan) and works(better, chores)) }
-    }
+    invariant tried == 0 or not is_ready
 
     return robot_on(base, plan, chores, fixed) catch _ { continue }
   }
@@ -100,6 +99,10 @@ pub fn support(plan: Build, chores: Set<Chore>, fixed: Build, bases: [Part]) -> 
 // The spare batteries come out, unless the robot needs their weight to stay upright.
 fn robot_on(base: Part, plan: Build, chores: Set<Chore>, fixed: Build) -> Robot {
   spec is_consistent = agrees(plan, fixed, base)
+  spec is_ready = is_consistent
+    and is_assembled(plan)
+    and plan.get(:base) == base
+    and needs_only_batteries(plan, chores)
   claim if succeeds { result.chores == chores and keeps(result.build, fixed) }
   claim if succeeds and is_consistent {
     is_refit_of(result.build, plan) and result.build.get(:base) == base
@@ -107,15 +110,13 @@ fn robot_on(base: Part, plan: Build, chores: Set<Chore>, fixed: Build) -> Robot 
 
   claim if fails fault and is_consistent {
     any tried: Build {
-      is_refit_of(tried, plan) and shows(tried, chores, Unsupported { base, fault })
+      is_refit_of(tried, plan)
+        and keeps(tried, fixed)
+        and shows(tried, chores, Unsupported { base, fault })
     }
   }
 
-  claim if is_consistent and is_assembled(plan) and plan.get(:base) == base {
-    every better: Build {
-      if is_topped_up(better, plan) and works(better, chores) { succeeds }
-    }
-  }
+  claim if is_ready { succeeds }
 
   bare = stand_on(base, copy plan, fixed)
   var with_spares = copy bare
@@ -127,17 +128,8 @@ fn robot_on(base: Part, plan: Build, chores: Set<Chore>, fixed: Build) -> Robot 
     is_refit_of(with_spares, plan) and is_refit_of(trimmed, plan)
   }
 
-  prove if is_consistent and is_assembled(plan) and plan.get(:base) == base {
-    every better: Build {
-      if is_topped_up(better, plan) and works(better, chores) { works(with_spares, chores) }
-    }
-  } by {
-    prove every better: Build {
-      if is_topped_up(better, plan) and works(better, chores) { works(with_spares, chores) }
-    } by {
-      one_way_to_top_up(better, with_spares, plan, bare)
-      robot.same_parts_work_alike(better, with_spares, chores)
-    }
+  prove if is_ready { works(with_spares, chores) } by {
+    topping_up_works(with_spares, bare, plan, chores)
   }
 
   Robot(trimmed, copy chores) catch fault {

@@ -76,3 +76,27 @@ pub proof fn same_parts_work_alike(one: Build, other: Build, chores: Set<Chore>)
 
   physics.same_parts_same_sums(one, other)
 }
+
+spec fn are_interchangeable(one: Part, other: Part) -> Bool {
+  one.kind() == other.kind()
+    and one.plug() == other.plug()
+    and every place: Place { one.socket(place) == other.socket(place) }
+}
+
+pub proof fn alike_parts_fit_alike(one: Build, other: Build) {
+  require is_assembled(one), every place: Place { one.has(place) == other.has(place) }
+  require every place, part in other {
+    other.get(place.lead()) == part and are_interchangeable(part, layout.part_in(one, place))
+  }
+
+  claim is_assembled(other)
+
+  prove every place, part in other { is_seated(other, place, part) } by {
+    is_in_its_socket(one, place)
+    if place.host() is some(under) {
+      prove are_interchangeable(layout.part_in(other, under), layout.part_in(one, under))
+    }
+  }
+
+  prove every place: Place { not is_gap(other, place) } by { prove not is_gap(one, place) }
+}

@@ -1,5 +1,18 @@
 part of support
 
+proof fn topping_up_works(topped: Build, bare: Build, plan: Build, chores: Set<Chore>) {
+  require layout.is_same(bare, plan), plan.has(:base), needs_only_batteries(plan, chores)
+  require is_topped_up(topped, bare), is_powered_or_full(topped)
+  claim works(topped, chores)
+
+  prove every better: Build {
+    if is_topped_up(better, plan) and works(better, chores) { works(topped, chores) }
+  } by {
+    one_way_to_top_up(better, topped, plan, bare)
+    robot.same_parts_work_alike(better, topped, chores)
+  }
+}
+
 // If a build that has enough power is one way to top up a plan, there's no other.
 proof fn one_way_to_top_up(one: Build, other: Build, plan: Build, same_plan: Build) {
   require layout.is_same(same_plan, plan),
@@ -74,4 +87,29 @@ proof fn one_more_battery(plan: Build, before: Build, after: Build, bay: Place) 
   prove every other: Place {
     is_free_bay(after, other) == (other != bay and is_free_bay(before, other))
   }
+}
+
+// The claim that a swap is accepted isn't empty: it covers each plan that works as it is, and each
+// that one more battery would do for.
+pub proof fn some_plans_need_only_batteries(
+  plan: Build,
+  better: Build,
+  bay: Place,
+  chores: Set<Chore>,
+) {
+  claim if works(plan, chores) { needs_only_batteries(plan, chores) }
+  claim if not physics.has_power(plan)
+      and is_free_bay(plan, bay)
+      and (every other: Place { Int(other) >= Int(bay) or not is_free_bay(plan, other) })
+      and (every place: Place {
+        better.get(place) == if place == bay { some(standard_battery) } else { plan.get(place) }
+      })
+      and works(better, chores) {
+    needs_only_batteries(plan, chores)
+  } by {
+    physics.one_more_part(plan, better, bay, standard_battery)
+    one_more_battery(plan, plan, better, bay)
+  }
+
+  prove is_topped_up(plan, plan)
 }
