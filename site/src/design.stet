@@ -25,7 +25,7 @@ pub type Refusal = locked(Part) | clash(Clash) | no_room | unsupported(Unsupport
 pub fn Design.new(take robot: Robot) -> Design { Design { robot, locks: Set() } }
 
 // Each part that was locked is still there, and still locked.
-spec fn respects_locks(after: Design, before: Design) -> Bool {
+pub spec fn respects_locks(after: Design, before: Design) -> Bool {
   after.locks == before.locks and every place in before.locks {
     after.robot.build.get(place) == before.robot.build.get(place)
   }

@@ -1,0 +1,158 @@
+// One visit to the workshop: the robot, its earlier versions and the latest news. The page's
+// handlers change these only through the methods here.
+import extra/undo { History }
+import ./changes
+import ./chores { Chore }
+import ./design { Design, Refusal }
+import ./parts { Part }
+import ./places { Place }
+import ./wording
+
+pub data News { text: Text, is_refusal: Bool = false }
+
+pub type Session { pub readonly design: Design, pub readonly news: News, history: History<Design> }
+  // There's room for a step to undo.
+  claim @history.max_steps >= 1
+
+  // A refusal changes nothing but the news, so it isn't a step to undo either.
+  claim every pub method {
+    if @news.is_refusal {
+      identical(@design, old @design) and identical(@history, old @history)
+    }
+  }
+
+  // Undo brings back the robot that was there before a change, with its chores and its locks.
+  claim every pub method except [undo, redo] {
+    (identical(@design, old @design) and identical(@history, old @history))
+      or (@can_undo() and identical(@undone().design, old @design))
+  }
+
+pub fn Session.new(take design: Design, take news: News) -> Session {
+  claim identical(result.design, design)
+
+  Session { design, news, history: History<Design>.new() }
+}
+
+pub fn Session.can_undo(self) -> Bool { @history.can_undo() }
+
+pub fn Session.can_redo(self) -> Bool { @history.can_redo() }
+
+pub fn Session.set_chore(edit self, chore: Chore, is_wanted: Bool, seed: Int) {
+  claim design.respects_locks(@design, old @design)
+  claim is_wanted or not @news.is_refusal
+  claim @news.is_refusal or every other: Chore {
+    @design.robot.chores.has(other)
+      == if other == chore { is_wanted } else { old @design.robot.chores.has(other) }
+  }
+
+  next = if is_wanted {
+    @design.with_chore(chore, seed) catch refusal {
+      return @refuse("“{chore.label}” can't be added.", refusal)
+    }
+  } else {
+    @design.without_chore(chore, seed)
+  }
+
+  @accept(next, changes.describe(@design.robot.build, next.robot.build))
+}
+
+pub fn Session.regrow(edit self, seed: Int) {
+  claim design.respects_locks(@design, old @design)
+    and @design.robot.chores == old @design.robot.chores
+
+  next = @design.regrown(seed) catch refusal {
+    return @refuse("That new robot didn't work out.", refusal)
+  }
+
+  if next == @design {
+    @news = News { text: "It grew back just the same. Unlock some parts to see something new." }
+  } else if next.locks.is_empty() {
+    @accept(next, "Here's a new robot for the same chores.")
+  } else {
+    @accept(next, "Here's a new robot for the same chores, with your locked parts.")
+  }
+}
+
+pub fn Session.swap(edit self, place: Place, part: Part) {
+  spec before = old @design
+  spec is_new = before.robot.build.get(place) != part
+
+  // The page shows the very robot that the swap gives, or else the reason for its refusal.
+  claim if is_new and before.swapped(place, part) returns after {
+    identical(@design, after) and not @news.is_refusal
+  }
+
+  claim if is_new and before.swapped(place, part) fails refusal {
+    @news.is_refusal and @news.text.ends_with(wording.explain(refusal, before))
+  }
+
+  claim is_new or identical(self, old self)
+
+  if @design.robot.build.get(place) == part { return }
+  next = @design.swapped(place, part) catch refusal {
+    return @refuse("The {part.label} can't go on.", refusal)
+  }
+
+  @accept(next, changes.describe_swap(@design.robot.build, next.robot, place))
+}
+
+pub fn Session.set_lock(edit self, place: Place, is_locked: Bool) {
+  claim identical(@design.robot, old @design.robot)
+  claim if @design.robot.build.has(place) { @design.is_locked(place) == is_locked }
+  claim every other: Place {
+    other == place.lead() or @design.locks.has(other) == old @design.locks.has(other)
+  }
+
+  part = @design.robot.build.get(place) else return
+  var next = copy @design
+  next.set_lock(place, is_locked)
+  @accept(
+    next,
+    if is_locked {
+      "The {part.label} is locked, so it stays when you regrow."
+    } else {
+      "The {part.label} is unlocked."
+    },
+  )
+}
+
+pub fn Session.unlock_all(edit self) {
+  claim identical(@design.robot, old @design.robot) and @design.locks.is_empty()
+
+  @accept(Design(@design.robot), "Every part is unlocked.")
+}
+
+pub fn Session.undo(edit self) {
+  claim identical(@design, (old self).undone().design)
+  claim if old @can_undo() { @can_redo() and identical(@redone().design, old @design) }
+
+  if @history.undo(edit @design) { @news = News { text: "That change has been undone." } }
+}
+
+pub fn Session.redo(edit self) {
+  claim identical(@design, (old self).redone().design)
+  claim if old @can_redo() { @can_undo() and identical(@undone().design, old @design) }
+
+  if @history.redo(edit @design) { @news = News { text: "That change has been made again." } }
+}
+
+fn Session.accept(edit self, take next: Design, text: Str) {
+  @history.record(@design)
+  @news = News { text }
+  @design = next
+}
+
+fn Session.refuse(edit self, what: Str, refusal: Refusal) {
+  @news = News { text: "{what} {wording.explain(refusal, @design)}", is_refusal: true }
+}
+
+// A claim can't make a call that edits, so it asks these what Undo or Redo would bring back.
+fn Session.undone(take self) -> Session {
+  _ = @history.undo(edit @design)
+  self
+}
+
+fn Session.redone(take self) -> Session {
+  _ = @history.redo(edit @design)
+  self
+}
