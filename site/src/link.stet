@@ -9,36 +9,161 @@ import ./parts { Part }
 import ./places { Place }
 import ./robot { Robot }
 
+part proofs/link
+
 pub data Order { design: Design, paint: Paint }
 
-pub fn write(order: Order) -> Text {
-  robot = order.design.robot
-  chores = Chore.all.filter(chore => robot.chores.has(chore)).map(chore => "{chore.name}")
-  parts = Place.all.filter_map(place => {
-    lock = if order.design.locks.has(place) { "-locked" } else { "" }
-    "{place.name}-{(try robot.build.get(place)).name}{lock}"
-  })
+// A link is its paint and then these, with a dot before each.
+type Word = chore(Chore) | fitted(place: Place, part: Part, is_locked: Bool)
 
-  "{order.paint.name}.{(chores + parts).join(".")}"
+pub fn write(order: Order) -> Text {
+  claim any words: List<Word> {
+    describes(words, order.design) and spells(result, order.paint, words)
+  }
+
+  words = words_for(order.design)
+  var text: Text = order.paint.name
+  proof names_read_back(order.paint)
+  for done, word in words {
+    invariant spells(text, order.paint, words[..done])
+
+    spec before = text
+    spelled = spelling(word)
+    text.add(".{spelled}")
+    proof word_reads_back(word)
+    proof parts_join(before, '.', spelled)
+  }
+
+  text
 }
 
 // Anyone can edit a link, so this returns none unless it holds a robot that keeps every rule.
 pub fn read(text: Str) -> Order? {
-  (paint, some(rest)) = text.cut('.') else return none
-  var chores = Set<Chore>(), build = Build(), locks = List<Place>()
-  for word in rest.split('.') {
-    (first, some(fitted)) = word.cut('-') else {
-      chores.add(try Chore.from_name(word))
-      continue
+  claim every order: Order {
+    every meant: List<Word> {
+      if describes(meant, order.design) and spells(text, order.paint, meant) {
+        result is some(found)
+          and found.paint == order.paint
+          and is_same_design(found.design, order.design)
+      }
+    }
+  }
+
+  spellings = text.split('.').list()
+  var words = List<Word>()
+  for at in 1..spellings.size {
+    invariant words.size == at - 1
+      and every i, word in words { word_from(spellings[i + 1]) == word }
+
+    prove every paint: Paint {
+      every meant: List<Word> {
+        if spells(text, paint, meant) { word_from(spellings[at]) is not none }
+      }
+    } by {
+      word_reads_back(meant[at - 1])
     }
 
-    place = try Place.from_name(first)
-    (part, lock) = fitted.cut('-')
-    build[place] = try Part.from_name(part)
-    if lock == "locked" { locks.push(place) }
+    words.push(try word_from(spellings[at]))
+  }
+
+  prove every paint: Paint {
+    every meant: List<Word> {
+      if spells(text, paint, meant) { identical(words, meant) }
+    }
+  } by {
+    prove every i, word in meant { words[i] == word } by { word_reads_back(word) }
+  }
+
+  Order { design: try design_from(words), paint: try Paint.from_name(spellings[0]) }
+}
+
+fn words_for(design: Design) -> List<Word> {
+  claim describes(result, design)
+
+  var words = List<Word>()
+  for done, chore in Chore.all {
+    invariant every word in words { is_true_of(word, design) }
+    invariant every earlier in design.robot.chores {
+      Int(earlier) >= done or words.has(:chore(earlier))
+    }
+
+    if design.robot.chores.has(chore) { words.push(:chore(chore)) }
+  }
+
+  for done, place in Place.all {
+    invariant every word in words { is_true_of(word, design) }
+    invariant every chore in design.robot.chores { words.has(:chore(chore)) }
+    invariant every earlier, part in design.robot.build {
+      Int(earlier) >= done or words.has(:fitted(earlier, part, design.locks.has(earlier)))
+    }
+
+    if design.robot.build.get(place) is some(part) {
+      words.push(:fitted(place, part, design.locks.has(place)))
+    }
+  }
+
+  words
+}
+
+fn design_from(words: [Word]) -> Design? {
+  claim every meant: Design {
+    if describes(words, meant) { result is some(found) and is_same_design(found, meant) }
+  }
+
+  var chores = Set<Chore>(), build = Build(), locks = List<Place>()
+  for done, word in words {
+    invariant is_gathered(words[..done], chores, build, locks)
+
+    match word {
+      :chore(chore) => chores.add(chore)
+      :fitted(place, part, is_locked) => {
+        build[place] = part
+        if is_locked { locks.push(place) }
+      }
+    }
+  }
+
+  prove every meant: Design {
+    if describes(words, meant) { has_all_of(meant, chores, build, locks) }
+  } by {
+    gathers_the_design(words, meant, chores, build, locks)
   }
 
   var design = Design(Robot(build, chores) catch _ { return none })
-  for place in locks { design.set_lock(place, true) }
-  Order { design, paint: try Paint.from_name(paint) }
+  spec found = design.robot
+  for done, place in locks {
+    invariant identical(design.robot, found)
+    invariant if every wanted in locks { wanted == wanted.lead() and found.build.has(wanted) } {
+      every other: Place { design.locks.has(other) == locks[..done].has(other) }
+    }
+
+    design.set_lock(place, true)
+  }
+
+  prove every meant: Design {
+    if describes(words, meant) { is_same_design(design, meant) }
+  } by {
+    prove every place: Place { locks.has(place) == meant.locks.has(place) }
+    prove layout.is_same(found.build, meant.robot.build)
+    prove every wanted in locks { meant.locks.has(wanted) }
+    prove every wanted in locks { wanted == wanted.lead() and found.build.has(wanted) }
+    prove locks[..locks.size] == locks
+    prove every place: Place { design.locks.has(place) == locks.has(place) }
+  }
+
+  design
+}
+
+fn spelling(word: Word) -> Text {
+  match word {
+    :chore(chore) => chore.name
+    :fitted(place, part, false) => "{place.name}-{part.name}"
+    :fitted(place, part, true) => "{place.name}-{part.name}-locked"
+  }
+}
+
+fn word_from(text: Str) -> Word? {
+  (first, some(fitted)) = text.cut('-') else return Word.chore(try Chore.from_name(text))
+  (part, lock) = fitted.cut('-')
+  Word.fitted(try Place.from_name(first), try Part.from_name(part), lock == "locked")
 }

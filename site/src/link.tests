@@ -29,3 +29,13 @@ test "a link that was cut short isn't read" {
   whole = first_link()
   for size in 0..whole.size { expect read(whole.first_bytes(size)) is none }
 }
+
+// The proof would allow `write` and `read` to change together, which would break saved links.
+test "a link that someone has saved is still read and written as it was" {
+  saved = "plum.plants.shelves.base-tea_tray.wheel_1-spoked_wheel-locked.wheel_2-spoked_wheel.wheel_3-spoked_wheel.bay_1-tin_cell.bay_2-tin_cell.waist-scissor_lift.body-can.arm_1-piston_arm.arm_2-noodle_arm.hand_1-watering_can.hand_2-glove.head-box_head.hat-antenna-locked"
+  var design = showroom.first_design()
+  design.set_lock(:wheel_2, true)
+  design.set_lock(:hat, true)
+  order = Order { design, paint: :plum }
+  expect read(saved) == order and write(order) == saved
+}
