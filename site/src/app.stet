@@ -2,6 +2,7 @@
 import icons { Icon }
 import site
 import widgets/toasts
+import ./printer { BrowserPrinter, Printer }
 import ./views/exploded { ExplodedView, PrintedView }
 import ./views/inspection { Inspection }
 import ./views/keepsakes { Keepsakes }
@@ -9,6 +10,8 @@ import ./views/order_form { OrderForm }
 import ./views/parts_table { PartsTable }
 import ./views/portrait { Portrait }
 import ./workshop
+
+with Printer = BrowserPrinter {}
 
 const config = site.Config { base: "./" }
 

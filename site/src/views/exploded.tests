@@ -119,6 +119,20 @@ test "a half-built robot that has been zoomed in on is printed whole" {
   expect printout(tab) == apart
 }
 
+test "the Print button prints a half-built robot whole, and leaves the screen as it was" {
+  tab = open_tab("/")
+  wait(1s)
+  apart = printout(tab)
+  tab.type("Assembly step", "5")
+  tab.click("Zoom in")
+  wait(1s)
+  (on_screen, words) = (look(tab), tab.screen())
+  tab.click("Print")
+  expect printout(tab) == apart
+  wait(1s)
+  expect look(tab) == on_screen and tab.screen() == words
+}
+
 type Play = assemble | step(u8) | zoom_in | pan | regrow | toggle(Chore) | lock | sort | pause
 
 fn random_plays(seed: Int) -> List<Play> {

@@ -3,6 +3,7 @@ import browser
 import icons { Icon }
 import router
 import widgets/toasts
+import ../printer { Printer }
 import ../sheet
 import ../workshop
 
@@ -29,7 +30,7 @@ pub view Keepsakes() {
     <button class="ghost" on.click={download()}>
       <Icon name={icons.download}/><span>"Save as SVG"</span>
     </button>
-    <button class="ghost" on.click={Window.print()}>
+    <button class="ghost" on.click={Printer.print()}>
       <Icon name={icons.printer}/><span>"Print"</span>
     </button>
   </div>

@@ -42,3 +42,20 @@ test "the saved file is the robot that's on the page" {
   expect file.name == "Mittens.svg"
   expect file.text().contains(">1 × Kitten head<") and file.text().contains("· 91 buttons<")
 }
+
+data FakePrinter {}
+
+FakePrinter is Printer {
+  fn print(self) {}
+}
+
+test "Print opens the print dialog once for each press, and the other buttons never do"
+    with Printer = FakePrinter {} {
+  tab = open_tab("/")
+  for button in ["Copy link", "Save as SVG", "Regrow"] { tab.click(button) }
+  expect Printer.print.calls.is_empty()
+  for presses in 1..=2 {
+    tab.click("Print")
+    expect Printer.print.calls.size == presses
+  }
+}
