@@ -123,8 +123,6 @@ fn grow(wish: Wish, seed: Int) -> Robot {
   var rng = random.new(seed), stock = Part.all.map(part => part)
   var refusal: Refusal? = none
   for _ in 0..plans_to_try {
-    invariant if refusal is some(first) { is_true_of(first, wish) }
-
     rng.shuffle(edit stock)
     plan = planner.plan(wish, stock) else break
     return support.support(plan, wish.chores, wish.fixed, bases_to_try(wish)) catch trouble {

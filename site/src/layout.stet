@@ -115,8 +115,6 @@ pub fn lay_out(build: Build) -> List<Piece> {
       Int(earlier) >= done or any piece in pieces { piece.place == earlier }
     }
 
-    invariant every piece in pieces { is_in_place(piece, build) }
-
     part = build.get(place) else continue
     pieces.push(Piece { place, part, at: seat(pieces, place), rise: rise_at(build, place) })
   }

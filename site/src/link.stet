@@ -23,15 +23,12 @@ pub fn write(order: Order) -> Text {
 
   words = words_for(order.design)
   var text: Text = order.paint.name
-  proof names_read_back(order.paint)
   for done, word in words {
     invariant spells(text, order.paint, words[..done])
 
-    spec before = text
     spelled = spelling(word)
     text.add(".{spelled}")
     proof word_reads_back(word)
-    proof parts_join(before, '.', spelled)
   }
 
   text
@@ -132,7 +129,6 @@ fn design_from(words: [Word]) -> Design? {
   var design = Design(Robot(build, chores) catch _ { return none })
   spec found = design.robot
   for done, place in locks {
-    invariant identical(design.robot, found)
     invariant if every wanted in locks { wanted == wanted.lead() and found.build.has(wanted) } {
       every other: Place { design.locks.has(other) == locks[..done].has(other) }
     }
@@ -147,7 +143,6 @@ fn design_from(words: [Word]) -> Design? {
     prove layout.is_same(found.build, meant.robot.build)
     prove every wanted in locks { meant.locks.has(wanted) }
     prove every wanted in locks { wanted == wanted.lead() and found.build.has(wanted) }
-    prove locks[..locks.size] == locks
     prove every place: Place { design.locks.has(place) == locks.has(place) }
   }
 

@@ -91,6 +91,13 @@ pub fn balance(build: Build) -> Balance {
   prove lean == pieces.sum(piece => piece.part.grams * middle_x(build, piece.place, piece.part))
   prove if floor == floor_of(build) {
     height == pieces.sum(piece => piece.part.grams * altitude(build, piece.place, piece.part))
+  } by {
+    // This makes the proof quicker.
+    sum_same(
+      pieces,
+      piece => piece.part.grams * (floor - piece.bounds().middle().y),
+      piece => piece.part.grams * altitude(build, piece.place, piece.part),
+    )
   }
 
   Balance { height, margin: grams(build) * track - lean.abs() }

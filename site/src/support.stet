@@ -86,9 +86,7 @@ pub fn support(plan: Build, chores: Set<Chore>, fixed: Build, bases: [Part]) -> 
   // A plan that needs nothing but batteries, or nothing at all, stays on its base.
   claim if is_ready { succeeds and result.build.get(:base) == bases[0] }
 
-  for tried, base in bases[..bases.size - 1] {
-    invariant tried == 0 or not is_ready
-
+  for base in bases[..bases.size - 1] {
     return robot_on(base, plan, chores, fixed) catch _ { continue }
   }
 
@@ -184,7 +182,6 @@ fn stand_on(base: Part, take plan: Build, fixed: Build) -> Build {
     robot.has_a_frame(old plan)
     prove every place: Place { filled.get(place) == (old plan).get(place) } by {
       if place.kind == :wheel and has_socket(old plan, place) {
-        robot.is_filled(old plan, place)
         robot.is_in_its_socket(old plan, place)
       }
     }

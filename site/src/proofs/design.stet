@@ -27,11 +27,8 @@ proof fn straight_swap_fits(before: Robot, place: Place, part: Part, bare: Build
   spec was = layout.part_in(before.build, place)
   prove part.plug() == was.plug()
     and every socket: Place { part.socket(socket) == was.socket(socket) }
-  prove every other, fitted in before.build { other.lead() != place.lead() or fitted == was } by {
-    robot.is_in_its_socket(before.build, other)
-  }
+  prove every other, fitted in before.build { other.lead() != place.lead() or fitted == was }
 
-  prove every other: Place { other.lead().lead() == other.lead() }
   robot.alike_parts_fit_alike(before.build, bare)
 }
 

@@ -12,8 +12,9 @@ pub proof fn nothing_is_hidden(robot: Robot, pieces: [Piece], callouts: [Callout
   claim i == j or are_apart(layout.room_taken(one), layout.room_taken(other))
   claim i == j or are_apart(balloon_room(one), balloon_room(other))
 
-  prove every callout in callouts { not callout.is_fitted }
   is_pulled_all_the_way(robot.build, pieces, callouts, i)
+
+  // So is the other piece.
   is_pulled_all_the_way(robot.build, pieces, callouts, j)
   stays_in_its_cell(robot.build, one)
   stays_in_its_cell(robot.build, other)
@@ -33,9 +34,6 @@ pub proof fn ends_as_the_portrait(
   require 0 <= i < callouts.size
   decreases i
   claim callouts[i].piece == pieces[i]
-
-  prove callouts[i].is_fitted
-  prove follows_its_host(pieces, callouts, i)
 
   if pieces[i].place != :base {
     spec host = host_index(robot.build, pieces, i)
@@ -103,8 +101,6 @@ proof fn is_pulled_all_the_way(build: Build, pieces: [Piece], callouts: [Callout
   decreases i
   claim is_all_apart(callouts[i].piece, build)
 
-  prove follows_its_host(pieces, callouts, i)
-
   if pieces[i].place != :base {
     spec host = host_index(build, pieces, i)
     is_pulled_all_the_way(build, pieces, callouts, host)
@@ -158,9 +154,9 @@ spec fn is_inside(inner: Room, outer: Room) -> Bool {
 
 proof fn stays_in_its_cell(build: Build, piece: Piece) {
   require is_assembled(build), is_all_apart(piece, build)
-  claim is_inside(layout.room_taken(piece), cell(build, piece.place)) by { cases piece.place.kind }
-  claim is_inside(balloon_room(piece), cell(build, piece.place)) by { cases piece.place.kind }
-  claim are_apart(balloon_room(piece), layout.room_taken(piece)) by { cases piece.place.kind }
+  claim is_inside(layout.room_taken(piece), cell(build, piece.place))
+  claim is_inside(balloon_room(piece), cell(build, piece.place))
+  claim are_apart(balloon_room(piece), layout.room_taken(piece))
 
   robot.is_in_its_socket(build, piece.place)
   layout.where_plug_is(build, piece.place)
@@ -190,7 +186,6 @@ proof fn stays_in_its_zone(build: Build, place: Place) {
   require is_assembled(build), build.has(place)
   claim is_inside(cell(build, place), zone(build, place)) by { cases place.kind }
 
-  robot.has_a_frame(build)
   robot.is_in_its_socket(build, :waist)
   robot.is_in_its_socket(build, :body)
   robot.is_in_its_socket(build, place)
@@ -233,7 +228,7 @@ proof fn wheels_are_apart(build: Build, one: Place, other: Place) {
 proof fn batteries_are_apart(build: Build, one: Place, other: Place) {
   require is_assembled(build), build.has(one), build.has(other)
   require one != other, one.kind == :battery, other.kind == :battery
-  claim are_apart(cell(build, one), cell(build, other)) by { cases one }
+  claim are_apart(cell(build, one), cell(build, other))
 
   layout.where_plug_is(build, one)
   layout.where_plug_is(build, other)
@@ -250,22 +245,18 @@ proof fn limbs_are_apart(build: Build, one: Place, other: Place) {
     if one.host() == other {
       tool_is_beyond_its_arm(build, one, other)
     } else {
+      // Either of the two may be the tool.
       tool_is_beyond_its_arm(build, other, one)
     }
   } else {
     stays_in_its_row(build, one)
     stays_in_its_row(build, other)
-    rows_are_apart(
-      layout.part_in(build, :body),
-      min(one.number, other.number),
-      max(one.number, other.number),
-    )
   }
 }
 
 proof fn tool_is_beyond_its_arm(build: Build, hand: Place, arm: Place) {
   require is_assembled(build), build.has(hand), hand.kind == :tool, hand.host() == arm
-  claim are_apart(cell(build, hand), cell(build, arm)) by { cases hand }
+  claim are_apart(cell(build, hand), cell(build, arm))
 
   robot.is_in_its_socket(build, hand)
 }
@@ -289,9 +280,4 @@ proof fn stays_in_its_row(build: Build, place: Place) {
   claim cell(build, place).bottom <= plug + row(body, place.number).1
 
   layout.where_plug_is(build, place)
-}
-
-proof fn rows_are_apart(body: Part, lower: Int, upper: Int) {
-  require 1 <= lower < upper <= body.shoulders(), lower % 2 == upper % 2
-  claim row(body, upper).1 <= row(body, lower).0 by { cases body }
 }

@@ -46,10 +46,6 @@ spec fn letters(word: Word) -> [u8] {
   }
 }
 
-proof fn names_read_back(paint: Paint) {
-  claim Paint.from_name(paint.name) == paint and not paint.name.has('.')
-}
-
 proof fn chore_reads_back(chore: Chore) {
   claim Chore.from_name(chore.name) == chore and not chore.name.has('.') and not chore.name.has('-')
 }

@@ -47,18 +47,20 @@ proof fn righting_in_parts(build: Build, side: Int) {
     == 4 * (build.values().sum(part => part.grams) * track_of(build) - side * lean_of(build))
       - height_of(build)
 
+  // With the side known, each part's leverage is a plain sum of three products.
+  prove righting(build, side)
+      == 4 * build.entry_list().sum(entry => entry.value.grams * track_of(build))
+        - 4 * side * lean_of(build)
+        - height_of(build) by {
+    cases side == 1
+  }
+
   sum_scaled(
     build.entry_list(),
     track_of(build),
     entry => entry.value.grams,
     entry => entry.value.grams * track_of(build),
   )
-  prove every entry in build.entry_list() {
-    leverage(build, entry.key, entry.value, side)
-      == 4 * (entry.value.grams * track_of(build))
-        - 4 * side * (entry.value.grams * middle_x(build, entry.key, entry.value))
-        - entry.value.grams * altitude(build, entry.key, entry.value)
-  }
 }
 
 // The floor and the track that the balance goes by are the right ones. Every wheel touches the
@@ -137,11 +139,6 @@ proof fn floor_is_lowest(build: Build, pieces: [Piece], lowest: Int) {
   prove every piece in pieces {
     layout.room_taken(piece).bottom == layout.room_of(build, piece.place, piece.part).bottom
   }
-
-  prove every piece in pieces { layout.room_taken(piece).bottom <= floor_of(build) }
-  prove any piece in pieces { piece.place == :wheel_1 }
-  prove floor_of(build) > 0
-  prove lowest >= floor_of(build)
 }
 
 pub proof fn same_parts_same_sums(one: Build, other: Build) {
@@ -152,6 +149,8 @@ pub proof fn same_parts_same_sums(one: Build, other: Build) {
 
   permutation_of_equal_maps(one, other)
   same_righting(one, other, -1)
+
+  // The same goes for the right.
   same_righting(one, other, 1)
 }
 
@@ -170,11 +169,6 @@ proof fn same_righting(one: Build, other: Build, side: Int) {
   sum_same(
     one.entry_list(),
     entry => leverage(one, entry.key, entry.value, side),
-    entry => leverage(other, entry.key, entry.value, side),
-  )
-  permutation_sum(
-    one.entry_list(),
-    other.entry_list(),
     entry => leverage(other, entry.key, entry.value, side),
   )
 }

@@ -37,7 +37,6 @@ pub proof fn has_a_frame(build: Build) {
 
   // The prover finds the other sockets on the way up from the base by itself.
   is_filled(build, :wheel_1)
-  is_filled(build, :waist)
   is_filled(build, :arm_1)
   is_filled(build, :arm_2)
 }
@@ -93,9 +92,6 @@ pub proof fn alike_parts_fit_alike(one: Build, other: Build) {
 
   prove every place, part in other { is_seated(other, place, part) } by {
     is_in_its_socket(one, place)
-    if place.host() is some(under) {
-      prove are_interchangeable(layout.part_in(other, under), layout.part_in(one, under))
-    }
   }
 
   prove every place: Place { not is_gap(other, place) } by { prove not is_gap(one, place) }

@@ -110,6 +110,4 @@ pub proof fn some_plans_need_only_batteries(
     physics.one_more_part(plan, better, bay, standard_battery)
     one_more_battery(plan, plan, better, bay)
   }
-
-  prove is_topped_up(plan, plan)
 }
