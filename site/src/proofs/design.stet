@@ -87,3 +87,74 @@ proof fn refit_leaves_the_rest(after: Build, bare: Build, before: Robot, place: 
   require is_refit_of(after, bare), is_bare_swap(bare, before.build, place, part)
   claim leaves_the_rest(after, before, place, part)
 }
+
+// The claims on a swap share `is_straight`, `stays` and `keeps_its_workers` with its code. So these
+// lemmas say again, in terms of sockets, what those have to mean.
+
+// A swap is straight if the robot would still fit together and do its chores with nothing else
+// changed.
+pub proof fn plain_swaps_are_straight(before: Robot, place: Place, part: Part, bare: Build) {
+  require place != :base, before.build.has(place), is_bare_swap(bare, before.build, place, part)
+  require is_assembled(bare), robot.does_all(bare, before.chores)
+  claim is_straight(before, place, part)
+
+  spec was = layout.part_in(before.build, place)
+  robot.is_in_its_socket(before.build, place)
+  robot.is_in_its_socket(bare, place)
+  prove part.kind() == was.kind()
+  if place.kind is :arm | :body {
+    prove every other: Place {
+      if other.host() == place { part.socket(other) == was.socket(other) }
+    } by {
+      robot.same_guest_same_socket(before.build, bare, place, other)
+    }
+
+    prove part.socket(:arm_3) == was.socket(:arm_3) and part.socket(:arm_5) == was.socket(:arm_5)
+    prove any hand: Place { hand.host() == place } by { cases place }
+  }
+
+  prove part.wrist() == was.wrist() and part.shoulders() == was.shoulders()
+  prove every other, fitted in bare {
+    every chore: Chore {
+      if can_do(fitted, chore) and fitted != part {
+        before.build.get(other.lead()) == fitted and stays(before.build, place, part, other.lead())
+      }
+    }
+  } by {
+    spec lead = other.lead()
+    robot.is_in_its_socket(bare, other)
+    robot.is_in_its_socket(bare, lead)
+    prove fitted.kind() is not :base | :battery
+    prove lead == lead.lead() and lead != place.lead() and lead.kind == other.kind
+    if lead.host() is some(under) { robot.is_in_its_socket(bare, under) }
+    what_fits_stays(before.build, place, part, lead)
+  }
+
+  workers_are_those_that_stay(before, place, part)
+}
+
+// A part stays unless it doesn't fit the new one, or its arm has no socket on the new body.
+pub proof fn what_fits_stays(build: Build, place: Place, part: Part, other: Place) {
+  require is_assembled(build), build.has(place), build.has(other), part.kind() == place.kind
+  require other.kind is not :base | :battery, other == other.lead(), other != place.lead()
+
+  spec was = layout.part_in(build, other)
+  spec is_misfit = (other.host() == place and not parts.fits(was, part, other))
+    or (place.host() == other and not parts.fits(part, was, place))
+    or (other.host() is some(arm)
+      and arm.host() == place
+      and arm.kind == :arm
+      and part.socket(arm) is none)
+  claim stays(build, place, part, other) == not is_misfit by { cases other.kind }
+
+  robot.is_in_its_socket(build, place)
+  robot.is_in_its_socket(build, other)
+}
+
+pub proof fn workers_are_those_that_stay(before: Robot, place: Place, part: Part) {
+  claim keeps_its_workers(before, place, part) == every chore in before.chores {
+    can_do(part, chore) or any other, was in before.build {
+      can_do(was, chore) and stays(before.build, place, part, other)
+    }
+  }
+}

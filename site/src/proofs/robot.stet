@@ -96,3 +96,16 @@ pub proof fn alike_parts_fit_alike(one: Build, other: Build) {
 
   prove every place: Place { not is_gap(other, place) } by { prove not is_gap(one, place) }
 }
+
+pub proof fn same_guest_same_socket(one: Build, other: Build, under: Place, place: Place) {
+  require is_assembled(one), is_assembled(other), one.has(under), other.has(under)
+  require place.host() == under, place.kind != :battery, one.get(place) == other.get(place)
+  claim one[under].socket(place) == other[under].socket(place)
+
+  prove not is_gap(one, place) and not is_gap(other, place)
+
+  if one.has(place) {
+    is_in_its_socket(one, place)
+    is_in_its_socket(other, place)
+  }
+}
