@@ -54,16 +54,22 @@ pub type Fault =
   | overloaded(load: Int, capacity: Int)
   | unsteady
 
-// The build really has that fault, with those figures.
+// The build really has that fault, with those figures. Its power, load and balance come into
+// question only if it fits together and does its chores.
 pub spec fn has_fault(build: Build, chores: Set<Chore>, fault: Fault) -> Bool {
+  is_sound = is_assembled(build) and does_all(build, chores)
   match fault {
     :loose(_) | :missing(_) | :odd_wheel => not is_assembled(build)
     :undone(chore) => chores.has(chore) and not is_done(build, chore)
-    :underpowered(used, supplied) =>
-      used == physics.demand(build) and supplied == physics.supply(build) and used > supplied
-    :overloaded(load, capacity) =>
-      load == physics.burden(build) and capacity == physics.capacity(build) and load > capacity
-    :unsteady => not physics.stays_upright(build)
+    :underpowered(used, supplied) => is_sound
+      and used == physics.demand(build)
+      and supplied == physics.supply(build)
+      and used > supplied
+    :overloaded(load, capacity) => is_sound
+      and load == physics.burden(build)
+      and capacity == physics.capacity(build)
+      and load > capacity
+    :unsteady => is_sound and not physics.stays_upright(build)
   }
 }
 

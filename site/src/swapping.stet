@@ -56,8 +56,15 @@ spec fn is_true_reason(refusal: Refusal, design: Design, place: Place, part: Par
     :no_room => true
     :unsupported(trouble) => trouble.base == (demanded(design, place, part, :base) else Part.barge)
       and any tried: Build {
-        tried.get(place.lead()) == part and shows(tried, design.robot.chores, trouble)
+        is_attempt(tried, design, place, part) and shows(tried, design.robot.chores, trouble)
       }
+  }
+}
+
+// The build has the new part, the locked ones, and the others that the swap leaves alone.
+spec fn is_attempt(tried: Build, design: Design, swapped: Place, part: Part) -> Bool {
+  leaves_the_rest(tried, design.robot, swapped, part) and every place: Place {
+    if demanded(design, swapped, part, place) is some(wanted) { tried.get(place) == wanted }
   }
 }
 

@@ -110,7 +110,7 @@ pub proof fn plain_swaps_are_straight(before: Robot, place: Place, part: Part, b
     }
 
     prove part.socket(:arm_3) == was.socket(:arm_3) and part.socket(:arm_5) == was.socket(:arm_5)
-    prove any hand: Place { hand.host() == place } by { cases place }
+    prove any hand: Place { hand.host() == place }
   }
 
   prove part.wrist() == was.wrist() and part.shoulders() == was.shoulders()

@@ -243,9 +243,10 @@ proof fn limbs_are_apart(build: Build, one: Place, other: Place) {
   if one.number == other.number {
     prove one.host() == other or other.host() == one
     if one.host() == other {
+      // The first is the tool.
       tool_is_beyond_its_arm(build, one, other)
     } else {
-      // Either of the two may be the tool.
+      // The second is.
       tool_is_beyond_its_arm(build, other, one)
     }
   } else {
