@@ -91,6 +91,20 @@ test "a chore that the locks leave no room for stays unticked" {
   expect news(tab).starts_with("“Climb the stairs” can't be added. There'd be no room")
 }
 
+test "a chore is taken on if a part that does it could be swapped in" {
+  tab = open_tab("/")
+  tab.click("Change right hand")
+  swap_in(tab, :whisk)
+  for target in ["Change base", "Lock this part", "Chores", "Make pancakes", "Change right hand"] {
+    tab.click(target)
+  }
+
+  expect outcome(tab, :hamper)[0].starts_with("+ ")
+  tab.click("Chores")
+  tab.click("Carry the laundry")
+  expect news(tab).starts_with("Added: ") and tab.is_checked("Carry the laundry")
+}
+
 test "with everything locked, regrowing says that nothing can change" {
   tab = open_tab("/")
   tab.click("Parts")
