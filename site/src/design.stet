@@ -56,9 +56,24 @@ pub fn Design.with_chore(self, chore: Chore, seed: Int) -> Design {
     }
   }
 
+  // The customer isn't told that the robot can't support a chore, and then offered a part for it.
+  claim if fails refusal and refusal is :unsupported(_) {
+    every place, _ in @robot.build {
+      every part: Part { not is_on_offer(self, chore, place, part) }
+    }
+  }
+
   var chores = copy @robot.chores
   chores.add(chore)
   @grown(Wish { chores, fixed: @locked_parts(), liked: @robot.build, may_shrink: false }, seed)
+}
+
+// The part does the chore, and can be swapped into that place.
+spec fn is_on_offer(design: Design, chore: Chore, place: Place, part: Part) -> Bool {
+  place == place.lead()
+    and part.kind() == place.kind
+    and can_do(part, chore)
+    and design.swapped(place, part) succeeds
 }
 
 // The parts that were there only for this chore come off, and the robot shrinks if it can.
