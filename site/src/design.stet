@@ -65,7 +65,54 @@ pub fn Design.with_chore(self, chore: Chore, seed: Int) -> Design {
 
   var chores = copy @robot.chores
   chores.add(chore)
-  @grown(Wish { chores, fixed: @locked_parts(), liked: @robot.build, may_shrink: false }, seed)
+  wish = Wish { chores, fixed: @locked_parts(), liked: @robot.build, may_shrink: false }
+  @grown(wish, seed) catch refusal {
+    if refusal is not :unsupported(_) { fail refusal }
+
+    // The planner moves as little as it can, and a robot that moves more may stand up.
+    nearest = @swaps_for(chore).min_by(other => @places_changed_in(other)) else fail refusal
+    Design { robot: nearest.robot.entrusted_with(chore), locks: nearest.locks }
+  }
+}
+
+// What would come of each swap that brings in a part for this chore.
+fn Design.swaps_for(self, chore: Chore) -> List<Design> {
+  claim every after in result { is_equipped_for(after, self, chore) }
+  claim if result.is_empty() {
+    every place, _ in @robot.build {
+      every part: Part { not is_on_offer(self, chore, place, part) }
+    }
+  }
+
+  var found = List<Design>()
+  for place, _ in @robot.build {
+    invariant every after in found { is_equipped_for(after, self, chore) }
+    invariant if found.is_empty() {
+      every tried, _ in @robot.build {
+        _rest.has(tried) or every part: Part { not is_on_offer(self, chore, tried, part) }
+      }
+    }
+
+    spec had_none = found.is_empty()
+    for done, part in Part.all {
+      invariant every after in found { is_equipped_for(after, self, chore) }
+      invariant if found.is_empty() {
+        had_none and every tried: Part {
+          Int(tried) >= done or not is_on_offer(self, chore, place, tried)
+        }
+      }
+
+      if place == place.lead() and part.kind() == place.kind and can_do(part, chore) {
+        found.push(@swapped(place, part) catch _ { continue })
+      }
+    }
+  }
+
+  found
+}
+
+fn Design.places_changed_in(self, other: Design) -> Int {
+  Place.all.count(place => other.robot.build.get(place) != @robot.build.get(place))
 }
 
 // The part does the chore, and can be swapped into that place.

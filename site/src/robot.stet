@@ -94,6 +94,15 @@ pub fn Robot.excused_from(self, chore: Chore) -> Robot {
   Robot { build: @build, chores }
 }
 
+// The same robot, with a chore that it already has a part for.
+pub fn Robot.entrusted_with(self, chore: Chore) -> Robot {
+  proved require is_done(@build, chore)
+
+  var chores = copy @chores
+  chores.add(chore)
+  Robot { build: @build, chores }
+}
+
 fn check_plugs(build: Build) {
   claim succeeds == is_joined(build)
 

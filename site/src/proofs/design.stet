@@ -7,6 +7,12 @@ spec fn is_swap_of(after: Design, before: Design, place: Place, part: Part) -> B
     and leaves_the_rest(after.robot.build, before.robot, place, part)
 }
 
+spec fn is_equipped_for(after: Design, before: Design, chore: Chore) -> Bool {
+  respects_locks(after, before)
+    and after.robot.chores == before.robot.chores
+    and robot.is_done(after.robot.build, chore)
+}
+
 spec fn is_true_of(refusal: Refusal, wish: Wish) -> Bool {
   match refusal {
     :no_room => true
