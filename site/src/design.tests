@@ -1,6 +1,7 @@
 import ./helpers { changed, random_build, steady_gardener }
 import ./physics
 import ./places
+import ./showroom
 
 fn gardener(locks: [Place] = []) -> Design {
   var design = Design(Robot(steady_gardener(), Set.of([Chore.plants])))
@@ -140,6 +141,14 @@ test "a spare battery stays in if the robot would tip without it" {
   expect design.swapped(:bay_4, :lightning_jar).robot.build == expected
   design.set_lock(:base, true)
   expect design.swapped(:bay_4, :lightning_jar).robot.build == expected
+}
+
+test "a new battery goes on the light side, if it would tip the robot on the heavy one" {
+  var design = showroom.first_design()
+  design.set_lock(:base, true)
+  expect design.swapped(:bay_2, :potato) succeeds
+  expect design.swapped(:bay_2, :potato).robot.build
+    == changed(design.robot.build, [(:bay_2, :potato), (:bay_4, :tin_cell)])
 }
 
 fn top_heavy() -> Build {
