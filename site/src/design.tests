@@ -250,3 +250,60 @@ test "there's always room for a swap that leaves each chore its worker" (
     _ = design.swapped(place, part) catch refusal { expect refusal != :no_room }
   }
 }
+
+// The robot with just that part swapped, and without whatever has lost its socket.
+fn forced_swap(build: Build, place: Place, part: Part) -> Build {
+  var forced = copy build
+  for other in Place.all {
+    if build.has(other) and other.lead() == place { forced[other] = part }
+    if other != :base and not robot.has_socket(forced, other) { _ = forced.swap_remove(other) }
+  }
+
+  forced
+}
+
+// Tries every way to put Tin batteries in the bays that the customer has left to the workshop.
+fn works_with_some_batteries(take build: Build, design: Design) -> Bool {
+  bays = places.places_of(:battery)[..build[:base].bays()]
+    .filter(bay => not design.is_locked(bay) and (build.get(bay) else Part.tin_cell) == :tin_cell)
+  for filled in 0..(1 << bays.size) {
+    for i, bay in bays {
+      if (filled >> i) & 1 == 1 { build[bay] = :tin_cell } else { _ = build.swap_remove(bay) }
+    }
+
+    _ = Robot(copy build, design.robot.chores) catch _ { continue }
+    return true
+  }
+
+  false
+}
+
+// The swaps that are refused for power, load or balance.
+fn unsupported_swaps(design: Design) -> List<(Place, Part)> {
+  var refused = List<(Place, Part)>()
+  for place in design.robot.build.keys().filter(place => place == place.lead()) {
+    for part in parts_of(place.kind) {
+      _ = design.swapped(place, part) catch refusal {
+        if refusal is :unsupported(_) { refused.push((place, part)) }
+      }
+    }
+  }
+
+  refused
+}
+
+// It's on the smallest base that will do, which is usually locked. So are two other parts.
+fn cramped(seed: Int) -> Design {
+  var rng = random.new(seed), design = lightly_worked(seed)
+  for place in rng.sample(design.robot.build.keys(), 2) { design.set_lock(place, true) }
+  design.set_lock(:base, rng.below(4) > 0)
+  design
+}
+
+test "no swap is refused that some choice of Tin batteries would make work" (seed: u32) {
+  set_time_limit(120s)
+  design = cramped(seed)
+  for (place, part) in unsupported_swaps(design) {
+    expect not works_with_some_batteries(forced_swap(design.robot.build, place, part), design)
+  }
+}
