@@ -91,7 +91,46 @@ pub fn support(plan: Build, chores: Set<Chore>, fixed: Build, bases: [Part]) -> 
   }
 
   base = bases[bases.size - 1]
-  robot_on(base, plan, chores, fixed) catch fault { fail Unsupported { base, fault } }
+  robot_on(base, plan, chores, fixed) catch fault {
+    steadied = if fault == :unsteady { ballasted_on(base, plan, chores, fixed) } else { none }
+    steadied else fail Unsupported { base, fault }
+  }
+}
+
+// Looks for the fewest Tin batteries, in any of the bays, that keep the robot upright.
+fn ballasted_on(base: Part, plan: Build, chores: Set<Chore>, fixed: Build) -> Robot? {
+  claim if result is some(found) { found.chores == chores and keeps(found.build, fixed) }
+  claim if result is some(found) and agrees(plan, fixed, base) {
+    is_refit_of(found.build, plan) and found.build.get(:base) == base
+  }
+
+  builds = ways_to_fill_bays(stand_on(base, copy plan, fixed), fixed)
+  for build in builds.sorted_by(build => build.size) {
+    return Robot(copy build, copy chores) catch _ { continue }
+  }
+
+  none
+}
+
+// Each bay that's free, or has a Tin battery that isn't fixed, is tried with one and without.
+fn ways_to_fill_bays(bare: Build, fixed: Build) -> List<Build> {
+  claim every build in result { differs_in_batteries(build, bare, fixed) }
+
+  var builds: List<Build> = [bare]
+  for bay in places_of(:battery) {
+    invariant every build in builds { differs_in_batteries(build, bare, fixed) }
+
+    if not fixed.has(bay) and (is_free_bay(bare, bay) or bare.get(bay) == standard_battery) {
+      builds += builds.map(build => with_bay_toggled(build, bay))
+    }
+  }
+
+  builds
+}
+
+fn with_bay_toggled(take build: Build, bay: Place) -> Build {
+  if build.swap_remove(bay) is none { build[bay] = standard_battery }
+  build
 }
 
 // The spare batteries come out, unless the robot needs their weight to stay upright.

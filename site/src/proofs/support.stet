@@ -1,5 +1,16 @@
 part of support
 
+// The two differ only in which bays have a Tin battery, and none of those is fixed.
+spec fn differs_in_batteries(build: Build, bare: Build, fixed: Build) -> Bool {
+  every place: Place {
+    build.get(place) == bare.get(place)
+      or (place.kind == :battery
+        and not fixed.has(place)
+        and (not build.has(place) or build.get(place) == standard_battery)
+        and (not bare.has(place) or bare.get(place) == standard_battery))
+  }
+}
+
 proof fn topping_up_works(topped: Build, bare: Build, plan: Build, chores: Set<Chore>) {
   require layout.is_same(bare, plan), plan.has(:base), needs_only_batteries(plan, chores)
   require is_topped_up(topped, bare), is_powered_or_full(topped)
