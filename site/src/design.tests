@@ -1,4 +1,5 @@
 import ./helpers { changed, random_build, steady_gardener }
+import ./link
 import ./physics
 import ./places
 import ./showroom
@@ -306,4 +307,20 @@ test "no swap is refused that some choice of Tin batteries would make work" (see
   for (place, part) in unsupported_swaps(design) {
     expect not works_with_some_batteries(forced_swap(design.robot.build, place, part), design)
   }
+}
+
+fn linked(text: Str) -> Design { (link.read(text) else panic("that isn't a robot")).design }
+
+test "two tools can change hands on a base that carries no more" {
+  design = linked(
+    "mint.plants.laundry.stairs.music.base-tea_tray-locked.wheel_1-track.wheel_2-track.wheel_3-track.bay_1-tin_cell.bay_2-tin_cell.bay_3-tin_cell.bay_4-tin_cell.waist-spring.body-washer.arm_1-piston_arm.arm_2-twig_arm.arm_3-piston_arm.arm_4-piston_arm.hand_1-vacuum.hand_2-maraca.hand_3-hamper.hand_4-watering_can.head-cat_head.hat-bowler"
+  )
+  expect design.swapped(:hand_3, :watering_can) succeeds
+}
+
+test "a tool gets a lighter arm, if one that matches the others would be too heavy" {
+  design = linked(
+    "mint.plants.shelves.laundry.base-tea_tray-locked.wheel_1-caster.wheel_2-caster.wheel_3-caster.bay_1-tin_cell.bay_2-tin_cell.bay_3-tin_cell.waist-swivel.body-dresser.arm_1-long_arm.arm_2-piston_arm.arm_3-noodle_arm.arm_4-noodle_arm.arm_5-noodle_arm.arm_6-noodle_arm.hand_1-maraca.hand_2-watering_can.hand_3-pincer.hand_4-pincer.hand_5-pincer.hand_6-pincer.head-dome_head.hat-sock_basket"
+  )
+  expect design.swapped(:hand_3, :sponge).robot.build.get(:arm_3) == Part.girder_arm
 }
