@@ -324,3 +324,49 @@ test "a tool gets a lighter arm, if one that matches the others would be too hea
   )
   expect design.swapped(:hand_3, :sponge).robot.build.get(:arm_3) == Part.girder_arm
 }
+
+// Gives each arm a tool and each tool an arm, from the lightest that fit. A tool that's in one of
+// the `chosen` places stays.
+fn with_light_limbs(take build: Build, chosen: [Place]) -> Build {
+  for i in 0..build[:body].shoulders() {
+    (arm, hand) = (places.places_of(:arm)[i], places.places_of(:tool)[i])
+    if not build.has(arm) { build[arm] = :twig_arm }
+    if build.get(hand)?.wrist() == build[arm].wrist() { continue }
+    if chosen.has(hand) {
+      build[arm] = if build[hand].wrist() is some(:round) { :twig_arm } else { :girder_arm }
+    } else {
+      build[hand] = if build[arm].wrist() is some(:round) { :glove } else { :magnet }
+    }
+  }
+
+  build
+}
+
+// The swap with light limbs, and with each part that could take over a chore, in each place.
+fn near_misses(design: Design, place: Place, part: Part) -> List<Build> {
+  forced = forced_swap(design.robot.build, place, part)
+  var builds: List<Build> = [with_light_limbs(copy forced, [place])]
+  undone = design.robot.chores.keys().filter(chore => not robot.is_done(builds[0], chore))
+  for other in forced.keys().filter(other => other == other.lead()) {
+    for worker in parts_of(other.kind)
+        .filter(worker => undone.any(chore => can_do(worker, chore))) {
+      builds.push(with_light_limbs(forced_swap(forced, other, worker), [place, other]))
+    }
+  }
+
+  builds
+}
+
+test "no swap is refused that needs only light limbs, and one part to take over a chore" (
+  seed: u32,
+) {
+  set_time_limit(120s)
+  design = cramped(seed)
+  for (place, part) in unsupported_swaps(design) {
+    for build in near_misses(design, place, part) {
+      is_allowed = build.get(place) == part
+        and design.locks.all(lock => build.get(lock) == design.robot.build.get(lock))
+      expect not (is_allowed and works_with_some_batteries(copy build, design))
+    }
+  }
+}
