@@ -162,7 +162,7 @@ fn Design.locked_parts(self) -> Build {
   fixed
 }
 
-fn Design.grown(self, wish: Wish, seed: Int) -> Design {
+fn Design.grown(self, wish: Wish, seed: Int, plans: Int = plans_to_try) -> Design {
   proved require every place in @locks { wish.fixed.get(place) == @robot.build.get(place) }
   claim if succeeds {
     respects_locks(result, self) and keeps(result.robot.build, wish.fixed)
@@ -171,11 +171,11 @@ fn Design.grown(self, wish: Wish, seed: Int) -> Design {
   claim if succeeds { result.robot.chores == wish.chores }
   claim if fails refusal { is_true_of(refusal, wish) }
 
-  Design { robot: grow(wish, seed), locks: @locks }
+  Design { robot: grow(wish, seed, plans), locks: @locks }
 }
 
 // If no plan can support itself, the refusal gives the first one's trouble.
-fn grow(wish: Wish, seed: Int) -> Robot {
+fn grow(wish: Wish, seed: Int, plans: Int) -> Robot {
   claim if succeeds {
     keeps(result.build, wish.fixed) and result.chores == wish.chores
   }
@@ -184,7 +184,7 @@ fn grow(wish: Wish, seed: Int) -> Robot {
 
   var rng = random.new(seed), stock = Part.all.map(part => part)
   var refusal: Refusal? = none
-  for _ in 0..plans_to_try {
+  for _ in 0..plans {
     rng.shuffle(edit stock)
     plan = planner.plan(wish, stock) else break
     return support.support(plan, wish.chores, wish.fixed, bases_to_try(wish)) catch trouble {

@@ -7,8 +7,15 @@ import ./places { Place }
 import ./robot { host_of, is_done }
 
 // The `fixed` parts have to be where they are, and the `liked` ones stay if they can. A body only
-// gets smaller if it `may_shrink`.
-pub data Wish { chores: Set<Chore>, fixed: Build, liked: Build, may_shrink: Bool }
+// gets smaller if it `may_shrink`. If it `is_lean`, places that no chore needs get the lightest
+// parts.
+pub data Wish {
+  chores: Set<Chore>,
+  fixed: Build,
+  liked: Build,
+  may_shrink: Bool,
+  is_lean: Bool = false,
+}
 
 // `stock` is every part, in the order that settles ties. While `keeps_workers` is set, a chore that
 // a liked part does can only go to a liked part.
@@ -172,8 +179,13 @@ fn Search.filler(self, draft: Build, place: Place) -> Part {
   if @wish.liked.get(place) is some(liked) and can_join(draft, place, liked) { return liked }
 
   plain = @stock.filter(part => can_join(draft, place, part) and part.chores().is_empty())
-  plain.min_by(part => not (@is_liked(part) or draft.any((_, other) => other == part)))
-    else panic("the catalog has a plain part for every socket")
+  best = if @wish.is_lean {
+    plain.min_by(part => part.grams)
+  } else {
+    plain.min_by(part => not (@is_liked(part) or draft.any((_, other) => other == part)))
+  }
+
+  best else panic("the catalog has a plain part for every socket")
 }
 
 // The wrist is the only socket that comes in more than one shape, so it's the only one to look at.

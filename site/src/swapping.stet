@@ -127,7 +127,59 @@ fn Design.replanned(self, place: Place, part: Part) -> Design {
   }
 
   liked = left_after_swap(@robot.build, place.lead(), part)
-  @grown(Wish { chores: @robot.chores, fixed, liked, may_shrink: false }, 0)
+  wish = Wish { chores: @robot.chores, fixed, liked, may_shrink: false }
+  @grown(wish, 0) catch refusal {
+    if refusal is not :unsupported(_) { fail refusal }
+    @grown_lean(wish, stand_ins(@robot, place, part)) else fail refusal
+  }
+}
+
+// The usual plans match new limbs to the old, and tend to give a chore to the same hand. These have
+// the lightest limbs, and each of the `stand_ins` in turn.
+fn Design.grown_lean(self, wish: Wish, stand_ins: [(Place, Part)]) -> Design? {
+  proved require every place in @locks { wish.fixed.get(place) == @robot.build.get(place) }
+  claim if result is some(lean) {
+    respects_locks(lean, self)
+      and keeps(lean.robot.build, wish.fixed)
+      and lean.robot.chores == wish.chores
+  }
+
+  var wishes: List<Wish> = [Wish { ..wish, is_lean: true }]
+  for (place, part) in stand_ins {
+    invariant every lean in wishes {
+      keeps(lean.fixed, wish.fixed) and identical(lean.chores, wish.chores)
+    }
+
+    if wish.fixed.has(place) { continue }
+    var lean = Wish { ..wish, is_lean: true }
+    lean.fixed[place] = part
+    wishes.push(lean)
+  }
+
+  for lean in wishes {
+    return @grown(lean, 0, plans: 1) catch _ { continue }
+  }
+
+  none
+}
+
+// Each part that could take over the chores which a swap leaves undone, in each place where it
+// would put no other chore out.
+fn stand_ins(before: Robot, swapped: Place, part: Part) -> List<(Place, Part)> {
+  if keeps_its_workers(before, swapped, part) { return [] }
+
+  var standing = Build(), found = List<(Place, Part)>()
+  fix_what_stays(edit standing, before.build, swapped, part)
+  standing[swapped.lead()] = part
+  for place in Place.all.filter(place => before.build.has(place) and place == place.lead()) {
+    for worker in parts_of(place.kind) {
+      var tried = copy standing
+      tried[place] = worker
+      if before.chores.all(chore => robot.is_done(tried, chore)) { found.push((place, worker)) }
+    }
+  }
+
+  found
 }
 
 fn Design.demanded_parts(self, swapped: Place, part: Part) -> Build {
