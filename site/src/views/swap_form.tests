@@ -117,6 +117,20 @@ test "with everything locked, regrowing says that nothing can change" {
   expect news(tab) == "It grew back just the same. Unlock some parts to see something new."
 }
 
+test "with just the hat unlocked, each press of Regrow brings another hat" {
+  tab = open_tab("/")
+  tab.click("Parts")
+  for place in "base wheel_1 bay_1 bay_2 waist body arm_1 arm_2 hand_1 hand_2 head".words() {
+    tab.type("Part to change", place)
+    tab.click("Lock this part")
+  }
+
+  for _ in 0..12 {
+    tab.click("Regrow")
+    expect news(tab) == "Here's a new robot for the same chores, with your locked parts."
+  }
+}
+
 test "when the picked part comes off, the form moves to the body" {
   tab = open_tab("/")
   tab.click("Change bay 2")
