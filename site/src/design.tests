@@ -100,6 +100,16 @@ test "a swap that upsets no chore or socket changes only the batteries and the b
   }
 }
 
+// Limbs are left out, since a new one is made to match the others.
+test "regrowing brings something new, whichever one part is unlocked" (seed: u32) {
+  roomy = Design(Robot(lightly_worked(seed).swapped(:base, :barge).robot.build, Set()))
+  for free in [Place.wheel_1, :waist, :body, :head, :hat] {
+    var design = copy roomy
+    for place in roomy.robot.build.keys() { design.set_lock(place, place.lead() != free) }
+    expect design.regrown(seed) != design
+  }
+}
+
 type Step = tick(Chore) | untick(Chore) | lock(Place) | swap(Place, u8) | regrow(u8)
 
 fn after(take design: Design, step: Step) -> Design {
