@@ -15,6 +15,9 @@ part swapping, proofs/design
 // A plan may be too heavy or too hungry where another isn't, so this many are tried.
 const plans_to_try = 24
 
+// With few parts unlocked, the dice often pick the same ones. They're thrown again this many times.
+const rerolls = 24
+
 const all_bases = parts_of(:base)
 
 pub type Design { pub readonly robot: Robot, pub readonly locks: Set<Place> }
@@ -146,10 +149,14 @@ pub fn Design.regrown(self, seed: Int) -> Design {
     respects_locks(result, self) and result.robot.chores == @robot.chores
   }
 
-  @grown(
-    Wish { chores: @robot.chores, fixed: @locked_parts(), liked: Map(), may_shrink: true },
-    seed,
-  )
+  wish = Wish { chores: @robot.chores, fixed: @locked_parts(), liked: Map(), may_shrink: true }
+  var rng = random.new(seed), next = @grown(wish, seed)
+  for _ in 0..rerolls {
+    if next != self { break }
+    next = @grown(wish, rng.below(1_000_000)) catch _ { continue }
+  }
+
+  next
 }
 
 fn Design.locked_parts(self) -> Build {
