@@ -140,3 +140,13 @@ test "when the picked part comes off, the form moves to the body" {
   tab.click("Parts")
   expect not tab.is_visible("Change bay 2") and tab.value("Part to change") == "body"
 }
+
+test "trying on a body doesn't send the form back to a battery that had come off" {
+  tab = open_tab("/")
+  for target in ["Change bay 2", "Chores", "Reach high shelves", "Water the plants", "Parts"] {
+    tab.click(target)
+  }
+
+  swap_in(tab, :boiler)
+  expect tab.is_visible("Change bay 2") and tab.value("Part to change") == "body"
+}
