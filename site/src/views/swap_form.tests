@@ -1,5 +1,6 @@
+import random
 import test_tabs { BrowserTab, css, open_tab }
-import ../page_helpers { drawn, listed }
+import ../page_helpers { drawn, listed, tick_every_chore }
 import ../parts { Part }
 
 with test_tabs
@@ -149,4 +150,21 @@ test "trying on a body doesn't send the form back to a battery that had come off
 
   swap_in(tab, :boiler)
   expect tab.is_visible("Change bay 2") and tab.value("Part to change") == "body"
+}
+
+test "the form leaves a part only when that comes off, however the robot shrinks and grows" {
+  set_time_limit(120s)
+  tab = open_tab("/")
+  tick_every_chore(tab)
+  tab.click("Parts")
+  var shown: Text = each("bay_3", "bay_5", "arm_3", "hand_6", "hat"), rng = random.new(shown.size)
+  tab.type("Part to change", shown)
+
+  var buttons = List.filled(10, "Undo") + List.filled(10, "Redo")
+  for _ in 0..10 { buttons.push(["Undo", "Undo", "Regrow"][rng.below(3)]) }
+  for button in buttons {
+    tab.click(button)
+    if tab.count(css(".portrait [data-place={shown}]")) == 0 { shown = "body" }
+    expect tab.value("Part to change") == shown
+  }
 }
