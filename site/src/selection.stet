@@ -16,6 +16,13 @@ var picked = Place.head
 // The picked part may have come off since, but there's always a body.
 pub live place = if workshop.design.robot.build.has(@picked) { @picked } else { Place.body }
 
+// Otherwise the form would jump back to that part if it came on again.
+task forget_lost_part {
+  restart on @place
+
+  @picked = @place
+}
+
 pub fn is_selected(other: Place) -> Bool { @panel == :parts and other.lead() == @place }
 
 pub fn open(next: Panel) { @panel = next }
