@@ -26,6 +26,14 @@ test "a reload and a copied link both bring back the robot, with its name, paint
   }
 }
 
+test "Back from an address with a fragment doesn't leave an older robot in the link" {
+  tab = open_tab("/")
+  tab.visit("{tab.address()}#portrait")
+  tab.click("Regrow")
+  tab.back()
+  expect drawn(open_tab(tab.address(), browser: "friend"), ".portrait") == drawn(tab, ".portrait")
+}
+
 test "a broken link says so, and shows a robot that works" {
   tab = open_tab("/?robot=mint.base-barge&name={"é".repeat(40)}")
   expect tab.is_visible("That link doesn't hold a robot that works, so here's ours instead.")
