@@ -1,5 +1,6 @@
+import random
 import test_tabs { BrowserTab, css, open_tab }
-import ./page_helpers { drawn }
+import ./page_helpers { drawn, listed }
 
 with test_tabs
 
@@ -94,4 +95,35 @@ test "a refusal leaves the robot, its locks, the assembly step, Undo and Redo as
   expect look(tab) == sights[4]
   for _ in 0..2 { tab.click("Undo") }
   expect look(tab) == sights[2]
+}
+
+type Move = add_fragment | back | forward | regrow | undo
+
+test "the address holds the robot on the page, after any moves through the history" {
+  set_time_limit(120s)
+  tab = open_tab("/")
+  var rng = random.new(each(0..3)), at = 0, last = 0
+  for count in 0..20 {
+    match Move.all[rng.below(Move.all.size)] {
+      :add_fragment => {
+        tab.visit("{tab.address().cut('#').0}#{count}")
+        at += 1
+        last = at
+      }
+      :back if at > 0 => {
+        tab.back()
+        at -= 1
+      }
+      :forward if at < last => {
+        tab.forward()
+        at += 1
+      }
+      :undo if tab.is_enabled("Undo") => tab.click("Undo")
+      else => tab.click("Regrow")
+    }
+
+    friend = open_tab(tab.address(), browser: "friend")
+    expect listed(friend) == listed(tab)
+    friend.close()
+  }
 }
