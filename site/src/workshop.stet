@@ -45,8 +45,9 @@ fn greeting() -> News {
   }
 }
 
+// Back and Forward can bring an older address without reloading the page.
 task follow_in_address {
-  restart on @address
+  restart on @address, router.arrival
 
   router.replace(@address)
 }
