@@ -39,3 +39,12 @@ pub fn tick_every_chore(tab: BrowserTab) {
 
 // The wheel is turned over the message bar, which is always in the window.
 pub fn scroll_page(tab: BrowserTab, pixels: F64) { tab.scroll_by("Regrow", 0.0, pixels) }
+
+// The widest base and large tools, with the lowest waist, head and hat.
+pub fn link_to_sprawling(body: Part, arm: Part) -> Text {
+  wheels = List.filled_by(5, i => "wheel_{i + 1}-caster")
+  batteries = List.filled_by(8, i => "bay_{i + 1}-tin_cell")
+  limbs = List.filled_by(body.shoulders(), i => "arm_{i + 1}-{arm.name}.hand_{i + 1}-bone_rod")
+  frame = "base-barge.waist-swivel.body-{body.name}.head-box_head.hat-bow"
+  "/?robot=mint.{frame}.{(wheels + batteries + limbs).join(".")}"
+}

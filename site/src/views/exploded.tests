@@ -1,7 +1,7 @@
 import random
 import test_tabs { BoundingBox, BrowserTab, css, open_tab, wait }
 import ../chores { Chore }
-import ../page_helpers { drawn, is_styled, listed, widths }
+import ../page_helpers { drawn, is_styled, link_to_sprawling, listed, widths }
 import ../parts { Part }
 
 with test_tabs
@@ -217,15 +217,6 @@ test "the largest robot is printed whole, straight after a change and in the mid
   set_time_limit(120s)
   largest = Chore.all[2..].map(chore => Play.toggle(chore))
   check_printing_after(largest + each([], [:assemble, :pause, :zoom_in, :pan, :sort]))
-}
-
-// The widest base and large tools, with the lowest waist, head and hat.
-fn link_to_sprawling(body: Part, arm: Part) -> Text {
-  wheels = List.filled_by(5, i => "wheel_{i + 1}-caster")
-  batteries = List.filled_by(8, i => "bay_{i + 1}-tin_cell")
-  limbs = List.filled_by(body.shoulders(), i => "arm_{i + 1}-{arm.name}.hand_{i + 1}-bone_rod")
-  frame = "base-barge.waist-swivel.body-{body.name}.head-box_head.hat-bow"
-  "/?robot=mint.{frame}.{(wheels + batteries + limbs).join(".")}"
 }
 
 test "the zoom buttons cover no piece or balloon" {
