@@ -1,5 +1,6 @@
 import test_tabs { BrowserTab, css, open_tab }
-import ../page_helpers { link_to_sprawling }
+import ../page_helpers { heights, link_to_sprawling, widths }
+import ../parts { Part }
 
 with test_tabs
 
@@ -8,4 +9,30 @@ test "the price doesn't hide a barge's last wheel" {
   tab.resize(705, 768)
   wheel = tab.bounding_box(css(".portrait [data-place=wheel_5]"))
   expect wheel.x + wheel.width <= tab.bounding_box(css(".price")).x
+}
+
+fn is_piece_covered(tab: BrowserTab) -> Bool {
+  pieces = tab.bounding_boxes(css(".portrait .piece"))
+  overlays = tab.bounding_boxes(css(".portrait .picture :not(.art, .art *)"))
+  overlays.any(overlay => pieces.any(piece => piece.overlaps(overlay)))
+}
+
+test "nothing that's laid over the portrait covers a piece, in any window or on paper" {
+  set_time_limit(120s)
+  (body, arm) = each((Part.overalls, Part.twig_arm), (:washer, :twig_arm), (:dresser, :long_arm))
+  tab = open_tab(link_to_sprawling(body, arm))
+  tab.set_frame_rate(4)
+  for width in widths {
+    for height in heights {
+      tab.resize(width, height)
+      expect (width, height, is_piece_covered(tab)) == (width, height, false)
+    }
+  }
+
+  // These are about the widths of a sheet, upright and on its side.
+  tab.set_printing(true)
+  for width in [700, 1000] {
+    tab.resize(width, 1000)
+    expect not is_piece_covered(tab)
+  }
 }
