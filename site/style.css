@@ -192,20 +192,23 @@ h2, h3 { font-family: var(--font-heading); font-weight: 700 }
 .balloon.current circle { fill: var(--blue) }
 .balloon.current text { fill: white }
 
+/* The widest base leaves a sixth of the picture free on each side, and the price keeps to that. */
+.portrait .picture { container-type: inline-size }
+
 .price {
   position: absolute;
-  right: 2%;
+  right: 1.2cqw;
   bottom: 2.5%;
   display: grid;
   place-content: center;
-  width: 4.9rem;
-  height: 4.9rem;
+  width: 6.5em;
+  height: 6.5em;
   border-radius: 50%;
   outline: 2px dashed white;
-  outline-offset: -6px;
+  outline-offset: -0.4em;
   background: var(--red);
   color: white;
-  font-size: 0.7rem;
+  font-size: min(0.75rem, 2.25cqw, 2.2vh);
   font-weight: 700;
   line-height: 1;
   text-align: center;
@@ -213,7 +216,12 @@ h2, h3 { font-family: var(--font-heading); font-weight: 700 }
   pointer-events: none;
 }
 
-.price strong { font: 800 1.45rem/1.05 var(--font-heading) }
+.price strong { font: 800 1.9em/1 var(--font-heading) }
+
+/* A round sticker would be too small to read here. */
+@container (max-width: 26rem) {
+  .price { width: 15.5cqw; height: 4.8em; border-radius: 0.8em; outline: none; font-size: 3.2cqw; rotate: none }
+}
 
 /* The gauges and the parts list */
 
@@ -303,7 +311,6 @@ h2, h3 { font-family: var(--font-heading); font-weight: 700 }
 
   /* The backdrop is three times as wide as it's high. */
   .portrait .art { max-width: 108dvh; max-height: 36dvh; margin-inline: auto }
-  .price { scale: 0.8; right: 0; bottom: 0 }
   .order { position: static; max-height: none; overflow: visible }
   .offers { max-height: none }
   #part-picker { scroll-margin: calc(36dvh + 5.5rem) 0 35dvh }
@@ -320,7 +327,6 @@ h2, h3 { font-family: var(--font-heading); font-weight: 700 }
   .offers { max-height: none }
   .offers .tile { padding-block: 0.2rem }
   .offers .part-icon { height: 2.5rem }
-  .price { scale: 0.7; right: -0.4rem; bottom: -0.4rem }
 }
 
 /* On paper there are just the two pictures and the list. */
