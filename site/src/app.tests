@@ -104,6 +104,14 @@ test "the largest robot's page fits a phone" {
   expect 290.0 < tab.bounding_box("Part to change").y < 600.0
 }
 
+test "in a narrow window, Shift+Tab doesn't go to a chore that's under the portrait" {
+  tab = open_tab("/")
+  tab.resize(390, 800)
+  tab.focus("Change hat")
+  while not tab.is_focused("Do the dusting") { tab.press("shift+tab") }
+  expect not tab.bounding_box("Do the dusting").overlaps(tab.bounding_box(css("#portrait")))
+}
+
 test "no run of clicks makes the page panic" {
   set_time_limit(120s)
   tab = open_tab("/")
