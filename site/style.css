@@ -260,11 +260,12 @@ h2, h3 { font-family: var(--font-heading); font-weight: 700 }
   font-weight: 700;
 }
 
-/* Each picture fits in the window, clear of the message bar. */
+/* Each picture fits in the window, clear of the message bar. So does a focused control. */
 @media screen {
   .picture .art { max-height: calc(100dvh - var(--bench-room) - 1rem) }
   #portrait { scroll-margin: var(--bench-room) 0 0.5rem }
   #part-picker { scroll-margin-top: 4.5rem }
+  :is(.exploded, .paperwork) :is(button, input) { scroll-margin-top: var(--bench-room) }
 }
 
 /* Narrow screens */
@@ -276,6 +277,9 @@ h2, h3 { font-family: var(--font-heading); font-weight: 700 }
   .showcase { grid-area: showcase; display: grid; grid-template: "order portrait" "order exploded" / 21rem 1fr; gap: inherit }
   .order { top: var(--bench-room); max-height: calc(100dvh - var(--bench-room) - 0.75rem) }
   .offers { max-height: calc(100dvh - var(--bench-room) - 13rem) }
+
+  /* The choices are left out, since making room above one would scroll the robot away. */
+  :where(.order :not(.offers *)) { scroll-margin-top: var(--bench-room) }
   #part-picker { scroll-margin-top: calc(var(--bench-room) + 4.5rem) }
 }
 
@@ -313,8 +317,9 @@ h2, h3 { font-family: var(--font-heading); font-weight: 700 }
   .portrait .art { max-width: 108dvh; max-height: 36dvh; margin-inline: auto }
   .order { position: static; max-height: none; overflow: visible }
   .offers { max-height: none }
+  :is(.exploded, .paperwork) :is(button, input) { scroll-margin: 0 0 var(--bench-room) }
+  :where(.order) * { scroll-margin: calc(36dvh + 0.25rem) 0 calc(var(--bench-height) + 0.5rem) }
   #part-picker { scroll-margin: calc(36dvh + 5.5rem) 0 35dvh }
-  .offers .tile { scroll-margin: calc(36dvh + 0.25rem) 0 calc(var(--bench-height) + 0.5rem) }
   .tile { font-size: 0.82rem }
   .parts-list :is(th, td) { min-width: 0; padding-inline: 0.3rem; white-space: normal }
   .parts-list :is(th, td):first-child { width: auto }
