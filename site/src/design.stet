@@ -34,6 +34,20 @@ pub spec fn respects_locks(after: Design, before: Design) -> Bool {
   }
 }
 
+// It names the largest base that's allowed, and a fault that a robot with the locked parts has on
+// it.
+spec fn is_real_trouble(trouble: Unsupported, design: Design) -> Bool {
+  (if design.locks.has(:base) {
+    design.robot.build.get(:base) == trouble.base
+  } else {
+    trouble.base == :barge
+  })
+    and any tried: Build {
+      (every place in design.locks { tried.get(place) == design.robot.build.get(place) })
+        and any chores: Set<Chore> { shows(tried, chores, trouble) }
+    }
+}
+
 pub fn Design.is_locked(self, place: Place) -> Bool { @locks.has(place.lead()) }
 
 // Does nothing if the place is empty.
@@ -58,6 +72,8 @@ pub fn Design.with_chore(self, chore: Chore, seed: Int) -> Design {
       result.robot.chores.has(other) == (other == chore or @robot.chores.has(other))
     }
   }
+
+  claim if fails refusal and refusal is :unsupported(trouble) { is_real_trouble(trouble, self) }
 
   // The customer isn't told that the robot can't support a chore, and then offered a part for it.
   claim if fails refusal and refusal is :unsupported(_) {
@@ -148,6 +164,8 @@ pub fn Design.regrown(self, seed: Int) -> Design {
   claim if succeeds {
     respects_locks(result, self) and result.robot.chores == @robot.chores
   }
+
+  claim if fails refusal and refusal is :unsupported(trouble) { is_real_trouble(trouble, self) }
 
   wish = Wish { chores: @robot.chores, fixed: @locked_parts(), liked: Map(), may_shrink: true }
   var rng = random.new(seed), next = @grown(wish, seed)

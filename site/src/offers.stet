@@ -14,6 +14,12 @@ pub fn offers_for(design: Design, place: Place) -> List<Offer> {
 }
 
 fn outcome_of(design: Design, place: Place, part: Part) -> Outcome {
+  // A choice says that it can't go on just when its swap is refused, and for the same reason.
+  spec is_new = design.robot.build.get(place) != part
+  claim (result is :fitted) == not is_new
+  claim if is_new and design.swapped(place, part) succeeds { result is :possible(_) }
+  claim if is_new and design.swapped(place, part) fails refusal { result == :refused(refusal) }
+
   if design.robot.build.get(place) == part { return :fitted }
   after = (design.swapped(place, part) catch refusal { return :refused(refusal) }).robot.build
   before = changes.bare_swap(design.robot.build, place, part)

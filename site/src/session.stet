@@ -38,11 +38,21 @@ pub fn Session.can_undo(self) -> Bool { @history.can_undo() }
 pub fn Session.can_redo(self) -> Bool { @history.can_redo() }
 
 pub fn Session.set_chore(edit self, chore: Chore, is_wanted: Bool, seed: Int) {
+  spec before = old @design
   claim design.respects_locks(@design, old @design)
   claim is_wanted or not @news.is_refusal
   claim @news.is_refusal or every other: Chore {
     @design.robot.chores.has(other)
       == if other == chore { is_wanted } else { old @design.robot.chores.has(other) }
+  }
+
+  // The page shows the very robot that ticking gives, or else the reason for its refusal.
+  claim if is_wanted and before.with_chore(chore, seed) returns after {
+    identical(@design, after) and not @news.is_refusal
+  }
+
+  claim if is_wanted and before.with_chore(chore, seed) fails refusal {
+    @news.is_refusal and @news.text.ends_with(wording.explain(refusal, before))
   }
 
   next = if is_wanted {
@@ -59,6 +69,7 @@ pub fn Session.set_chore(edit self, chore: Chore, is_wanted: Bool, seed: Int) {
 pub fn Session.regrow(edit self, seed: Int) {
   claim design.respects_locks(@design, old @design)
     and @design.robot.chores == old @design.robot.chores
+  claim if (old @design).regrown(seed) returns after { @design == after and not @news.is_refusal }
 
   next = @design.regrown(seed) catch refusal {
     return @refuse("That new robot didn't work out.", refusal)
