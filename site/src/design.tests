@@ -249,6 +249,36 @@ test "swapping out a worker changes only what its chore needs, and nothing to sa
   }
 }
 
+test "ticking a chore changes only the limbs that get a new worker, and shrinks nothing" (
+  seed: u32,
+  chore: Chore,
+) {
+  design = lightly_worked(seed).swapped(:base, :barge)
+  (before, grown) = (design.robot.build, design.with_chore(chore, seed).robot)
+  hired = grown.build.keys().filter(place => {
+    grown.build.get(place) != before.get(place)
+      and grown.build[place].chores().any(job => grown.chores.has(job))
+  })
+
+  for place, was in before {
+    if place.kind == :battery or grown.build.get(place) == was { continue }
+    expect hired.any(job => is_in_limb(job, place))
+      or grown.build[place].shoulders() > was.shoulders()
+  }
+}
+
+test "unticking a chore leaves the wheels, waist, head and hat that weren't there for it" (
+  seed: u32,
+) {
+  design = lightly_worked(seed)
+  for chore in design.robot.chores {
+    after = design.without_chore(chore, seed).robot.build
+    for place in [Place.wheel_1, :waist, :head, :hat] {
+      expect can_do(design.robot.build[place], chore) or after[place] == design.robot.build[place]
+    }
+  }
+}
+
 test "there's always room for a swap that leaves each chore its worker" (
   seed: u32,
   part: Part,

@@ -46,6 +46,14 @@ test "no piece or balloon hides another" (seed: u32) {
   }
 }
 
+// An arm is a thin line across its box, and has a test of its own.
+test "no two pieces but arms overlap once a robot is put together" (seed: u32) {
+  pieces = layout.lay_out(random_build(seed)).filter(piece => piece.place.kind != :arm)
+  for i, piece in pieces {
+    for other in pieces[..i] { expect not overlap(piece.bounds(), other.bounds()) }
+  }
+}
+
 test "an instruction names each part that the line plugs into" {
   pieces = layout.lay_out(changed(gardener(), [(:arm_2, :twig_arm), (:hand_2, :glove)]))
   steps = list_parts(pieces).map(line => instruction(line, pieces))
