@@ -105,7 +105,6 @@ fn Design.swaps_for(self, chore: Chore) -> List<Design> {
 
   var found = List<Design>()
   for place, _ in @robot.build {
-    invariant every after in found { is_equipped_for(after, self, chore) }
     invariant if found.is_empty() {
       every tried, _ in @robot.build {
         _rest.has(tried) or every part: Part { not is_on_offer(self, chore, tried, part) }

@@ -132,7 +132,6 @@ pub proof fn plain_swaps_are_straight(before: Robot, place: Place, part: Part, b
     robot.is_in_its_socket(bare, lead)
     prove fitted.kind() is not :base | :battery
     prove lead == lead.lead() and lead != place.lead() and lead.kind == other.kind
-    if lead.host() is some(under) { robot.is_in_its_socket(bare, under) }
     what_fits_stays(before.build, place, part, lead)
   }
 
