@@ -1,5 +1,6 @@
 import test_tabs { BoundingBox, BrowserTab, css, open_tab }
 import ./chores { Chore }
+import ./helpers { musical_cook }
 import ./page_helpers { drawn, listed }
 
 with test_tabs
@@ -45,6 +46,17 @@ test "regrowing gives another robot for the same chores" {
   tab.click("Regrow")
   expect drawn(tab, ".portrait") != before
   expect tab.texts(css(".blurb")) == ["It waters the plants and reaches high shelves."]
+}
+
+test "Regrow isn't refused on a locked base that needs its Lightning jar" {
+  tab = open_tab("/?robot={musical_cook}")
+  blurb = tab.texts(css(".blurb"))
+  for _ in 0..10 {
+    tab.click("Regrow")
+    expect tab.count(css(".refused")) == 0
+    expect drawn(tab, ".portrait").has(:saucer) and tab.is_visible("Change base (locked)")
+    expect tab.texts(css(".blurb")) == blurb
+  }
 }
 
 test "a name and a paint job stay when the robot is regrown" {

@@ -1,5 +1,4 @@
-import ./helpers { changed, random_build, steady_gardener }
-import ./link
+import ./helpers { changed, linked, random_build, steady_gardener }
 import ./physics
 import ./places
 import ./showroom
@@ -348,8 +347,6 @@ test "no swap is refused that some choice of Tin batteries would make work" (see
     expect not works_with_some_batteries(forced_swap(design.robot.build, place, part), design)
   }
 }
-
-fn linked(text: Str) -> Design { (link.read(text) else panic("that isn't a robot")).design }
 
 test "two tools can change hands on a base that carries no more" {
   design = linked(

@@ -1,6 +1,8 @@
 import random
 import ./chores { Chore }
+import ./design { Design }
 import ./layout { Build }
+import ./link
 import ./parts { Part, parts_of }
 import ./places { Place }
 import ./showroom
@@ -47,3 +49,8 @@ pub fn random_build(seed: Int) -> Build {
 
   design.robot.build
 }
+
+pub fn linked(text: Str) -> Design { (link.read(text) else panic("that isn't a robot")).design }
+
+// It uses 93 of its 110 watts, from a Lightning jar and a Tin battery. Only its base is locked.
+pub const musical_cook = "mint.pancakes.dishes.dusting.stairs.music.base-saucer-locked.wheel_1-track.wheel_2-track.bay_1-lightning_jar.bay_2-tin_cell.waist-swivel.body-egg.arm_1-twig_arm.arm_2-twig_arm.hand_1-whisk.hand_2-dish_brush.head-radio.hat-propeller"
