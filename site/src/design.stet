@@ -158,16 +158,13 @@ pub fn Design.without_chore(self, chore: Chore, seed: Int) -> Design {
   @grown(wish, seed) catch _ { Design { robot: excused, locks: @locks } }
 }
 
-// Starts afresh from the chores and the locked parts.
+// Starts afresh from the chores and the locked parts. If it finds no other robot, this one stays.
 pub fn Design.regrown(self, seed: Int) -> Design {
-  claim if succeeds {
-    respects_locks(result, self) and result.robot.chores == @robot.chores
-  }
-
-  claim if fails refusal and refusal is :unsupported(trouble) { is_real_trouble(trouble, self) }
+  claim never fails
+  claim respects_locks(result, self) and result.robot.chores == @robot.chores
 
   wish = Wish { chores: @robot.chores, fixed: @locked_parts(), liked: Map(), may_shrink: true }
-  var rng = random.new(seed), next = @grown(wish, seed)
+  var rng = random.new(seed), next = @grown(wish, seed) catch _ { self }
   for _ in 0..rerolls {
     if next != self { break }
     next = @grown(wish, rng.below(1_000_000)) catch _ { continue }

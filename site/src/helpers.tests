@@ -52,5 +52,8 @@ pub fn random_build(seed: Int) -> Build {
 
 pub fn linked(text: Str) -> Design { (link.read(text) else panic("that isn't a robot")).design }
 
+// It uses 67 of its 80 watts, from two Tin batteries. Only its base is locked.
+pub const cook = "mint.pancakes.dishes.stairs.base-saucer-locked.wheel_1-track.wheel_2-track.bay_1-tin_cell.bay_2-tin_cell.waist-swivel.body-egg.arm_1-twig_arm.arm_2-twig_arm.hand_1-whisk.hand_2-dish_brush.head-dome_head.hat-bow"
+
 // It uses 93 of its 110 watts, from a Lightning jar and a Tin battery. Only its base is locked.
 pub const musical_cook = "mint.pancakes.dishes.dusting.stairs.music.base-saucer-locked.wheel_1-track.wheel_2-track.bay_1-lightning_jar.bay_2-tin_cell.waist-swivel.body-egg.arm_1-twig_arm.arm_2-twig_arm.hand_1-whisk.hand_2-dish_brush.head-radio.hat-propeller"

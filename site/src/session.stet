@@ -69,7 +69,7 @@ pub fn Session.set_chore(edit self, chore: Chore, is_wanted: Bool, seed: Int) {
 pub fn Session.regrow(edit self, seed: Int) {
   claim design.respects_locks(@design, old @design)
     and @design.robot.chores == old @design.robot.chores
-  claim if (old @design).regrown(seed) returns after { @design == after }
+  claim @design == (old @design).regrown(seed)
 
   // The robot on the page works, so there's never a reason to refuse.
   claim not @news.is_refusal
@@ -77,10 +77,7 @@ pub fn Session.regrow(edit self, seed: Int) {
   // If the robot stays, there's nothing new to undo, and nothing is lost from Redo.
   claim if @design == old @design { identical(@history, old @history) }
 
-  next = @design.regrown(seed) catch refusal {
-    return @refuse("That new robot didn't work out.", refusal)
-  }
-
+  next = @design.regrown(seed)
   if next == @design {
     @news = News { text: "It grew back just the same. Unlock some parts to see something new." }
   } else if next.locks.is_empty() {

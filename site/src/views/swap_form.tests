@@ -1,5 +1,6 @@
 import random
 import test_tabs { BrowserTab, css, open_tab }
+import ../helpers { cook }
 import ../page_helpers { drawn, listed, tick_every_chore }
 import ../parts { Part }
 
@@ -116,6 +117,21 @@ test "with everything locked, regrowing says that nothing can change" {
 
   tab.click("Regrow")
   expect news(tab) == "It grew back just the same. Unlock some parts to see something new."
+}
+
+test "a robot that grows back the same isn't refused, and isn't a step to undo" {
+  tab = open_tab("/?robot={cook}")
+  tab.click("Parts")
+  for place in "wheel_1 bay_1 bay_2 waist body arm_1 arm_2 hand_1 hand_2 head hat".words() {
+    tab.type("Part to change", place)
+    tab.click("Lock this part")
+  }
+
+  before = tab.address()
+  tab.click("Regrow")
+  expect tab.address() == before and tab.count(css(".refused")) == 0
+  tab.click("Undo")
+  expect tab.address() == before.replace("hat-bow-locked", "hat-bow") and tab.address() != before
 }
 
 test "with just the hat unlocked, each press of Regrow brings another hat" {
