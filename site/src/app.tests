@@ -48,12 +48,13 @@ test "regrowing gives another robot for the same chores" {
   expect tab.texts(css(".blurb")) == ["It waters the plants and reaches high shelves."]
 }
 
-test "Regrow isn't refused on a locked base that needs its Lightning jar" {
+test "Regrow brings a new robot on a locked base that needs a Lightning jar" {
   tab = open_tab("/?robot={musical_cook}")
   blurb = tab.texts(css(".blurb"))
   for _ in 0..10 {
+    before = tab.address()
     tab.click("Regrow")
-    expect tab.count(css(".refused")) == 0
+    expect tab.count(css(".refused")) == 0 and tab.address() != before
     expect drawn(tab, ".portrait").has(:saucer) and tab.is_visible("Change base (locked)")
     expect tab.texts(css(".blurb")) == blurb
   }

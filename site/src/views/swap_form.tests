@@ -1,6 +1,6 @@
 import random
 import test_tabs { BrowserTab, css, open_tab }
-import ../helpers { cook }
+import ../helpers { cook, musical_cook }
 import ../page_helpers { drawn, listed, tick_every_chore }
 import ../parts { Part }
 
@@ -53,6 +53,66 @@ test "a swap that can't be powered is refused with its reason, and changes nothi
   expect news(tab)
     == "The Potato cell can't go on. It would need 65 watts, but with every bay full the locked Tea-tray base has only 60."
   expect listed(tab) == before
+}
+
+fn power(tab: BrowserTab) -> Text { tab.texts(css(".gauge p"))[0] }
+
+fn batteries(tab: BrowserTab) -> List<Part> { listed(tab).filter(part => part.kind() == :battery) }
+
+test "a swap that Tin batteries can't power gets a Lightning jar, as its tile says it will" {
+  tab = open_tab("/?robot={cook}")
+  before = tab.address()
+  tab.click("Change hat")
+  expect outcome(tab, :propeller) == ["+ Lightning jar"]
+  swap_in(tab, :propeller)
+  expect news(tab)
+    == "Swapped the Best bow for the Dusting propeller. Added: Lightning jar. Taken off: Tin battery."
+  expect batteries(tab) == [Part.tin_cell, :lightning_jar]
+  expect power(tab) == "Uses 83 of its 110 watts."
+  expect tab.address().replace("lightning_jar", "tin_cell") == before.replace("bow", "propeller")
+  tab.click("Undo")
+  expect tab.address() == before
+}
+
+test "a chore that Tin batteries can't power gets a Lightning jar" {
+  tab = open_tab("/?robot={cook}")
+  tab.click("Do the dusting")
+  expect tab.is_checked("Do the dusting") and news(tab).starts_with("Added: Lightning jar")
+  expect listed(tab).has(:saucer) and batteries(tab).has(:lightning_jar)
+}
+
+test "a robot that would tip with one jar, in either bay, gets two" {
+  tab = open_tab("/?robot={cook}")
+  tab.click("Change waist")
+  expect outcome(tab, :mast) == ["+ 2 × Lightning jar"]
+  swap_in(tab, :mast)
+  expect batteries(tab) == [Part.lightning_jar, :lightning_jar]
+  expect power(tab) == "Uses 95 of its 140 watts."
+}
+
+test "a swap that jars would power, but that would then tip, is refused for tipping" {
+  tab = open_tab("/?robot={musical_cook}")
+  before = tab.address()
+  tab.click("Change waist")
+  expect outcome(tab, :mast) == ["Would tip over"]
+  swap_in(tab, :mast)
+  expect news(tab) == "The Telescope mast can't go on. It would tip over on the locked Saucer base."
+  expect tab.address() == before
+}
+
+test "a jar doesn't replace a locked battery" {
+  tab = open_tab("/?robot={cook.replace("tin_cell", "tin_cell-locked")}")
+  tab.click("Change hat")
+  swap_in(tab, :propeller)
+  expect news(tab)
+    == "The Dusting propeller can't go on. It would need 83 watts, but with every bay full the locked Saucer base has only 80."
+}
+
+test "a base that isn't locked grows before any jar is used" {
+  tab = open_tab("/?robot={cook.replace("-locked", "")}")
+  tab.click("Change hat")
+  swap_in(tab, :propeller)
+  expect listed(tab).has(:tea_tray) and batteries(tab) == List.filled(3, Part.tin_cell)
 }
 
 test "a locked part stays through regrowing, until it's unlocked" {
