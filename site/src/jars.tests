@@ -1,0 +1,190 @@
+// Holds ticks, swaps and regrows against a slow model, which tries every way to fill the bays.
+import random
+import ./chores { Chore }
+import ./design { Design, Refusal }
+import ./helpers { changed }
+import ./layout { Build }
+import ./parts { Part, parts_of }
+import ./physics
+import ./places { Place, places_of }
+import ./robot { Robot }
+import ./showroom
+
+fn bays_of(base: Part) -> List<Place> { places_of(:battery)[..base.bays()].map(bay => bay) }
+
+fn jars_in(build: Build, bays: [Place]) -> Int {
+  bays.count(bay => build.get(bay) == Part.lightning_jar)
+}
+
+fn works(build: Build) -> Bool {
+  _ = Robot(copy build, Set()) catch _ { return false }
+  true
+}
+
+// Every way to leave each of the bays empty, or put one of the batteries in it.
+fn fillings(take build: Build, bays: [Place], batteries: [Part]) -> List<Build> {
+  build.retain((place, _) => not bays.has(place))
+  var builds: List<Build> = [build]
+  for bay in bays {
+    builds += builds.flat_map(emptier => batteries.map(battery => changed(copy emptier, [
+      (bay, battery),
+    ])))
+  }
+
+  builds
+}
+
+fn tin_can_power(build: Build, bays: [Place]) -> Bool {
+  physics.is_powered(changed(copy build, bays.map(bay => (bay, Part.tin_cell))))
+}
+
+// The batteries that a change has to leave where they are. `swapped` is the one that's put in.
+fn kept_batteries(design: Design, swapped: [(Place, Part)] = []) -> Build {
+  var kept = copy design.robot.build
+  kept.retain((place, part) => part != :tin_cell or design.is_locked(place))
+  kept = changed(kept, swapped)
+  kept.retain((place, _) => place.kind == :battery)
+  kept
+}
+
+fn open_bays(base: Part, kept: Build) -> List<Place> {
+  bays_of(base).filter(bay => not kept.has(bay))
+}
+
+// What has to be true of the batteries after any change.
+fn expect_fewest_jars(after: Build, kept: Build, largest: Part) {
+  for bay in bays_of(after[:base]) { expect not kept.has(bay) or after.get(bay) == kept.get(bay) }
+
+  bays = open_bays(after[:base], kept)
+  added = jars_in(after, bays)
+  if added == 0 { return }
+  expect after[:base] == largest and not tin_can_power(after, bays)
+  for other in fillings(copy after, bays, [:tin_cell, :lightning_jar]) {
+    expect jars_in(other, bays) >= added or not works(other)
+  }
+}
+
+// A refusal for power gives the watts that there would be with a jar in every open bay.
+fn expect_all_the_watts(refusal: Refusal, kept: Build) {
+  if refusal is :unsupported(trouble) and trouble.fault is :underpowered(used, supplied) {
+    expect supplied == bays_of(trouble.base).sum(bay => kept.get(bay)?.supply() else 70)
+    expect used > supplied
+  }
+}
+
+fn largest_base(design: Design) -> Part {
+  if design.is_locked(:base) { design.robot.build[:base] } else { :barge }
+}
+
+fn leads(design: Design) -> List<Place> {
+  design.robot.build.keys().filter(place => place == place.lead())
+}
+
+// A robot with little power to spare, batteries of every kind, and a few locks.
+fn hungry(seed: Int) -> Design {
+  var rng = random.new(seed), design = showroom.first_design()
+  for chore in [Chore.plants, :shelves] { design = design.without_chore(chore, seed) }
+  for chore in rng.sample(Chore.all, rng.below(7)) { design = design.with_chore(chore, seed) }
+  design = design.regrown(seed)
+  design.set_lock(:base, rng.below(5) > 0)
+  for place in rng.sample(leads(design), 8) {
+    choices = rng.sample(parts_of(place.kind), 2)
+    part = choices.max_by(part => part.watts) else panic("every kind has parts")
+    if design.robot.build.has(place) {
+      design = design.swapped(place, part) catch _ { continue }
+    }
+  }
+
+  for place in rng.sample(leads(design), 2) { design.set_lock(place, true) }
+  design
+}
+
+test "a swap gets the fewest jars, and only where Tin batteries can't power it" (seed: u32) {
+  set_time_limit(120s)
+  design = hungry(seed)
+  var rng = random.new(seed)
+  for place in leads(design) {
+    for part in rng.sample(parts_of(place.kind), 3) {
+      kept = kept_batteries(design, [(place, part)])
+      after = design.swapped(place, part) catch refusal {
+        expect_all_the_watts(refusal, kept)
+        continue
+      }
+
+      largest = if place == :base { part } else { largest_base(design) }
+      expect_fewest_jars(after.robot.build, kept, largest)
+    }
+  }
+}
+
+test "a tick gets the fewest jars, and only where Tin batteries can't power it" (seed: u32) {
+  set_time_limit(120s)
+  design = hungry(seed)
+  kept = kept_batteries(design)
+  for chore in random.new(seed).sample(Chore.all, 3) {
+    after = design.with_chore(chore, seed) catch refusal {
+      expect_all_the_watts(refusal, kept)
+      continue
+    }
+
+    expect_fewest_jars(after.robot.build, kept, largest_base(design))
+  }
+}
+
+test "a regrow starts without the unlocked batteries, and gets the fewest jars" (seed: u32) {
+  set_time_limit(120s)
+  design = hungry(seed)
+  var kept = kept_batteries(design)
+  kept.retain((bay, _) => design.is_locked(bay))
+  after = design.regrown(seed)
+  if after != design {
+    expect_fewest_jars(after.robot.build, kept, largest_base(design))
+  }
+}
+
+test "unticking adds no jars" (seed: u32) {
+  set_time_limit(120s)
+  design = hungry(seed)
+  for chore in design.robot.chores {
+    for bay, battery in design.without_chore(chore, seed).robot.build {
+      expect battery != :lightning_jar or design.robot.build.get(bay) == battery
+    }
+  }
+}
+
+// With no chores, a swap that keeps the sockets as they are has just one robot to try.
+test "a swap is refused only if no batteries that the page may add would do" (seed: u32) {
+  set_time_limit(120s)
+  worker = hungry(seed)
+  var design = Design(Robot(copy worker.robot.build, Set()))
+  for place in worker.locks.keys() + [Place.base] { design.set_lock(place, true) }
+  before = design.robot.build
+  for place in leads(design) {
+    for part in parts_of(place.kind) {
+      if part.wrist() != before[place].wrist() or part.shoulders() != before[place].shoulders() {
+        continue
+      }
+
+      _ = design.swapped(place, part) catch refusal {
+        :unsupported(trouble) = refusal else continue
+        places = before.keys().filter(other => other.lead() == place)
+        bare = changed(copy before, places.map(other => (other, part)))
+        bays = open_bays(bare[:base], kept_batteries(design, [(place, part)]))
+        batteries: List<Part> = if tin_can_power(bare, bays) {
+          [:tin_cell]
+        } else {
+          [:tin_cell, :lightning_jar]
+        }
+
+        powered = fillings(bare, bays, batteries).filter(physics.is_powered)
+        expect not powered.any(works)
+        match powered.map(physics.load).min() {
+          none => expect trouble.fault is :underpowered(_, _)
+          some(load) if load > trouble.base.capacity() =>
+            expect trouble.fault == :overloaded(load, trouble.base.capacity())
+          else => expect trouble.fault == :unsteady
+        }
+      }
+    }
+  }
+}
