@@ -8,7 +8,9 @@ import ./physics
 import ./places { Place }
 import ./planner { Clash, Wish }
 import ./robot { Robot, is_assembled }
-import ./support { Unsupported, is_refit_of, needs_only_batteries, shows, standard_battery }
+import ./support {
+  Unsupported, is_refit_of, needs_only_batteries, shows, standard_battery, strong_battery,
+}
 
 part swapping, proofs/design
 
@@ -89,7 +91,8 @@ pub fn Design.with_chore(self, chore: Chore, seed: Int) -> Design {
     if refusal is not :unsupported(_) { fail refusal }
 
     // The planner moves as little as it can, and a robot that moves more may stand up.
-    nearest = @swaps_for(chore).min_by(other => @places_changed_in(other)) else fail refusal
+    nearest = @swaps_for(chore).min_by(other => (@jars_added_in(other), @places_changed_in(other)))
+      else return @grown(Wish { ..wish, may_add_jars: true }, seed)
     Design { robot: nearest.robot.entrusted_with(chore), locks: nearest.locks }
   }
 }
@@ -129,6 +132,10 @@ fn Design.swaps_for(self, chore: Chore) -> List<Design> {
   found
 }
 
+fn Design.jars_added_in(self, other: Design) -> Int {
+  other.robot.build.count((bay, part) => part == strong_battery and @robot.build.get(bay) != part)
+}
+
 fn Design.places_changed_in(self, other: Design) -> Int {
   Place.all.count(place => other.robot.build.get(place) != @robot.build.get(place))
 }
@@ -164,13 +171,21 @@ pub fn Design.regrown(self, seed: Int) -> Design {
   claim respects_locks(result, self) and result.robot.chores == @robot.chores
 
   wish = Wish { chores: @robot.chores, fixed: @locked_parts(), liked: Map(), may_shrink: true }
-  var rng = random.new(seed), next = @grown(wish, seed) catch _ { self }
-  for _ in 0..rerolls {
-    if next != self { break }
-    next = @grown(wish, rng.below(1_000_000)) catch _ { continue }
+  if @grown_anew(wish, seed) is some(next) { return next }
+  @grown_anew(Wish { ..wish, may_add_jars: true }, seed) else self
+}
+
+// Throws the dice until they give some other robot.
+fn Design.grown_anew(self, wish: Wish, seed: Int) -> Design? {
+  proved require every place in @locks { wish.fixed.get(place) == @robot.build.get(place) }
+
+  var rng = random.new(seed)
+  for throw in 0..=rerolls {
+    next = @grown(wish, if throw == 0 { seed } else { rng.below(1_000_000) }) catch _ { continue }
+    if next != self { return next }
   }
 
-  next
+  none
 }
 
 fn Design.locked_parts(self) -> Build {
@@ -208,7 +223,13 @@ fn grow(wish: Wish, seed: Int, plans: Int) -> Robot {
   for _ in 0..plans {
     rng.shuffle(edit stock)
     plan = planner.plan(wish, stock) else break
-    return support.support(plan, wish.chores, wish.fixed, bases_to_try(wish)) catch trouble {
+    return support.support(
+      plan,
+      wish.chores,
+      wish.fixed,
+      bases_to_try(wish),
+      may_add_jars: wish.may_add_jars,
+    ) catch trouble {
       if refusal is none { refusal = Refusal.unsupported(trouble) }
       continue
     }

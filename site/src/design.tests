@@ -23,6 +23,14 @@ test "a swap is refused if a locked base has no bay left" {
   var design = gardener(locks: [:base]).swapped(:waist, :scissor_lift).swapped(:hat, :rain_cloud)
   design = design.swapped(:bay_1, :potato).swapped(:bay_2, :potato).swapped(:bay_3, :potato)
   expect physics.watts_used(design.robot.build) == 80
+
+  // A jar in place of the last Tin battery would give the power, until that's locked.
+  expect design.swapped(:head, :radio) fails :unsupported(Unsupported {
+    base: :tea_tray,
+    fault: :unsteady,
+  })
+
+  design.set_lock(:bay_4, true)
   expect design.swapped(:head, :radio) fails :unsupported(Unsupported {
     base: :tea_tray,
     fault: :underpowered(90, 85),

@@ -2,7 +2,7 @@
 import random
 import ./chores { Chore }
 import ./design { Design, Refusal }
-import ./helpers { changed }
+import ./helpers { changed, cook, linked, musical_cook }
 import ./layout { Build }
 import ./parts { Part, parts_of }
 import ./physics
@@ -187,4 +187,36 @@ test "a swap is refused only if no batteries that the page may add would do" (se
       }
     }
   }
+}
+
+// Its first plan would work with a jar.
+test "a swap tries every plan with Tin batteries before any with a jar" {
+  design = linked(
+    "mint.pancakes.dusting.stories.base-saucer-locked.wheel_1-caster.wheel_2-caster.bay_1-tin_cell.bay_2-tin_cell.waist-bellows.body-can.arm_1-bead_arm.arm_2-bead_arm.hand_1-whisk.hand_2-duster.head-bookworm.hat-bowler"
+  )
+  expect design.swapped(:hand_2, :whisk).robot.build
+    == changed(design.robot.build, [(:hand_1, :duster), (:hand_2, :whisk)])
+}
+
+test "a tick takes a swap that needs no jar, though one with a jar would change less" {
+  design = linked(
+    "mint.pancakes.floors.laundry.stairs.music.base-tea_tray-locked.wheel_1-track.wheel_2-track.wheel_3-track.bay_1-tin_cell.bay_2-tin_cell.bay_3-tin_cell.bay_4-tin_cell.waist-spring.body-egg.arm_1-girder_arm.arm_2-girder_arm.hand_1-frying_pan.hand_2-vacuum.head-radio.hat-sock_basket"
+  )
+  expect design.with_chore(:shelves, each(0..4)).robot.build
+    == changed(design.robot.build, [(:arm_1, :long_arm), (:hand_1, :whisk)])
+}
+
+test "a regrow takes no jar while it can find a robot that needs none" {
+  expect not linked(cook).regrown(each(0..20)).robot.build.values().has(:lightning_jar)
+}
+
+test "a Tin battery that's swapped in for a jar stays, and the other bay gets the jar" {
+  design = linked(musical_cook)
+  expect design.swapped(:bay_1, :tin_cell).robot.build
+    == changed(design.robot.build, [(:bay_1, :tin_cell), (:bay_2, :lightning_jar)])
+}
+
+test "a jar that the page added stays when it's spare, as one swapped in by hand does" {
+  build = linked(cook).swapped(:hat, :propeller).swapped(:hat, :bow).robot.build
+  expect jars_in(build, bays_of(:saucer)) == 1
 }

@@ -8,13 +8,15 @@ import ./robot { host_of, is_done }
 
 // The `fixed` parts have to be where they are, and the `liked` ones stay if they can. A body only
 // gets smaller if it `may_shrink`. If it `is_lean`, places that no chore needs get the lightest
-// parts.
+// parts. Lightning jars are a last resort, so a wish `may_add_jars` only once it has failed
+// without.
 pub data Wish {
   chores: Set<Chore>,
   fixed: Build,
   liked: Build,
   may_shrink: Bool,
   is_lean: Bool = false,
+  may_add_jars: Bool = false,
 }
 
 // `stock` is every part, in the order that settles ties. While `keeps_workers` is set, a chore that

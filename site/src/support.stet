@@ -11,6 +11,9 @@ part proofs/support
 // The kind of battery that the workshop adds, and takes out again when it's spare.
 pub const standard_battery = Part.tin_cell
 
+// The kind that it adds as a last resort. Once one is in, it's treated as the customer's choice.
+pub const strong_battery = Part.lightning_jar
+
 // Why a plan couldn't stand on `base`, which is the largest one that it was allowed.
 pub data Unsupported { base: Part, fault: Fault }
 
@@ -64,7 +67,14 @@ spec fn is_powered_or_full(build: Build) -> Bool {
 }
 
 // Stands `plan` on the first of `bases` that will do. The parts that are `fixed` stay as they are.
-pub fn support(plan: Build, chores: Set<Chore>, fixed: Build, bases: [Part]) -> Robot {
+// If it `may_add_jars`, it does so only on the last base, and only if Tin batteries can't power it.
+pub fn support(
+  plan: Build,
+  chores: Set<Chore>,
+  fixed: Build,
+  bases: [Part],
+  may_add_jars: Bool = false,
+) -> Robot {
   require not bases.is_empty()
   spec is_consistent = every base in bases { agrees(plan, fixed, base) }
   spec is_ready = is_consistent
@@ -91,9 +101,57 @@ pub fn support(plan: Build, chores: Set<Chore>, fixed: Build, bases: [Part]) -> 
   }
 
   base = bases[bases.size - 1]
+  steadied_on(base, plan, chores, fixed) catch fault {
+    if not (may_add_jars and fault is :underpowered(_, _)) { fail Unsupported { base, fault } }
+    jarred_on(base, plan, chores, fixed) catch last_fault {
+      fail Unsupported { base, fault: last_fault }
+    }
+  }
+}
+
+// Looks for the fewest Lightning jars that make the robot work, with Tin batteries beside them. If
+// jars can power it, it fails with the fault that it has with the fewest that do.
+fn jarred_on(base: Part, plan: Build, chores: Set<Chore>, fixed: Build) -> Robot {
+  bare = stand_on(base, copy plan, fixed)
+  bays = places_of(:battery).filter(bay => is_open_bay(bare, fixed, bay))
+  strongest = with_jars(copy bare, bays)
+  spare_watts = physics.watts_supplied(strongest) - physics.watts_used(strongest)
+  if spare_watts < 0 { return Robot(strongest, copy chores) }
+
+  // Each bay that has a Tin battery in place of a jar uses up some of those spare watts.
+  fewest = bays.size - spare_watts / (strong_battery.supply() - standard_battery.supply())
+  var first_fault: Fault? = none
+  for chosen in subsets(bays)
+      .filter(chosen => chosen.size >= fewest)
+      .sorted_by(chosen => chosen.size) {
+    return steadied_on(base, with_jars(copy bare, chosen), chores, fixed) catch fault {
+      if first_fault is none { first_fault = fault }
+
+      // Another jar outweighs the Tin batteries that it makes spare, so it can only help the
+      // balance.
+      if fault != :unsteady { break }
+      continue
+    }
+  }
+
+  fail first_fault else panic("a jar in every bay is one of the ways")
+}
+
+fn subsets(bays: [Place]) -> List<List<Place>> {
+  var found: List<List<Place>> = [[]]
+  for bay in bays { found += found.map(others => others + [bay]) }
+  found
+}
+
+fn with_jars(take build: Build, bays: [Place]) -> Build {
+  for bay in bays { build[bay] = strong_battery }
+  build
+}
+
+fn steadied_on(base: Part, plan: Build, chores: Set<Chore>, fixed: Build) -> Robot {
   robot_on(base, plan, chores, fixed) catch fault {
     steadied = if fault == :unsteady { ballasted_on(base, plan, chores, fixed) } else { none }
-    steadied else fail Unsupported { base, fault }
+    steadied else fail fault
   }
 }
 
@@ -112,7 +170,7 @@ fn ballasted_on(base: Part, plan: Build, chores: Set<Chore>, fixed: Build) -> Ro
   none
 }
 
-// Each bay that's free, or has a Tin battery that isn't fixed, is tried with one and without.
+// Each open bay is tried with a Tin battery and without.
 fn ways_to_fill_bays(bare: Build, fixed: Build) -> List<Build> {
   claim every build in result { differs_in_batteries(build, bare, fixed) }
 
@@ -120,9 +178,7 @@ fn ways_to_fill_bays(bare: Build, fixed: Build) -> List<Build> {
   for bay in places_of(:battery) {
     invariant every build in builds { differs_in_batteries(build, bare, fixed) }
 
-    if not fixed.has(bay) and (is_free_bay(bare, bay) or bare.get(bay) == standard_battery) {
-      builds += builds.map(build => with_bay_toggled(build, bay))
-    }
+    if is_open_bay(bare, fixed, bay) { builds += builds.map(build => with_bay_toggled(build, bay)) }
   }
 
   builds
@@ -304,6 +360,11 @@ fn add_batteries(edit build: Build) {
     proof physics.one_more_part(before, build, bay, standard_battery)
     proof one_more_battery(old build, before, build, bay)
   }
+}
+
+// The workshop may fill a bay that's free, or that has a Tin battery which isn't fixed.
+fn is_open_bay(build: Build, fixed: Build, bay: Place) -> Bool {
+  not fixed.has(bay) and (is_free_bay(build, bay) or build.get(bay) == standard_battery)
 }
 
 fn is_free_bay(build: Build, place: Place) -> Bool {

@@ -53,3 +53,22 @@ test "a fixed battery keeps a base that has its bay" {
   expect supported(light_plan(), fixed: changed(Map(), [(:bay_5, :potato)])).get(:base)
     == Part.wagon
 }
+
+test "jars go only on the last base, and only if they're allowed" {
+  plan = changed(light_plan(), [(:hand_1, :whisk), (:hand_2, :whisk), (:head, :television)])
+  expect batteries(support(plan, Set(), Map(), [Part.saucer], may_add_jars: true).build)
+    == [Part.lightning_jar, :tin_cell]
+  expect batteries(support(plan, Set(), Map(), [Part.saucer, :tea_tray], may_add_jars: true).build)
+    == List.filled(3, Part.tin_cell)
+}
+
+test "the hungriest robot gets four jars among the eight bays of the largest base" {
+  var plan = changed(light_plan(), [
+    (:wheel_1, :track), (:waist, :mast), (:body, :boiler), (:head, :television),
+    (:hat, :rain_cloud),
+  ])
+  for arm in places_of(:arm) { plan[arm] = :piston_arm }
+  for hand in places_of(:tool) { plan[hand] = :vacuum }
+  build = support(plan, Set(), Map(), parts_of(:base), may_add_jars: true).build
+  expect physics.watts_used(build) == 436 and physics.watts_supplied(build) == 4 * 70 + 4 * 40
+}

@@ -106,7 +106,7 @@ fn Design.refitted(self, place: Place, part: Part, bare: Build) -> Design {
   proof straight_swap_fits(@robot, place, part, bare)
   proof robot.is_in_its_socket(bare, :base)
   prove every base in bases { support.agrees(bare, fixed, base) }
-  sturdy = support.support(bare, @robot.chores, fixed, bases) catch trouble {
+  sturdy = support.support(bare, @robot.chores, fixed, bases, may_add_jars: true) catch trouble {
     fail Refusal.unsupported(trouble)
   }
 
@@ -130,7 +130,13 @@ fn Design.replanned(self, place: Place, part: Part) -> Design {
   wish = Wish { chores: @robot.chores, fixed, liked, may_shrink: false }
   @grown(wish, 0) catch refusal {
     if refusal is not :unsupported(_) { fail refusal }
-    @grown_lean(wish, stand_ins(@robot, place, part)) else fail refusal
+    workers = stand_ins(@robot, place, part)
+    if @grown_lean(wish, workers) is some(lean) { return lean }
+
+    with_jars = Wish { ..wish, may_add_jars: true }
+    @grown(with_jars, 0) catch last_refusal {
+      @grown_lean(with_jars, workers) else fail last_refusal
+    }
   }
 }
 
