@@ -57,6 +57,8 @@ test "Regrow brings a new robot on a locked base that needs a Lightning jar" {
     expect tab.count(css(".refused")) == 0 and tab.address() != before
     expect drawn(tab, ".portrait").has(:saucer) and tab.is_visible("Change base (locked)")
     expect tab.texts(css(".blurb")) == blurb
+    jars = listed(tab).count(part => part == :lightning_jar)
+    expect tab.has_text(css(".news"), "It needed {jars} Lightning jar")
   }
 }
 

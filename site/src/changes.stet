@@ -1,8 +1,10 @@
 // Tells how one robot differs from the one before it.
+import ./design { Design }
 import ./layout { Build }
 import ./parts { Part }
 import ./places { Place }
 import ./robot { Robot, is_done }
+import ./support { strong_battery }
 import ./wording { listed }
 
 // The parts that `after` has more of than `before`. The base is left out, and a set of wheels
@@ -44,6 +46,19 @@ pub fn describe_swap(before: Build, after: Robot, place: Place) -> Text {
   }
 
   sentences.join(" ")
+}
+
+// Regrow starts without the unlocked batteries, so it has added each jar that isn't locked.
+pub fn describe_regrown(design: Design) -> Text {
+  kept = if design.locks.is_empty() { "" } else { ", with your locked parts" }
+  var text = "Here's a new robot for the same chores{kept}."
+  jars =
+    design.robot.build.count((bay, part) => part == strong_battery and not design.is_locked(bay))
+  if jars > 0 {
+    text.add(" It needed {jars.with_noun("Lightning jar", "Lightning jars")}.")
+  }
+
+  text
 }
 
 fn sentences_for(before: Build, after: Build) -> List<Text> {

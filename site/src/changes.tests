@@ -1,6 +1,5 @@
 import ./chores { Chore }
-import ./design { Design }
-import ./helpers { changed, gardener, steady_gardener }
+import ./helpers { changed, gardener, linked, musical_cook, steady_gardener }
 
 test "a change names what came and went, and counts parts that are alike" {
   after = changed(gardener(), [
@@ -32,4 +31,13 @@ test "a swap's news has the battery that it added, though another one came out" 
 test "a swap's news says why a chore's tool has turned up somewhere else" {
   expect news_of_swap(:hand_2, :magnet).ends_with(" That way it still waters the plants.")
   expect news_of_swap(:hat, :bowler) == "Swapped the Best bow for the Daisy bowler."
+}
+
+test "a regrow's news names the jars that it added, and not one that's locked" {
+  var design = linked(musical_cook).swapped(:bay_2, :lightning_jar)
+  expect describe_regrown(design).ends_with("your locked parts. It needed 2 Lightning jars.")
+  design.set_lock(:bay_1, true)
+  expect describe_regrown(design).ends_with("your locked parts. It needed 1 Lightning jar.")
+  expect describe_regrown(Design(Robot(steady_gardener(), Set())))
+    == "Here's a new robot for the same chores."
 }

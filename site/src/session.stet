@@ -80,10 +80,8 @@ pub fn Session.regrow(edit self, seed: Int) {
   next = @design.regrown(seed)
   if next == @design {
     @news = News { text: "It grew back just the same. Unlock some parts to see something new." }
-  } else if next.locks.is_empty() {
-    @accept(next, "Here's a new robot for the same chores.")
   } else {
-    @accept(next, "Here's a new robot for the same chores, with your locked parts.")
+    @accept(next, changes.describe_regrown(next))
   }
 }
 
