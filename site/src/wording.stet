@@ -3,7 +3,7 @@ import unicode
 import ./chores { Chore }
 import ./design { Design, Refusal }
 import ./layout { Build }
-import ./parts { Part }
+import ./parts { Part, parts_of }
 import ./places { Place }
 import ./robot { Robot, host_of }
 import ./support { Unsupported }
@@ -91,7 +91,10 @@ pub fn explain(refusal: Refusal, design: Design) -> Text {
 
       "There'd be no room for the parts that do all your chores. {advice}"
     }
-    :unsupported(trouble) => explain_support(trouble, design.is_locked(:base))
+    :unsupported(trouble) => {
+      is_base_locked = design.is_locked(:base)
+      "{explain_support(trouble, is_base_locked)} {what_to_try(trouble.base, is_base_locked)}"
+    }
   }
 }
 
@@ -99,12 +102,22 @@ fn explain_support(trouble: Unsupported, is_base_locked: Bool) -> Text {
   base = if is_base_locked { "the locked {trouble.base.label}" } else { "the {trouble.base.label}" }
   match trouble.fault {
     :underpowered(used, supplied) =>
-      "It would need {used} watts, but with every bay full {base} has only {supplied}."
+      "It would need {used} watts, but with every bay full {base} has only {supplied} at best."
     :overloaded(load, capacity) =>
       "It would put {kilograms(load)} on {base}, which carries only {kilograms(capacity)}."
     :unsteady => "It would tip over on {base}."
     else => "Those parts don't fit together on {base}."
   }
+}
+
+// `base` is the largest that was allowed. If there's a bigger one, then this one is locked or was
+// being swapped in.
+fn what_to_try(base: Part, is_locked: Bool) -> Str {
+  if parts_of(:base).all(other => other.width <= base.width) {
+    return "Untick a chore, or choose other parts."
+  }
+
+  if is_locked { "Unlock the base." } else { "Choose a bigger base." }
 }
 
 // The reason for a refusal, in a few words.

@@ -19,9 +19,24 @@ test "a clash names whichever part is locked" {
 test "each way of falling over has its own reason" {
   (heavy, tippy) = (on_a_wagon(:overloaded(38_200, 37_000)), on_a_wagon(:unsteady))
   expect explain(heavy, locking([]))
-    == "It would put 38.2 kg on the Wagon base, which carries only 37.0 kg."
-  expect explain(tippy, locking([:base])) == "It would tip over on the locked Wagon base."
+    == "It would put 38.2 kg on the Wagon base, which carries only 37.0 kg. Choose a bigger base."
+  expect explain(tippy, locking([:base]))
+    == "It would tip over on the locked Wagon base. Unlock the base."
   expect in_brief(heavy) == "Too heavy" and in_brief(tippy) == "Would tip over"
+}
+
+test "a refusal for power, load or balance ends with what to try" {
+  fault = each(Fault.underpowered(90, 80), Fault.overloaded(60_000, 56_000), Fault.unsteady)
+  refusal =
+    Refusal.unsupported(Unsupported { base: each(Part.saucer, Part.tea_tray, Part.wagon), fault })
+  expect explain(refusal, locking([:base])).ends_with(". Unlock the base.")
+  expect explain(refusal, locking([:hat])).ends_with(". Choose a bigger base.")
+
+  on_a_barge = Refusal.unsupported(Unsupported { base: :barge, fault })
+  for lock in [Place.base, :hat] {
+    expect explain(on_a_barge, locking([lock]))
+      .ends_with(". Untick a chore, or choose other parts.")
+  }
 }
 
 test "unlocking is only suggested if something is locked" {

@@ -51,7 +51,7 @@ test "a swap that can't be powered is refused with its reason, and changes nothi
   expect outcome(tab, :potato) == ["Not enough power"]
   swap_in(tab, :potato)
   expect news(tab)
-    == "The Potato cell can't go on. It would need 65 watts, but with every bay full the locked Tea-tray base has only 60."
+    == "The Potato cell can't go on. It would need 65 watts, but with every bay full the locked Tea-tray base has only 60 at best. Unlock the base."
   expect listed(tab) == before
 }
 
@@ -96,7 +96,8 @@ test "a swap that jars would power, but that would then tip, is refused for tipp
   tab.click("Change waist")
   expect outcome(tab, :mast) == ["Would tip over"]
   swap_in(tab, :mast)
-  expect news(tab) == "The Telescope mast can't go on. It would tip over on the locked Saucer base."
+  expect news(tab)
+    == "The Telescope mast can't go on. It would tip over on the locked Saucer base. Unlock the base."
   expect tab.address() == before
 }
 
@@ -105,7 +106,15 @@ test "a jar doesn't replace a locked battery" {
   tab.click("Change hat")
   swap_in(tab, :propeller)
   expect news(tab)
-    == "The Dusting propeller can't go on. It would need 83 watts, but with every bay full the locked Saucer base has only 80."
+    == "The Dusting propeller can't go on. It would need 83 watts, but with every bay full the locked Saucer base has only 80 at best. Unlock the base."
+}
+
+test "a base that's too small is refused, with the advice to choose a bigger one" {
+  tab = open_tab("/")
+  tab.click("Change base")
+  swap_in(tab, :saucer)
+  expect news(tab)
+    == "The Saucer base can't go on. It would tip over on the Saucer base. Choose a bigger base."
 }
 
 test "a base that isn't locked grows before any jar is used" {
