@@ -19,21 +19,32 @@ pub data Wish {
   may_add_jars: Bool = false,
 }
 
-// `stock` is every part, in the order that settles ties. While `keeps_workers` is set, a chore that
-// a liked part does can only go to a liked part.
-data Search { wish: read Wish, stock: [Part], places: List<Place>, keeps_workers: Bool }
+// `stock` is every part, in the order that settles ties, and `chores` are in the order that they're
+// covered. While `keeps_workers` is set, a chore that a liked part does can only go to a liked
+// part.
+data Search {
+  wish: read Wish,
+  stock: [Part],
+  chores: [Chore],
+  places: List<Place>,
+  keeps_workers: Bool,
+}
 
 // Returns none if no robot with the fixed parts has room for all the chores.
 pub fn plan(wish: Wish, stock: [Part]) -> Build? {
   claim if result is some(draft) { keeps(draft, wish.fixed) }
 
+  // The chores that liked parts already do come first, so that a new chore doesn't push them aside.
+  chores = Chore.all
+    .filter(chore => wish.chores.has(chore))
+    .sorted_by(chore => not is_done(wish.liked, chore))
   for keeps_workers in [true, false] {
     for body in bodies_to_try(wish, stock) {
       var draft = copy wish.fixed
       draft[Place.body] = body
       if find_clash(draft) is not none { continue }
 
-      search = Search { wish, stock, places: places_on(body), keeps_workers }
+      search = Search { wish, stock, chores, places: places_on(body), keeps_workers }
       if search.cover(edit draft) {
         search.fill(edit draft)
         return draft
@@ -103,7 +114,7 @@ fn Search.cover(self, edit draft: Build) -> Bool {
   claim keeps(draft, old draft)
   claim result or layout.is_same(draft, old draft)
 
-  chore = @next_chore(draft) else return true
+  chore = @chores.first_where(waiting => not is_done(draft, waiting)) else return true
   for (place, part) in @choices(draft, chore) {
     invariant layout.is_same(draft, old draft)
 
@@ -113,12 +124,6 @@ fn Search.cover(self, edit draft: Build) -> Bool {
   }
 
   false
-}
-
-// The chores that liked parts already do come first, so that a new chore doesn't push them aside.
-fn Search.next_chore(self, draft: Build) -> Chore? {
-  waiting = Chore.all.filter(chore => @wish.chores.has(chore) and not is_done(draft, chore))
-  waiting.min_by(chore => not is_done(@wish.liked, chore))
 }
 
 // The ways to get a chore done, with the one that changes the robot least first.
