@@ -7,9 +7,10 @@ import ./parts { Part, can_do, parts_of }
 import ./physics
 import ./places { Place }
 import ./planner { Clash, Wish }
-import ./robot { Robot, is_assembled }
+import ./robot { Fault, Robot, is_assembled }
 import ./support {
-  Unsupported, is_refit_of, needs_only_batteries, shows, standard_battery, strong_battery,
+  Unsupported, adds_no_jars, is_refilled, is_refit_of, needs_only_batteries, shows,
+  standard_battery, strong_battery,
 }
 
 part swapping, proofs/design
@@ -36,8 +37,28 @@ pub spec fn respects_locks(after: Design, before: Design) -> Bool {
   }
 }
 
-// It names the largest base that's allowed, and a fault that a robot with the locked parts has on
-// it.
+// Each Potato cell and Lightning jar is where it was, if the base still has its bay, and any new
+// battery is a Tin one or a jar. The place that's `swapped` is left out.
+spec fn respects_batteries(after: Build, before: Build, swapped: Place?) -> Bool {
+  every bay: Place {
+    bay.kind != :battery or swapped == bay or is_refilled(after, bay, before.get(bay))
+  }
+}
+
+// If the build is short of power, no bay is free, and each Tin battery is locked or `swapped` in.
+// So there's a jar wherever the workshop may put one.
+spec fn is_out_of_bays(tried: Build, fault: Fault, design: Design, swapped: Place?) -> Bool {
+  fault is not :underpowered(_, _) or every bay: Place {
+    bay.kind != :battery
+      or not robot.has_socket(tried, bay)
+      or swapped == bay
+      or design.locks.has(bay)
+      or (tried.has(bay) and tried.get(bay) != standard_battery)
+  }
+}
+
+// It names the largest base that's allowed, and a fault that a robot with the locked parts and the
+// customer's batteries has on it.
 spec fn is_real_trouble(trouble: Unsupported, design: Design) -> Bool {
   (if design.locks.has(:base) {
     design.robot.build.get(:base) == trouble.base
@@ -46,6 +67,8 @@ spec fn is_real_trouble(trouble: Unsupported, design: Design) -> Bool {
   })
     and any tried: Build {
       (every place in design.locks { tried.get(place) == design.robot.build.get(place) })
+        and respects_batteries(tried, design.robot.build, none)
+        and is_out_of_bays(tried, trouble.fault, design, none)
         and any chores: Set<Chore> { shows(tried, chores, trouble) }
     }
 }
@@ -68,7 +91,10 @@ pub fn Design.set_lock(edit self, place: Place, is_locked: Bool) {
 }
 
 pub fn Design.with_chore(self, chore: Chore, seed: Int) -> Design {
-  claim if succeeds { respects_locks(result, self) }
+  claim if succeeds {
+    respects_locks(result, self) and respects_batteries(result.robot.build, @robot.build, none)
+  }
+
   claim if succeeds {
     every other: Chore {
       result.robot.chores.has(other) == (other == chore or @robot.chores.has(other))
@@ -87,6 +113,7 @@ pub fn Design.with_chore(self, chore: Chore, seed: Int) -> Design {
   var chores = copy @robot.chores
   chores.add(chore)
   wish = Wish { chores, fixed: @locked_parts(), liked: @robot.build, may_shrink: false }
+  proof batteries_of_a_wish(self, none, wish.fixed, wish.liked)
   @grown(wish, seed) catch refusal {
     if refusal is not :unsupported(_) { fail refusal }
 
@@ -152,16 +179,23 @@ spec fn is_on_offer(design: Design, chore: Chore, place: Place, part: Part) -> B
 pub fn Design.without_chore(self, chore: Chore, seed: Int) -> Design {
   claim never fails
   claim respects_locks(result, self)
+  claim respects_batteries(result.robot.build, @robot.build, none)
+    and adds_no_jars(result.robot.build, @robot.build)
   claim every other: Chore {
     result.robot.chores.has(other) == (other != chore and @robot.chores.has(other))
   }
 
   excused = @robot.excused_from(chore)
+  prove every bay, part in excused.build { bay.kind != :battery or not can_do(part, chore) } by {
+    robot.is_in_its_socket(excused.build, bay)
+  }
+
   var liked = copy excused.build
   liked.retain(
     (_, part) => not can_do(part, chore) or part.chores().any(job => excused.chores.has(job))
   )
   wish = Wish { chores: excused.chores, fixed: @locked_parts(), liked, may_shrink: true }
+  proof batteries_of_a_wish(self, none, wish.fixed, wish.liked)
   @grown(wish, seed) catch _ { Design { robot: excused, locks: @locks } }
 }
 
@@ -178,6 +212,9 @@ pub fn Design.regrown(self, seed: Int) -> Design {
 // Throws the dice until they give some other robot.
 fn Design.grown_anew(self, wish: Wish, seed: Int) -> Design? {
   proved require every place in @locks { wish.fixed.get(place) == @robot.build.get(place) }
+  claim if result is some(next) {
+    respects_locks(next, self) and next.robot.chores == wish.chores
+  }
 
   var rng = random.new(seed)
   for throw in 0..=rerolls {
@@ -204,7 +241,10 @@ fn Design.grown(self, wish: Wish, seed: Int, plans: Int = plans_to_try) -> Desig
     respects_locks(result, self) and keeps(result.robot.build, wish.fixed)
   }
 
-  claim if succeeds { result.robot.chores == wish.chores }
+  claim if succeeds {
+    result.robot.chores == wish.chores and has_batteries_for(result.robot.build, wish)
+  }
+
   claim if fails refusal { is_true_of(refusal, wish) }
 
   Design { robot: grow(wish, seed, plans), locks: @locks }
@@ -213,7 +253,9 @@ fn Design.grown(self, wish: Wish, seed: Int, plans: Int = plans_to_try) -> Desig
 // If no plan can support itself, the refusal gives the first one's trouble.
 fn grow(wish: Wish, seed: Int, plans: Int) -> Robot {
   claim if succeeds {
-    keeps(result.build, wish.fixed) and result.chores == wish.chores
+    keeps(result.build, wish.fixed)
+      and result.chores == wish.chores
+      and has_batteries_for(result.build, wish)
   }
 
   claim if fails refusal { is_true_of(refusal, wish) }

@@ -22,17 +22,25 @@ pub data Wish {
 // `stock` is every part, in the order that settles ties, and `chores` are in the order that they're
 // covered. While `keeps_workers` is set, a chore that a liked part does can only go to a liked
 // part.
-data Search {
+type Search {
   wish: read Wish,
   stock: [Part],
   chores: [Chore],
   places: List<Place>,
   keeps_workers: Bool,
 }
+  claim every place in @places { place.kind != :battery }
 
 // Returns none if no robot with the fixed parts has room for all the chores.
 pub fn plan(wish: Wish, stock: [Part]) -> Build? {
   claim if result is some(draft) { keeps(draft, wish.fixed) }
+
+  // It neither adds a battery nor takes one away.
+  claim if result is some(draft) {
+    every bay: Place {
+      bay.kind != :battery or wish.fixed.has(bay) or draft.get(bay) == wish.liked.get(bay)
+    }
+  }
 
   // The chores that liked parts already do come first, so that a new chore doesn't push them aside.
   chores = Chore.all
@@ -113,6 +121,9 @@ pub fn find_clash(draft: Build) -> Clash? {
 fn Search.cover(self, edit draft: Build) -> Bool {
   claim keeps(draft, old draft)
   claim result or layout.is_same(draft, old draft)
+  claim every bay: Place {
+    bay.kind != :battery or draft.get(bay) == (old draft).get(bay)
+  }
 
   chore = @chores.first_where(waiting => not is_done(draft, waiting)) else return true
   for (place, part) in @choices(draft, chore) {
@@ -128,7 +139,7 @@ fn Search.cover(self, edit draft: Build) -> Bool {
 
 // The ways to get a chore done, with the one that changes the robot least first.
 fn Search.choices(self, draft: Build, chore: Chore) -> List<(Place, Part)> {
-  claim every choice in result { not draft.has(choice.0) }
+  claim every choice in result { not draft.has(choice.0) and choice.0.kind != :battery }
 
   only_liked = @keeps_workers and is_done(@wish.liked, chore)
   workers = @stock.filter(part => can_do(part, chore) and (not only_liked or @is_liked(part)))
@@ -140,7 +151,7 @@ fn Search.choices(self, draft: Build, chore: Chore) -> List<(Place, Part)> {
 // Two free hands with the same arm, or with none yet, are as good as each other. Trying just one of
 // them keeps the search small.
 fn Search.places_for(self, draft: Build, part: Part) -> List<Place> {
-  claim every place in result { not draft.has(place) }
+  claim every place in result { not draft.has(place) and place.kind != :battery }
 
   free = @places.filter(place => can_join(draft, place, part))
   var distinct = List<Place>()
@@ -171,12 +182,25 @@ fn Search.is_liked(self, part: Part) -> Bool { @wish.liked.any((_, liked) => lik
 // Puts something in each place that no chore needed, and keeps the liked batteries.
 fn Search.fill(self, edit draft: Build) {
   claim keeps(draft, old draft)
+  claim every bay: Place {
+    bay.kind != :battery or (old draft).has(bay) or draft.get(bay) == @wish.liked.get(bay)
+  }
 
   for place in @places {
+    invariant every bay: Place {
+      bay.kind != :battery or draft.get(bay) == (old draft).get(bay)
+    }
+
     if not draft.has(place) { draft[place] = @filler(draft, place) }
   }
 
   for place, part in @wish.liked {
+    invariant every bay: Place {
+      bay.kind != :battery
+        or (old draft).has(bay)
+        or draft.get(bay) == if _rest.has(bay) { none } else { @wish.liked.get(bay) }
+    }
+
     if place.kind == :battery and not draft.has(place) { draft[place] = part }
   }
 }

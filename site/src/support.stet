@@ -17,19 +17,46 @@ pub const strong_battery = Part.lightning_jar
 // Why a plan couldn't stand on `base`, which is the largest one that it was allowed.
 pub data Unsupported { base: Part, fault: Fault }
 
-// `build` has just the parts that `plan` has, but for its base, the number of its wheels and its
-// Tin batteries. Another battery goes only if the base has no bay for it.
+// `build` has just the parts that `plan` has, but for its base, the number of its wheels and the
+// batteries that the workshop adds.
 pub spec fn is_refit_of(build: Build, plan: Build) -> Bool {
   every place: Place {
-    (was, now) = (plan.get(place), build.get(place))
     match place.kind {
       :base => true
       :wheel if place != :wheel_1 => true
-      :battery => now == was
-        or (was is none and now == standard_battery)
-        or (now is none and (was == standard_battery or not has_socket(build, place)))
-      else => now == was
+      :battery => is_refilled(build, place, plan.get(place))
+      else => build.get(place) == plan.get(place)
     }
+  }
+}
+
+// A bay that was free or had a Tin battery may get one of those, a jar or nothing. Another battery
+// goes only if the base has no bay for it.
+pub spec fn is_refilled(build: Build, bay: Place, was: Part?) -> Bool {
+  now = build.get(bay)
+  now == was
+    or (now is none and not has_socket(build, bay))
+    or ((was is none or was == standard_battery)
+      and (now is none or now == standard_battery or now == strong_battery))
+}
+
+pub spec fn adds_no_jars(build: Build, plan: Build) -> Bool {
+  every bay: Place {
+    bay.kind != :battery or build.get(bay) != strong_battery or plan.get(bay) == strong_battery
+  }
+}
+
+pub spec fn is_tin_refit_of(build: Build, plan: Build) -> Bool {
+  is_refit_of(build, plan) and adds_no_jars(build, plan)
+}
+
+// On that base, the plan is short of power with a Tin battery in every free bay.
+pub spec fn needs_jars(plan: Build, base: Part) -> Bool {
+  any tried: Build {
+    is_tin_refit_of(tried, plan)
+      and tried.get(:base) == base
+      and is_powered_or_full(tried)
+      and not physics.has_power(tried)
   }
 }
 
@@ -55,6 +82,11 @@ pub spec fn shows(tried: Build, chores: Set<Chore>, trouble: Unsupported) -> Boo
   tried.get(:base) == trouble.base
     and has_fault(tried, chores, trouble.fault)
     and is_powered_or_full(tried)
+}
+
+// If the fault is a lack of power, no bay is left where a jar could go.
+pub spec fn has_tried_jars(tried: Build, fixed: Build, fault: Fault) -> Bool {
+  fault is not :underpowered(_, _) or every bay: Place { not is_open_bay(tried, fixed, bay) }
 }
 
 // The plan has the fixed parts, and can have that base.
@@ -86,15 +118,26 @@ pub fn support(
     is_refit_of(result.build, plan) and any base in bases { result.build.get(:base) == base }
   }
 
+  claim if succeeds and is_consistent and not adds_no_jars(result.build, plan) {
+    may_add_jars
+      and result.build.get(:base) == bases[bases.size - 1]
+      and needs_jars(plan, bases[bases.size - 1])
+  }
+
   // A refusal is about the last base, and is true.
   claim if fails trouble and is_consistent {
     trouble.base == bases[bases.size - 1] and any tried: Build {
-      is_refit_of(tried, plan) and keeps(tried, fixed) and shows(tried, chores, trouble)
+      is_refit_of(tried, plan)
+        and keeps(tried, fixed)
+        and shows(tried, chores, trouble)
+        and (not may_add_jars or has_tried_jars(tried, fixed, trouble.fault))
     }
   }
 
-  // A plan that needs nothing but batteries, or nothing at all, stays on its base.
-  claim if is_ready { succeeds and result.build.get(:base) == bases[0] }
+  // A plan that needs nothing but Tin batteries, or nothing at all, stays on its base.
+  claim if is_ready {
+    succeeds and result.build.get(:base) == bases[0] and adds_no_jars(result.build, plan)
+  }
 
   for base in bases[..bases.size - 1] {
     return robot_on(base, plan, chores, fixed) catch _ { continue }
@@ -102,53 +145,121 @@ pub fn support(
 
   base = bases[bases.size - 1]
   steadied_on(base, plan, chores, fixed) catch fault {
-    if not (may_add_jars and fault is :underpowered(_, _)) { fail Unsupported { base, fault } }
-    jarred_on(base, plan, chores, fixed) catch last_fault {
-      fail Unsupported { base, fault: last_fault }
+    if may_add_jars and fault is :underpowered(used, supplied) {
+      return jarred_on(base, plan, chores, fixed, used - supplied) catch last_fault {
+        fail Unsupported { base, fault: last_fault }
+      }
     }
+
+    fail Unsupported { base, fault }
   }
 }
 
-// Looks for the fewest Lightning jars that make the robot work, with Tin batteries beside them. If
-// jars can power it, it fails with the fault that it has with the fewest that do.
-fn jarred_on(base: Part, plan: Build, chores: Set<Chore>, fixed: Build) -> Robot {
+// Looks for the fewest Lightning jars that make the robot work, with Tin batteries beside them. It
+// needs `shortfall` more watts than Tin batteries give. If jars can give those but it still doesn't
+// work, the fault is the one that it has with the fewest.
+fn jarred_on(base: Part, plan: Build, chores: Set<Chore>, fixed: Build, shortfall: Int) -> Robot {
+  spec is_consistent = agrees(plan, fixed, base)
+  claim if succeeds { result.chores == chores and keeps(result.build, fixed) }
+  claim if succeeds and is_consistent {
+    is_refit_of(result.build, plan) and result.build.get(:base) == base
+  }
+
+  claim if fails fault and is_consistent {
+    fails_with_jars(plan, chores, fixed, Unsupported { base, fault })
+  }
+
   bare = stand_on(base, copy plan, fixed)
-  bays = places_of(:battery).filter(bay => is_open_bay(bare, fixed, bay))
-  strongest = with_jars(copy bare, bays)
-  spare_watts = physics.watts_supplied(strongest) - physics.watts_used(strongest)
-  if spare_watts < 0 { return Robot(strongest, copy chores) }
+  bays = open_bays(bare, fixed)
+  prove if is_consistent {
+    every bay in bays { not plan.has(bay) or plan.get(bay) == standard_battery }
+  }
 
-  // Each bay that has a Tin battery in place of a jar uses up some of those spare watts.
-  fewest = bays.size - spare_watts / (strong_battery.supply() - standard_battery.supply())
+  fewest = shortfall.ceil_div(strong_battery.supply() - standard_battery.supply())
   var first_fault: Fault? = none
-  for chosen in subsets(bays)
-      .filter(chosen => chosen.size >= fewest)
-      .sorted_by(chosen => chosen.size) {
-    return steadied_on(base, with_jars(copy bare, chosen), chores, fixed) catch fault {
-      if first_fault is none { first_fault = fault }
+  for chosen in subsets(bays, fewest) {
+    invariant if is_consistent and first_fault is some(fault) {
+      fails_with_jars(plan, chores, fixed, Unsupported { base, fault })
+    }
 
-      // Another jar outweighs the Tin batteries that it makes spare, so it can only help the
-      // balance.
-      if fault != :unsteady { break }
+    jarred = with_jars(copy plan, chosen)
+    prove if is_consistent {
+      agrees(jarred, fixed, base) and only_gains_jars(jarred, plan)
+    }
+
+    return steadied_on(base, jarred, chores, fixed) catch fault {
+      if first_fault is none and fault is not :underpowered(_, _) { first_fault = fault }
+
+      // Another jar outweighs the Tin batteries that it makes spare, so it can't lighten the load.
+      if fault is :overloaded(_, _) { break }
       continue
     }
   }
 
-  fail first_fault else panic("a jar in every bay is one of the ways")
+  if first_fault is some(fault) { fail fault }
+
+  // No number of jars gives the power, so this fails with the most watts that there could be.
+  strongest = with_jars(copy bare, bays)
+  prove if is_consistent {
+    is_refit_of(strongest, plan) and keeps(strongest, fixed) and strongest.get(:base) == base
+  }
+
+  prove if is_consistent {
+    every bay: Place { not is_open_bay(strongest, fixed, bay) }
+  }
+
+  Robot(strongest, copy chores)
 }
 
-fn subsets(bays: [Place]) -> List<List<Place>> {
+fn open_bays(build: Build, fixed: Build) -> List<Place> {
+  claim every bay: Place { result.has(bay) == is_open_bay(build, fixed, bay) }
+
+  places_of(:battery).filter(bay => is_open_bay(build, fixed, bay))
+}
+
+// Each way to choose at least `fewest` of the bays, with the smallest first.
+fn subsets(bays: [Place], fewest: Int) -> List<List<Place>> {
+  claim every chosen in result {
+    every bay in chosen { bays.has(bay) }
+  }
+
   var found: List<List<Place>> = [[]]
   for bay in bays { found += found.map(others => others + [bay]) }
-  found
+  found.filter(chosen => chosen.size >= fewest).sorted_by(chosen => chosen.size)
 }
 
 fn with_jars(take build: Build, bays: [Place]) -> Build {
+  claim every place: Place {
+    result.get(place) == if bays.has(place) { some(strong_battery) } else { build.get(place) }
+  }
+
   for bay in bays { build[bay] = strong_battery }
   build
 }
 
+// Does the best that Tin batteries can on this base.
 fn steadied_on(base: Part, plan: Build, chores: Set<Chore>, fixed: Build) -> Robot {
+  spec is_consistent = agrees(plan, fixed, base)
+  claim if succeeds { result.chores == chores and keeps(result.build, fixed) }
+  claim if succeeds and is_consistent {
+    is_tin_refit_of(result.build, plan) and result.build.get(:base) == base
+  }
+
+  claim if fails fault and is_consistent {
+    any tried: Build {
+      is_tin_refit_of(tried, plan)
+        and keeps(tried, fixed)
+        and shows(tried, chores, Unsupported { base, fault })
+    }
+  }
+
+  claim if is_consistent
+      and is_assembled(plan)
+      and plan.get(:base) == base
+      and needs_only_batteries(plan, chores) {
+    succeeds
+  }
+
   robot_on(base, plan, chores, fixed) catch fault {
     steadied = if fault == :unsteady { ballasted_on(base, plan, chores, fixed) } else { none }
     steadied else fail fault
@@ -159,7 +270,7 @@ fn steadied_on(base: Part, plan: Build, chores: Set<Chore>, fixed: Build) -> Rob
 fn ballasted_on(base: Part, plan: Build, chores: Set<Chore>, fixed: Build) -> Robot? {
   claim if result is some(found) { found.chores == chores and keeps(found.build, fixed) }
   claim if result is some(found) and agrees(plan, fixed, base) {
-    is_refit_of(found.build, plan) and found.build.get(:base) == base
+    is_tin_refit_of(found.build, plan) and found.build.get(:base) == base
   }
 
   builds = ways_to_fill_bays(stand_on(base, copy plan, fixed), fixed)
@@ -198,12 +309,12 @@ fn robot_on(base: Part, plan: Build, chores: Set<Chore>, fixed: Build) -> Robot 
     and needs_only_batteries(plan, chores)
   claim if succeeds { result.chores == chores and keeps(result.build, fixed) }
   claim if succeeds and is_consistent {
-    is_refit_of(result.build, plan) and result.build.get(:base) == base
+    is_tin_refit_of(result.build, plan) and result.build.get(:base) == base
   }
 
   claim if fails fault and is_consistent {
     any tried: Build {
-      is_refit_of(tried, plan)
+      is_tin_refit_of(tried, plan)
         and keeps(tried, fixed)
         and shows(tried, chores, Unsupported { base, fault })
     }
@@ -218,7 +329,7 @@ fn robot_on(base: Part, plan: Build, chores: Set<Chore>, fixed: Build) -> Robot 
   had_spares = remove_spare_batteries(edit trimmed, fixed)
 
   prove if is_consistent {
-    is_refit_of(with_spares, plan) and is_refit_of(trimmed, plan)
+    is_tin_refit_of(with_spares, plan) and is_tin_refit_of(trimmed, plan)
   }
 
   prove if is_ready { works(with_spares, chores) } by {
@@ -364,7 +475,9 @@ fn add_batteries(edit build: Build) {
 
 // The workshop may fill a bay that's free, or that has a Tin battery which isn't fixed.
 fn is_open_bay(build: Build, fixed: Build, bay: Place) -> Bool {
-  not fixed.has(bay) and (is_free_bay(build, bay) or build.get(bay) == standard_battery)
+  bay.kind == :battery
+    and not fixed.has(bay)
+    and (is_free_bay(build, bay) or build.get(bay) == standard_battery)
 }
 
 fn is_free_bay(build: Build, place: Place) -> Bool {

@@ -10,11 +10,15 @@ pub fn Design.swapped(self, place: Place, part: Part) -> Design {
   }
 
   claim if succeeds { leaves_the_rest(result.robot.build, @robot, place, part) }
+  claim if succeeds { respects_batteries(result.robot.build, @robot.build, place) }
   claim if fails refusal { is_true_reason(refusal, self, place, part) }
   claim if @is_locked(place) { fails :locked(_) }
 
-  // A straight swap changes nothing else but the Tin batteries, the base and the number of wheels.
+  // A straight swap changes nothing else but the batteries, the base and the number of wheels.
   claim if is_free and succeeds { is_refit_of(result.robot.build, bare) }
+
+  // It gets a jar only on the largest base, and only if Tin batteries can't power it there.
+  claim if is_free and succeeds { has_only_needed_jars(result.robot.build, bare, self) }
 
   // If it exceeds the power supply, it adds a battery or is refused.
   claim if is_free and succeeds and not physics.has_power(bare) {
@@ -24,10 +28,12 @@ pub fn Design.swapped(self, place: Place, part: Part) -> Design {
   // It's refused only for a fault that the swapped robot has.
   claim if is_free and fails refusal { is_fault_of(refusal, bare, @robot.chores) }
 
-  // It's accepted, on the same base, if the robot works as it is or with the batteries that it
-  // needs.
+  // It's accepted, on the same base, if the robot works as it is or with the Tin batteries that it
+  // needs. It then gets no jar.
   claim if is_free and needs_only_batteries(bare, @robot.chores) {
-    succeeds and result.robot.build.get(:base) == @robot.build.get(:base)
+    succeeds
+      and result.robot.build.get(:base) == @robot.build.get(:base)
+      and adds_no_jars(result.robot.build, bare)
   }
 
   if @locked_parts().get(place.lead()) is some(held) { fail Refusal.locked(held) }
@@ -56,16 +62,21 @@ spec fn is_true_reason(refusal: Refusal, design: Design, place: Place, part: Par
     :no_room => true
     :unsupported(trouble) => trouble.base == (demanded(design, place, part, :base) else Part.barge)
       and any tried: Build {
-        is_attempt(tried, design, place, part) and shows(tried, design.robot.chores, trouble)
+        is_attempt(tried, design, place, part)
+          and is_out_of_bays(tried, trouble.fault, design, place)
+          and shows(tried, design.robot.chores, trouble)
       }
   }
 }
 
-// The build has the new part, the locked ones, and the others that the swap leaves alone.
+// The build has the new part, the locked ones, the customer's batteries, and the other parts that
+// the swap leaves alone.
 spec fn is_attempt(tried: Build, design: Design, swapped: Place, part: Part) -> Bool {
-  leaves_the_rest(tried, design.robot, swapped, part) and every place: Place {
-    if demanded(design, swapped, part, place) is some(wanted) { tried.get(place) == wanted }
-  }
+  leaves_the_rest(tried, design.robot, swapped, part)
+    and respects_batteries(tried, design.robot.build, swapped)
+    and every place: Place {
+      if demanded(design, swapped, part, place) is some(wanted) { tried.get(place) == wanted }
+    }
 }
 
 // The part that has to be in `place` after a swap, because it's the new one or it's locked.
@@ -75,7 +86,13 @@ spec fn demanded(design: Design, swapped: Place, part: Part, place: Place) -> Pa
 }
 
 spec fn has_new_battery(after: Build, bare: Build) -> Bool {
-  any bay: Place { not bare.has(bay) and after.get(bay) == standard_battery }
+  not adds_no_jars(after, bare)
+    or any bay: Place { not bare.has(bay) and after.get(bay) == standard_battery }
+}
+
+spec fn has_only_needed_jars(after: Build, bare: Build, design: Design) -> Bool {
+  largest = if design.locks.has(:base) { layout.part_in(bare, :base) } else { Part.barge }
+  adds_no_jars(after, bare) or (after.get(:base) == largest and support.needs_jars(bare, largest))
 }
 
 spec fn is_fault_of(refusal: Refusal, bare: Build, chores: Set<Chore>) -> Bool {
@@ -92,13 +109,16 @@ fn Design.refitted(self, place: Place, part: Part, bare: Build) -> Design {
     is_swap_of(result, self, place, part) and is_refit_of(result.robot.build, bare)
   }
 
+  claim if succeeds { has_only_needed_jars(result.robot.build, bare, self) }
   claim if succeeds and not physics.has_power(bare) { has_new_battery(result.robot.build, bare) }
   claim if fails refusal {
     is_true_reason(refusal, self, place, part) and is_fault_of(refusal, bare, @robot.chores)
   }
 
   claim if needs_only_batteries(bare, @robot.chores) {
-    succeeds and result.robot.build.get(:base) == @robot.build.get(:base)
+    succeeds
+      and result.robot.build.get(:base) == @robot.build.get(:base)
+      and adds_no_jars(result.robot.build, bare)
   }
 
   fixed = @demanded_parts(place, part)
@@ -106,12 +126,12 @@ fn Design.refitted(self, place: Place, part: Part, bare: Build) -> Design {
   proof straight_swap_fits(@robot, place, part, bare)
   proof robot.is_in_its_socket(bare, :base)
   prove every base in bases { support.agrees(bare, fixed, base) }
+  proof refit_is_the_swap(self, place, part, fixed, bare)
   sturdy = support.support(bare, @robot.chores, fixed, bases, may_add_jars: true) catch trouble {
     fail Refusal.unsupported(trouble)
   }
 
-  proof power_comes_from_a_new_battery(sturdy.build, bare)
-  proof refit_leaves_the_rest(sturdy.build, bare, @robot, place, part)
+  proof if adds_no_jars(sturdy.build, bare) { power_comes_from_a_new_battery(sturdy.build, bare) }
   Design { robot: sturdy, locks: @locks }
 }
 
@@ -127,6 +147,13 @@ fn Design.replanned(self, place: Place, part: Part) -> Design {
   }
 
   liked = left_after_swap(@robot.build, place.lead(), part)
+  proof batteries_of_a_wish(self, place, fixed, liked)
+  prove every build: Build {
+    if keeps(build, fixed) and refills(build, fixed, liked) {
+      is_attempt(build, self, place, part) and build.get(place.lead()) == part
+    }
+  }
+
   wish = Wish { chores: @robot.chores, fixed, liked, may_shrink: false }
   @grown(wish, 0) catch refusal {
     if refusal is not :unsupported(_) { fail refusal }
@@ -144,16 +171,24 @@ fn Design.replanned(self, place: Place, part: Part) -> Design {
 // the lightest limbs, and each of the `stand_ins` in turn.
 fn Design.grown_lean(self, wish: Wish, stand_ins: [(Place, Part)]) -> Design? {
   proved require every place in @locks { wish.fixed.get(place) == @robot.build.get(place) }
+  proved require every worker in stand_ins { worker.0.kind != :battery }
   claim if result is some(lean) {
     respects_locks(lean, self)
       and keeps(lean.robot.build, wish.fixed)
       and lean.robot.chores == wish.chores
+      and has_batteries_for(lean.robot.build, wish)
   }
 
   var wishes: List<Wish> = [Wish { ..wish, is_lean: true }]
   for (place, part) in stand_ins {
     invariant every lean in wishes {
-      keeps(lean.fixed, wish.fixed) and identical(lean.chores, wish.chores)
+      keeps(lean.fixed, wish.fixed)
+        and identical(lean.chores, wish.chores)
+        and identical(lean.liked, wish.liked)
+        and lean.may_add_jars == wish.may_add_jars
+        and every bay: Place {
+          bay.kind != :battery or lean.fixed.has(bay) == wish.fixed.has(bay)
+        }
     }
 
     if wish.fixed.has(place) { continue }
@@ -172,12 +207,15 @@ fn Design.grown_lean(self, wish: Wish, stand_ins: [(Place, Part)]) -> Design? {
 // Each part that could take over the chores which a swap leaves undone, in each place where it
 // would put no other chore out.
 fn stand_ins(before: Robot, swapped: Place, part: Part) -> List<(Place, Part)> {
+  claim every worker in result { worker.0.kind != :battery }
+
   if keeps_its_workers(before, swapped, part) { return [] }
 
   var standing = Build(), found = List<(Place, Part)>()
   fix_what_stays(edit standing, before.build, swapped, part)
   standing[swapped.lead()] = part
   for place in Place.all.filter(place => before.build.has(place) and place == place.lead()) {
+    if place.kind == :battery { continue }
     for worker in parts_of(place.kind) {
       var tried = copy standing
       tried[place] = worker

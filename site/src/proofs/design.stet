@@ -5,12 +5,57 @@ spec fn is_swap_of(after: Design, before: Design, place: Place, part: Part) -> B
     and respects_locks(after, before)
     and after.robot.chores == before.robot.chores
     and leaves_the_rest(after.robot.build, before.robot, place, part)
+    and respects_batteries(after.robot.build, before.robot.build, place)
 }
 
 spec fn is_equipped_for(after: Design, before: Design, chore: Chore) -> Bool {
   respects_locks(after, before)
     and after.robot.chores == before.robot.chores
     and robot.is_done(after.robot.build, chore)
+    and respects_batteries(after.robot.build, before.robot.build, none)
+}
+
+// Each bay that isn't fixed has its liked battery, or one that the workshop may put there.
+spec fn refills(build: Build, fixed: Build, liked: Build) -> Bool {
+  every bay: Place {
+    bay.kind != :battery or fixed.has(bay) or is_refilled(build, bay, liked.get(bay))
+  }
+}
+
+spec fn has_batteries_for(build: Build, wish: Wish) -> Bool {
+  refills(build, wish.fixed, wish.liked)
+    and (wish.may_add_jars or every bay: Place {
+      bay.kind != :battery
+        or wish.fixed.has(bay)
+        or build.get(bay) != strong_battery
+        or wish.liked.get(bay) == strong_battery
+    })
+}
+
+// If the locked batteries are fixed and the others are liked, then what's known of the fixed and
+// liked ones holds of the design's.
+proof fn batteries_of_a_wish(design: Design, swapped: Place?, fixed: Build, liked: Build) {
+  require every bay: Place {
+    bay.kind != :battery
+      or swapped == bay
+      or (liked.get(bay) == design.robot.build.get(bay)
+        and fixed.get(bay)
+          == if design.locks.has(bay) { design.robot.build.get(bay) } else { none })
+  }
+
+  claim every build: Build {
+    if keeps(build, fixed) and refills(build, fixed, liked) {
+      respects_batteries(build, design.robot.build, swapped)
+    }
+  }
+
+  claim every tried: Build {
+    every fault: Fault {
+      if support.has_tried_jars(tried, fixed, fault) {
+        is_out_of_bays(tried, fault, design, swapped)
+      }
+    }
+  }
 }
 
 spec fn is_true_of(refusal: Refusal, wish: Wish) -> Bool {
@@ -18,7 +63,11 @@ spec fn is_true_of(refusal: Refusal, wish: Wish) -> Bool {
     :no_room => true
     :unsupported(trouble) => trouble.base == (wish.fixed.get(:base) else Part.barge)
       and any tried: Build {
-        keeps(tried, wish.fixed) and shows(tried, wish.chores, trouble)
+        keeps(tried, wish.fixed)
+          and shows(tried, wish.chores, trouble)
+          and (not wish.may_add_jars
+            or (refills(tried, wish.fixed, wish.liked)
+              and support.has_tried_jars(tried, wish.fixed, trouble.fault)))
       }
     else => false
   }
@@ -41,7 +90,7 @@ proof fn straight_swap_fits(before: Robot, place: Place, part: Part, bare: Build
 // No part was changed to save power, and a wider base only has more wheels, so a battery has been
 // added.
 proof fn power_comes_from_a_new_battery(after: Build, bare: Build) {
-  require is_assembled(after), is_assembled(bare), is_refit_of(after, bare)
+  require is_assembled(after), is_assembled(bare), support.is_tin_refit_of(after, bare)
   require layout.part_in(after, :base).axles() >= layout.part_in(bare, :base).axles()
   require physics.has_power(after)
   claim physics.has_power(bare) or has_new_battery(after, bare)
@@ -89,9 +138,20 @@ proof fn power_comes_from_a_new_battery(after: Build, bare: Build) {
   }
 }
 
-proof fn refit_leaves_the_rest(after: Build, bare: Build, before: Robot, place: Place, part: Part) {
-  require is_refit_of(after, bare), is_bare_swap(bare, before.build, place, part)
-  claim leaves_the_rest(after, before, place, part)
+proof fn refit_is_the_swap(design: Design, place: Place, part: Part, fixed: Build, bare: Build) {
+  require is_bare_swap(bare, design.robot.build, place, part)
+  require every other: Place { fixed.get(other) == demanded(design, place, part, other) }
+  claim every build: Build {
+    if is_refit_of(build, bare) and keeps(build, fixed) { is_attempt(build, design, place, part) }
+  }
+
+  claim every tried: Build {
+    every fault: Fault {
+      if support.has_tried_jars(tried, fixed, fault) { is_out_of_bays(tried, fault, design, place) }
+    }
+  }
+
+  batteries_of_a_wish(design, place, fixed, bare)
 }
 
 // The claims on a swap share `is_straight`, `stays` and `keeps_its_workers` with its code. So these

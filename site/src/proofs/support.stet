@@ -11,6 +11,30 @@ spec fn differs_in_batteries(build: Build, bare: Build, fixed: Build) -> Bool {
   }
 }
 
+// The two differ only in jars, each of which is in a bay that was free or had a Tin battery.
+spec fn only_gains_jars(jarred: Build, plan: Build) -> Bool {
+  every place: Place {
+    jarred.get(place) == plan.get(place)
+      or (place.kind == :battery
+        and jarred.get(place) == strong_battery
+        and (not plan.has(place) or plan.get(place) == standard_battery))
+  }
+}
+
+spec fn fails_with_jars(
+  plan: Build,
+  chores: Set<Chore>,
+  fixed: Build,
+  trouble: Unsupported,
+) -> Bool {
+  any tried: Build {
+    is_refit_of(tried, plan)
+      and keeps(tried, fixed)
+      and shows(tried, chores, trouble)
+      and has_tried_jars(tried, fixed, trouble.fault)
+  }
+}
+
 proof fn topping_up_works(topped: Build, bare: Build, plan: Build, chores: Set<Chore>) {
   require layout.is_same(bare, plan), plan.has(:base), needs_only_batteries(plan, chores)
   require is_topped_up(topped, bare), is_powered_or_full(topped)
@@ -121,4 +145,33 @@ pub proof fn some_plans_need_only_batteries(
     physics.one_more_part(plan, better, bay, standard_battery)
     one_more_battery(plan, plan, better, bay)
   }
+}
+
+// A build that's short of power with jars would be short with any other batteries in their bays.
+pub proof fn no_battery_beats_a_jar(jarred: Build, other: Build) {
+  require not physics.has_power(jarred)
+  require every place: Place {
+    other.get(place) == jarred.get(place)
+      or (jarred.get(place) == strong_battery
+        and (other.get(place)?.kind() else :battery) == :battery)
+  }
+
+  claim not physics.has_power(other)
+
+  prove every part: Part {
+    part.kind() != :battery or (part.watts == 0 and part.supply() <= strong_battery.supply())
+  }
+
+  physics.by_place(jarred)
+  physics.by_place(other)
+  sum_same(
+    Place.all,
+    place => physics.demand_at(other, place),
+    place => physics.demand_at(jarred, place),
+  )
+  sum_le(
+    Place.all,
+    place => physics.supply_at(other, place),
+    place => physics.supply_at(jarred, place),
+  )
 }
