@@ -1,4 +1,4 @@
-import ./helpers { changed, linked, random_build, steady_gardener }
+import ./helpers { allowed_fillings, changed, linked, random_build, steady_gardener, works }
 import ./physics
 import ./places
 import ./showroom
@@ -310,20 +310,12 @@ fn forced_swap(build: Build, place: Place, part: Part) -> Build {
   forced
 }
 
-// Tries every way to put Tin batteries in the bays that the customer has left to the workshop.
-fn works_with_some_batteries(take build: Build, design: Design) -> Bool {
+// Tries every way to put Tin batteries in the bays that the customer has left to the workshop, and
+// jars too if those can't give the power.
+fn works_with_some_batteries(build: Build, design: Design) -> Bool {
   bays = places.places_of(:battery)[..build[:base].bays()]
     .filter(bay => not design.is_locked(bay) and (build.get(bay) else Part.tin_cell) == :tin_cell)
-  for filled in 0..(1 << bays.size) {
-    for i, bay in bays {
-      if (filled >> i) & 1 == 1 { build[bay] = :tin_cell } else { _ = build.swap_remove(bay) }
-    }
-
-    _ = Robot(copy build, design.robot.chores) catch _ { continue }
-    return true
-  }
-
-  false
+  allowed_fillings(build, bays).any(filled => works(filled, design.robot.chores))
 }
 
 // The swaps that are refused for power, load or balance.
@@ -348,7 +340,7 @@ fn cramped(seed: Int) -> Design {
   design
 }
 
-test "no swap is refused that some choice of Tin batteries would make work" (seed: u32) {
+test "no swap is refused that some choice of batteries would make work" (seed: u32) {
   set_time_limit(120s)
   design = cramped(seed)
   for (place, part) in unsupported_swaps(design) {
@@ -411,7 +403,7 @@ test "no swap is refused that needs only light limbs, and one part to take over 
     for build in near_misses(design, place, part) {
       is_allowed = build.get(place) == part
         and design.locks.all(lock => build.get(lock) == design.robot.build.get(lock))
-      expect not (is_allowed and works_with_some_batteries(copy build, design))
+      expect not (is_allowed and works_with_some_batteries(build, design))
     }
   }
 }

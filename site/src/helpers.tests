@@ -4,7 +4,9 @@ import ./design { Design }
 import ./layout { Build }
 import ./link
 import ./parts { Part, parts_of }
+import ./physics
 import ./places { Place }
+import ./robot { Robot }
 import ./showroom
 
 // A small robot whose figures are worked out by hand in the tests. It carries a watering can.
@@ -48,6 +50,30 @@ pub fn random_build(seed: Int) -> Build {
   }
 
   design.robot.build
+}
+
+pub fn works(build: Build, chores: Set<Chore>) -> Bool {
+  _ = Robot(copy build, copy chores) catch _ { return false }
+  true
+}
+
+pub fn tin_can_power(build: Build, bays: [Place]) -> Bool {
+  physics.is_powered(changed(copy build, bays.map(bay => (bay, Part.tin_cell))))
+}
+
+// Every way to leave each of the bays empty or put a Tin battery in it, or else a Lightning jar if
+// Tin batteries can't give the power.
+pub fn allowed_fillings(build: Build, bays: [Place]) -> List<Build> {
+  var batteries: List<Part> = [:tin_cell], bare = copy build
+  if not tin_can_power(build, bays) { batteries.push(:lightning_jar) }
+  bare.retain((place, _) => not bays.has(place))
+
+  var builds: List<Build> = [bare]
+  for bay in bays {
+    builds += builds.flat_map(emptier => batteries.map(battery => changed(copy emptier, [(bay, battery)])))
+  }
+
+  builds
 }
 
 pub fn linked(text: Str) -> Design { (link.read(text) else panic("that isn't a robot")).design }

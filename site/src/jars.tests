@@ -2,40 +2,19 @@
 import random
 import ./chores { Chore }
 import ./design { Design, Refusal }
-import ./helpers { changed, cook, linked, musical_cook }
+import ./helpers { allowed_fillings, changed, cook, linked, musical_cook, tin_can_power, works }
 import ./layout { Build }
 import ./parts { Part, parts_of }
 import ./physics
 import ./places { Place, places_of }
 import ./robot { Robot }
 import ./showroom
+import ./support
 
 fn bays_of(base: Part) -> List<Place> { places_of(:battery)[..base.bays()].map(bay => bay) }
 
 fn jars_in(build: Build, bays: [Place]) -> Int {
   bays.count(bay => build.get(bay) == Part.lightning_jar)
-}
-
-fn works(build: Build) -> Bool {
-  _ = Robot(copy build, Set()) catch _ { return false }
-  true
-}
-
-// Every way to leave each of the bays empty, or put one of the batteries in it.
-fn fillings(take build: Build, bays: [Place], batteries: [Part]) -> List<Build> {
-  build.retain((place, _) => not bays.has(place))
-  var builds: List<Build> = [build]
-  for bay in bays {
-    builds += builds.flat_map(emptier => batteries.map(battery => changed(copy emptier, [
-      (bay, battery),
-    ])))
-  }
-
-  builds
-}
-
-fn tin_can_power(build: Build, bays: [Place]) -> Bool {
-  physics.is_powered(changed(copy build, bays.map(bay => (bay, Part.tin_cell))))
 }
 
 // The batteries that a change has to leave where they are. `swapped` is the one that's put in.
@@ -59,8 +38,8 @@ fn expect_fewest_jars(after: Build, kept: Build, largest: Part) {
   added = jars_in(after, bays)
   if added == 0 { return }
   expect after[:base] == largest and not tin_can_power(after, bays)
-  for other in fillings(copy after, bays, [:tin_cell, :lightning_jar]) {
-    expect jars_in(other, bays) >= added or not works(other)
+  for other in allowed_fillings(after, bays) {
+    expect jars_in(other, bays) >= added or not works(other, Set())
   }
 }
 
@@ -170,14 +149,8 @@ test "a swap is refused only if no batteries that the page may add would do" (se
         places = before.keys().filter(other => other.lead() == place)
         bare = changed(copy before, places.map(other => (other, part)))
         bays = open_bays(bare[:base], kept_batteries(design, [(place, part)]))
-        batteries: List<Part> = if tin_can_power(bare, bays) {
-          [:tin_cell]
-        } else {
-          [:tin_cell, :lightning_jar]
-        }
-
-        powered = fillings(bare, bays, batteries).filter(physics.is_powered)
-        expect not powered.any(works)
+        powered = allowed_fillings(bare, bays).filter(physics.is_powered)
+        expect not powered.any(build => works(build, Set()))
         match powered.map(physics.load).min() {
           none => expect trouble.fault is :underpowered(_, _)
           some(load) if load > trouble.base.capacity() =>
@@ -186,6 +159,30 @@ test "a swap is refused only if no batteries that the page may add would do" (se
         }
       }
     }
+  }
+}
+
+// Few of the robots above are near tipping, so this draws tall ones with any tools on any arms.
+test "a plan that's near tipping gets the fewest jars that stand it up" (seed: u32) {
+  set_time_limit(120s)
+  var rng = random.new(seed)
+  for _ in 0..20 {
+    var plan = changed(Map(), [(:base, :tea_tray), (:waist, :mast), (:body, :barrel)])
+    for place in [Place.wheel_1, :head, :hat, :hand_1, :hand_2, :hand_3, :hand_4] {
+      part = rng.choice(parts_of(place.kind)) else panic("every kind has parts")
+      plan[place] = part
+      if part.wrist() is some(wrist) and place.host() is some(arm) {
+        plan[arm] = if wrist == :round { :twig_arm } else { :girder_arm }
+      }
+    }
+
+    plan = changed(plan, [(:wheel_2, plan[:wheel_1]), (:wheel_3, plan[:wheel_1])])
+    after = support.support(plan, Set(), Map(), [Part.tea_tray], may_add_jars: true) catch _ {
+      expect not allowed_fillings(plan, bays_of(:tea_tray)).any(build => works(build, Set()))
+      continue
+    }
+
+    expect_fewest_jars(after.build, Map(), :tea_tray)
   }
 }
 
