@@ -70,7 +70,8 @@ pub fn allowed_fillings(build: Build, bays: [Place]) -> List<Build> {
 
   var builds: List<Build> = [bare]
   for bay in bays {
-    builds += builds.flat_map(emptier => batteries.map(battery => changed(copy emptier, [(bay, battery)])))
+    choices = batteries.map(battery => (bay, battery))
+    builds += builds.flat_map(emptier => choices.map(choice => changed(copy emptier, [choice])))
   }
 
   builds
