@@ -74,6 +74,13 @@ pub fn blurb(robot: Robot) -> Text {
   "It {doings(chosen_chores(robot))}."
 }
 
+// `wobble` is the ramp's tilt as a share of the steepest that the robot could stand on. The gauge's
+// dial turns yellow at three quarters.
+pub fn steadiness(wobble: F64) -> Str {
+  if wobble <= 0.5 { return "Rock steady!" }
+  if wobble <= 0.75 { "Nice and steady." } else { "A bit wobbly, but it won't fall over." }
+}
+
 // Says why `design` couldn't be changed, and what to try.
 pub fn explain(refusal: Refusal, design: Design) -> Text {
   match refusal {

@@ -10,6 +10,7 @@ pub view Inspection() {
   live load = physics.load(@build)
   live capacity = physics.capacity(@build)
   live tipping = physics.tipping_degrees(@build)
+  live wobble = physics.ramp_degrees() / @tipping
 
   <section class="inspection" aria-label="Inspection">
     <Gauge label="Power" share={F64(@used) / F64(@supplied)}>
@@ -18,8 +19,9 @@ pub view Inspection() {
     <Gauge label="Load" share={F64(@load) / F64(@capacity)}>
       "Its base holds {kilograms(@load)}, and could hold {kilograms(@capacity)}."
     </Gauge>
-    <Gauge label="Wobble" share={physics.ramp_degrees() / @tipping}>
-      "Steady up to a {@tipping.floor().to_fixed(0)}° tilt. Our test ramp is {physics.ramp_degrees().to_fixed(0)}°."
+    <Gauge label="Wobble" share={@wobble}>
+      <strong>{wording.steadiness(@wobble)}</strong>
+      " It can lean {@tipping.floor().to_fixed(0)}°, and our test ramp is {physics.ramp_degrees().to_fixed(0)}°."
     </Gauge>
   </section>
 }

@@ -18,7 +18,7 @@ test "the first robot's list and gauges have the figures that were worked out by
   expect tab.texts(css(".gauge p")) == [
     "Uses 65 of its 80 watts.",
     "Its base holds 13.9 kg, and could hold 25.0 kg.",
-    "Steady up to a 14° tilt. Our test ramp is 14°.",
+    "A bit wobbly, but it won't fall over. It can lean 14°, and our test ramp is 14°.",
   ]
 }
 
@@ -42,4 +42,13 @@ test "sorting the list keeps each part's number and quantity" {
   tab.click("Qty")
   expect listed(tab) == drawn(tab, ".exploded")
   expect tab.texts(css(".item-number"))[9..] == ["3", "2"]
+}
+
+test "the Wobble gauge's words get steadier as the base gets wider" {
+  tab = open_tab("/")
+  tab.click("Change base")
+  for (base, words) in [("wagon", "Nice and steady."), ("barge", "Rock steady!")] {
+    tab.click(css("[data-offer={base}]"))
+    expect tab.texts(css(".gauge p"))[2].starts_with(words)
+  }
 }
