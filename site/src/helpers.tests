@@ -1,4 +1,6 @@
 import random
+import ./art/paint { Paint }
+import ./character { Character }
 import ./chores { Chore }
 import ./design { Design }
 import ./layout { Build }
@@ -84,3 +86,9 @@ pub const cook = "mint.pancakes.dishes.stairs.base-saucer-locked.wheel_1-track.w
 
 // It uses 93 of its 110 watts, from a Lightning jar and a Tin battery. Only its base is locked.
 pub const musical_cook = "mint.pancakes.dishes.dusting.stairs.music.base-saucer-locked.wheel_1-track.wheel_2-track.bay_1-lightning_jar.bay_2-tin_cell.waist-swivel.body-egg.arm_1-twig_arm.arm_2-twig_arm.hand_1-whisk.hand_2-dish_brush.head-radio.hat-propeller"
+
+pub fn benny(paint: Paint = :mint, given_name: Str = "") -> Character {
+  Character { design: showroom.first_design(), paint, given_name }
+}
+
+pub fn pip() -> Character { Character { design: linked(cook), paint: :mint, given_name: "" } }

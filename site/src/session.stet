@@ -1,7 +1,9 @@
 // One visit to the workshop: the robot, its earlier versions and the latest news. The page's
 // handlers change these only through the methods here.
 import extra/undo { History }
+import ./art/paint { Paint }
 import ./changes
+import ./character { Character }
 import ./chores { Chore }
 import ./design { Design, Refusal }
 import ./parts { Part }
@@ -10,7 +12,18 @@ import ./wording
 
 pub data News { text: Text, is_refusal: Bool = false }
 
-pub type Session { pub readonly design: Design, pub readonly news: News, history: History<Design> }
+// `openings` counts the kept robots that had been opened by then. So it differs on the two sides of
+// just those steps that opened one.
+data Version { character: Character, openings: Int }
+
+pub type Session {
+  pub readonly design: Design,
+  pub readonly paint: Paint,
+  pub readonly given_name: Text,
+  pub readonly news: News,
+  openings: Int,
+  history: History<Version>,
+}
   // There's room for a step to undo.
   claim @history.max_steps >= 1
 
@@ -27,10 +40,15 @@ pub type Session { pub readonly design: Design, pub readonly news: News, history
       or (@can_undo() and identical(@undone().design, old @design))
   }
 
-pub fn Session.new(take design: Design, take news: News) -> Session {
-  claim identical(result.design, design)
+pub fn Session.new(take first: Character, take news: News) -> Session {
+  claim identical(result.character(), first)
 
-  Session { design, news, history: History<Design>.new() }
+  Character { design, paint, given_name } = take first
+  Session { design, paint, given_name, news, openings: 0, history: History<Version>.new() }
+}
+
+pub fn Session.character(self) -> Character {
+  Character { design: @design, paint: @paint, given_name: @given_name }
 }
 
 pub fn Session.can_undo(self) -> Bool { @history.can_undo() }
@@ -134,22 +152,69 @@ pub fn Session.unlock_all(edit self) {
   @accept(Design(@design.robot), "Every part is unlocked.")
 }
 
-pub fn Session.undo(edit self) {
-  claim identical(@design, (old self).undone().design)
-  claim if old @can_undo() { @can_redo() and identical(@redone().design, old @design) }
+pub fn Session.set_paint(edit self, paint: Paint) { @paint = paint }
 
-  if @history.undo(edit @design) { @news = News { text: "That change has been undone." } }
+pub fn Session.set_name(edit self, given_name: Str) { @given_name = given_name }
+
+pub fn Session.open(edit self, kept: Character) {
+  claim identical(@character(), kept) and not @news.is_refusal
+
+  // It's one step, and the robot that was being made isn't lost.
+  claim @can_undo() and identical(@undone().character(), old @character())
+
+  @accept(
+    kept.design,
+    "Here's a copy of {kept.name()} to work on. Undo brings back {@character().name()}.",
+  )
+  (@paint, @given_name) = (kept.paint, kept.given_name)
+  @openings += 1
+}
+
+pub fn Session.undo(edit self) {
+  claim identical(@character(), (old self).undone().character())
+  claim if old @can_undo() {
+    @can_redo() and identical(@redone().character(), old @character())
+  }
+
+  if @step_back() { @news = News { text: "That change has been undone." } }
 }
 
 pub fn Session.redo(edit self) {
-  claim identical(@design, (old self).redone().design)
-  claim if old @can_redo() { @can_undo() and identical(@undone().design, old @design) }
+  claim identical(@character(), (old self).redone().character())
+  claim if old @can_redo() {
+    @can_undo() and identical(@undone().character(), old @character())
+  }
 
-  if @history.redo(edit @design) { @news = News { text: "That change has been made again." } }
+  if @step_forward() { @news = News { text: "That change has been made again." } }
+}
+
+fn Session.version(self) -> Version { Version { character: @character(), openings: @openings } }
+
+fn Session.step_back(edit self) -> Bool {
+  var version = @version()
+  has_moved = @history.undo(edit version)
+  @restore(version)
+  has_moved
+}
+
+fn Session.step_forward(edit self) -> Bool {
+  var version = @version()
+  has_moved = @history.redo(edit version)
+  @restore(version)
+  has_moved
+}
+
+// The name and the paint come back only across a step that opened a kept robot.
+fn Session.restore(edit self, take version: Version) {
+  Character { design, paint, given_name } = take version.character
+  @design = design
+  if version.openings != @openings {
+    (@paint, @given_name, @openings) = (paint, given_name, version.openings)
+  }
 }
 
 fn Session.accept(edit self, take next: Design, text: Str) {
-  @history.record(@design)
+  @history.record(@version())
   @news = News { text }
   @design = next
 }
@@ -160,11 +225,11 @@ fn Session.refuse(edit self, what: Str, refusal: Refusal) {
 
 // A claim can't make a call that edits, so it asks these what Undo or Redo would bring back.
 fn Session.undone(take self) -> Session {
-  _ = @history.undo(edit @design)
+  _ = @step_back()
   self
 }
 
 fn Session.redone(take self) -> Session {
-  _ = @history.redo(edit @design)
+  _ = @step_forward()
   self
 }

@@ -1,6 +1,7 @@
 // The robot that's on the page, and the things that a customer can do to it.
 import router
 import ./art/paint { Paint }
+import ./character { Character }
 import ./chores { Chore }
 import ./layout
 import ./link { Order }
@@ -11,15 +12,16 @@ import ./session { News, Session }
 import ./showroom
 import ./wording
 
-var session = Session(linked_order()?.design else showroom.first_design(), greeting())
-pub var paint = linked_order()?.paint else Paint.mint
-pub var given_name = wording.shortened(router.query("name") else "")
+var session = Session(first_character(), greeting())
 
+pub live character = @session.character()
 pub live design = @session.design
+pub live paint = @session.paint
+pub live given_name = @session.given_name
 pub live news = @session.news
 pub live pieces = layout.lay_out(@design.robot.build)
 pub live lines = parts_list.list_parts(@pieces)
-pub live name = wording.name(@design.robot, @given_name)
+pub live name = @character.name()
 pub live can_undo = @session.can_undo()
 pub live can_redo = @session.can_redo()
 
@@ -31,6 +33,15 @@ fn address_of(robot: Str, name: Str) -> Href {
 }
 
 fn linked_order() -> Order? { try link.read(try router.query("robot")) }
+
+fn first_character() -> Character {
+  order = linked_order()
+  Character {
+    design: order?.design else showroom.first_design(),
+    paint: order?.paint else Paint.mint,
+    given_name: wording.shortened(router.query("name") else ""),
+  }
+}
 
 fn greeting() -> News {
   if router.query("robot") is not none and linked_order() is none {
@@ -66,8 +77,8 @@ pub fn undo() { @session.undo() }
 
 pub fn redo() { @session.redo() }
 
-pub fn set_paint(next: Paint) { @paint = next }
+pub fn set_paint(next: Paint) { @session.set_paint(next) }
 
-pub fn set_name(next: Str) { @given_name = next }
+pub fn set_name(next: Str) { @session.set_name(next) }
 
 fn new_seed() -> Int { Random.below(1_000_000) }
