@@ -45,6 +45,8 @@ h2, h3 { font-family: var(--font-heading); font-weight: 700 }
 .masthead h1 small { color: var(--ink); font-size: 0.72em; font-style: italic; font-weight: 400 }
 
 .keepsakes { display: flex; gap: 0.25rem }
+.to-catalog { position: relative }
+.to-catalog b { min-width: 1.5em; padding: 0 0.3em; border-radius: 1em; background: var(--red); color: white; font-size: 0.75rem; line-height: 1.5 }
 
 /* The spread */
 
@@ -165,6 +167,8 @@ h2, h3 { font-family: var(--font-heading); font-weight: 700 }
 .portrait h2 { font-size: 1.7rem; line-height: 1.15; overflow-wrap: anywhere }
 .model { color: var(--red); font: italic 700 1rem var(--font-heading) }
 .blurb { margin-top: 0.3rem }
+.keep { margin-top: 0.5rem; border: var(--edge); background: var(--butter); color: var(--ink); font-weight: 700 }
+.keep svg { fill: var(--red); color: var(--red) }
 
 .blueprint { grid-area: exploded }
 .blueprint figcaption { display: grid; gap: 0.35rem }
@@ -260,12 +264,33 @@ h2, h3 { font-family: var(--font-heading); font-weight: 700 }
   font-weight: 700;
 }
 
+/* My catalog */
+
+.my-catalog { display: grid; grid-template-columns: minmax(0, 1fr); gap: 0.9rem; margin-top: 1rem; padding-top: 0.9rem; border-top: 5px double var(--ink) }
+.my-catalog > header { display: flex; flex-wrap: wrap; gap: 0.4rem 0.8rem; align-items: center }
+#my-catalog { color: var(--red); font-size: 1.7rem }
+#my-catalog, #portrait { outline: none }
+.count { flex: 1; color: #6b5543; white-space: nowrap }
+.invitation { padding: 1.2rem; border: 2px dashed var(--ink); border-radius: 14px; background: var(--sheet); text-align: center }
+
+.cards { display: grid; grid-template-columns: repeat(auto-fill, minmax(min(13rem, 45%), 1fr)); gap: 0.9rem; margin: 0; padding: 0; list-style: none }
+.cards:empty { display: none }
+.kept { text-align: center }
+.kept > .art, .mystery { width: 100%; aspect-ratio: 1; border-bottom: var(--edge) }
+.kept h3 { padding: 0.4rem 0.5rem 0; font-size: 1.1rem; line-height: 1.2; overflow-wrap: anywhere }
+.mystery { display: grid; place-content: center; background: var(--rule); font: 800 5rem var(--font-heading) }
+.cost { color: var(--red); font: italic 700 0.95rem var(--font-heading) }
+.trouble { padding: 0 0.5rem; color: #a52a19; font-size: 0.85rem }
+.card-buttons { display: grid; grid-template-columns: 1fr 1fr; gap: 0.3rem; margin-top: auto; padding: 0.5rem }
+.card-buttons button { min-width: 0; min-height: 2.5rem; padding-inline: 0.2rem; font-size: 0.85rem }
+.card-buttons .open { grid-column: span 2; background: var(--butter); font-weight: 700 }
+
 /* Each picture fits in the window, clear of the message bar. So does a focused control. */
 @media screen {
   .picture .art { max-height: calc(100dvh - var(--bench-room) - 1rem) }
   #portrait { scroll-margin: var(--bench-room) 0 0.5rem }
   #part-picker { scroll-margin-top: 4.5rem }
-  :is(.exploded, .paperwork) :is(button, input) { scroll-margin-top: var(--bench-room) }
+  :is(.exploded, .paperwork) :is(button, input), .keep, #my-catalog { scroll-margin-top: var(--bench-room) }
 }
 
 /* Narrow screens */
@@ -291,6 +316,7 @@ h2, h3 { font-family: var(--font-heading); font-weight: 700 }
   .masthead h1 { font-size: 1.15rem }
   .keepsakes { gap: 0 }
   .keepsakes button { padding-inline: 0.6rem }
+  .to-catalog b { position: absolute; top: -0.2rem; right: -0.1rem }
   .keepsakes span { position: absolute; width: 1px; height: 1px; overflow: hidden; clip-path: inset(50%) }
 
   .spread, .showcase { display: flex; flex-direction: column }
@@ -317,8 +343,8 @@ h2, h3 { font-family: var(--font-heading); font-weight: 700 }
   .portrait .art { max-width: 108dvh; max-height: 36dvh; margin-inline: auto }
   .order { position: static; max-height: none; overflow: visible }
   .offers { max-height: none }
-  :is(.exploded, .paperwork) :is(button, input) { scroll-margin: 0 0 var(--bench-room) }
-  :where(.order) * { scroll-margin: calc(36dvh + 0.25rem) 0 calc(var(--bench-height) + 0.5rem) }
+  :is(.exploded, .paperwork) :is(button, input), #my-catalog { scroll-margin: 0 0 var(--bench-room) }
+  :where(.order) *, .keep { scroll-margin: calc(36dvh + 0.25rem) 0 calc(var(--bench-height) + 0.5rem) }
   #part-picker { scroll-margin: calc(36dvh + 5.5rem) 0 35dvh }
   .tile { font-size: 0.82rem }
   .parts-list :is(th, td) { min-width: 0; padding-inline: 0.3rem; white-space: normal }
@@ -342,7 +368,7 @@ h2, h3 { font-family: var(--font-heading); font-weight: 700 }
   .parts-list :is(th, td):nth-child(3) { display: none }
   .parts-list tr:has([aria-pressed="true"]) { background: none }
   .plate { display: block; background: none; box-shadow: none }
-  .keepsakes, .bench, .order, .exploded, .inspection { display: none }
+  .keepsakes, .bench, .order, .exploded, .inspection, .keep, .my-catalog { display: none }
   .piece.selected { filter: none }
   .named-part .part-icon { height: 1.9rem }
   .named-part small { display: none }

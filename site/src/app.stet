@@ -3,6 +3,7 @@ import icons { Icon }
 import site
 import widgets/toasts
 import ./printer { BrowserPrinter, Printer }
+import ./views/catalog_section { CatalogSection }
 import ./views/exploded { ExplodedView, PrintedView }
 import ./views/inspection { Inspection }
 import ./views/keepsakes { Keepsakes }
@@ -17,7 +18,7 @@ const config = site.Config { base: "./" }
 
 view Page() {
   <div class="catalog light">
-    <header class="masthead">
+    <header class="masthead" id="masthead">
       <h1><small>"The"</small> " Household Robot " <small>"Catalog"</small></h1>
       <Keepsakes/>
     </header>
@@ -31,7 +32,7 @@ view Page() {
         <ExplodedView/>
         <PrintedView/>
       </div>
-      <div class="paperwork"><Inspection/><PartsTable/></div>
+      <div class="paperwork"><Inspection/><PartsTable/><CatalogSection/></div>
     </main>
     <toasts.ToastList/>
   </div>

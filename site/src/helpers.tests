@@ -91,4 +91,6 @@ pub fn benny(paint: Paint = :mint, given_name: Str = "") -> Character {
   Character { design: showroom.first_design(), paint, given_name }
 }
 
-pub fn pip() -> Character { Character { design: linked(cook), paint: :mint, given_name: "" } }
+pub fn pip() -> Character {
+  Character { design: linked(cook), paint: :mint, given_name: "" }
+}

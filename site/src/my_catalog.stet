@@ -25,8 +25,9 @@ pub type Change =
   | remove(Entry)
   | put_back(Entry)
 
-// A change is `stale` if another tab has already changed what it's about.
-pub type Refusal = twin | full | at_end(Way) | stale
+// A change is `stale` if another tab has already changed what it's about, and `unsaved` if the
+// browser won't save it.
+pub type Refusal = twin | full | at_end(Way) | stale | unsaved
 
 pub fn Catalog.new() -> Catalog { Catalog { entries: [], taken: none } }
 

@@ -1,6 +1,10 @@
-import test_tabs { BrowserTab, css }
+import test_tabs { BrowserTab, css, open_tab }
+import ./art/paint { Paint }
+import ./character { Character }
 import ./chores { Chore }
+import ./helpers { cook, musical_cook }
 import ./parts { Part }
+import ./saving
 
 // The narrowest and lowest windows that the page is made for, some larger ones, and a width on each
 // side of every change of layout. README.md lists them.
@@ -10,9 +14,7 @@ pub const heights: List<Int> = [390, 600, 768, 1180]
 // The parts that are in a picture, in the catalog's order, and once for each time that they're
 // drawn.
 pub fn drawn(tab: BrowserTab, picture: Str) -> List<Part> {
-  Part.all.flat_map(
-    part => List.filled(tab.count(css("{picture} .piece[data-part={part.name}]")), part)
-  )
+  Part.all.flat_map(part => List.filled(tab.count(css("{picture} [data-part={part.name}]")), part))
 }
 
 // The parts that the list names, in the same form as `drawn` gives them.
@@ -47,4 +49,39 @@ pub fn link_to_sprawling(body: Part, arm: Part) -> Text {
   limbs = List.filled_by(body.shoulders(), i => "arm_{i + 1}-{arm.name}.hand_{i + 1}-bone_rod")
   frame = "base-barge.waist-swivel.body-{body.name}.head-box_head.hat-bow"
   "/?robot=mint.{frame}.{(wheels + batteries + limbs).join(".")}"
+}
+
+// Benny, Pip and Marconi are kept, and Benny is on the page.
+pub fn with_three_kept() -> BrowserTab {
+  tab = open_tab("/")
+  tab.click("Keep this robot")
+  for robot in [cook, musical_cook] {
+    tab.visit("/?robot={robot}")
+    tab.click("Keep this robot")
+  }
+
+  tab.visit("/")
+  tab
+}
+
+// A new visit, in a browser that has these lines saved.
+pub fn with_saved(lines: [Text]) -> BrowserTab {
+  tab = open_tab("/")
+  tab.store(:unsent, saving.key, lines.join("\n"))
+  tab.reload()
+  tab
+}
+
+pub fn line_for(robot: Character) -> Text { "+{character.write(robot)}" }
+
+pub fn card_names(tab: BrowserTab) -> List<Text> { tab.texts(css(".kept h3")) }
+
+pub fn news(tab: BrowserTab) -> Text { tab.texts(css(".news"))[0] }
+
+pub fn is_refused(tab: BrowserTab, reason: Str) -> Bool {
+  tab.count(css(".refused")) == 1 and news(tab).contains(reason)
+}
+
+pub fn is_painted(tab: BrowserTab, picture: Str, paint: Paint) -> Bool {
+  tab.count(css("{picture} [data-part] path[fill='{paint.coat}']")) > 0
 }

@@ -152,6 +152,8 @@ pub fn Session.unlock_all(edit self) {
   @accept(Design(@design.robot), "Every part is unlocked.")
 }
 
+pub fn Session.announce(edit self, take news: News) { @news = news }
+
 pub fn Session.set_paint(edit self, paint: Paint) { @paint = paint }
 
 pub fn Session.set_name(edit self, given_name: Str) { @given_name = given_name }

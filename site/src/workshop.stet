@@ -81,4 +81,8 @@ pub fn set_paint(next: Paint) { @session.set_paint(next) }
 
 pub fn set_name(next: Str) { @session.set_name(next) }
 
+pub fn open(kept: Character) { @session.open(kept) }
+
+pub fn announce(next: News) { @session.announce(next) }
+
 fn new_seed() -> Int { Random.below(1_000_000) }

@@ -1,6 +1,6 @@
 // Puts drawings on the page, as SVG.
 import ../art/paint { Paint }
-import ../art/pieces
+import ../art/pieces { drawing_of }
 import ../art/shapes { Drawing }
 import ../layout { Piece }
 import ../parts { Part }
@@ -58,10 +58,23 @@ pub view PieceArt(piece: Piece, paint: Paint) {
         />
       }
       <g class="pops" key={piece.part}>
-        <Shapes drawing={pieces.drawing_of(piece)} paint={paint}/>
+        <Shapes drawing={drawing_of(piece)} paint={paint}/>
       </g>
     </g>
   </g>
+}
+
+// A robot that's only to be looked at. Each piece goes behind its host, as in the portrait.
+pub view StillRobot(pieces: [Piece], paint: Paint) {
+  for piece in pieces.reversed() key piece.place {
+    <g
+      class="still-piece"
+      data-part={piece.part.name}
+      transform="translate({piece.at.x} {piece.at.y}) scale({if piece.is_mirrored() { -1 } else { 1 }} 1)"
+    >
+      <Shapes drawing={drawing_of(piece)} paint={paint}/>
+    </g>
+  }
 }
 
 // A small picture of a part by itself, to go beside its name.
@@ -74,6 +87,6 @@ pub view PartIcon(part: Part, paint: Paint) {
     viewBox="{@box.left} {@box.top} {@box.width()} {@box.height()}"
     aria-hidden="true"
   >
-    <Shapes drawing={pieces.drawing_of(@piece)} paint={paint}/>
+    <Shapes drawing={drawing_of(@piece)} paint={paint}/>
   </svg>
 }

@@ -6,6 +6,7 @@ import widgets/toasts
 import ../printer { Printer }
 import ../sheet
 import ../workshop
+import ./catalog_section { CatalogButton }
 
 action copy_link() {
   skip if running
@@ -33,5 +34,6 @@ pub view Keepsakes() {
     <button class="ghost" on.click={Printer.print()}>
       <Icon name={icons.printer}/><span>"Print"</span>
     </button>
+    <CatalogButton/>
   </div>
 }

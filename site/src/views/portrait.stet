@@ -4,13 +4,14 @@ import ../layout
 import ../staging { stage_size }
 import ../wording
 import ../workshop
+import ./catalog_section { KeepButton }
 import ./drawing { PieceArt, Shapes, Stage }
 
 pub view Portrait() {
   live robot = workshop.design.robot
 
   <figure class="plate portrait">
-    <div class="picture" id="portrait">
+    <div class="picture" id="portrait" tabindex="-1">
       <svg
         class="art"
         viewBox="0 0 {stage_size} {stage_size}"
@@ -31,6 +32,7 @@ pub view Portrait() {
       <h2>{workshop.name}</h2>
       <p class="model">{wording.model_name(@robot)}</p>
       <p class="blurb">{wording.blurb(@robot)}</p>
+      <KeepButton/>
     </figcaption>
   </figure>
 }

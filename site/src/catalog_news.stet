@@ -1,0 +1,30 @@
+// What the workshop says about a change to My catalog.
+import ./character
+import ./my_catalog { Change, Refusal, capacity }
+
+pub fn describe(change: Change) -> Text {
+  match change {
+    :keep(robot) => "{robot.name()} has joined your catalog!"
+    :replace(entry, robot) => if character.write(robot) == entry {
+      "That card has this very robot already."
+    } else {
+      "{robot.name()} has taken the place of {name_on(entry)} in your catalog."
+    }
+    :move(entry, way) => "You moved {name_on(entry)} one place {way.name}."
+    :remove(entry) => "You removed {name_on(entry)} from your catalog."
+    :put_back(entry) => "You put {name_on(entry)} back in your catalog."
+  }
+}
+
+pub fn explain(refusal: Refusal) -> Text {
+  match refusal {
+    :twin => "This very robot is in your catalog already. Change a part, its paint or its name."
+    :full => "Your catalog is full, with {capacity} robots. Remove one, or replace one with this."
+    :at_end(:earlier) => "That robot is first already."
+    :at_end(:later) => "That robot is last already."
+    :stale => "That card was changed in another tab. Here's your catalog as it is now."
+    :unsaved => "This browser couldn't save your catalog, so it's as it was. Its storage may be full or turned off."
+  }
+}
+
+pub fn name_on(entry: Str) -> Text { character.read(entry)?.name() else "the mystery robot" }

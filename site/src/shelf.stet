@@ -1,0 +1,41 @@
+// My catalog as this tab shows it, and the things that a customer can do to it.
+import storage
+import ./catalog_news
+import ./my_catalog { Change }
+import ./saving
+import ./session { News }
+
+import ./workshop
+
+// This only ever holds what the browser has saved.
+pub var catalog = saving.load()
+
+live other_tabs = storage.watch(saving.key, on.outside_change: refresh())
+
+// A tab that's asleep doesn't hear the others.
+task catch_up {
+  loop {
+    await Window.wait_for(["visibilitychange", "pageshow"])
+    refresh()
+  }
+}
+
+fn refresh() { @catalog = saving.load() }
+
+pub fn keep() { change(:keep(workshop.character)) }
+
+// Says what has happened, and returns false if the change was refused.
+fn change(wanted: Change) -> ignorable Bool {
+  news = attempt(wanted)
+  refresh()
+  workshop.announce(news)
+  not news.is_refusal
+}
+
+fn attempt(wanted: Change) -> News {
+  saving.save(wanted) catch refusal {
+    return News { text: catalog_news.explain(refusal), is_refusal: true }
+  }
+
+  News { text: catalog_news.describe(wanted) }
+}

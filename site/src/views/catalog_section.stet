@@ -1,0 +1,42 @@
+// The part of the page that shows My catalog, and the buttons elsewhere that lead to it.
+import icons { Icon }
+import ../my_catalog { capacity }
+import ../shelf
+import ./cards { Cards }
+
+pub view KeepButton() {
+  <button class="keep" on.click={shelf.keep()}><Icon name={icons.heart}/>"Keep this robot"</button>
+}
+
+pub view CatalogButton() {
+  live count = shelf.catalog.entries.size
+
+  <button
+    class="ghost to-catalog"
+    aria-label="My catalog"
+    on.click={
+      Window.scroll_to("my-catalog")
+      Window.focus("my-catalog")
+    }
+  >
+    <Icon name={icons.book_heart}/><span>"My catalog"</span>
+    if @count > 0 { <b>"{@count}"</b> }
+  </button>
+}
+
+pub view CatalogSection() {
+  live count = shelf.catalog.entries.size
+
+  <section class="my-catalog" aria-labelledby="my-catalog">
+    <header>
+      <h2 id="my-catalog" tabindex="-1">"My catalog"</h2>
+      <p class="count">"{@count} of {capacity} robots"</p>
+    </header>
+    if @count == 0 {
+      <p class="invitation">
+        "Nobody lives here yet. Make a robot that you like, and press “Keep this robot” under its portrait to start a family."
+      </p>
+    }
+    <Cards/>
+  </section>
+}
