@@ -284,13 +284,17 @@ h2, h3 { font-family: var(--font-heading); font-weight: 700 }
 .card-buttons { display: grid; grid-template-columns: 1fr 1fr; gap: 0.3rem; margin-top: auto; padding: 0.5rem }
 .card-buttons button { min-width: 0; min-height: 2.5rem; padding-inline: 0.2rem; font-size: 0.85rem }
 .card-buttons .open { grid-column: span 2; background: var(--butter); font-weight: 700 }
+.gap { display: grid; place-content: center; min-height: 12rem; border: 2px dashed var(--ink); border-radius: 14px }
+.put-back { display: grid; gap: 0.4rem; padding: 0.5rem; font-size: 0.85rem; text-align: center; overflow-wrap: anywhere }
+.kept .put-back { border-top: 2px dashed var(--rule) }
+.put-back button { min-height: 2.5rem; padding-inline: 0.5rem; border: var(--edge); background: var(--butter); font-weight: 700 }
 
 /* Each picture fits in the window, clear of the message bar. So does a focused control. */
 @media screen {
   .picture .art { max-height: calc(100dvh - var(--bench-room) - 1rem) }
   #portrait { scroll-margin: var(--bench-room) 0 0.5rem }
   #part-picker { scroll-margin-top: 4.5rem }
-  :is(.exploded, .paperwork) :is(button, input), .keep, #my-catalog { scroll-margin-top: var(--bench-room) }
+  :is(.exploded, .paperwork) :is(button, input), .keep, .kept, #my-catalog { scroll-margin-top: var(--bench-room) }
 }
 
 /* Narrow screens */
@@ -343,7 +347,7 @@ h2, h3 { font-family: var(--font-heading); font-weight: 700 }
   .portrait .art { max-width: 108dvh; max-height: 36dvh; margin-inline: auto }
   .order { position: static; max-height: none; overflow: visible }
   .offers { max-height: none }
-  :is(.exploded, .paperwork) :is(button, input), #my-catalog { scroll-margin: 0 0 var(--bench-room) }
+  :is(.exploded, .paperwork) :is(button, input), .kept, #my-catalog { scroll-margin: 0 0 var(--bench-room) }
   :where(.order) *, .keep { scroll-margin: calc(36dvh + 0.25rem) 0 calc(var(--bench-height) + 0.5rem) }
   #part-picker { scroll-margin: calc(36dvh + 5.5rem) 0 35dvh }
   .tile { font-size: 0.82rem }

@@ -22,10 +22,8 @@ task catch_up {
 
 fn refresh() { @catalog = saving.load() }
 
-pub fn keep() { change(:keep(workshop.character)) }
-
 // Says what has happened, and returns false if the change was refused.
-fn change(wanted: Change) -> ignorable Bool {
+pub fn change(wanted: Change) -> ignorable Bool {
   news = attempt(wanted)
   refresh()
   workshop.announce(news)

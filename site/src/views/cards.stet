@@ -1,8 +1,10 @@
 // A card for each robot in My catalog.
 import icons { Icon }
 import ../art/backdrop { backdrop }
+import ../catalog_news
 import ../character { Character, Entry }
 import ../layout
+import ../my_catalog { Change, Taken, Way }
 import ../shelf
 import ../staging { stage_size }
 import ../wording
@@ -15,15 +17,18 @@ pub view Cards() {
   <ol class="cards" aria-label="Kept robots">
     // Text that has been edited by hand may have the same entry twice.
     for at, entry in @entries key (entry, @entries[..at].count(other => other == entry)) {
+      <Gap at={at}/>
       <Card entry={entry} at={at}/>
     }
+    <Gap at={@entries.size}/>
   </ol>
 }
 
 view Card(entry: Entry, at: Size) {
   live found = character.read(entry)
+  live name = catalog_news.name_on(entry)
 
-  <li class="plate kept" id="card-{at + 1}">
+  <li class="plate kept" id="card-{at + 1}" tabindex="-1" aria-label={@name}>
     if @found is some(robot) {
       <Likeness robot={robot}/>
       <h3>{robot.name()}</h3>
@@ -35,12 +40,67 @@ view Card(entry: Entry, at: Size) {
     }
     <div class="card-buttons">
       if @found is some(robot) {
-        <button class="open" aria-label="Open {robot.name()}" on.click={open(robot)}>
+        <button class="open" aria-label="Open {@name}" on.click={open(robot)}>
           <Icon name={icons.pencil}/>"Open"
         </button>
       }
+      <button
+        aria-label="Replace {@name}"
+        title="Put the robot on the page in its place"
+        on.click={take_away(entry, :replace(entry, workshop.character))}
+      >
+        "Replace"
+      </button>
+      <button aria-label="Remove {@name}" on.click={take_away(entry, :remove(entry))}>
+        "Remove"
+      </button>
+      for way in Way.all {
+        // It isn't disabled at the end of the row, which would drop the keyboard's focus.
+        <button
+          id="move-{at + 1}-{way.name}"
+          aria-label="Move {@name} {way.name}"
+          aria-disabled={shelf.catalog.entries.get(at + way.step) is none}
+          on.click={
+            if shelf.change(:move(entry, way)) {
+              Window.focus("move-{at + way.step + 1}-{way.name}")
+            }
+          }
+        >
+          if way == :earlier { "← Earlier" } else { "Later →" }
+        </button>
+      }
     </div>
+    if shelf.catalog.taken is some(taken) and taken.was_replaced and taken.at == at {
+      <PutBack taken={taken}/>
+    }
   </li>
+}
+
+// Marks where a card was removed, if that's just before the position `at`.
+view Gap(at: Size) {
+  if shelf.catalog.taken is some(taken) and not taken.was_replaced and taken.at == at {
+    <li class="gap"><PutBack taken={taken}/></li>
+  }
+}
+
+view PutBack(taken: Taken) {
+  live verb = if taken.was_replaced { "replaced" } else { "removed" }
+
+  <div class="put-back">
+    <p>"You {@verb} {catalog_news.name_on(taken.entry)}."</p>
+    <button id="put-back" on.click={put_back(taken)}>
+      <Icon name={icons.undo_2}/>"Put it back"
+    </button>
+  </div>
+}
+
+// The button that was pressed goes with its card, so the focus needs somewhere else to be.
+fn take_away(entry: Entry, change: Change) {
+  if shelf.change(change) and shelf.catalog.taken?.entry == entry { Window.focus("put-back") }
+}
+
+fn put_back(taken: Taken) {
+  if shelf.change(:put_back(taken.entry)) { Window.focus("card-{taken.at + 1}") }
 }
 
 fn open(robot: Character) {

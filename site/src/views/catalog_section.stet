@@ -2,10 +2,11 @@
 import icons { Icon }
 import ../my_catalog { capacity }
 import ../shelf
+import ../workshop
 import ./cards { Cards }
 
 pub view KeepButton() {
-  <button class="keep" on.click={shelf.keep()}><Icon name={icons.heart}/>"Keep this robot"</button>
+  <button class="keep" on.click={shelf.change(:keep(workshop.character))}><Icon name={icons.heart}/>"Keep this robot"</button>
 }
 
 pub view CatalogButton() {
