@@ -240,11 +240,11 @@ h2, h3 { font-family: var(--font-heading); font-weight: 700 }
 .tight { stroke: #ffc94d }
 .needle { fill: var(--ink); stroke: var(--ink) }
 
-.parts-list > header { display: flex; flex-wrap: wrap; gap: 0 1rem; align-items: baseline; justify-content: space-between; padding: 0.7rem 1rem }
-.parts-list :is(th, td) { background: none }
-.parts-list td { padding-block: 0.2rem }
+:is(.parts-list, .family-list) > header { display: flex; flex-wrap: wrap; gap: 0 1rem; align-items: baseline; justify-content: space-between; padding: 0.7rem 1rem }
+:is(.parts-list, .family-list) :is(th, td) { background: none }
+:is(.parts-list, .family-list) td { padding-block: 0.2rem }
 .parts-list :is(th, td):first-child { width: 4rem }
-.parts-list :is(th, td):last-child { padding-inline-end: 1rem }
+:is(.parts-list, .family-list) :is(th, td):last-child { padding-inline-end: 1rem }
 .parts-list tr:has([aria-pressed="true"]) { background: var(--butter) }
 .place-buttons { display: flex; flex-wrap: wrap; gap: 0.25rem }
 .named-part { display: flex; gap: 0.6rem; align-items: center }
@@ -288,6 +288,40 @@ h2, h3 { font-family: var(--font-heading); font-weight: 700 }
 .put-back { display: grid; gap: 0.4rem; padding: 0.5rem; font-size: 0.85rem; text-align: center; overflow-wrap: anywhere }
 .kept .put-back { border-top: 2px dashed var(--rule) }
 .put-back button { min-height: 2.5rem; padding-inline: 0.5rem; border: var(--edge); background: var(--butter); font-weight: 700 }
+
+/* The family stands on shelves. Every drawing has the same box, whatever room its row has left over. */
+.family { container-type: inline-size }
+.family figcaption { font: italic 700 1rem/1.3 var(--font-heading); text-align: center }
+
+.lineup {
+  --row: var(--narrow-row);
+  display: flex;
+  flex-wrap: wrap;
+  margin: 0;
+  padding: 0;
+  background: repeating-conic-gradient(at 50% 100%, #ffe29a 0 7deg, #ffecb9 0 14deg);
+  list-style: none;
+}
+
+@container (min-width: 30rem) { .lineup { --row: var(--middling-row) } }
+@container (min-width: 50rem) { .lineup { --row: var(--wide-row) } }
+
+.lineup li { display: flex; flex: 1 0 calc(99% / var(--row)); flex-direction: column; min-width: 0; margin: 0 }
+.lineup .art { width: min(98cqw / var(--row), 18rem); margin: 0.5rem auto 0; overflow: visible }
+
+.lineup p {
+  flex: 1;
+  padding: 0.3rem 0.25rem;
+  border-block: var(--edge);
+  background: #fff3d6;
+  font: 700 clamp(0.8rem, 2cqw, 1.1rem)/1.15 var(--font-heading);
+  text-align: center;
+  overflow-wrap: anywhere;
+}
+
+.family-list h3 { font-size: 1.15rem }
+.family-part { display: flex; gap: 0.6rem; align-items: center }
+.family-part .part-icon { width: 2.6rem; height: 2rem }
 
 /* Each picture fits in the window, clear of the message bar. So does a focused control. */
 @media screen {

@@ -94,3 +94,21 @@ pub fn benny(paint: Paint = :mint, given_name: Str = "") -> Character {
 pub fn pip() -> Character {
   Character { design: linked(cook), paint: :mint, given_name: "" }
 }
+
+// It does all twelve chores, and is about as tall and as wide as a robot can be. Its list has 21
+// lines, which is the most.
+pub const giant = "mint.plants.shelves.pancakes.dishes.floors.dusting.laundry.stairs.dog.socks.stories.music.base-barge.wheel_1-boot.wheel_2-boot.wheel_3-boot.wheel_4-boot.wheel_5-boot.bay_1-potato.bay_2-tin_cell.bay_3-lightning_jar.bay_4-lightning_jar.bay_5-lightning_jar.waist-mast.body-boiler.arm_1-long_arm.arm_2-girder_arm.arm_3-piston_arm.arm_4-bead_arm.arm_5-twig_arm.arm_6-noodle_arm.hand_1-bone_rod.hand_2-vacuum.hand_3-hamper.hand_4-whisk.hand_5-dish_brush.hand_6-mister.head-bookworm.hat-gramophone"
+
+// No name is wider than this.
+pub const widest_name = "WWWWWWWWWWWWWWWWWWWWWWWW"
+
+pub fn random_character(seed: Int) -> Character {
+  robot = Robot(random_build(seed), Set()) catch _ { panic("a random build works") }
+  Character { design: Design(robot), paint: Paint.all[seed % Paint.all.size], given_name: "No. {seed}" }
+}
+
+// Twelve robots, from the smallest to the largest, with every paint and many kinds of part.
+pub fn crowd() -> List<Character> {
+  large = Character { design: linked(giant), paint: :plum, given_name: widest_name }
+  [large, pip(), Character { ..large, paint: :blank }] + List.filled_by(9, random_character)
+}

@@ -1,4 +1,4 @@
-import test_tabs { BrowserTab, css, open_tab }
+import test_tabs { BoundingBox, BrowserTab, css, open_tab }
 import ./art/paint { Paint }
 import ./character { Character }
 import ./chores { Chore }
@@ -19,7 +19,10 @@ pub fn drawn(tab: BrowserTab, picture: Str) -> List<Part> {
 
 // The parts that the list names, in the same form as `drawn` gives them.
 pub fn listed(tab: BrowserTab) -> List<Part> {
-  (names, quantities) = (tab.texts(css("tbody .part-name")), tab.texts(css("tbody .quantity")))
+  parts_named(tab.texts(css("tbody .part-name")), tab.texts(css("tbody .quantity")))
+}
+
+pub fn parts_named(names: [Text], quantities: [Text]) -> List<Part> {
   var parts = List<Part>()
   for i, name in names {
     part = Part.all.first_where(known => known.label == name) else panic("{name} isn't a part")
@@ -84,4 +87,14 @@ pub fn is_refused(tab: BrowserTab, reason: Str) -> Bool {
 
 pub fn is_painted(tab: BrowserTab, picture: Str, paint: Paint) -> Bool {
   tab.count(css("{picture} [data-part] path[fill='{paint.coat}']")) > 0
+}
+
+// The browser scrolls by whole pixels, so an edge may be out by a part of one.
+pub fn inset(box: BoundingBox) -> BoundingBox {
+  BoundingBox { x: box.x + 1.0, y: box.y + 1.0, width: box.width - 2.0, height: box.height - 2.0 }
+}
+
+pub fn is_inside(box: BoundingBox, frame: BoundingBox) -> Bool {
+  frame.x <= box.x <= frame.x + frame.width - box.width
+    and frame.y <= box.y <= frame.y + frame.height - box.height
 }

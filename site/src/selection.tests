@@ -1,6 +1,6 @@
 import random
 import test_tabs { BoundingBox, BrowserTab, css, open_tab, wait }
-import ./page_helpers { drawn, heights, scroll_page, tick_every_chore, widths }
+import ./page_helpers { drawn, heights, inset, is_inside, scroll_page, tick_every_chore, widths }
 
 with test_tabs
 
@@ -11,16 +11,6 @@ fn screen_of(tab: BrowserTab, width: Int, height: Int) -> Screen {
   tab.set_reduced_motion(true)
   tab.resize(width, height)
   Screen { tab, window: BoundingBox { x: 0.0, y: 0.0, width: F64(width), height: F64(height) } }
-}
-
-// The browser scrolls by whole pixels, so an edge may be out by a part of one.
-fn inset(box: BoundingBox) -> BoundingBox {
-  BoundingBox { x: box.x + 1.0, y: box.y + 1.0, width: box.width - 2.0, height: box.height - 2.0 }
-}
-
-fn is_inside(box: BoundingBox, frame: BoundingBox) -> Bool {
-  frame.x <= box.x <= frame.x + frame.width - box.width
-    and frame.y <= box.y <= frame.y + frame.height - box.height
 }
 
 // Whether every match is in the window, clear of the message bar, and inside all of `frames`.

@@ -1,6 +1,7 @@
 // My catalog as this tab shows it, and the things that a customer can do to it.
 import storage
 import ./catalog_news
+import ./family
 import ./my_catalog { Change }
 import ./saving
 import ./session { News }
@@ -9,6 +10,9 @@ import ./workshop
 
 // This only ever holds what the browser has saved.
 pub var catalog = saving.load()
+
+pub live members = family.gather(@catalog.entries)
+pub live lines = family.list_parts(@members)
 
 live other_tabs = storage.watch(saving.key, on.outside_change: refresh())
 

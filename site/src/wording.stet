@@ -4,6 +4,7 @@ import ./chores { Chore }
 import ./design { Design, Refusal }
 import ./layout { Build }
 import ./parts { Part, parts_of }
+import ./parts_list { Line }
 import ./places { Place }
 import ./robot { Robot, host_of }
 import ./support { Unsupported }
@@ -12,9 +13,9 @@ import ./support { Unsupported }
 pub const longest_name = 24
 
 // Joins items as in "a, b and c".
-pub fn listed(items: [Text]) -> Text {
+pub fn listed(items: [Text], last_link: Str = "and") -> Text {
   if items.size < 2 { return items.join("") }
-  "{items[..items.size - 1].join(", ")} and {items[items.size - 1]}"
+  "{items[..items.size - 1].join(", ")} {last_link} {items[items.size - 1]}"
 }
 
 pub fn doings(chores: [Chore]) -> Text { listed(chores.map(chore => "{chore.doing}")) }
@@ -22,6 +23,22 @@ pub fn doings(chores: [Chore]) -> Text { listed(chores.map(chore => "{chore.doin
 pub fn kilograms(grams: Int) -> Text { "{(F64(grams) / 1000.0).to_fixed(1)} kg" }
 
 pub fn price(build: Build) -> Int { build.values().sum(part => part.price) }
+
+pub fn totals(lines: [Line]) -> Text {
+  pieces = lines.sum(line => line.quantity)
+  grams = lines.sum(line => line.quantity * line.part.grams)
+  buttons = lines.sum(line => line.quantity * line.part.price)
+  "{pieces} pieces · {kilograms(grams)} · {buttons} buttons"
+}
+
+// What's said of a family, none of whom has these chores ticked.
+pub fn chores_left(chores: [Chore]) -> Text {
+  if chores.is_empty() {
+    return "Hooray! Between them, they do every chore in the house."
+  }
+
+  "Nobody {listed(chores.map(chore => "{chore.doing}"), last_link: "or")}."
+}
 
 fn chosen_chores(robot: Robot) -> List<Chore> { Chore.all.filter(chore => robot.chores.has(chore)) }
 

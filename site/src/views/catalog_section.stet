@@ -4,9 +4,13 @@ import ../my_catalog { capacity }
 import ../shelf
 import ../workshop
 import ./cards { Cards }
+import ./family_portrait { FamilyPortrait }
+import ./family_table { FamilyTable }
 
 pub view KeepButton() {
-  <button class="keep" on.click={shelf.change(:keep(workshop.character))}><Icon name={icons.heart}/>"Keep this robot"</button>
+  <button class="keep" on.click={shelf.change(:keep(workshop.character))}>
+    <Icon name={icons.heart}/>"Keep this robot"
+  </button>
 }
 
 pub view CatalogButton() {
@@ -39,5 +43,9 @@ pub view CatalogSection() {
       </p>
     }
     <Cards/>
+    if not shelf.members.is_empty() {
+      <FamilyPortrait members={shelf.members}/>
+      <FamilyTable lines={shelf.lines}/>
+    }
   </section>
 }

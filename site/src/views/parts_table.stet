@@ -46,10 +46,7 @@ pub view PartsTable() {
   <section class="plate parts-list">
     <header>
       <h2>"Parts list"</h2>
-      <p class="totals">
-        "{@rows.sum(row => row.quantity)} pieces · {wording.kilograms(@rows.sum(row => row.grams))} · "
-        "{@rows.sum(row => row.price)} buttons"
-      </p>
+      <p class="totals">{wording.totals(workshop.lines)}</p>
     </header>
     <data_table.Table table={@table} label="Parts list" cards={false}>
       view cell(row, field) {

@@ -1,0 +1,51 @@
+// The kept robots together. Their portrait and their parts list both go by each member's `pieces`.
+import ./character { Character, Entry }
+import ./chores { Chore }
+import ./geometry { Bounds, Point }
+import ./layout { Piece }
+import ./parts_list { Line }
+
+pub data Member { character: Character, pieces: List<Piece> }
+
+// A piece's ink may stray this far from its box.
+const elbow_room = 20
+
+pub fn member(take character: Character) -> Member {
+  Member { pieces: layout.lay_out(character.design.robot.build), character }
+}
+
+// An entry that can't be read is left out.
+pub fn gather(entries: [Entry]) -> List<Member> { entries.filter_map(character.read).map(member) }
+
+// The lines are in the catalog's order, so that the parts of one sort are together.
+pub fn list_parts(members: [Member]) -> List<Line> {
+  pieces = members.flat_map(member => copy member.pieces)
+  parts_list.list_parts(pieces.sorted_by(piece => Int(piece.part)))
+}
+
+pub fn chores_left(members: [Member]) -> List<Chore> {
+  Chore.all.filter(
+    chore => not members.any(member => member.character.design.robot.chores.has(chore))
+  )
+}
+
+// How far the member's origin is above the floor.
+pub fn Member.stilts(self) -> Int { layout.extent(@pieces).bottom }
+
+// Every member gets a stall of this one size, and so they share a scale. It's measured from the
+// middle of its floor.
+pub fn stall(members: [Member]) -> Bounds {
+  boxes =
+    members.map(member => layout.extent(member.pieces).moved(Point { x: 0, y: -member.stilts() }))
+  Bounds {
+    ..geometry.enclose(boxes + boxes.map(box => box.mirrored())).widened(elbow_room),
+    bottom: 0,
+  }
+}
+
+// How many stand in each row, if the rows are as even as they can be with no more than `most`.
+pub fn row_size(count: Int, most: Int) -> Int {
+  require count >= 1, most >= 1
+
+  count.ceil_div(count.ceil_div(most))
+}
