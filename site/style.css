@@ -270,6 +270,7 @@ h2, h3 { font-family: var(--font-heading); font-weight: 700 }
 .my-catalog > header { display: flex; flex-wrap: wrap; gap: 0.4rem 0.8rem; align-items: center }
 #my-catalog { color: var(--red); font-size: 1.7rem }
 #my-catalog, #portrait { outline: none }
+.my-catalog > header button { border: var(--edge); background: var(--sheet); font-weight: 700 }
 .count { flex: 1; color: #6b5543; white-space: nowrap }
 .invitation { padding: 1.2rem; border: 2px dashed var(--ink); border-radius: 14px; background: var(--sheet); text-align: center }
 

@@ -1,11 +1,12 @@
-// The robot's catalog page as an SVG file. Each piece is a named group, so that an illustrator can
-// pick it up and move it.
+// The robot's catalog page, and the family, as SVG files. Each piece is a named group, so that an
+// illustrator can pick it up and move it.
 import markup
 import ./art/backdrop { backdrop }
 import ./art/paint { Ink, Paint }
 import ./art/pieces { drawing_of }
 import ./art/shapes { Shape }
 import ./exploding { Balloon, Callout, balloon_radius }
+import ./family { Member }
 import ./layout { Piece }
 import ./parts_list { Line }
 import ./robot { Robot }
@@ -18,6 +19,7 @@ const pictures_top = 140
 const list_top = pictures_top + stage_size + 60
 const list_columns = 3
 const row_height = 40
+const robots_in_a_row = 6
 
 pub fn catalog_page(robot: Robot, name: Str, paint: Paint) -> Text {
   pieces = layout.lay_out(robot.build)
@@ -32,6 +34,32 @@ pub fn catalog_page(robot: Robot, name: Str, paint: Paint) -> Text {
     {panel(stage_size + 2 * margin, exploded(pieces, lines, paint))}
     {parts_table(lines)}
     </svg>
+    """
+
+  page.xml()
+}
+
+// Just the robots, each as a named group of its pieces.
+pub fn family_page(members: [Member]) -> Text {
+  require not members.is_empty()
+
+  stall = family.stall(members)
+  row_size = family.row_size(members.size, robots_in_a_row)
+  (across, down) =
+    (row_size * stall.width(), members.size.ceil_div(row_size) * (stall.height() + margin))
+  var robots = List<Html>()
+  for at, member in members {
+    x = at % row_size * stall.width() - stall.left
+    y = at / row_size * (stall.height() + margin) - stall.top - member.stilts()
+    robots.push("""
+      <g transform="translate({x} {y})"><title>{member.character.name()}</title>
+      {groups(member.pieces, member.character.paint)}</g>
+      """)
+  }
+
+  page: Html = """
+    <svg xmlns="http://www.w3.org/2000/svg" width="{across}" height="{down}" viewBox="0 0 {across} {down}"
+    stroke-linecap="round" stroke-linejoin="round">{robots}</svg>
     """
 
   page.xml()

@@ -1,4 +1,5 @@
-import ./helpers { random_build, steady_gardener }
+import ./geometry { Bounds, Point }
+import ./helpers { benny, crowd, random_build, steady_gardener }
 import ./parts { Part }
 
 fn times(text: Str, wanted: Str) -> Int { text.split_text(wanted).list().size - 1 }
@@ -24,4 +25,33 @@ test "each piece has a balloon with the number of its line" {
   expect times(page, ">1</text>") == 1 + on_the_list
   expect times(page, ">2</text>") == 3 + on_the_list
   expect times(page, ">11</text>") == 1 + on_the_list and times(page, ">12</text>") == 0
+}
+
+test "a name can't break the family's file" {
+  page = family_page([family.member(benny(given_name: "</g> & \u{1}"))])
+  expect page.contains("<title>&lt;/g&gt; &amp; \u{fffd}</title>")
+}
+
+fn numbers_after(text: Str, start: Str, end: u8) -> List<Int> {
+  rest = text.cut_text(start).1 else panic("there's no {start}")
+  rest.cut(end).0.words().map(word => word.to_int() else panic("{word} isn't a number"))
+}
+
+test "in the family's file each robot is whole, in its own paint and clear of the others" {
+  members = crowd()[..each(1..=12)].map(robot => family.member(robot))
+  page = family_page(members)
+  size = numbers_after(page, `viewBox="0 0 `, '"')
+
+  // A piece's group has a scale after its translation, and a robot's doesn't.
+  groups = page.split_text("<g ").list()[1..].filter(group => not group.contains("scale("))
+  var boxes = List<Bounds>()
+  for at, member in members {
+    expect groups[at].contains("<title>{member.character.name()}</title>")
+    expect page.contains(`fill="` + member.character.paint.coat)
+    shift = numbers_after(groups[at], "translate(", ')')
+    box = layout.extent(member.pieces).moved(Point { x: shift[0], y: shift[1] }).widened(10)
+    expect 0 <= box.left and box.right <= size[0] and 0 <= box.top and box.bottom <= size[1]
+    expect boxes.all(earlier => earlier.right <= box.left or earlier.bottom <= box.top)
+    boxes.push(box)
+  }
 }

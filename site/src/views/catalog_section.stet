@@ -1,6 +1,7 @@
 // The part of the page that shows My catalog, and the buttons elsewhere that lead to it.
 import icons { Icon }
 import ../my_catalog { capacity }
+import ../sheet
 import ../shelf
 import ../workshop
 import ./cards { Cards }
@@ -36,6 +37,9 @@ pub view CatalogSection() {
     <header>
       <h2 id="my-catalog" tabindex="-1">"My catalog"</h2>
       <p class="count">"{@count} of {capacity} robots"</p>
+      if not shelf.members.is_empty() {
+        <button on.click={download()}><Icon name={icons.download}/>"Save the family as SVG"</button>
+      }
     </header>
     if @count == 0 {
       <p class="invitation">
@@ -48,4 +52,10 @@ pub view CatalogSection() {
       <FamilyTable lines={shelf.lines}/>
     }
   </section>
+}
+
+fn download() {
+  Files.download(
+    Files.from_bytes("My robot family.svg", "image/svg+xml", sheet.family_page(shelf.members))
+  )
 }
