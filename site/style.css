@@ -173,7 +173,6 @@ h2, h3 { font-family: var(--font-heading); font-weight: 700 }
 .blueprint { grid-area: exploded }
 .blueprint figcaption { display: grid; gap: 0.35rem }
 .blueprint h2 { font-size: 1.15rem }
-.printed { display: none }
 
 .blueprint .picture {
   background:
@@ -399,19 +398,69 @@ h2, h3 { font-family: var(--font-heading); font-weight: 700 }
   .offers .part-icon { height: 2.5rem }
 }
 
-/* On paper there are just the two pictures and the list. */
+/* Paper. A sheet is as high as fits inside these margins on both A4 and Letter. */
+
+@page { size: portrait; margin: 10mm }
+
+.paper { display: none }
+
 @media print {
-  body { background: none }
+  html, body { background: white }
   .catalog { padding: 0; print-color-adjust: exact }
-  .spread { grid-template: "portrait exploded" "list list" / 1fr 1fr }
-  .parts-list :is(th, td):nth-child(3) { display: none }
-  .parts-list tr:has([aria-pressed="true"]) { background: none }
-  .plate { display: block; background: none; box-shadow: none }
-  .keepsakes, .bench, .order, .exploded, .inspection, .keep, .my-catalog { display: none }
+  .catalog > :not(.paper) { display: none }
+  .paper { display: block }
+  .plate { background: none; box-shadow: none }
   .piece.selected { filter: none }
-  .named-part .part-icon { height: 1.9rem }
-  .named-part small { display: none }
 }
+
+.sheet { height: 254mm; font-size: 11px; line-height: 1.25; break-inside: avoid }
+
+.robot-sheet {
+  display: grid;
+  grid-template: "name name" auto "likeness list" 102mm "exploded exploded" minmax(0, 1fr) / minmax(0, 1fr) 97mm;
+  gap: 2mm;
+}
+
+.robot-sheet > header { grid-area: name; display: flex; flex-wrap: wrap; gap: 0 1rem; align-items: baseline }
+.robot-sheet h2 { font-size: 26px; line-height: 1.15; overflow-wrap: anywhere }
+.robot-sheet h3 { font-size: 13px; line-height: 1.25; white-space: nowrap }
+.robot-sheet .blurb { flex: 1 0 100%; margin: 0 }
+.robot-sheet :is(.likeness, .picture) > .art { width: 100%; height: 100% }
+.likeness { grid-area: likeness; position: relative; container-type: inline-size }
+.robot-sheet .picture { flex: 1; min-height: 0 }
+.robot-sheet figcaption { display: flex; gap: 0.6rem; align-items: center; padding: 0.15rem 0.6rem }
+.robot-sheet .instruction { min-height: 0; line-height: 1.1 }
+.robot-sheet .balloon circle { r: 17.5px; stroke-width: 1.5 }
+.robot-sheet .balloon text { font-size: 24px; font-weight: 500; letter-spacing: -1.5px; translate: -0.75px 1.5px }
+
+/* The lines share out the list's height. */
+.printed-list { grid-area: list; --line: min(8mm, 88mm / var(--lines)) }
+.printed-list > header { display: flex; align-items: baseline; justify-content: space-between; padding: 0.3rem 0.6rem 0 }
+.printed-list .data-table { margin: 0; padding: 0 }
+.printed-list table { font-size: inherit }
+.printed-list :is(th, td) { min-width: 0; height: auto; padding: 0 0.15rem; border: 0; background: none; color: inherit; font-size: inherit; line-height: inherit; white-space: nowrap }
+.printed-list th { padding-block: 0.15rem }
+.printed-list td { box-shadow: 0 -1px var(--rule) }
+.printed-list :is(th, td):last-child { padding-inline-end: 0.5rem }
+.printed-list td:first-child { color: var(--blue) }
+.printed-list td > div { display: flex; gap: 0.25rem; align-items: center }
+.printed-list .part-icon { width: 6mm; height: var(--line) }
+
+/* A sheet to color in is only black and gray, and has its portrait on top. */
+.to-color {
+  --ink: black;
+  --red: black;
+  --blue: black;
+  --rule: #ccc;
+  --edge: 2px solid black;
+  grid-template: "name name" auto "likeness likeness" minmax(0, 1fr) "exploded list" 102mm / minmax(0, 1fr) 97mm;
+  color: black;
+}
+
+.to-color [fill="#33272a"] { fill: black }
+.to-color [stroke="#33272a"] { stroke: black }
+.to-color .picture { background: none }
+.to-color .price { outline-color: black; box-shadow: 0 0 0 2px black; background: white; color: black }
 
 /* Movement, which a printout would catch halfway */
 

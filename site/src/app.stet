@@ -4,10 +4,11 @@ import site
 import widgets/toasts
 import ./printer { BrowserPrinter, Printer }
 import ./views/catalog_section { CatalogSection }
-import ./views/exploded { ExplodedView, PrintedView }
+import ./views/exploded { ExplodedView }
 import ./views/inspection { Inspection }
 import ./views/keepsakes { Keepsakes }
 import ./views/order_form { OrderForm }
+import ./views/paper { Paper }
 import ./views/parts_table { PartsTable }
 import ./views/portrait { Portrait }
 import ./workshop
@@ -30,10 +31,10 @@ view Page() {
           <OrderForm/>
         </div>
         <ExplodedView/>
-        <PrintedView/>
       </div>
       <div class="paperwork"><Inspection/><PartsTable/><CatalogSection/></div>
     </main>
+    <Paper/>
     <toasts.ToastList/>
   </div>
 }

@@ -104,7 +104,11 @@ pub const widest_name = "WWWWWWWWWWWWWWWWWWWWWWWW"
 
 pub fn random_character(seed: Int) -> Character {
   robot = Robot(random_build(seed), Set()) catch _ { panic("a random build works") }
-  Character { design: Design(robot), paint: Paint.all[seed % Paint.all.size], given_name: "No. {seed}" }
+  Character {
+    design: Design(robot),
+    paint: Paint.all[seed % Paint.all.size],
+    given_name: "No. {seed}",
+  }
 }
 
 // Twelve robots, from the smallest to the largest, with every paint and many kinds of part.

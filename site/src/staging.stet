@@ -12,9 +12,17 @@ pub const floor = 556
 
 // The robot's middle stays in the middle, however lopsided it is. A small one isn't blown up to
 // fill the picture, so that a large one looks large.
-pub fn on_floor(extent: Bounds) -> Framing {
+pub fn on_floor(extent: Bounds) -> Framing { standing(extent, min(1.0, largest_scale(extent))) }
+
+// A robot that's to be colored in is blown up, though.
+pub fn filling_floor(extent: Bounds) -> Framing { standing(extent, largest_scale(extent)) }
+
+fn largest_scale(extent: Bounds) -> F64 {
   half_width = F64(max(-extent.left, extent.right))
-  scale = min(1.0, min(284.0 / half_width, 530.0 / F64(extent.height())))
+  min(284.0 / half_width, 530.0 / F64(extent.height()))
+}
+
+fn standing(extent: Bounds, scale: F64) -> Framing {
   Framing { x: F64(stage_size / 2), y: F64(floor) - F64(extent.bottom) * scale, scale }
 }
 

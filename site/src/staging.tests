@@ -12,6 +12,6 @@ fn is_in_picture(extent: Bounds, framing: Framing) -> Bool {
 test "no robot is cut off in either picture" (seed: u32) {
   pieces = layout.lay_out(random_build(seed))
   (whole, apart) = (layout.extent(pieces), exploding.extent(pieces, parts_list.list_parts(pieces)))
-  expect is_in_picture(whole, on_floor(whole))
+  expect is_in_picture(whole, on_floor(whole)) and is_in_picture(whole, filling_floor(whole))
   expect is_in_picture(apart, centered(apart))
 }

@@ -1,15 +1,13 @@
 // A card for each robot in My catalog.
 import icons { Icon }
-import ../art/backdrop { backdrop }
 import ../catalog_news
 import ../character { Character, Entry }
 import ../layout
 import ../my_catalog { Change, Taken, Way }
 import ../shelf
-import ../staging { stage_size }
 import ../wording
 import ../workshop
-import ./drawing { Shapes, StillRobot }
+import ./drawing { StillPortrait }
 
 pub view Cards() {
   live entries = shelf.catalog.entries
@@ -30,7 +28,11 @@ view Card(entry: Entry, at: Size) {
 
   <li class="plate kept" id="card-{at + 1}" tabindex="-1" aria-label={@name}>
     if @found is some(robot) {
-      <Likeness robot={robot}/>
+      <StillPortrait
+        pieces={layout.lay_out(robot.design.robot.build)}
+        paint={robot.paint}
+        name={@name}
+      />
       <h3>{robot.name()}</h3>
       <p class="cost">"{wording.price(robot.design.robot.build)} buttons"</p>
     } else {
@@ -110,21 +112,4 @@ fn open(robot: Character) {
   Window.scroll_to("masthead")
   Window.scroll_into_view("portrait")
   Window.focus("portrait")
-}
-
-view Likeness(robot: Character) {
-  live pieces = layout.lay_out(robot.design.robot.build)
-  live framing = staging.on_floor(layout.extent(@pieces))
-
-  <svg
-    class="art"
-    viewBox="0 0 {stage_size} {stage_size}"
-    role="img"
-    aria-label="A portrait of {robot.name()}"
-  >
-    <Shapes drawing={backdrop()} paint={robot.paint}/>
-    <g transform="translate({@framing.x} {@framing.y}) scale({@framing.scale})">
-      <StillRobot pieces={@pieces} paint={robot.paint}/>
-    </g>
-  </svg>
 }

@@ -1,11 +1,12 @@
 // Puts drawings on the page, as SVG.
+import ../art/backdrop { backdrop }
 import ../art/paint { Paint }
 import ../art/pieces { drawing_of }
 import ../art/shapes { Drawing }
 import ../layout { Piece }
 import ../parts { Part }
 import ../selection
-import ../staging { Framing }
+import ../staging { Framing, stage_size }
 
 pub view Shapes(drawing: Drawing, paint: Paint) {
   for i, shape in drawing key i {
@@ -75,6 +76,30 @@ pub view StillRobot(pieces: [Piece], paint: Paint) {
       <Shapes drawing={drawing_of(piece)} paint={paint}/>
     </g>
   }
+}
+
+// In a tall frame there's more sky. With `fills_frame`, a small robot is drawn as large as any other.
+pub view StillPortrait(pieces: [Piece], paint: Paint, name: Str, fills_frame: Bool = false) {
+  live extent = layout.extent(pieces)
+  live framing = if fills_frame {
+    staging.filling_floor(@extent)
+  } else {
+    staging.on_floor(@extent)
+  }
+
+  <svg
+    class="art"
+    viewBox="0 0 {stage_size} {stage_size}"
+    preserveAspectRatio="xMidYMax"
+    style.background-color={paint.sky}
+    role="img"
+    aria-label="A portrait of {name}"
+  >
+    <Shapes drawing={backdrop()} paint={paint}/>
+    <g transform="translate({@framing.x} {@framing.y}) scale({@framing.scale})">
+      <StillRobot pieces={pieces} paint={paint}/>
+    </g>
+  </svg>
 }
 
 // A small picture of a part by itself, to go beside its name.

@@ -1,15 +1,18 @@
 // The exploded view, which can be put together a step at a time.
 import icons { Icon }
 import extra/zoomable { Zoomable }
+import ../art/paint { Paint }
 import ../exploding { Callout, balloon_radius }
 import ../geometry { Point }
+import ../layout { Piece }
+import ../parts_list { Line }
 import ../selection
 import ../staging { stage_size }
 import ../workshop
 import ./drawing { PieceArt, Stage }
 
 const step_time = 900ms
-const legend = "The numbers show the order of assembly, and match the parts list."
+pub const legend = "The numbers show the order of assembly, and match the parts list."
 
 var steps_done = 0
 
@@ -41,38 +44,41 @@ pub view ExplodedView() {
   <figure class="plate blueprint exploded">
     <div class="picture">
       <Zoomable label="Exploded view" most={4.0}>
-        <Diagram step={@steps_done} shows_locks={true}/>
+        <Diagram
+          pieces={workshop.pieces}
+          lines={workshop.lines}
+          paint={workshop.paint}
+          name={workshop.name}
+          step={@steps_done}
+          shows_locks={true}
+        />
       </Zoomable>
     </div>
     <figcaption><Steps/></figcaption>
   </figure>
 }
 
-// Paper has a drawing of its own, which no step or zoom on the screen can reach.
-pub view PrintedView() {
-  <figure class="plate blueprint printed">
-    <div class="picture"><Diagram step={0} shows_locks={false}/></div>
-    <figcaption>
-      <h2>"Exploded view"</h2>
-      <p class="instruction">{legend}</p>
-    </figcaption>
-  </figure>
-}
-
 // The robot as it is after `step` steps of its assembly.
-view Diagram(step: Int, shows_locks: Bool) {
-  live callouts = exploding.pull_apart(workshop.pieces, workshop.lines, step)
+pub view Diagram(
+  pieces: [Piece],
+  lines: [Line],
+  paint: Paint,
+  name: Str,
+  step: Int = 0,
+  shows_locks: Bool = false,
+) {
+  live callouts = exploding.pull_apart(pieces, lines, step)
 
   <svg
     class="art"
     viewBox="0 0 {stage_size} {stage_size}"
     role="img"
-    aria-label="The pieces of {workshop.name}, numbered as in the parts list"
+    aria-label="The pieces of {name}, numbered as in the parts list"
   >
-    <Stage framing={staging.centered(exploding.extent(workshop.pieces, workshop.lines))}>
+    <Stage framing={staging.centered(exploding.extent(pieces, lines))}>
       for callout in @callouts key callout.piece.place { <Guide callout={callout} step={step}/> }
       for callout in @callouts.reversed() key callout.piece.place {
-        <PieceArt piece={callout.piece} paint={workshop.paint}/>
+        <PieceArt piece={callout.piece} paint={paint}/>
       }
       for callout in @callouts key callout.piece.place { <Balloon callout={callout} step={step}/> }
       for callout in @callouts

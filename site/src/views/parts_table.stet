@@ -2,6 +2,7 @@
 import fields
 import icons { Icon }
 import extra/data_table
+import ../art/paint { Paint }
 import ../parts { Part }
 import ../parts_list { Line }
 import ../selection
@@ -55,19 +56,49 @@ pub view PartsTable() {
           "name" => <PartName part={row.part}/>
           "places" => <PlaceButtons part={row.part}/>
           "quantity" => <strong class="quantity">"{row.quantity}"</strong>
-          "grams" => "{wording.kilograms(row.grams)}"
-          "power" => if row.power > 0 {
-            "gives {row.power}"
-          } else if row.power < 0 {
-            "uses {-row.power}"
-          } else {
-            "–"
-          }
-          else => "{row.price}"
+          else => "{figure(row, field)}"
         }
       }
     </data_table.Table>
   </section>
+}
+
+// The list for paper, which is always in the order of assembly.
+pub view PrintedTable(lines: [Line], paint: Paint) {
+  live columns = [
+    ("number", "No."), ("name", "Part"), ("quantity", "Qty"), ("grams", "Weight"),
+    ("power", "Watts"), ("price", "Buttons"),
+  ].map(((field, label)) => data_table.column(field, label, sortable: false))
+
+  live table = data_table.table(lines.map(row_for), row => row.part.name, @columns)
+
+  <section class="plate printed-list" style.--lines={lines.size}>
+    <header><h3>"Parts list"</h3><p>{wording.totals(lines)}</p></header>
+    <data_table.Table table={@table} label="Parts list" cards={false}>
+      view cell(row, field) {
+        match field {
+          "number" => <b>"{row.number}"</b>
+          "name" => <div><PartIcon part={row.part} paint={paint}/><span>{row.name}</span></div>
+          "quantity" => <b>"{row.quantity}"</b>
+          else => "{figure(row, field)}"
+        }
+      }
+    </data_table.Table>
+  </section>
+}
+
+fn figure(row: Row, field: Str) -> Text {
+  match field {
+    "grams" => wording.kilograms(row.grams)
+    "power" => if row.power > 0 {
+      "gives {row.power}"
+    } else if row.power < 0 {
+      "uses {-row.power}"
+    } else {
+      "–"
+    }
+    else => "{row.price}"
+  }
 }
 
 view PartName(part: Part) {

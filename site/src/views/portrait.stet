@@ -1,6 +1,6 @@
 // The catalog's portrait of the robot, with its name and its price.
 import ../art/backdrop { backdrop }
-import ../layout
+import ../layout { Build }
 import ../staging { stage_size }
 import ../wording
 import ../workshop
@@ -26,7 +26,7 @@ pub view Portrait() {
           }
         </Stage>
       </svg>
-      <p class="price">"Only " <strong>"{wording.price(@robot.build)}"</strong> " buttons"</p>
+      <Price build={@robot.build}/>
     </div>
     <figcaption>
       <h2>{workshop.name}</h2>
@@ -35,4 +35,8 @@ pub view Portrait() {
       <KeepButton/>
     </figcaption>
   </figure>
+}
+
+pub view Price(build: Build) {
+  <p class="price">"Only " <strong>"{wording.price(build)}"</strong> " buttons"</p>
 }

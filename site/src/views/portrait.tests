@@ -11,9 +11,9 @@ test "the price doesn't hide a barge's last wheel" {
   expect wheel.x + wheel.width <= tab.bounding_box(css(".price")).x
 }
 
-fn is_piece_covered(tab: BrowserTab) -> Bool {
-  pieces = tab.bounding_boxes(css(".portrait .piece"))
-  overlays = tab.bounding_boxes(css(".portrait .picture :not(.art, .art *)"))
+fn is_piece_covered(tab: BrowserTab, picture: Str = ".portrait .picture") -> Bool {
+  pieces = tab.bounding_boxes(css("{picture} [data-part]"))
+  overlays = tab.bounding_boxes(css("{picture} :not(.art, .art *)"))
   overlays.any(overlay => pieces.any(piece => piece.overlaps(overlay)))
 }
 
@@ -33,6 +33,6 @@ test "nothing that's laid over the portrait covers a piece, in any window or on 
   tab.set_printing(true)
   for width in [700, 1000] {
     tab.resize(width, 1000)
-    expect not is_piece_covered(tab)
+    expect not is_piece_covered(tab, picture: ".likeness")
   }
 }

@@ -1,0 +1,82 @@
+import test_tabs { BoundingBox, BrowserTab, css, open_tab }
+import ../helpers { cook, giant, widest_name }
+import ../page_helpers { drawn, inset, is_inside, listed, parts_named, with_three_kept }
+import ../parts { Part }
+
+with test_tabs
+
+// The pixels between the margins of A4 and of Letter.
+const papers: List<(Int, Int)> = [(718, 1046), (740, 980)]
+
+fn printed_list(tab: BrowserTab, sheet: Str) -> List<Part> {
+  parts_named(
+    tab.texts(css("{sheet} .printed-list td:nth-child(2)")),
+    tab.texts(css("{sheet} .printed-list td:nth-child(3)")),
+  )
+}
+
+fn area(box: BoundingBox) -> F64 { box.width * box.height }
+
+test "the ordinary Print has one sheet, for the robot on the page, and nothing of the catalog" {
+  set_time_limit(120s)
+  tab = with_three_kept()
+  tab.click("Play music")
+  parts = listed(tab)
+  tab.set_printing(true)
+  expect tab.texts(css("h1, h2")) == ["Benny"]
+  expect printed_list(tab, ".sheet") == parts
+  expect drawn(tab, ".likeness") == parts and drawn(tab, ".sheet .blueprint") == parts
+  expect tab.texts(css(".printed-list tbody tr"))[0].starts_with("1 ")
+  for words in ["Pip", "Marconi", "catalog", "family"] {
+    expect not tab.has_text(css("body"), words)
+  }
+}
+
+test "the largest robot fits a sheet of A4 or Letter, and can be read" {
+  set_time_limit(120s)
+  paint = each("mint", "blank")
+
+  // The Dusting propeller has the longest name.
+  robot = giant.replace("mint", paint).replace("gramophone", "propeller").replace(".music", "")
+  tab = open_tab("/?name={widest_name}&robot={robot}")
+  tab.set_printing(true)
+  for (width, height) in papers {
+    tab.resize(width, height)
+    expect tab.count(css(".printed-list tbody tr")) == 21
+    expect not tab.overflows_horizontally(
+      css("html, .sheet header, .printed-list, .printed-list > div")
+    )
+    window = BoundingBox { x: 0.0, y: 0.0, width: F64(width), height: F64(height) }
+    blocks = tab.bounding_boxes(css(".sheet > *")).map(inset)
+    for at, block in blocks {
+      expect is_inside(block, window) and not blocks[..at].any(other => other.overlaps(block))
+    }
+
+    for (frame, contents) in [
+      (".likeness", "[data-part]"),
+      (".sheet .picture", ":is(.piece, .balloon)"),
+      (".printed-list", "tr"),
+    ] {
+      edge = tab.bounding_box(css(frame))
+      expect tab.bounding_boxes(css("{frame} {contents}")).all(box => is_inside(box, edge))
+    }
+
+    // A line of 8-point type is 12 pixels high, and one of 6-point type is 9.
+    expect tab.bounding_boxes(css(".printed-list span")).all(box => box.height >= 12.0)
+    expect tab.bounding_boxes(css(".sheet .balloon text")).all(box => box.height >= 9.0)
+  }
+}
+
+test "a robot to color in is the biggest thing on its sheet, however small it is" {
+  set_time_limit(120s)
+  tab = open_tab("/?robot={each(cook, giant).replace("mint", "blank")}")
+  tab.set_printing(true)
+  for (width, height) in papers {
+    tab.resize(width, height)
+    others = tab.bounding_boxes(css(".sheet > :not(.likeness)"))
+    robot = tab.bounding_box(css(".likeness svg > g"))
+    expect others.all(other => area(other) < area(robot) and other.height < robot.height)
+    price = tab.bounding_box(css(".sheet .price"))
+    expect not tab.bounding_boxes(css(".likeness [data-part]")).any(box => box.overlaps(price))
+  }
+}
