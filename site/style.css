@@ -413,7 +413,22 @@ h2, h3 { font-family: var(--font-heading); font-weight: 700 }
   .piece.selected { filter: none }
 }
 
-.sheet { height: 254mm; font-size: 11px; line-height: 1.25; break-inside: avoid }
+/* The padding keeps the top of a name off the sheet before. */
+.sheet { height: 255mm; padding-top: 1mm; font-size: 11px; line-height: 1.25; break-inside: avoid }
+.sheet + .sheet { break-before: page }
+
+.cover { display: flex; flex-direction: column; gap: 5mm; justify-content: center; text-align: center }
+.cover header p { font: italic 700 20px var(--font-heading) }
+.cover h2 { color: var(--red); font-size: 64px; line-height: 1.15 }
+.cover .lineup { --row: var(--middling-row) }
+.cover .lineup .art { width: calc(98cqw / var(--row)); max-height: calc(180mm / var(--rows) - 16mm) }
+
+/* There's room for every kind of part. */
+.shopping-list h2 { font-size: 32px }
+.shopping-list ul { margin: 5mm 0 0; padding: 0; font-size: 13px; columns: 3; list-style: none }
+.shopping-list li { display: flex; gap: 0.3rem; align-items: center; margin: 0; border-top: 1px solid var(--rule); break-inside: avoid }
+.shopping-list b { min-width: 1.5em; text-align: end }
+.shopping-list .part-icon { width: 11mm; height: 9.5mm }
 
 .robot-sheet {
   display: grid;

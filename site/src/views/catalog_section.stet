@@ -7,6 +7,7 @@ import ../workshop
 import ./cards { Cards }
 import ./family_portrait { FamilyPortrait }
 import ./family_table { FamilyTable }
+import ./paper
 
 pub view KeepButton() {
   <button class="keep" on.click={shelf.change(:keep(workshop.character))}>
@@ -39,6 +40,7 @@ pub view CatalogSection() {
       <p class="count">"{@count} of {capacity} robots"</p>
       if not shelf.members.is_empty() {
         <button on.click={download()}><Icon name={icons.download}/>"Save the family as SVG"</button>
+        <button on.click={paper.print(:book)}><Icon name={icons.printer}/>"Print my catalog"</button>
       }
     </header>
     if @count == 0 {

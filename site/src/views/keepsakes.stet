@@ -3,10 +3,10 @@ import browser
 import icons { Icon }
 import router
 import widgets/toasts
-import ../printer { Printer }
 import ../sheet
 import ../workshop
 import ./catalog_section { CatalogButton }
+import ./paper
 
 action copy_link() {
   skip if running
@@ -31,7 +31,7 @@ pub view Keepsakes() {
     <button class="ghost" on.click={download()}>
       <Icon name={icons.download}/><span>"Save as SVG"</span>
     </button>
-    <button class="ghost" on.click={Printer.print()}>
+    <button class="ghost" on.click={paper.print(:robot)}>
       <Icon name={icons.printer}/><span>"Print"</span>
     </button>
     <CatalogButton/>

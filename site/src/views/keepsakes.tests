@@ -1,5 +1,6 @@
 import test_tabs { css, open_tab }
 import ../page_helpers { drawn }
+import ../printer { Printer }
 
 with test_tabs
 

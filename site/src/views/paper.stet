@@ -1,16 +1,75 @@
 // What's printed. Paper has drawings of its own, which no step or zoom on the screen can reach.
 import ../character { Character }
+import ../family
 import ../layout
 import ../parts_list
+import ../printer { Printer }
+import ../shelf
 import ../wording
 import ../workshop
-import ./drawing { StillPortrait }
+import ./drawing { PartIcon, StillPortrait }
 import ./exploded { Diagram, legend }
+import ./family_portrait { FamilyPortrait }
 import ./parts_table { PrintedTable }
 import ./portrait { Price }
 
+pub type Printout = robot | book
+
+// The book is drawn only while it's being printed, so the browser's own Print never gives it.
+var printout = Printout.robot
+
+task put_book_away {
+  run while @printout == :book
+
+  await Window.wait_for(["afterprint"])
+  @printout = :robot
+}
+
+pub action print(wanted: Printout) {
+  restart if running
+
+  @printout = wanted
+  await next_draw()
+  Printer.print()
+}
+
 pub view Paper() {
-  <div class="paper"><RobotSheet robot={workshop.character}/></div>
+  <div class="paper">
+    // Another tab may empty the catalog while the dialog is open.
+    if @printout == :book and not shelf.members.is_empty() {
+      <Book/>
+    } else {
+      <RobotSheet robot={workshop.character}/>
+    }
+  </div>
+}
+
+view Book() {
+  live count = shelf.members.size
+
+  <article class="sheet cover" style.--rows={@count.ceil_div(family.row_size(@count, 4))}>
+    <header>
+      <p>"The Household Robot Catalog"</p>
+      <h2>"My catalog"</h2>
+      <p class="model">"Starring {@count.with_noun("little robot", "little robots")}"</p>
+    </header>
+    <FamilyPortrait members={shelf.members}/>
+  </article>
+  for at, member in shelf.members key at { <RobotSheet robot={member.character}/> }
+  <article class="sheet shopping-list">
+    <h2>"The family's parts list"</h2>
+    <p class="model">{wording.totals(shelf.lines)}</p>
+    <ul>
+      for line in shelf.lines key line.part {
+        <li>
+          <PartIcon part={line.part} paint={:mint}/>
+          <b>"{line.quantity}"</b>
+          " × "
+          <span>{line.part.label}</span>
+        </li>
+      }
+    </ul>
+  </article>
 }
 
 view RobotSheet(robot: Character) {

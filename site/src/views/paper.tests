@@ -1,7 +1,10 @@
 import test_tabs { BoundingBox, BrowserTab, css, open_tab }
-import ../helpers { cook, giant, widest_name }
-import ../page_helpers { drawn, inset, is_inside, listed, parts_named, with_three_kept }
+import ../helpers { benny, cook, crowd, giant, widest_name }
+import ../page_helpers {
+  drawn, inset, is_inside, line_for, listed, parts_named, with_saved, with_three_kept,
+}
 import ../parts { Part }
+import ../printer { Printer }
 
 with test_tabs
 
@@ -78,5 +81,72 @@ test "a robot to color in is the biggest thing on its sheet, however small it is
     expect others.all(other => area(other) < area(robot) and other.height < robot.height)
     price = tab.bounding_box(css(".sheet .price"))
     expect not tab.bounding_boxes(css(".likeness [data-part]")).any(box => box.overlaps(price))
+  }
+}
+
+data FakePrinter {}
+
+FakePrinter is Printer {
+  fn print(self) {}
+}
+
+fn headings(tab: BrowserTab) -> List<Text> {
+  tab.set_printing(true)
+  found = tab.texts(css("h1, h2"))
+  tab.set_printing(false)
+  found
+}
+
+test "the book is a cover, a sheet for each robot and the family's list"
+    with Printer = FakePrinter {} {
+  set_time_limit(120s)
+  tab = with_three_kept()
+  tab.click("Regrow")
+  tab.click("Print my catalog")
+  expect Printer.print.calls.size == 1
+  tab.set_printing(true)
+  expect tab.texts(css("h1, h2"))
+    == ["My catalog", "Benny", "Pip", "Marconi", "The family's parts list"]
+  for at in 1..=3 {
+    (sheet, parts) = (".sheet:nth-child({at + 1})", drawn(tab, "#card-{at}"))
+    expect printed_list(tab, sheet) == parts
+    expect drawn(tab, "{sheet} .likeness") == parts and drawn(tab, "{sheet} .blueprint") == parts
+  }
+
+  expect tab.texts(css(".shopping-list .model")) == ["40 pieces · 55.8 kg · 256 buttons"]
+  expect parts_named(tab.texts(css(".shopping-list span")), tab.texts(css(".shopping-list b")))
+    == drawn(tab, ".cover")
+}
+
+test "after the book, the browser's Print and the page's both give one sheet"
+    with Printer = FakePrinter {} {
+  set_time_limit(120s)
+  tab = with_saved([line_for(benny(given_name: "Ada"))])
+  tab.click("Print my catalog")
+  expect headings(tab).size == 3
+  expect headings(tab) == ["Benny"]
+
+  // This time the browser never opens its dialog.
+  tab.click("Print my catalog")
+  tab.click("Print")
+  expect headings(tab) == ["Benny"]
+}
+
+test "any family fits on the cover, and its list on a sheet" with Printer = FakePrinter {} {
+  set_time_limit(240s)
+  tall = List.filled_by(12, i => benny(given_name: "{widest_name[2..]}{i.zero_pad(2)}"))
+  tab = with_saved(each(crowd(), tall, tall[..5].list(), tall[..1].list()).map(line_for))
+  tab.click("Print my catalog")
+  tab.set_printing(true)
+  for (width, height) in papers {
+    tab.resize(width, height)
+    expect not tab.overflows_horizontally(css("html, .shopping-list li, .cover .lineup p"))
+    for (frame, contents) in [
+      (".cover", "> *"), (".cover .family", "> *"), (".cover .lineup", "svg > g"),
+      (".shopping-list", "li"),
+    ] {
+      edge = tab.bounding_box(css(frame))
+      expect tab.bounding_boxes(css("{frame} {contents}")).all(box => is_inside(inset(box), edge))
+    }
   }
 }
