@@ -273,6 +273,9 @@ h2, h3 { font-family: var(--font-heading); font-weight: 700 }
 .count { flex: 1; color: #6b5543; white-space: nowrap }
 .invitation { padding: 1.2rem; border: 2px dashed var(--ink); border-radius: 14px; background: var(--sheet); text-align: center }
 
+/* A full catalog has thousands of shapes, which the browser would otherwise repaint at every tick. */
+.my-catalog .art { contain: paint }
+
 .cards { display: grid; grid-template-columns: repeat(auto-fill, minmax(min(13rem, 45%), 1fr)); gap: 0.9rem; margin: 0; padding: 0; list-style: none }
 .cards:empty { display: none }
 .kept { text-align: center }
@@ -307,7 +310,7 @@ h2, h3 { font-family: var(--font-heading); font-weight: 700 }
 @container (min-width: 50rem) { .lineup { --row: var(--wide-row) } }
 
 .lineup li { display: flex; flex: 1 0 calc(99% / var(--row)); flex-direction: column; min-width: 0; margin: 0 }
-.lineup .art { width: min(98cqw / var(--row), 18rem); margin: 0.5rem auto 0; overflow: visible }
+.lineup .art { width: min(98cqw / var(--row), 18rem); margin: 0.5rem auto 0 }
 
 .lineup p {
   flex: 1;

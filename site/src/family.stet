@@ -7,8 +7,9 @@ import ./parts_list { Line }
 
 pub data Member { character: Character, pieces: List<Piece> }
 
-// A piece's ink may stray this far from its box.
+// A piece's ink may stray this far from its box, though only its outline goes below the floor.
 const elbow_room = 20
+const outline_width = 2
 
 pub fn member(take character: Character) -> Member {
   Member { pieces: layout.lay_out(character.design.robot.build), character }
@@ -39,7 +40,7 @@ pub fn stall(members: [Member]) -> Bounds {
     members.map(member => layout.extent(member.pieces).moved(Point { x: 0, y: -member.stilts() }))
   Bounds {
     ..geometry.enclose(boxes + boxes.map(box => box.mirrored())).widened(elbow_room),
-    bottom: 0,
+    bottom: outline_width,
   }
 }
 

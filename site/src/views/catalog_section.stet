@@ -40,7 +40,9 @@ pub view CatalogSection() {
       <p class="count">"{@count} of {capacity} robots"</p>
       if not shelf.members.is_empty() {
         <button on.click={download()}><Icon name={icons.download}/>"Save the family as SVG"</button>
-        <button on.click={paper.print(:book)}><Icon name={icons.printer}/>"Print my catalog"</button>
+        <button on.click={paper.print(:book)}>
+          <Icon name={icons.printer}/>"Print my catalog"
+        </button>
       }
     </header>
     if @count == 0 {

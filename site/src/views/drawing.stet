@@ -78,7 +78,8 @@ pub view StillRobot(pieces: [Piece], paint: Paint) {
   }
 }
 
-// In a tall frame there's more sky. With `fills_frame`, a small robot is drawn as large as any other.
+// In a tall frame there's more sky. With `fills_frame`, a small robot is drawn as large as any
+// other.
 pub view StillPortrait(pieces: [Piece], paint: Paint, name: Str, fills_frame: Bool = false) {
   live extent = layout.extent(pieces)
   live framing = if fills_frame {
