@@ -323,6 +323,7 @@ h2, h3 { font-family: var(--font-heading); font-weight: 700 }
 }
 
 .family-list h3 { font-size: 1.15rem }
+.family-list :is(th, td):first-child { padding-inline-start: 1.4rem }
 .family-part { display: flex; gap: 0.6rem; align-items: center }
 .family-part .part-icon { width: 2.6rem; height: 2rem }
 
@@ -385,12 +386,13 @@ h2, h3 { font-family: var(--font-heading); font-weight: 700 }
   .order { position: static; max-height: none; overflow: visible }
   .offers { max-height: none }
   :is(.exploded, .paperwork) :is(button, input), .kept, #my-catalog { scroll-margin: 0 0 var(--bench-room) }
-  :where(.order) *, .keep { scroll-margin: calc(36dvh + 0.25rem) 0 calc(var(--bench-height) + 0.5rem) }
+  :where(.order) *, .keep { scroll-margin: calc(36dvh + 0.3rem) 0 calc(var(--bench-height) + 0.5rem) }
   #part-picker { scroll-margin: calc(36dvh + 5.5rem) 0 35dvh }
   .tile { font-size: 0.82rem }
-  .parts-list :is(th, td) { min-width: 0; padding-inline: 0.3rem; white-space: normal }
+  :is(.parts-list, .family-list) :is(th, td) { min-width: 0; padding-inline: 0.3rem; white-space: normal }
   .parts-list :is(th, td):first-child { width: auto }
-  .parts-list :is(th, td):nth-child(n + 5), .named-part :is(small, .part-icon), .blurb { display: none }
+  .family-list :is(th, td):nth-child(2) { padding-inline-end: 1.4rem }
+  .parts-list :is(th, td):nth-child(n + 5), .family-list :is(th, td):nth-child(n + 3), .named-part :is(small, .part-icon), .blurb { display: none }
 }
 
 /* In a low window the choices are smaller, and scroll with the rest of the form. */

@@ -1,7 +1,7 @@
 import test_tabs { BoundingBox, BrowserTab, css, open_tab }
 import ./chores { Chore }
 import ./helpers { musical_cook }
-import ./page_helpers { drawn, listed }
+import ./page_helpers { drawn, listed, with_three_kept }
 
 with test_tabs
 
@@ -84,7 +84,7 @@ test "a blank name gives the robot its own again" {
 test "a robot to color in has only black lines and white paper" {
   tab = open_tab("/")
   tab.click("Paint")
-  colored = css(".portrait path:not([fill='none'], [fill='#ffffff'], [fill='#33272a'])")
+  colored = css(".portrait .art path:not([fill='none'], [fill='#ffffff'], [fill='#33272a'])")
   expect tab.count(colored) > 0
   tab.click("Color it in")
   expect tab.count(colored) == 0
@@ -167,4 +167,21 @@ test "no run of clicks makes the page panic" {
   tab = open_tab("/")
   tab.run_random_steps(120)
   expect drawn(tab, ".portrait") == listed(tab)
+}
+
+test "each of the catalog's controls can be seen when Tab or Shift+Tab gets to it" {
+  set_time_limit(240s)
+  (width, height) = each((360, 390), (705, 768), (1089, 390))
+  tab = with_three_kept()
+  tab.set_reduced_motion(true)
+  tab.resize(width, height)
+  tab.click("Remove Pip")
+  tab.focus("Change hat")
+  for (key, last) in [("tab", "Move Marconi later"), ("shift+tab", "Change hat")] {
+    while not tab.is_focused(last) {
+      tab.press(key)
+      name = tab.name_of(css(":focus"))
+      expect (key, name, is_focus_in_sight(tab, height)) == (key, name, true)
+    }
+  }
 }

@@ -6,8 +6,8 @@ import ../shelf
 import ../workshop
 import ./cards { Cards }
 import ./family_portrait { FamilyPortrait }
-import ./family_table { FamilyTable }
 import ./paper
+import ./parts_table { FamilyTable }
 
 pub view KeepButton() {
   <button class="keep" on.click={shelf.change(:keep(workshop.character))}>

@@ -1,5 +1,5 @@
-import test_tabs { css, open_tab }
-import ../page_helpers { with_three_kept }
+import test_tabs { BoundingBox, BrowserTab, css, open_tab }
+import ../page_helpers { inset, is_inside, with_three_kept }
 
 with test_tabs
 
@@ -30,4 +30,32 @@ test "an empty catalog has nothing to save" {
   expect tab.count(css(".my-catalog button")) == 0
   tab.click("Keep this robot")
   expect tab.is_visible("Save the family as SVG")
+}
+
+test "the masthead leads to the catalog, and Open leads back to the whole robot" {
+  set_time_limit(120s)
+  (width, height) = each((360, 390), (360, 768), (844, 390), (1366, 768))
+  tab = with_three_kept()
+  tab.set_reduced_motion(true)
+  tab.resize(width, height)
+  tab.click("My catalog")
+  expect is_in_sight(tab, css("#my-catalog"), width, height)
+  for button in ["Move Benny later", "Move Benny later"] {
+    tab.press_in(button, "enter")
+    expect is_in_sight(tab, button, width, height)
+  }
+
+  tab.click("Remove Pip")
+  expect is_in_sight(tab, "Put it back", width, height)
+  tab.click("Open Marconi")
+  expect is_in_sight(tab, css(".portrait .art"), width, height)
+  tab.click("Change hat")
+  tab.click(css("[data-offer=bow]"))
+  expect is_in_sight(tab, css(".portrait .art"), width, height)
+}
+
+fn is_in_sight(tab: BrowserTab, target: Str, width: Int, height: Int) -> Bool {
+  box = inset(tab.bounding_box(target))
+  is_inside(box, BoundingBox { x: 0.0, y: 0.0, width: F64(width), height: F64(height) })
+    and not box.overlaps(tab.bounding_box(css(".bench")))
 }

@@ -11,7 +11,7 @@ import ../parts { Part }
 with test_tabs
 
 fn family_list(tab: BrowserTab) -> List<Part> {
-  parts_named(tab.texts(css(".family-part")), tab.texts(css(".family-list td:last-child")))
+  parts_named(tab.texts(css(".family-part")), tab.texts(css(".family-list td:nth-child(2)")))
 }
 
 fn totals(tab: BrowserTab) -> Text { tab.texts(css(".family-totals"))[0] }
@@ -24,7 +24,14 @@ test "three robots stand together, over one list and the chores that are left" {
   expect tab.texts(css(".lineup p")) == ["Benny", "Pip", "Marconi"]
   lines = tab.texts(css(".family-list tbody tr"))
   expect lines.size == 23
-  for line in ["Tin battery 5", "Climbing track 4", "Lightning jar 1"] { expect lines.has(line) }
+  for line in [
+    "Tin battery 5 5.0 kg 20",
+    "Climbing track 4 6.4 kg 28",
+    "Lightning jar 1 2.2 kg 9",
+  ] {
+    expect lines.has(line)
+  }
+
   expect totals(tab) == "40 pieces · 55.8 kg · 256 buttons"
   expect drawn(tab, ".lineup").size == 40 and drawn(tab, ".lineup") == family_list(tab)
   expect tab.texts(css(".family figcaption")) == [
@@ -79,7 +86,7 @@ test "a full family's list is on one page, and each robot has its own paint" {
     expect is_painted(tab, ".lineup li:nth-child({at + 1})", robot.paint)
   }
 
-  tab.click(css(".family-list th:last-child button"))
+  tab.click(css(".family-list th:nth-child(2) button"))
   expect drawn(tab, ".lineup") == family_list(tab)
 }
 
@@ -91,6 +98,7 @@ test "in any window the robots are whole, in order, at one scale and clear of ea
   for width in widths {
     tab.resize(width, 768)
     expect not tab.overflows_horizontally(css("html, .lineup p, .kept, .card-buttons button"))
+    expect not tab.overflows_horizontally(css(".family-list .data-table"))
     frame = tab.bounding_box(css(".lineup"))
     (boxes, names) = (robot_boxes(tab), tab.bounding_boxes(css(".lineup p")))
     all = (boxes + names).map(inset)

@@ -1,7 +1,7 @@
-// The parts list, as a table.
+// The parts lists, as tables.
 import fields
 import icons { Icon }
-import extra/data_table
+import extra/data_table { Query }
 import ../art/paint { Paint }
 import ../parts { Part }
 import ../parts_list { Line }
@@ -56,6 +56,32 @@ pub view PartsTable() {
           "name" => <PartName part={row.part}/>
           "places" => <PlaceButtons part={row.part}/>
           "quantity" => <strong class="quantity">"{row.quantity}"</strong>
+          else => "{figure(row, field)}"
+        }
+      }
+    </data_table.Table>
+  </section>
+}
+
+pub view FamilyTable(lines: [Line]) {
+  // A family may have every kind of part, and they all go on one page.
+  var query = Query { page_size: Part.all.size }
+
+  live columns = [("name", "Part"), ("quantity", "Qty"), ("grams", "Weight"), ("price", "Buttons")]
+    .map(((field, label)) => data_table.column(field, label))
+
+  live table = data_table.table(lines.map(row_for), row => row.part.name, @columns, @query, on.query: @query = value)
+
+  <section class="plate family-list">
+    <header>
+      <h3>"The family's parts list"</h3>
+      <p class="family-totals">{wording.totals(lines)}</p>
+    </header>
+    <data_table.Table table={@table} label="The family's parts list" cards={false}>
+      view cell(row, field) {
+        match field {
+          "name" => <div class="family-part"><PartIcon part={row.part} paint={:mint}/><strong>{row.name}</strong></div>
+          "quantity" => <strong>"{row.quantity}"</strong>
           else => "{figure(row, field)}"
         }
       }
