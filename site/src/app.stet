@@ -3,6 +3,7 @@ import icons { Icon }
 import site
 import widgets/toasts
 import ./printer { BrowserPrinter, Printer }
+import ./saving
 import ./views/catalog_section { CatalogSection }
 import ./views/exploded { ExplodedView }
 import ./views/inspection { Inspection }
@@ -14,6 +15,9 @@ import ./views/portrait { Portrait }
 import ./workshop
 
 with Printer = BrowserPrinter {}
+
+// My catalog is only ever written by the function whose claims say that no robot is lost.
+claim never uses Storage.set except [saving.save]
 
 const config = site.Config { base: "./" }
 

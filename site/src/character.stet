@@ -12,6 +12,11 @@ pub fn Character.name(self) -> Text { wording.name(@design.robot, @given_name) }
 
 // The names are compared as they're shown, so a Pip who has been named "Pip" is still the same Pip.
 pub fn Character.is_twin_of(self, other: Character) -> Bool {
+  claim result
+    == (link.is_same_design(@design, other.design)
+      and @paint == other.paint
+      and @name() == other.name())
+
   @design == other.design and @paint == other.paint and @name() == other.name()
 }
 
@@ -23,7 +28,10 @@ Saved is Json { is_saved = true }
 pub type Entry = Text where not it.has('\n')
 
 pub fn write(character: Character) -> Entry {
+  claim holds(result, character)
+
   order = Order { design: character.design, paint: character.paint }
+  proof link.reads_back(order)
   json.encode(Saved { robot: link.write(order), name: character.given_name })
 }
 
@@ -32,4 +40,12 @@ pub fn read(entry: Str) -> Character? {
   saved = try json.try_decode<Saved>(entry)
   order = try link.read(saved.robot)
   Character { design: order.design, paint: order.paint, given_name: saved.name }
+}
+
+// It has the same parts, chores, locks and paint, and its name was typed in the same way.
+pub spec fn holds(entry: Str, character: Character) -> Bool {
+  read(entry) is some(found)
+    and link.is_same_design(found.design, character.design)
+    and found.paint == character.paint
+    and found.given_name == character.given_name
 }

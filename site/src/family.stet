@@ -3,9 +3,11 @@ import ./character { Character, Entry }
 import ./chores { Chore }
 import ./geometry { Bounds, Point }
 import ./layout { Piece }
+import ./parts { Part }
 import ./parts_list { Line }
 
-pub data Member { character: Character, pieces: List<Piece> }
+pub type Member { pub readonly character: Character, pub readonly pieces: List<Piece> }
+  claim layout.is_layout_of(@pieces, @character.design.robot.build)
 
 // A piece's ink may stray this far from its box, though only its outline goes below the floor.
 const elbow_room = 20
@@ -16,15 +18,53 @@ pub fn member(take character: Character) -> Member {
 }
 
 // An entry that can't be read is left out.
-pub fn gather(entries: [Entry]) -> List<Member> { entries.filter_map(character.read).map(member) }
+pub fn gather(entries: [Entry]) -> List<Member> {
+  claim result.map(member => member.character) == entries.filter_map(character.read)
+
+  entries.filter_map(character.read).map(member)
+}
 
 // The lines are in the catalog's order, so that the parts of one sort are together.
 pub fn list_parts(members: [Member]) -> List<Line> {
+  // Every piece of every member is on just one line, and each line counts its pieces exactly.
+  claim every member in members {
+    every piece in member.pieces { result.count(line => line.part == piece.part) == 1 }
+  }
+
+  claim every line in result {
+    1
+      <= line.quantity
+      == members.sum(member => member.pieces.count(piece => piece.part == line.part))
+  }
+
   pieces = members.flat_map(member => copy member.pieces)
-  parts_list.list_parts(pieces.sorted_by(piece => Int(piece.part)))
+  prove every part: Part {
+    pieces.count(piece => piece.part == part)
+      == members.sum(member => member.pieces.count(piece => piece.part == part))
+  }
+
+  spec unsorted = pieces
+  sorted = pieces.sorted_by(piece => Int(piece.part))
+  prove every part: Part {
+    sorted.count(piece => piece.part == part) == unsorted.count(piece => piece.part == part)
+  } by {
+    permutation_filter(sorted, unsorted, piece => piece.part == part)
+  }
+
+  prove every member in members {
+    every piece in member.pieces { unsorted.has(piece) }
+  }
+
+  prove every piece in unsorted { sorted.has(piece) }
+  parts_list.list_parts(sorted)
 }
 
 pub fn chores_left(members: [Member]) -> List<Chore> {
+  claim every chore: Chore {
+    result.has(chore)
+      == every member in members { not member.character.design.robot.chores.has(chore) }
+  }
+
   Chore.all.filter(
     chore => not members.any(member => member.character.design.robot.chores.has(chore))
   )

@@ -1,5 +1,6 @@
 // Where My catalog is saved in the browser.
 import page { StorageArea }
+import ./character
 import ./my_catalog { Catalog, Change, Refusal }
 
 pub const key = "my-catalog"
@@ -11,6 +12,24 @@ pub fn load() -> Catalog { my_catalog.read(Storage.get(area, key) else "") }
 
 // Changes the newest catalog, which another tab may have saved since this one last looked.
 pub fn save(change: Change) {
+  // What's saved has every robot that was there, but for one that's given up.
+  claim before Storage.set_if_unchanged(_, _, was, now) {
+    if my_catalog.read(was else "") returns before and my_catalog.read(now) returns after {
+      every entry in before.entries {
+        after.entries.has(entry) or my_catalog.is_given_up(entry, change, before)
+      }
+    }
+  }
+
+  // A robot is said to be kept only once the browser has saved it, just as it is.
+  claim before Storage.set_if_unchanged(_, _, _, now) {
+    if my_catalog.read(now) returns after and change is :keep(robot) | :replace(_, robot) {
+      if character.write(robot) returns entry { after.entries.has(entry) }
+    }
+  }
+
+  claim if succeeds { Storage.set_if_unchanged returned true }
+
   saved = Storage.get(area, key)
   var catalog = my_catalog.read(saved else "")
   catalog.apply(change)

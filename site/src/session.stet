@@ -40,6 +40,11 @@ pub type Session {
       or (@can_undo() and identical(@undone().design, old @design))
   }
 
+  // After any other change, Undo leaves the name and the paint alone.
+  claim every pub method except [undo, redo, open] {
+    identical(@history, old @history) or @undone().openings == @openings
+  }
+
 pub fn Session.new(take first: Character, take news: News) -> Session {
   claim identical(result.character(), first)
 
@@ -174,6 +179,7 @@ pub fn Session.open(edit self, kept: Character) {
 
 pub fn Session.undo(edit self) {
   claim identical(@character(), (old self).undone().character())
+  claim @openings != old @openings or (@paint == old @paint and @given_name == old @given_name)
   claim if old @can_undo() {
     @can_redo() and identical(@redone().character(), old @character())
   }
@@ -183,6 +189,7 @@ pub fn Session.undo(edit self) {
 
 pub fn Session.redo(edit self) {
   claim identical(@character(), (old self).redone().character())
+  claim @openings != old @openings or (@paint == old @paint and @given_name == old @given_name)
   claim if old @can_redo() {
     @can_undo() and identical(@undone().character(), old @character())
   }
@@ -216,6 +223,10 @@ fn Session.restore(edit self, take version: Version) {
 }
 
 fn Session.accept(edit self, take next: Design, text: Str) {
+  claim @can_undo() and identical(@undone().version(), old @version())
+  claim identical(self, Session { ..old self, design: next, news: @news, history: @history })
+    and not @news.is_refusal
+
   @history.record(@version())
   @news = News { text }
   @design = next

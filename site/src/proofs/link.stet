@@ -7,7 +7,7 @@ pub proof fn reads_back(order: Order) {
     and is_same_design(found.design, order.design)
 }
 
-spec fn is_same_design(one: Design, other: Design) -> Bool {
+pub spec fn is_same_design(one: Design, other: Design) -> Bool {
   layout.is_same(one.robot.build, other.robot.build)
     and (every chore: Chore { one.robot.chores.has(chore) == other.robot.chores.has(chore) })
     and every place: Place { one.locks.has(place) == other.locks.has(place) }

@@ -67,10 +67,17 @@ pub view FamilyTable(lines: [Line]) {
   // A family may have every kind of part, and they all go on one page.
   var query = Query { page_size: Part.all.size }
 
-  live columns = [("name", "Part"), ("quantity", "Qty"), ("grams", "Weight"), ("price", "Buttons")]
-    .map(((field, label)) => data_table.column(field, label))
+  live columns = [
+    ("name", "Part"), ("quantity", "Qty"), ("grams", "Weight"), ("price", "Buttons"),
+  ].map(((field, label)) => data_table.column(field, label))
 
-  live table = data_table.table(lines.map(row_for), row => row.part.name, @columns, @query, on.query: @query = value)
+  live table = data_table.table(
+    lines.map(row_for),
+    row => row.part.name,
+    @columns,
+    @query,
+    on.query: @query = value,
+  )
 
   <section class="plate family-list">
     <header>
@@ -80,7 +87,9 @@ pub view FamilyTable(lines: [Line]) {
     <data_table.Table table={@table} label="The family's parts list" cards={false}>
       view cell(row, field) {
         match field {
-          "name" => <div class="family-part"><PartIcon part={row.part} paint={:mint}/><strong>{row.name}</strong></div>
+          "name" => <div class="family-part">
+            <PartIcon part={row.part} paint={:mint}/><strong>{row.name}</strong>
+          </div>
           "quantity" => <strong>"{row.quantity}"</strong>
           else => "{figure(row, field)}"
         }

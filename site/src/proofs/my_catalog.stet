@@ -1,0 +1,31 @@
+part of my_catalog
+
+// The saved text brings back every entry in its position, and what can be put back.
+pub proof fn reads_back(catalog: Catalog) { claim read(write(catalog)) == catalog }
+
+pub spec fn spells(text: [u8], catalog: Catalog) -> Bool {
+  if text.size == 0 { are_lines_of([], catalog) } else { are_lines_of(text.parts('\n'), catalog) }
+}
+
+spec fn are_lines_of(lines: [[u8]], catalog: Catalog) -> Bool {
+  entries = catalog.entries
+  taken = catalog.taken
+    else return lines.size == entries.size and every i, entry in entries { lines[i] == "+{entry}" }
+
+  lines.size == entries.size + 1
+    and lines[taken.at] == (if taken.was_replaced { "<{taken.entry}" } else { "-{taken.entry}" })
+    and every i, entry in entries {
+      lines[if i < taken.at { i } else { i + 1 }] == "+{entry}"
+    }
+}
+
+proof fn join_splits_again(lines: [Text]) {
+  require every line in lines { line.size > 0 and not line.has('\n') }
+  claim (lines.join("\n").size == 0) == (lines.size == 0)
+  claim if lines.size > 0 {
+    parts = lines.join("\n").parts('\n')
+    parts.size == lines.size and every i, line in lines { parts[i] == line }
+  }
+
+  if lines.size > 1 { join_splits_again(lines[..lines.size - 1]) }
+}
