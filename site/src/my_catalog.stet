@@ -160,7 +160,6 @@ pub fn write(catalog: Catalog) -> Text {
   claim spells(result, catalog)
 
   lines = lines_for(catalog)
-  proof join_splits_again(lines)
   lines.join("\n")
 }
 

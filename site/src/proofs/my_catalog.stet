@@ -18,14 +18,3 @@ spec fn are_lines_of(lines: [[u8]], catalog: Catalog) -> Bool {
       lines[if i < taken.at { i } else { i + 1 }] == "+{entry}"
     }
 }
-
-proof fn join_splits_again(lines: [Text]) {
-  require every line in lines { line.size > 0 and not line.has('\n') }
-  claim (lines.join("\n").size == 0) == (lines.size == 0)
-  claim if lines.size > 0 {
-    parts = lines.join("\n").parts('\n')
-    parts.size == lines.size and every i, line in lines { parts[i] == line }
-  }
-
-  if lines.size > 1 { join_splits_again(lines[..lines.size - 1]) }
-}
