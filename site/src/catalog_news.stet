@@ -8,7 +8,7 @@ pub fn describe(change: Change) -> Text {
     :replace(entry, robot) => if character.write(robot) == entry {
       "That card has this very robot already."
     } else {
-      "{robot.name()} has taken the place of {name_on(entry)} in your catalog."
+      "You replaced {name_on(entry)} with the robot on the page."
     }
     :move(entry, way) => "You moved {name_on(entry)} one place {way.name}."
     :remove(entry) => "You removed {name_on(entry)} from your catalog."

@@ -18,6 +18,7 @@ test "a card changes only when it's replaced, and can be put back" {
 
   tab.click("Replace Pip")
   expect drawn(tab, "#card-2").has(:bowler)
+  expect news(tab) == "You replaced Pip with the robot on the page."
   expect tab.texts(css(".cost")) == ["89 buttons", "77 buttons", "91 buttons"]
 
   tab.click("Undo")
