@@ -129,7 +129,7 @@ test "after the book, the browser's Print and the page's both give one sheet"
   // This time the browser never opens its dialog.
   tab.click("Print my catalog")
   tab.click("Print")
-  expect headings(tab) == ["Benny"]
+  expect headings(tab) == ["Benny"] and Printer.print.calls.size == 3
 }
 
 test "any family fits on the cover, and its list on a sheet" with Printer = FakePrinter {} {
