@@ -350,15 +350,21 @@ h2, h3 { font-family: var(--font-heading); font-weight: 700 }
   #part-picker { scroll-margin-top: calc(var(--bench-room) + 4.5rem) }
 }
 
+/* The masthead keeps to one row, which matters on a phone that's held sideways. */
+@media screen and (max-width: 63rem) {
+  .keepsakes { gap: 0 }
+  .keepsakes button { padding-inline: 0.5rem }
+  .to-catalog span { display: none }
+  .to-catalog b { position: absolute; top: -0.2rem; right: -0.1rem }
+}
+
 /* On a phone, the portrait stays at the top while the form scrolls under it. */
 @media screen and (max-width: 44rem) {
   :root { --bench-height: max(5.5rem, 22dvh) }
   .catalog { padding: 0 0.75rem calc(var(--bench-room) + 1rem) }
   .masthead { flex-wrap: nowrap; gap: 0.25rem }
   .masthead h1 { font-size: 1.15rem }
-  .keepsakes { gap: 0 }
   .keepsakes button { padding-inline: 0.6rem }
-  .to-catalog b { position: absolute; top: -0.2rem; right: -0.1rem }
   .keepsakes span { position: absolute; width: 1px; height: 1px; overflow: hidden; clip-path: inset(50%) }
 
   .spread, .showcase { display: flex; flex-direction: column }
