@@ -217,22 +217,22 @@ test "with just the hat unlocked, each press of Regrow brings another hat" {
   }
 }
 
+// Unticking leaves the new waist to the dice, and only the spring can do with one battery.
+fn lose_picked_battery(tab: BrowserTab) {
+  for target in ["Reach high shelves", "Change waist"] { tab.click(target) }
+  swap_in(tab, :spring)
+  for target in ["Change bay 2", "Chores", "Water the plants", "Parts"] { tab.click(target) }
+}
+
 test "when the picked part comes off, the form moves to the body" {
   tab = open_tab("/")
-  tab.click("Change bay 2")
-  tab.click("Chores")
-  tab.click("Reach high shelves")
-  tab.click("Water the plants")
-  tab.click("Parts")
+  lose_picked_battery(tab)
   expect not tab.is_visible("Change bay 2") and tab.value("Part to change") == "body"
 }
 
 test "trying on a body doesn't send the form back to a battery that had come off" {
   tab = open_tab("/")
-  for target in ["Change bay 2", "Chores", "Reach high shelves", "Water the plants", "Parts"] {
-    tab.click(target)
-  }
-
+  lose_picked_battery(tab)
   swap_in(tab, :boiler)
   expect tab.is_visible("Change bay 2") and tab.value("Part to change") == "body"
 }
