@@ -87,6 +87,12 @@ pub const cook = "mint.pancakes.dishes.stairs.base-saucer-locked.wheel_1-track.w
 // It uses 93 of its 110 watts, from a Lightning jar and a Tin battery. Only its base is locked.
 pub const musical_cook = "mint.pancakes.dishes.dusting.stairs.music.base-saucer-locked.wheel_1-track.wheel_2-track.bay_1-lightning_jar.bay_2-tin_cell.waist-swivel.body-egg.arm_1-twig_arm.arm_2-twig_arm.hand_1-whisk.hand_2-dish_brush.head-radio.hat-propeller"
 
+// It has four hands, and gloves in two of them.
+pub const mittens = "tomato.pancakes.dishes.base-wagon.wheel_1-caster.wheel_2-caster.wheel_3-caster.wheel_4-caster.bay_1-tin_cell.bay_2-tin_cell.waist-swivel.body-barrel.arm_1-twig_arm.arm_2-twig_arm.arm_3-twig_arm.arm_4-twig_arm.hand_1-whisk.hand_2-glove.hand_3-glove.hand_4-dish_brush.head-cat_head.hat-bow"
+
+// It only just stands on its base, and wouldn't with its heavier tool in the higher, right hand.
+pub const teeterer = "mint.dog.base-saucer.wheel_1-caster.wheel_2-caster.bay_1-potato.bay_2-tin_cell.waist-spring.body-egg.arm_1-twig_arm.arm_2-twig_arm.hand_1-ball_flinger.hand_2-duster.head-dome_head.hat-bow"
+
 pub fn benny(paint: Paint = :mint, given_name: Str = "") -> Character {
   Character { design: showroom.first_design(), paint, given_name }
 }
