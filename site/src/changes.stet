@@ -1,5 +1,5 @@
 // Tells how one robot differs from the one before it.
-import ./design { Design }
+import ./design { Design, takes_arm_along }
 import ./layout { Build }
 import ./parts { Part }
 import ./places { Place }
@@ -46,6 +46,18 @@ pub fn describe_swap(before: Build, after: Robot, place: Place) -> Text {
   }
 
   sentences.join(" ")
+}
+
+pub fn describe_move(before: Build, after: Build, from: Place, to: Place) -> Text {
+  var sentences: List<Text> = [
+    "The {after[to].label} is in the {to.label} now, and the {after[from].label} is in the {from.label}.",
+  ]
+
+  if takes_arm_along(before, from, to) {
+    sentences.push("Their pegs are different shapes, so their arms traded places too.")
+  }
+
+  (sentences + sentences_for(before, after)).join(" ")
 }
 
 // Regrow starts without the unlocked batteries, so it has added each jar that isn't locked.

@@ -131,6 +131,25 @@ pub fn Session.swap(edit self, place: Place, part: Part) {
   @accept(next, changes.describe_swap(@design.robot.build, next.robot, place))
 }
 
+// Returns whether the tool moved.
+pub fn Session.move_tool(edit self, from: Place, to: Place) -> Bool {
+  tool = @design.robot.build[from]
+  if @design.robot.build[to] == tool {
+    @news = News { text: "Both hands hold a {tool.label}, so there's nothing to move." }
+    return false
+  }
+
+  next = @design.with_tool_moved(from, to) catch refusal {
+    is_arm_locked = refusal is :locked(part) and part.kind() == :arm
+    unless = if is_arm_locked { " unless the arms trade places too" } else { "" }
+    @refuse("The {tool.label} can't move to the {to.label}{unless}.", refusal)
+    return false
+  }
+
+  @accept(next, changes.describe_move(@design.robot.build, next.robot.build, from, to))
+  true
+}
+
 pub fn Session.set_lock(edit self, place: Place, is_locked: Bool) {
   claim identical(@design.robot, old @design.robot)
   claim if @design.robot.build.has(place) { @design.is_locked(place) == is_locked }

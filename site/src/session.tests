@@ -1,4 +1,4 @@
-import ./helpers { benny, pip }
+import ./helpers { benny, linked, mittens, pip, teeterer }
 import ./parts { parts_of }
 
 type Request =
@@ -6,6 +6,7 @@ type Request =
   | untick(Chore)
   | regrow
   | swap(u8, u8)
+  | move(u8, u8)
   | lock(u8)
   | unlock_all
   | paint(Paint)
@@ -29,6 +30,12 @@ fn ask(edit session: Session, request: Request, seed: Int) {
       others = parts_of(place.kind).filter(part => session.design.robot.build.get(place) != part)
       session.swap(place, others[Int(pick) % others.size])
     }
+    :move(spot, pick) => {
+      hands = session.design.robot.build.keys().filter(place => place.kind == :tool)
+      from = hands[Int(spot) % hands.size]
+      others = hands.filter(hand => hand != from)
+      _ = session.move_tool(from, others[Int(pick) % others.size])
+    }
     :lock(spot) => {
       place = filled_place(session, spot)
       session.set_lock(place, not session.design.is_locked(place))
@@ -47,6 +54,12 @@ data Step { design: Design, other_finish: (Paint, Text)? = none }
 
 fn cross(edit step: Step, edit finish: (Paint, Text)) {
   if edit step.other_finish is some(other) { finish = replace(edit other, copy finish) }
+}
+
+fn is_a_step(news: News) -> Bool {
+  not (news.is_refusal
+    or news.text.starts_with("It grew back")
+    or news.text.starts_with("Both hands"))
 }
 
 // The claims go back one step, and this goes back any number.
@@ -72,7 +85,7 @@ test "undo and redo agree with a plain list of the robots so far" (requests: Lis
         steps.truncate(at)
         steps.push(Step { design: pip().design, other_finish: replace(edit finish, (paint, name)) })
       }
-      else => if not session.news.is_refusal and not session.news.text.starts_with("It grew back") {
+      else => if is_a_step(session.news) {
         at += 1
         steps.truncate(at)
         steps.push(Step { design: session.design })
@@ -97,4 +110,39 @@ test "only the step that opened a robot brings back a name and a paint" {
   expect session.character() == benny(paint: :plum, given_name: "Ada")
   session.redo()
   expect session.character() == repainted
+}
+
+// What's said of moving the tool from the left hand to the right, once the `locks` are set.
+fn news_of_move(design: Design, locks: [Place] = []) -> News {
+  var session = Session(Character { ..pip(), design }, News { text: "Hello." })
+  for place in locks { session.set_lock(place, true) }
+  has_moved = session.move_tool(:hand_1, :hand_2)
+  expect has_moved == not session.news.is_refusal
+  session.news
+}
+
+test "a move's news says where both tools are, and what else has changed" {
+  expect news_of_move(pip().design).text
+    == "The Whizzy whisk is in the right hand now, and the Dish brush is in the left hand."
+  expect news_of_move(benny().design).text
+    == "The Watering can is in the right hand now, and the Waving glove is in the left hand. Their pegs are different shapes, so their arms traded places too."
+  expect news_of_move(linked(teeterer)).text
+    == "The Ball flinger is in the right hand now, and the Feather duster is in the left hand. It stands on a bigger base now."
+}
+
+test "a move that's refused says why, and what to try" {
+  expect news_of_move(pip().design, locks: [:hand_2]).text
+    == "The Whizzy whisk can't move to the right hand. The Dish brush is locked. Unlock it first."
+  expect news_of_move(benny().design, locks: [:arm_2]).text
+    == "The Watering can can't move to the right hand unless the arms trade places too. The Noodle arm is locked. Unlock it first."
+  expect news_of_move(linked(teeterer), locks: [:base]).text
+    == "The Ball flinger can't move to the right hand. It would tip over on the locked Saucer base. Unlock the base."
+}
+
+test "a move between two tools of a kind adds nothing to Undo, and takes nothing from Redo" {
+  var session = Session(Character { ..pip(), design: linked(mittens) }, News { text: "Hello." })
+  session.swap(:hat, :bowler)
+  session.undo()
+  expect not session.move_tool(:hand_2, :hand_3)
+  expect session.design == linked(mittens) and not session.can_undo() and session.can_redo()
 }
