@@ -117,11 +117,16 @@ h2, h3 { font-family: var(--font-heading); font-weight: 700 }
 .order [role="tab"] { flex: 1; justify-content: center; font: 700 1.05rem var(--font-heading) }
 .order [role="tabpanel"] { margin: 0; padding: 0 }
 
-.swap-form { display: grid; gap: 0.45rem }
+/* The buttons that move a tool go three to a row, and take their room from the choices. */
+.swap-form { --moves-height: calc(var(--move-rows) * 3.1rem); display: grid; gap: 0.45rem }
 .prompt, .joint { color: #6b5543; font-size: 0.82rem; font-weight: 400 }
 .swap-form select { width: 100%; border: var(--edge); background-color: var(--sheet); font-weight: 700 }
 .locks { display: flex; align-items: center; justify-content: space-between; font-weight: 700 }
-.offers { grid-auto-rows: max-content; align-content: start; max-height: calc(100dvh - 18rem); min-height: 12rem; overflow-y: auto; scrollbar-width: thin }
+.moves { display: flex; flex-wrap: wrap; gap: 0.25rem }
+.moves button { display: block; flex: 1 0 min-content; min-width: 5.25rem; height: auto; min-height: 2.75rem; padding: 0 0.2rem; border: var(--edge); background: var(--sheet); font-size: 0.75rem; font-weight: 400; line-height: 1.2; white-space: normal }
+.moves button:only-child { font-size: 0.9rem }
+.moves b { white-space: nowrap }
+.offers { grid-auto-rows: max-content; align-content: start; max-height: calc(100dvh - 18rem - var(--moves-height)); min-height: 12rem; overflow-y: auto; scrollbar-width: thin }
 .offers .tile { flex-direction: column; gap: 0; justify-content: start; height: auto; text-align: center; white-space: normal }
 .offers .part-icon { width: 100%; height: 4.6rem }
 .offers .unavailable { border-style: dashed; background: none }
@@ -343,7 +348,7 @@ h2, h3 { font-family: var(--font-heading); font-weight: 700 }
   /* A sticky form can slide out of its grid area, but not out of this box, which ends above the list. */
   .showcase { grid-area: showcase; display: grid; grid-template: "order portrait" "order exploded" / 21rem 1fr; gap: inherit }
   .order { top: var(--bench-room); max-height: calc(100dvh - var(--bench-room) - 0.75rem) }
-  .offers { max-height: calc(100dvh - var(--bench-room) - 13rem) }
+  .offers { max-height: calc(100dvh - var(--bench-room) - 13rem - var(--moves-height)) }
 
   /* The choices are left out, since making room above one would scroll the robot away. */
   :where(.order :not(.offers *)) { scroll-margin-top: var(--bench-room) }
@@ -399,6 +404,11 @@ h2, h3 { font-family: var(--font-heading); font-weight: 700 }
   .parts-list :is(th, td):first-child { width: auto }
   .family-list :is(th, td):nth-child(2) { padding-inline-end: 1.4rem }
   .parts-list :is(th, td):nth-child(n + 5), .family-list :is(th, td):nth-child(n + 3), .named-part :is(small, .part-icon), .blurb { display: none }
+}
+
+/* Here the buttons would leave too little room for a tall choice, so the whole form scrolls instead. */
+@media screen and (max-height: 45rem) {
+  .moves + .offers { max-height: none }
 }
 
 /* In a low window the choices are smaller, and scroll with the rest of the form. */

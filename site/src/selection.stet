@@ -1,6 +1,6 @@
 // Which page of the order form is open, and which part has been picked for swapping.
 import page
-import ./parts { Part, parts_of }
+import ./parts { parts_of }
 import ./places { Place }
 import ./workshop
 
@@ -33,12 +33,19 @@ pub fn pick(next: Place) {
 
   // On a phone, the form may be a long way from the part that was picked.
   Window.scroll_into_view("part-picker")
-  show_with_robot(parts_of(next.kind)[0])
+  show_with_robot("offer-{parts_of(next.kind)[0].name}")
 }
 
-// Scrolls until this choice and a picture of the whole robot are both in the window. That's the
-// portrait, unless the customer is watching the exploded view.
-pub action show_with_robot(choice: Part) {
+// The tool stays picked in its new hand. Returns whether it moved.
+pub fn move_tool(to: Place) -> Bool {
+  has_moved = workshop.move_tool(@place, to)
+  if has_moved { @picked = to }
+  has_moved
+}
+
+// Scrolls until the button with this id and a picture of the whole robot are both in the window.
+// That's the portrait, unless the customer is watching the exploded view.
+pub action show_with_robot(id: Text) {
   restart if running
 
   was_watching = is_exploded_view_in_sight()
@@ -46,7 +53,7 @@ pub action show_with_robot(choice: Part) {
   // A swap's message may make the message bar taller.
   await next_draw()
   if not (was_watching and is_exploded_view_in_sight()) { Window.scroll_into_view("portrait") }
-  Window.scroll_into_view("offer-{choice.name}")
+  Window.scroll_into_view(id)
 }
 
 // A drawing that has been zoomed in on is taller than its frame.

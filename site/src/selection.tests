@@ -1,5 +1,6 @@
 import random
-import test_tabs { BoundingBox, BrowserTab, css, open_tab, wait }
+import test_tabs { BoundingBox, BrowserTab, css, open_blank_tab, open_tab, wait }
+import ./helpers { cook, giant, mittens }
 import ./page_helpers { drawn, heights, inset, is_inside, scroll_page, tick_every_chore, widths }
 
 with test_tabs
@@ -27,10 +28,14 @@ fn Screen.shows_robot(self) -> Bool {
     or @shows(".exploded .piece", ".exploded .picture")
 }
 
-fn Screen.shows_choices(self, selector: Str) -> Bool {
+fn Screen.shows_in_form(self, selector: Str) -> Bool {
   portrait = @tab.bounding_box(css(".portrait .picture"))
-  @shows(selector, ".order, .offers")
+  @shows(selector, ".order")
     and not @tab.bounding_boxes(css(selector)).any(box => inset(box).overlaps(portrait))
+}
+
+fn Screen.shows_choices(self, selector: Str) -> Bool {
+  @shows_in_form(selector) and @shows(selector, ".offers")
 }
 
 const first_row = ".offers .tile:nth-child(-n + 2)"
@@ -116,4 +121,60 @@ test "picking and swapping stay with the exploded view, until it's zoomed in on"
   tab.click("Zoom in")
   tab.click(css("[data-offer=bow]"))
   expect screen.shows(".portrait .piece", ".portrait .picture")
+}
+
+fn tab_to(tab: BrowserTab, control: Str) {
+  while not tab.is_focused(control) { tab.press("tab") }
+}
+
+test "on a phone, the keyboard alone moves a tool and moves it back, in sight of the robot" {
+  set_time_limit(120s)
+  tab = open_tab("/?robot={mittens}")
+  screen = screen_of(tab, 390, 800)
+  tab_to(tab, "Change left hand")
+  tab.press("enter")
+  expect tab.is_focused("Part to change") and screen.shows_in_form("#part-picker, .moves button")
+  tab_to(tab, "Move to the upper right hand")
+  tab.press("enter")
+  expect tab.address().contains("hand_4-whisk") and tab.is_focused("Move to the left hand")
+  expect screen.shows_robot() and screen.shows_in_form(".moves :focus")
+  expect not tab.overflows_horizontally(css("html"))
+
+  tab.press("space")
+  expect tab.address() == "/?robot={mittens}" and tab.is_focused("Move to the upper right hand")
+}
+
+test "a finger moves a tool, with a button that's big enough for it" {
+  tab = open_blank_tab()
+  tab.add_touch_screen()
+  tab.visit("/?robot={mittens}")
+  screen = screen_of(tab, 360, 768)
+  tab.tap(css(".portrait [data-place=hand_1]"))
+  expect tab.bounding_boxes(css(".moves button")).all(box => min(box.width, box.height) >= 44.0)
+  tab.tap("Move to the upper left hand")
+  expect tab.address().contains("hand_3-whisk") and screen.shows_robot()
+}
+
+test "a tool is moved in sight of the whole robot and of the button to move it back, in any window" {
+  set_time_limit(240s)
+  tab = open_tab("/?robot={each(cook, giant)}")
+  width = each(widths)
+  for height in heights {
+    screen = screen_of(tab, width, height)
+    tab.click("Change left hand")
+    expect (screen.window, screen.shows_robot(), screen.shows_choices(first_row))
+      == (screen.window, true, true)
+
+    // On a wide page the form comes along, and can still be used.
+    for pixels in [0.0, 10_000.0] {
+      before = tab.address()
+      scroll_page(tab, pixels)
+      tab.click(css(".moves button:last-child"))
+      expect tab.address() != before and tab.count(css(".moves :focus")) == 1
+      expect (screen.window, screen.shows_robot(), screen.shows_in_form(".moves :focus"))
+        == (screen.window, true, true)
+      expect not tab.overflows_horizontally(css("html"))
+        and not tab.overflows_horizontally(css(".moves"))
+    }
+  }
 }

@@ -69,6 +69,8 @@ pub fn regrow() { @session.regrow(new_seed()) }
 
 pub fn swap(place: Place, part: Part) { @session.swap(place, part) }
 
+pub fn move_tool(from: Place, to: Place) -> Bool { @session.move_tool(from, to) }
+
 pub fn set_lock(place: Place, is_locked: Bool) { @session.set_lock(place, is_locked) }
 
 pub fn unlock_all() { @session.unlock_all() }

@@ -1,5 +1,6 @@
-// The page of the order form where one part is locked or swapped.
+// The page of the order form where one part is locked, swapped or moved.
 import icons { Icon }
+import ../design
 import ../offers { Offer }
 import ../places { Place }
 import ../selection
@@ -12,8 +13,9 @@ pub view SwapForm() {
   live is_locked = workshop.design.is_locked(@place)
   live lock_count = workshop.design.locks.size
   live choices = offers.offers_for(workshop.design, @place)
+  live hands = design.other_hands(workshop.design.robot.build, @place)
 
-  <div class="swap-form">
+  <div class="swap-form" style.--move-rows={@hands.size.ceil_div(3)}>
     <label>
       <span class="prompt">"Click a part in either picture, or pick it here"</span>
       <select
@@ -42,10 +44,27 @@ pub view SwapForm() {
         <Icon name={icons.lock_open}/>"Unlock all"
       </button>
     </div>
+    if not @hands.is_empty() {
+      <div class="moves">
+        for hand in @hands {
+          <button id="move-to-{hand.name}" on.click={move_tool(@place, hand)}>
+            "Move to the " <b>{hand.label}</b>
+          </button>
+        }
+      </div>
+    }
     <div class="tiles offers" role="group" aria-label="Parts to swap in" key={@place}>
       for offer in @choices { <OfferTile offer={offer} place={@place}/> }
     </div>
   </div>
+}
+
+// The button that moves a tool goes once it's there, so the focus passes to the one that moves it
+// back.
+fn move_tool(from: Place, to: Place) {
+  focused = if selection.move_tool(to) { from } else { to }
+  Window.focus("move-to-{focused.name}")
+  selection.show_with_robot("move-to-{focused.name}")
 }
 
 // A swap that would be refused can still be pressed, to hear why.
@@ -58,7 +77,7 @@ view OfferTile(offer: Offer, place: Place) {
     aria-pressed={offer.outcome is :fitted}
     on.click={
       workshop.swap(place, offer.part)
-      selection.show_with_robot(offer.part)
+      selection.show_with_robot("offer-{offer.part.name}")
     }
   >
     <PartIcon part={offer.part} paint={workshop.paint}/>
