@@ -13,7 +13,7 @@ import ./support {
   standard_battery, strong_battery,
 }
 
-part swapping, moving, proofs/design
+part swapping, moving, proofs/design, proofs/moving
 
 // A plan may be too heavy or too hungry where another isn't, so this many are tried.
 const plans_to_try = 24

@@ -133,6 +133,29 @@ pub fn Session.swap(edit self, place: Place, part: Part) {
 
 // Returns whether the tool moved.
 pub fn Session.move_tool(edit self, from: Place, to: Place) -> Bool {
+  spec before = old @design
+  spec is_new = before.robot.build.get(from) != before.robot.build.get(to)
+  claim design.has_the_same_tools(@design.robot.build, before.robot.build)
+    and @design.robot.chores == before.robot.chores
+
+  // The page shows the very robot that the move gives, or else the reason for its refusal.
+  claim if is_new and before.with_tool_moved(from, to) returns after {
+    result and identical(@design, after) and not @news.is_refusal
+  }
+
+  claim if is_new and before.with_tool_moved(from, to) fails refusal {
+    not result and @news.is_refusal and @news.text.ends_with(wording.explain(refusal, before))
+  }
+
+  claim is_new or not result
+
+  // One Undo brings back the robot exactly. If the tool didn't move, only the news has changed.
+  claim if result {
+    @can_undo() and identical(@undone().character(), old @character())
+  } else {
+    identical(self, Session { ..old self, news: @news })
+  }
+
   tool = @design.robot.build[from]
   if @design.robot.build[to] == tool {
     @news = News { text: "Both hands hold a {tool.label}, so there's nothing to move." }

@@ -97,6 +97,33 @@ pub proof fn alike_parts_fit_alike(one: Build, other: Build) {
   prove every place: Place { not is_gap(other, place) } by { prove not is_gap(one, place) }
 }
 
+// It's an arm in an arm's place, or a tool that fits its wrist.
+pub spec fn is_fitting_limb(build: Build, place: Place, part: Part) -> Bool {
+  if place.kind == :arm { return part.kind() == :arm }
+  place.kind == :tool and is_seated(build, place, part)
+}
+
+pub proof fn other_limbs_fit(one: Build, other: Build) {
+  require is_assembled(one), every place: Place { one.has(place) == other.has(place) }
+  require every place, part in other {
+    is_fitting_limb(other, place, part)
+      or (one.get(place) == part and place.kind is not :arm | :tool)
+  }
+
+  claim is_assembled(other)
+
+  prove every place, part in other {
+    is_seated(other, place, part) and other.get(place.lead()) == part
+  } by {
+    is_in_its_socket(one, place)
+  }
+
+  prove every place: Place { not is_gap(other, place) } by {
+    prove not is_gap(one, place)
+    if place.host() is some(under) and one.has(under) { is_in_its_socket(one, under) }
+  }
+}
+
 pub proof fn same_guest_same_socket(one: Build, other: Build, under: Place, place: Place) {
   require is_assembled(one), is_assembled(other), one.has(under), other.has(under)
   require place.host() == under, place.kind != :battery, one.get(place) == other.get(place)
