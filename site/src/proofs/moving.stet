@@ -42,7 +42,6 @@ proof fn no_tool_is_lost(after: Build, bare: Build, before: Build, from: Place, 
     prove every place: Place {
       place == from or place == to or (after.get(place) == tool) == (before.get(place) == tool)
     } by {
-      if after.has(place) { robot.is_in_its_socket(after, place) }
       if before.has(place) { robot.is_in_its_socket(before, place) }
     }
 
