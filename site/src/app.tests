@@ -151,7 +151,7 @@ test "each control can be seen when Tab or Shift+Tab gets to it, in each layout"
   tab = open_tab("/")
   tab.set_reduced_motion(true)
   tab.resize(width, height)
-  tab.click(each("Chores", "Parts", "Paint"))
+  tab.click(each("Chores", "Parts", "Paint", "Change left hand"))
   tab.focus("Copy link")
   for (key, last) in [("tab", "Change hat"), ("shift+tab", "Copy link")] {
     while not tab.is_focused(last) {

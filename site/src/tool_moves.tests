@@ -118,11 +118,10 @@ fn expect_model(before: Design, from: Place, to: Place) -> Ending {
   :steadied
 }
 
-test "every move of a laden robot agrees with the model, and they end in every way" {
+test "every move of a laden robot or the largest agrees with the model, and they end in every way" {
   set_time_limit(120s)
   var endings = Set<Ending>()
-  for seed in 0..300 {
-    design = laden(seed)
+  for design in List.filled_by(300, laden) + [linked(giant)] {
     for from, tool in design.robot.build {
       for to in other_hands(design.robot.build, from) {
         if design.robot.build[to] != tool { endings.add(expect_model(design, from, to)) }
