@@ -1,8 +1,11 @@
 // Two presses on one spot of the window, whatever the first has brought under the finger.
-import test_tabs { BrowserTab, css, open_blank_tab, wait }
+import random
+import test_tabs { BoundingBox, BrowserTab, css, open_blank_tab, wait }
+import ../catalog_news
 import ../character { Character }
 import ../helpers { pip }
-import ../page_helpers { card_names, line_for }
+import ../my_catalog
+import ../page_helpers { card_names, line_for, scroll_page }
 import ../saving
 
 with test_tabs
@@ -65,4 +68,68 @@ test "a slow double tap on Remove takes one robot, and one more press takes anot
   wait(600ms)
   visitor.press("Remove Fay")
   expect card_names(visitor.tab) == ["Bob", "Dot", "Eve"]
+}
+
+// The robots that have a card, and the one that can be put back.
+fn within_reach(tab: BrowserTab) -> List<Text> {
+  catalog = my_catalog.read(tab.stored(:unsent, saving.key) else "")
+  entries = if catalog.taken is some(taken) {
+    catalog.entries + [taken.entry]
+  } else {
+    catalog.entries
+  }
+
+  entries.map(catalog_news.name_on)
+}
+
+test "more taps on a spot never cost a robot that the first one left within reach" {
+  set_time_limit(240s)
+  var visitor = with_six_kept(each(phone, tablet, laptop))
+  (tab, earlier) = (visitor.tab, each("Remove Ann", "Replace Bob", "Remove Fay"))
+  tab.click(earlier)
+  saved = tab.stored(:unsent, saving.key)
+  tab.click("Regrow")
+
+  var rng = random.new(earlier.size)
+  for name in ["Cat", "Dot", "Eve"] {
+    for verb in ["Remove", "Replace"] {
+      tab.store(:unsent, saving.key, saved)
+      wait(5s)
+      visitor.press("{verb} {name}")
+      (spot, robots) = (visitor.spot, within_reach(tab))
+      expect robots.size == card_names(tab).size + 1
+
+      // A finger doesn't come down on quite the same pixel. "Put it back" may take a replacement
+      // out.
+      for _ in 0..2 {
+        wait(Duration.from_ms(600 + rng.below(1401)))
+        visitor.spot = (spot.0 + F64(rng.below(45) - 22), spot.1 + F64(rng.below(45) - 22))
+        visitor.press_again()
+        lost = robots.filter(robot => names.has(robot) and not within_reach(tab).has(robot))
+        expect (verb, name, lost) == (verb, name, [])
+      }
+    }
+  }
+}
+
+// Any change to the catalog would end the offer, and a pick scrolls the page under the finger.
+test "a double tap on a part doesn't go on to keep a robot, and lose the one that was removed" {
+  var visitor = with_six_kept(Device { ..tablet, height: 800 })
+  tab = visitor.tab
+  tab.click("Remove Ann")
+  hat = css(".exploded [data-place=hat]")
+  tab.click("Change hat")
+  keep = tab.bounding_box("Keep this robot")
+  for _ in 0..2 {
+    box = tab.bounding_box(hat)
+    scroll_page(tab, box.y + box.height / 2.0 - keep.y - keep.height / 2.0)
+  }
+
+  wait(5s)
+  visitor.press(hat)
+  wait(1s)
+  expect tab.bounding_box("Keep this robot")
+    .overlaps(BoundingBox { x: visitor.spot.0, y: visitor.spot.1, width: 1.0, height: 1.0 })
+  visitor.press_again()
+  expect within_reach(tab).has("Ann")
 }
