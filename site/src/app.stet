@@ -4,6 +4,7 @@ import site
 import widgets/toasts
 import ./printer { BrowserPrinter, Printer }
 import ./saving
+import ./shelf
 import ./views/catalog_section { CatalogSection }
 import ./views/exploded { ExplodedView }
 import ./views/inspection { Inspection }
@@ -22,7 +23,7 @@ claim never uses Storage.set except [saving.save]
 const config = site.Config { base: "./" }
 
 view Page() {
-  <div class="catalog light">
+  <div class="catalog light" role="presentation" on.click={shelf.note_press(event)}>
     <header class="masthead" id="masthead">
       <h1><small>"The"</small> " Household Robot " <small>"Catalog"</small></h1>
       <Keepsakes/>

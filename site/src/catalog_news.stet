@@ -1,6 +1,6 @@
 // What the workshop says about a change to My catalog.
 import ./character
-import ./my_catalog { Change, Refusal, capacity }
+import ./my_catalog { Change, Refusal, Taken, capacity }
 
 pub fn describe(change: Change) -> Text {
   match change {
@@ -14,6 +14,14 @@ pub fn describe(change: Change) -> Text {
     :remove(entry) => "You removed {name_on(entry)} from your catalog."
     :put_back(entry) => "You put {name_on(entry)} back in your catalog."
   }
+}
+
+pub fn describe_taken(taken: Taken) -> Text {
+  "You {if taken.was_replaced { "replaced" } else { "removed" }} {name_on(taken.entry)}."
+}
+
+pub fn describe_double_tap(taken: Taken) -> Text {
+  "{describe_taken(taken)} A double tap counts only once, so wait a moment if you meant to tap again."
 }
 
 pub fn explain(refusal: Refusal) -> Text {

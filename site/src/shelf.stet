@@ -5,7 +5,7 @@ import ./family
 import ./my_catalog { Change }
 import ./saving
 import ./session { News }
-
+import ./taps
 import ./workshop
 
 // This only ever holds what the browser has saved.
@@ -26,8 +26,19 @@ task catch_up {
 
 fn refresh() { @catalog = saving.load() }
 
+// The page calls this for every press, after the handler of whatever was pressed.
+pub fn note_press(press: PointerEvent) {
+  if @catalog.taken is not none { taps.note(press) }
+}
+
 // Says what has happened, and returns false if the change was refused.
-pub fn change(wanted: Change) -> ignorable Bool {
+pub fn change(wanted: Change, press: PointerEvent) -> ignorable Bool {
+  // Any other change would end the offer to put that robot back.
+  if @catalog.taken is some(taken) and wanted is not :put_back(_) and taps.is_repeat(press) {
+    workshop.announce(News { text: catalog_news.describe_double_tap(taken) })
+    return false
+  }
+
   news = attempt(wanted)
   refresh()
   workshop.announce(news)

@@ -49,11 +49,11 @@ view Card(entry: Entry, at: Size) {
       <button
         aria-label="Replace {@name}"
         title="Put the robot on the page in its place"
-        on.click={take_away(entry, :replace(entry, workshop.character))}
+        on.click={take_away(entry, :replace(entry, workshop.character), event)}
       >
         "Replace"
       </button>
-      <button aria-label="Remove {@name}" on.click={take_away(entry, :remove(entry))}>
+      <button aria-label="Remove {@name}" on.click={take_away(entry, :remove(entry), event)}>
         "Remove"
       </button>
       for way in Way.all {
@@ -63,7 +63,7 @@ view Card(entry: Entry, at: Size) {
           aria-label="Move {@name} {way.name}"
           aria-disabled={shelf.catalog.entries.get(at + way.step) is none}
           on.click={
-            if shelf.change(:move(entry, way)) {
+            if shelf.change(:move(entry, way), event) {
               Window.focus("move-{at + way.step + 1}-{way.name}")
             }
           }
@@ -86,23 +86,23 @@ view Gap(at: Size) {
 }
 
 view PutBack(taken: Taken) {
-  live verb = if taken.was_replaced { "replaced" } else { "removed" }
-
   <div class="put-back">
-    <p>"You {@verb} {catalog_news.name_on(taken.entry)}."</p>
-    <button id="put-back" on.click={put_back(taken)}>
+    <p>{catalog_news.describe_taken(taken)}</p>
+    <button id="put-back" on.click={put_back(taken, event)}>
       <Icon name={icons.undo_2}/>"Put it back"
     </button>
   </div>
 }
 
 // The button that was pressed goes with its card, so the focus needs somewhere else to be.
-fn take_away(entry: Entry, change: Change) {
-  if shelf.change(change) and shelf.catalog.taken?.entry == entry { Window.focus("put-back") }
+fn take_away(entry: Entry, change: Change, press: PointerEvent) {
+  if shelf.change(change, press) and shelf.catalog.taken?.entry == entry {
+    Window.focus("put-back")
+  }
 }
 
-fn put_back(taken: Taken) {
-  if shelf.change(:put_back(taken.entry)) { Window.focus("card-{taken.at + 1}") }
+fn put_back(taken: Taken, press: PointerEvent) {
+  if shelf.change(:put_back(taken.entry), press) { Window.focus("card-{taken.at + 1}") }
 }
 
 fn open(robot: Character) {

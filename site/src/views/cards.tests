@@ -1,4 +1,4 @@
-import test_tabs { BrowserTab, css, open_tab }
+import test_tabs { BrowserTab, css, open_tab, wait }
 import ../helpers { benny, pip }
 import ../page_helpers {
   card_names, drawn, is_painted, is_refused, line_for, news, with_saved, with_three_kept,
@@ -84,6 +84,8 @@ test "a tab that's out of date changes the robot that it means, or nothing" {
   tab.click("Remove Benny")
   expect card_names(tab) == ["Pip"]
 
+  // Pip's buttons are where Benny's were, so a press at once would be a double tap.
+  wait(3s)
   tab.store(:unsent, saving.key, line_for(benny(given_name: "Ada")), is_heard: false)
   tab.click(each("Remove Pip", "Replace Pip", "Move Pip later", "Put it back"))
   expect is_refused(tab, "another tab") and card_names(tab) == ["Ada"]

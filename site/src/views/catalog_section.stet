@@ -10,7 +10,7 @@ import ./paper
 import ./parts_table { FamilyTable }
 
 pub view KeepButton() {
-  <button class="keep" on.click={shelf.change(:keep(workshop.character))}>
+  <button class="keep" on.click={shelf.change(:keep(workshop.character), event)}>
     <Icon name={icons.heart}/>"Keep this robot"
   </button>
 }

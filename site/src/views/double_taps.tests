@@ -5,7 +5,7 @@ import ../catalog_news
 import ../character { Character }
 import ../helpers { pip }
 import ../my_catalog
-import ../page_helpers { card_names, line_for, scroll_page }
+import ../page_helpers { card_names, line_for, news, scroll_page }
 import ../saving
 
 with test_tabs
@@ -19,7 +19,7 @@ const tablet = Device { width: 820, height: 1180, has_touch: true }
 const laptop = Device { width: 1366, height: 768, has_touch: false }
 
 // `spot` is where in the window the latest press was.
-data Visitor { tab: BrowserTab, has_touch: Bool, spot: (F64, F64) = (0.0, 0.0) }
+data Visitor { tab: BrowserTab, device: Device, spot: (F64, F64) = (0.0, 0.0) }
 
 // Pip is kept under each of the names, and Benny is on the page.
 fn with_six_kept(device: Device) -> Visitor {
@@ -30,7 +30,7 @@ fn with_six_kept(device: Device) -> Visitor {
   tab.visit("/")
   lines = names.map(given_name => line_for(Character { ..pip(), given_name }))
   tab.store(:unsent, saving.key, lines.join("\n"))
-  Visitor { tab, has_touch: device.has_touch }
+  Visitor { tab, device }
 }
 
 fn Visitor.press(edit self, button: Str) {
@@ -40,10 +40,11 @@ fn Visitor.press(edit self, button: Str) {
   @press_again()
 }
 
+// A finger that slips stays on the screen.
 fn Visitor.press_again(self) {
   page = @tab.bounding_box(css("body"))
-  (x, y) = (@spot.0 - page.x, @spot.1 - page.y)
-  if @has_touch {
+  (x, y) = (@spot.0 - page.x, @spot.1.clamp(1.0, F64(@device.height - 1)) - page.y)
+  if @device.has_touch {
     @tab.finger_down(css("body"), x, y)
     @tab.finger_up()
   } else {
@@ -132,4 +133,24 @@ test "a double tap on a part doesn't go on to keep a robot, and lose the one tha
     .overlaps(BoundingBox { x: visitor.spot.0, y: visitor.spot.1, width: 1.0, height: 1.0 })
   visitor.press_again()
   expect within_reach(tab).has("Ann")
+}
+
+test "a press on the same spot is told why it didn't count, and counts after a pause" {
+  var visitor = with_six_kept(laptop)
+  visitor.tab.click("Remove Ann")
+  visitor.press("Remove Cat")
+  wait(1s)
+  visitor.press_again()
+  expect news(visitor.tab)
+    == "You removed Cat. A double tap counts only once, so wait a moment if you meant to tap again."
+
+  wait(3s)
+  visitor.press_again()
+  expect card_names(visitor.tab) == ["Bob", "Eve", "Fay"]
+}
+
+test "the keyboard can remove one robot right after another" {
+  tab = with_six_kept(laptop).tab
+  for name in ["Ann", "Cat", "Dot"] { tab.press_in("Remove {name}", "enter") }
+  expect card_names(tab) == ["Bob", "Eve", "Fay"]
 }
