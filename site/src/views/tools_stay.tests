@@ -1,0 +1,65 @@
+// What becomes of the tools on the page when an arm comes or goes.
+import test_tabs { BrowserTab, css, open_tab }
+import ../page_helpers { drawn }
+import ../parts { Part }
+
+with test_tabs
+
+fn swap(tab: BrowserTab, place: Str, part: Part) {
+  tab.click("Change {place}")
+  tab.click(css("[data-offer={part.name}]"))
+}
+
+fn parts_in(tab: BrowserTab, places: Str) -> List<Text> {
+  places.words().list().map(place => {
+    tab.attribute(css(".portrait [data-place={place}]"), "data-part") else panic("no part")
+  })
+}
+
+test "the Storybook stays in its hand when the Long-reach arm goes" {
+  set_time_limit(120s)
+  tab = open_tab("/")
+  swap(tab, "right arm", :long_arm)
+  swap(tab, "right hand", :storybook)
+  tab.click("Chores")
+  for _ in 0..10 {
+    tab.click("Reach high shelves")
+    expect parts_in(tab, "hand_1 hand_2") == ["watering_can", "storybook"]
+    expect parts_in(tab, "arm_2")[0] is "noodle_arm" | "bead_arm" | "twig_arm"
+    expect not drawn(tab, ".portrait").any(part => part is :scissor_lift | :long_arm)
+    tab.click("Undo")
+  }
+}
+
+test "a Long-reach arm that takes over the shelves goes where the tool fits it" {
+  tab = open_tab("/")
+  tab.click("Water the plants")
+  swap(tab, "left hand", :hamper)
+  tab.click("Change waist")
+  expect tab.texts(css("[data-offer=swivel] .outcome")) == ["+ Long-reach arm"]
+  tab.click(css("[data-offer=swivel]"))
+  expect parts_in(tab, "arm_1 hand_1 arm_2 hand_2") == ["piston_arm", "hamper", "long_arm", "glove"]
+  expect tab.texts(css(".totals")) == ["14 pieces · 21.7 kg · 87 buttons"]
+}
+
+test "ticking the shelves leaves the hamper and the glove in their hands" {
+  set_time_limit(120s)
+  tab = open_tab(
+    "/?robot=mint.base-tea_tray.wheel_1-spoked_wheel.wheel_2-spoked_wheel.wheel_3-spoked_wheel.bay_1-tin_cell.bay_2-tin_cell.waist-swivel.body-can.arm_1-piston_arm.arm_2-noodle_arm.hand_1-hamper.hand_2-glove.head-box_head.hat-antenna"
+  )
+  for _ in 0..60 {
+    tab.click("Reach high shelves")
+    expect tab.is_checked("Reach high shelves")
+    expect parts_in(tab, "hand_1 hand_2") == ["hamper", "glove"]
+    tab.click("Undo")
+  }
+}
+
+const busy = "mint.shelves.dishes.laundry.dog.base-tea_tray.wheel_1-caster.wheel_2-caster.wheel_3-caster.bay_1-tin_cell.bay_2-tin_cell.bay_3-tin_cell.waist-swivel.body-washer.arm_1-long_arm.arm_2-noodle_arm.arm_3-girder_arm.arm_4-noodle_arm.hand_1-pincer.hand_2-dish_brush.hand_3-hamper.hand_4-ball_flinger.head-bookworm.hat-antenna-locked"
+
+test "a hamper that doesn't fit its new arm trades hands with just one other tool" {
+  tab = open_tab("/?robot={busy}")
+  swap(tab, "upper left arm", :noodle_arm)
+  expect parts_in(tab, "hand_1 hand_2 hand_3 hand_4")
+    == ["pincer", "dish_brush", "ball_flinger", "hamper"]
+}
