@@ -54,6 +54,22 @@ pub fn random_build(seed: Int) -> Build {
   design.robot.build
 }
 
+// A robot whose limbs have been chosen by hand. It has a few locks, and often a Long-reach arm.
+pub fn fiddled(seed: Int) -> Design {
+  var rng = random.new(seed), design = showroom.first_design().without_chore(:plants, seed)
+  for chore in rng.sample(Chore.all, rng.below(9)) { design = design.with_chore(chore, seed) }
+  design = design.regrown(seed)
+  design.set_lock(:base, rng.below(3) == 0)
+  for place in rng.sample(design.robot.build.keys(), 14) {
+    if place.kind == :base or not design.robot.build.has(place) { continue }
+    design = design.swapped(place, rng.sample(parts_of(place.kind), 1)[0]) catch _ { continue }
+  }
+
+  if rng.below(3) == 0 { design = design.without_chore(:shelves, seed) }
+  for place in rng.sample(design.robot.build.keys(), rng.below(4)) { design.set_lock(place, true) }
+  design
+}
+
 pub fn works(build: Build, chores: Set<Chore>) -> Bool {
   _ = Robot(copy build, copy chores) catch _ { return false }
   true
