@@ -8,6 +8,7 @@ import ./physics
 import ./places { Place }
 import ./planner { Clash, Wish }
 import ./robot { Fault, Robot, is_assembled }
+import ./sparing
 import ./support {
   Unsupported, adds_no_jars, is_refilled, is_refit_of, needs_only_batteries, shows,
   standard_battery, strong_battery,
@@ -114,14 +115,51 @@ pub fn Design.with_chore(self, chore: Chore, seed: Int) -> Design {
   chores.add(chore)
   wish = Wish { chores, fixed: @locked_parts(), liked: @robot.build, may_shrink: false }
   proof batteries_of_a_wish(self, none, wish.fixed, wish.liked)
-  @grown(wish, seed) catch refusal {
+  with_jars = Wish { ..wish, may_add_jars: true }
+  planned = @grown(wish, seed) catch refusal {
     if refusal is not :unsupported(_) { fail refusal }
 
     // The planner moves as little as it can, and a robot that moves more may stand up.
-    nearest = @swaps_for(chore).min_by(other => (@jars_added_in(other), @places_changed_in(other)))
-      else return @grown(Wish { ..wish, may_add_jars: true }, seed)
-    Design { robot: nearest.robot.entrusted_with(chore), locks: nearest.locks }
+    match @swaps_for(chore).min_by(other => (@jars_added_in(other), @places_changed_in(other))) {
+      some(nearest) => Design { robot: nearest.robot.entrusted_with(chore), locks: nearest.locks }
+      none => @grown(with_jars, seed)
+    }
   }
+
+  @gentler_than(planned, with_jars) else planned
+}
+
+// Looks for a robot that leaves more tools alone than the `planned` one. It gets no more jars than
+// that, and no bigger a base than that or this one has.
+fn Design.gentler_than(self, planned: Design, wish: Wish) -> Design? {
+  proved require every place in @locks { wish.fixed.get(place) == @robot.build.get(place) }
+  claim if result is some(gentler) {
+    respects_locks(gentler, self)
+      and keeps(gentler.robot.build, wish.fixed)
+      and gentler.robot.chores == wish.chores
+      and has_batteries_for(gentler.robot.build, wish)
+  }
+
+  widest = max(planned.robot.build[:base].width, @robot.build[:base].width)
+  bases = bases_to_try(wish).filter(base => base.width <= widest)
+  jars = @jars_added_in(planned)
+  may_add_jars = wish.may_add_jars and jars > 0
+  for plan in sparing.gentler_plans(wish, @robot.build, planned.robot.build) {
+    sturdy = support.support(
+      plan,
+      wish.chores,
+      wish.fixed,
+      bases,
+      may_add_jars: may_add_jars,
+    ) catch _ {
+      continue
+    }
+
+    gentler = Design { robot: sturdy, locks: @locks }
+    if @jars_added_in(gentler) <= jars { return gentler }
+  }
+
+  none
 }
 
 // What would come of each swap that brings in a part for this chore.
@@ -196,7 +234,13 @@ pub fn Design.without_chore(self, chore: Chore, seed: Int) -> Design {
   )
   wish = Wish { chores: excused.chores, fixed: @locked_parts(), liked, may_shrink: true }
   proof batteries_of_a_wish(self, none, wish.fixed, wish.liked)
-  @grown(wish, seed) catch _ { Design { robot: excused, locks: @locks } }
+
+  // A new arm that matches the others may bring a heavier tool, where the lightest wouldn't.
+  planned = @grown(wish, seed) catch _ {
+    @grown_lean(wish, []) else return Design { robot: excused, locks: @locks }
+  }
+
+  @gentler_than(planned, wish) else planned
 }
 
 // Starts afresh from the chores and the locked parts. If it finds no other robot, this one stays.

@@ -106,6 +106,9 @@ pub const musical_cook = "mint.pancakes.dishes.dusting.stairs.music.base-saucer-
 // It has four hands, and gloves in two of them.
 pub const mittens = "tomato.pancakes.dishes.base-wagon.wheel_1-caster.wheel_2-caster.wheel_3-caster.wheel_4-caster.bay_1-tin_cell.bay_2-tin_cell.waist-swivel.body-barrel.arm_1-twig_arm.arm_2-twig_arm.arm_3-twig_arm.arm_4-twig_arm.hand_1-whisk.hand_2-glove.hand_3-glove.hand_4-dish_brush.head-cat_head.hat-bow"
 
+// Its hamper is the only tool with a square peg, and its hat is locked, so it can't have a basket.
+pub const busy = "mint.shelves.dishes.laundry.dog.base-tea_tray.wheel_1-caster.wheel_2-caster.wheel_3-caster.bay_1-tin_cell.bay_2-tin_cell.bay_3-tin_cell.waist-swivel.body-washer.arm_1-long_arm.arm_2-noodle_arm.arm_3-girder_arm.arm_4-noodle_arm.hand_1-pincer.hand_2-dish_brush.hand_3-hamper.hand_4-ball_flinger.head-bookworm.hat-antenna-locked"
+
 // It only just stands on its base, and wouldn't with its heavier tool in the higher, right hand.
 pub const teeterer = "mint.dog.base-saucer.wheel_1-caster.wheel_2-caster.bay_1-potato.bay_2-tin_cell.waist-spring.body-egg.arm_1-twig_arm.arm_2-twig_arm.hand_1-ball_flinger.hand_2-duster.head-dome_head.hat-bow"
 

@@ -155,16 +155,16 @@ fn Design.replanned(self, place: Place, part: Part) -> Design {
   }
 
   wish = Wish { chores: @robot.chores, fixed, liked, may_shrink: false }
-  @grown(wish, 0) catch refusal {
+  with_jars = Wish { ..wish, may_add_jars: true }
+  planned = @grown(wish, 0) catch refusal {
     if refusal is not :unsupported(_) { fail refusal }
     workers = stand_ins(@robot, place, part)
-    if @grown_lean(wish, workers) is some(lean) { return lean }
-
-    with_jars = Wish { ..wish, may_add_jars: true }
-    @grown(with_jars, 0) catch last_refusal {
+    @grown_lean(wish, workers) else (@grown(with_jars, 0) catch last_refusal {
       @grown_lean(with_jars, workers) else fail last_refusal
-    }
+    })
   }
+
+  @gentler_than(planned, with_jars) else planned
 }
 
 // The usual plans match new limbs to the old, and tend to give a chore to the same hand. These have

@@ -3,7 +3,7 @@
 import random
 import ./chores { Chore }
 import ./design { Design }
-import ./helpers { changed, fiddled, works }
+import ./helpers { busy, changed, fiddled, linked, mittens, works }
 import ./layout { Build }
 import ./parts { Part, can_do, parts_of }
 import ./places { Place, places_of }
@@ -55,6 +55,19 @@ fn Change.options(self, build: Build, place: Place) -> List<Part> {
   )
 }
 
+// A part that still fits is no more changed for its weight than to save power. So it only gives way
+// if the shelves would be out of reach otherwise.
+fn Change.has_needless_change(self, build: Build) -> Bool {
+  build.any((place, part) => {
+    can_do(part, :shelves)
+      and @demanded(place) is none
+      and @was(place) is some(was)
+      and was != part
+      and was.wrist() == part.wrist()
+      and robot.is_done(changed(copy build, [(place, was)]), :shelves)
+  })
+}
+
 // It works on the old base or the new one, with some Tin batteries and no more jars.
 fn Change.can_work(self, build: Build) -> Bool {
   for model in [@after.robot.build, @before.robot.build] {
@@ -101,9 +114,8 @@ fn Change.find_rival(self) -> Build? {
     }
 
     for rival in rivals {
-      if @after.robot.chores.all(chore => robot.is_done(rival, chore)) and @can_work(rival) {
-        return rival
-      }
+      is_able = @after.robot.chores.all(chore => robot.is_done(rival, chore))
+      if is_able and not @has_needless_change(rival) and @can_work(rival) { return rival }
     }
   }
 
@@ -148,8 +160,8 @@ test "no tool comes off or changes hands if the robot would work as well with it
   set_time_limit(120s)
   for offset in 0..4 {
     for change in changes_to(fiddled(Int(seed) * 4 + offset), seed) {
-      rival = change.find_rival() else continue
-      expect limbs(change.after.robot.build) == limbs(rival)
+      after = change.after.robot.build
+      expect limbs(after) == limbs(change.find_rival() else after)
     }
   }
 }
@@ -158,4 +170,31 @@ fn limbs(build: Build) -> List<Part> {
   Place.all
     .filter(place => place.kind is :waist | :arm | :tool)
     .filter_map(place => build.get(place))
+}
+
+// It can't stand with a second Girder arm and a magnet.
+test "unticking takes off a Long-reach arm where only a light one can take its place" {
+  design = linked(
+    "mint.shelves.base-saucer-locked.wheel_1-track.wheel_2-track.bay_1-lightning_jar.bay_2-potato.waist-bellows.body-egg.arm_1-long_arm.arm_2-girder_arm.hand_1-glove.hand_2-magnet.head-spyglass.hat-bowler"
+  )
+  expect design.without_chore(:shelves, 0).robot.build
+    == changed(design.robot.build, [(:arm_1, :twig_arm)])
+}
+
+test "when the body shrinks, a tool from a hand that goes takes the one that's free" {
+  design = linked(mittens.replace("hand_1-whisk.hand_2-glove", "hand_1-pincer.hand_2-whisk"))
+  after = design.without_chore(:pancakes, each(0..4)).robot.build
+  expect after[:hand_1] == :pincer and after[:hand_2] == :dish_brush and not after.has(:hand_3)
+}
+
+test "a tool that gives way to one that has to move takes its hand, if it fits there" {
+  design = linked(
+    busy
+      .replace("hand_1-pincer", "hand_1-storybook")
+      .replace(".dog", "")
+      .replace("ball_flinger", "maraca")
+  )
+  after = design.swapped(:arm_3, :noodle_arm).robot.build
+  expect places_of(:tool)[..4].map(hand => after[hand])
+    == [Part.storybook, :dish_brush, :maraca, :hamper]
 }

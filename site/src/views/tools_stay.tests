@@ -1,5 +1,6 @@
 // What becomes of the tools on the page when an arm comes or goes.
 import test_tabs { BrowserTab, css, open_tab }
+import ../helpers { busy }
 import ../page_helpers { drawn }
 import ../parts { Part }
 
@@ -54,8 +55,6 @@ test "ticking the shelves leaves the hamper and the glove in their hands" {
     tab.click("Undo")
   }
 }
-
-const busy = "mint.shelves.dishes.laundry.dog.base-tea_tray.wheel_1-caster.wheel_2-caster.wheel_3-caster.bay_1-tin_cell.bay_2-tin_cell.bay_3-tin_cell.waist-swivel.body-washer.arm_1-long_arm.arm_2-noodle_arm.arm_3-girder_arm.arm_4-noodle_arm.hand_1-pincer.hand_2-dish_brush.hand_3-hamper.hand_4-ball_flinger.head-bookworm.hat-antenna-locked"
 
 test "a hamper that doesn't fit its new arm trades hands with just one other tool" {
   tab = open_tab("/?robot={busy}")
