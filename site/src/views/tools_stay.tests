@@ -1,7 +1,7 @@
 // What becomes of the tools on the page when an arm comes or goes.
 import test_tabs { BrowserTab, css, open_tab }
-import ../helpers { busy }
-import ../page_helpers { drawn }
+import ../helpers { busy, mittens }
+import ../page_helpers { drawn, news }
 import ../parts { Part }
 
 with test_tabs
@@ -61,4 +61,27 @@ test "a hamper that doesn't fit its new arm trades hands with just one other too
   swap(tab, "upper left arm", :noodle_arm)
   expect parts_in(tab, "hand_1 hand_2 hand_3 hand_4")
     == ["pincer", "dish_brush", "ball_flinger", "hamper"]
+}
+
+test "the message says where both tools are, when an arm makes them trade hands" {
+  tab = open_tab("/")
+  swap(tab, "left arm", :noodle_arm)
+  expect parts_in(tab, "arm_1 hand_1 arm_2 hand_2")
+    == ["noodle_arm", "glove", "piston_arm", "watering_can"]
+  expect news(tab)
+    == "Swapped the Piston arm for the Noodle arm. Added: Piston arm. Taken off: Noodle arm. The Watering can is in the right hand now, and the Waving glove is in the left hand."
+
+  tab.visit("/?robot={busy}")
+  swap(tab, "upper left arm", :noodle_arm)
+  expect news(tab).ends_with(
+    " The Laundry hamper is in the upper right hand now, and the Ball flinger is in the upper left hand."
+  )
+}
+
+test "the message says where a tool has gone, when the body shrinks" {
+  tab = open_tab("/?robot={mittens}")
+  tab.click("Make pancakes")
+  expect parts_in(tab, "hand_1 hand_2") == ["dish_brush", "glove"]
+    and not tab.is_visible("Change upper left arm")
+  expect news(tab).ends_with(". The Dish brush is in the left hand now.")
 }
