@@ -1,5 +1,8 @@
-import ./helpers { benny, linked, mittens, pip, teeterer }
+import random
+import ./helpers { benny, fiddled, linked, mittens, pip, teeterer }
+import ./layout { Build }
 import ./parts { parts_of }
+import ./places { places_of }
 
 type Request =
   | tick(Chore)
@@ -145,4 +148,41 @@ test "a move between two tools of a kind adds nothing to Undo, and takes nothing
   session.undo()
   expect not session.move_tool(:hand_2, :hand_3)
   expect session.design == linked(mittens) and not session.can_undo() and session.can_redo()
+}
+
+// The tools that have left one hand and are in another that didn't have them, and where they are.
+fn arrivals(before: Build, after: Build) -> Set<(Part, Place)> {
+  var found = Set<(Part, Place)>()
+  for from in places_of(:tool) {
+    for to in places_of(:tool) {
+      tool = before.get(from) else continue
+      if after.get(from) != tool and after.get(to) == tool and before.get(to) != tool {
+        found.add((tool, to))
+      }
+    }
+  }
+
+  found
+}
+
+fn whereabouts_in(text: Str) -> Set<(Part, Place)> {
+  Set.of(
+    parts_of(:tool)
+      .flat_map(tool => places_of(:tool).map(hand => (tool, hand)))
+      .filter(((tool, hand)) => text.contains("{tool.label} is in the {hand.label}"))
+  )
+}
+
+test "the news names the hand of each tool that has changed hands, and of no other" (seed: u32) {
+  set_time_limit(120s)
+  var rng = random.new(seed)
+  var requests = Chore.all.flat_map(chore => [Request.tick(chore), :untick(chore)])
+  requests += List.filled_by(40, _ => Request.swap(u8(rng.below(256)), u8(rng.below(256))))
+  design = fiddled(seed)
+  for request in requests {
+    var session = Session(Character { ..pip(), design }, News { text: "Hello." })
+    ask(edit session, request, seed)
+    expect whereabouts_in(session.news.text)
+      == arrivals(design.robot.build, session.design.robot.build)
+  }
 }
