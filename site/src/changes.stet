@@ -2,7 +2,7 @@
 import ./design { Design, takes_arm_along }
 import ./layout { Build }
 import ./parts { Part }
-import ./places { Place }
+import ./places { Place, places_of }
 import ./robot { Robot, is_done }
 import ./support { strong_battery }
 import ./wording { listed }
@@ -28,7 +28,7 @@ pub fn bare_swap(take before: Build, place: Place, part: Part) -> Build {
 }
 
 pub fn describe(before: Build, after: Build) -> Text {
-  sentences = sentences_for(before, after)
+  sentences = sentences_for(before, after) + say_where(after, hands_moved_to(before, after))
   if sentences.is_empty() { "It has the same parts as before." } else { sentences.join(" ") }
 }
 
@@ -38,6 +38,7 @@ pub fn describe_swap(before: Build, after: Robot, place: Place) -> Text {
   bare = bare_swap(before, place, now)
   var sentences = sentences_for(bare, after.build)
   sentences.insert(0, "Swapped the {was.label} for the {now.label}.")
+  sentences += say_where(after.build, hands_moved_to(before, after.build))
 
   // Without this, it would be a puzzle why a tool that was swapped out comes back on another hand.
   rescued = was.chores().filter(chore => after.chores.has(chore) and not is_done(bare, chore))
@@ -49,10 +50,7 @@ pub fn describe_swap(before: Build, after: Robot, place: Place) -> Text {
 }
 
 pub fn describe_move(before: Build, after: Build, from: Place, to: Place) -> Text {
-  var sentences: List<Text> = [
-    "The {after[to].label} is in the {to.label} now, and the {after[from].label} is in the {from.label}.",
-  ]
-
+  var sentences = say_where(after, [to, from])
   if takes_arm_along(before, from, to) {
     sentences.push("Their pegs are different shapes, so their arms traded places too.")
   }
@@ -71,6 +69,23 @@ pub fn describe_regrown(design: Design) -> Text {
   }
 
   text
+}
+
+// The hands that have gained a tool which another has lost, in the order of those others.
+fn hands_moved_to(before: Build, after: Build) -> List<Place> {
+  changed = places_of(:tool).filter(hand => before.get(hand) != after.get(hand))
+  Set.of(
+    changed.flat_map(
+      from => changed.filter(to => after.has(to) and after.get(to) == before.get(from))
+    )
+  ).keys()
+}
+
+// A sentence that says which tool is in each of the hands, or nothing if there are none.
+fn say_where(build: Build, hands: [Place]) -> List<Text> {
+  [first, ..] = hands else return []
+  others = hands[1..].map(hand => ", and the {build[hand].label} is in the {hand.label}")
+  ["The {build[first].label} is in the {first.label} now{others.join("")}."]
 }
 
 fn sentences_for(before: Build, after: Build) -> List<Text> {
