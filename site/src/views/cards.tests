@@ -1,5 +1,6 @@
 import test_tabs { BrowserTab, css, open_tab, wait }
-import ../helpers { benny, pip }
+import ../character { Character }
+import ../helpers { benny, cook, linked, mittens, pip }
 import ../page_helpers {
   card_names, drawn, is_painted, is_refused, line_for, news, with_saved, with_three_kept,
 }
@@ -130,4 +131,17 @@ test "a double click on Remove takes one robot, though the next moves under the 
   tab.click("Remove Benny")
   tab.double_click("Remove Pip")
   expect card_names(tab) == ["Marconi"] and tab.is_visible("You removed Pip.")
+}
+
+test "replacing Pip with a Pip who's named Pip changes nothing, so Ann can still be put back" {
+  tab = with_saved([
+    line_for(pip()),
+    line_for(Character { design: linked(mittens), paint: :tomato, given_name: "Ann" }),
+  ])
+  tab.click("Remove Ann")
+  tab.visit("/?name={each("Pip", "+Pip+")}&robot={cook}")
+  tab.click("Replace Pip")
+  expect news(tab) == "That card has this very robot already."
+  tab.click("Put it back")
+  expect card_names(tab) == ["Pip", "Ann"]
 }
