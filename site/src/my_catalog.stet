@@ -47,6 +47,11 @@ pub fn Catalog.apply(edit self, change: Change) {
 
   claim if succeeds and change is :keep(_) | :move(_, _) | :put_back(_) { @taken is none }
 
+  // Replacing a robot with itself is no change, however its name was typed.
+  claim if change is :replace(entry, robot) and holds_twin(entry, robot) {
+    identical(self, old self)
+  }
+
   match change {
     :keep(robot) => @keep(robot)
     :replace(entry, robot) => @replace(entry, robot)
