@@ -5,7 +5,7 @@ import ./my_catalog { Change, Refusal, Taken, capacity }
 pub fn describe(change: Change) -> Text {
   match change {
     :keep(robot) => "{robot.name()} has joined your catalog!"
-    :replace(entry, robot) => if character.write(robot) == entry {
+    :replace(entry, robot) => if my_catalog.holds_twin(entry, robot) {
       "That card has this very robot already."
     } else {
       "You replaced {name_on(entry)} with the robot on the page."

@@ -96,7 +96,7 @@ fn Catalog.replace(edit self, entry: Entry, robot: Character) {
   claim succeeds
     == (before.has(entry)
       and every other in before { other == entry or not holds_twin(other, robot) })
-  claim if succeeds {
+  claim if succeeds and not holds_twin(entry, robot) {
     before.find(entry) is some(at)
       and @entries.size == before.size
       and character.holds(@entries[at], robot)
@@ -107,9 +107,8 @@ fn Catalog.replace(edit self, entry: Entry, robot: Character) {
   if @entries.any(other => other != entry and holds_twin(other, robot)) { fail Refusal.twin }
 
   // That's no change, so what could be put back still can.
-  next = character.write(robot)
-  if next == entry { return }
-  @entries[at] = next
+  if holds_twin(entry, robot) { return }
+  @entries[at] = character.write(robot)
   @taken = Taken { entry, at, was_replaced: true }
 }
 
@@ -151,7 +150,7 @@ fn Catalog.put_back(edit self, entry: Entry) {
   @taken = none
 }
 
-fn holds_twin(entry: Str, robot: Character) -> Bool {
+pub fn holds_twin(entry: Str, robot: Character) -> Bool {
   character.read(entry) is some(kept) and kept.is_twin_of(robot)
 }
 

@@ -21,10 +21,13 @@ pub fn save(change: Change) {
     }
   }
 
-  // A robot is said to be kept only once the browser has saved it, just as it is.
+  // A robot is said to be kept only once the browser has saved it, just as it is. A card that's
+  // replaced with its own robot stays as it was.
   claim before Storage.set_if_unchanged(_, _, _, now) {
     if my_catalog.read(now) returns after and change is :keep(robot) | :replace(_, robot) {
-      if character.write(robot) returns entry { after.entries.has(entry) }
+      if change is :replace(card, _) and my_catalog.holds_twin(card, robot) {
+        after.entries.has(card)
+      } else if character.write(robot) returns entry { after.entries.has(entry) }
     }
   }
 
