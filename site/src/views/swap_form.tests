@@ -253,3 +253,13 @@ test "the form leaves a part only when that comes off, however the robot shrinks
     expect tab.value("Part to change") == shown
   }
 }
+
+test "pressing the part that's fitted says so, in place of a refusal, and isn't a step" {
+  tab = open_tab("/?robot={cook}")
+  tab.click("Change body")
+  swap_in(tab, :boiler)
+  expect tab.count(css(".refused")) == 1 and news(tab).contains("carries only")
+  swap_in(tab, :egg)
+  expect tab.count(css(".refused")) == 0 and news(tab) == "The Egg body is on the robot already."
+  expect tab.address() == "/?robot={cook}" and tab.is_disabled("Undo")
+}
