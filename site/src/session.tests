@@ -9,6 +9,7 @@ type Request =
   | untick(Chore)
   | regrow
   | swap(u8, u8)
+  | press_fitted(u8)
   | move(u8, u8)
   | lock(u8)
   | unlock_all
@@ -32,6 +33,10 @@ fn ask(edit session: Session, request: Request, seed: Int) {
       place = filled_place(session, spot)
       others = parts_of(place.kind).filter(part => session.design.robot.build.get(place) != part)
       session.swap(place, others[Int(pick) % others.size])
+    }
+    :press_fitted(spot) => {
+      place = filled_place(session, spot)
+      session.swap(place, copy session.design.robot.build[place])
     }
     :move(spot, pick) => {
       hands = session.design.robot.build.keys().filter(place => place.kind == :tool)
@@ -83,6 +88,7 @@ test "undo and redo agree with a plain list of the robots so far" (requests: Lis
       }
       :paint(paint) => finish.0 = paint
       :name(name) => finish.1 = name
+      :press_fitted(_) => {}
       :open(paint, name) => {
         at += 1
         steps.truncate(at)
@@ -97,6 +103,26 @@ test "undo and redo agree with a plain list of the robots so far" (requests: Lis
 
     expect session.design == steps[at].design and (session.paint, session.given_name) == finish
     expect session.can_undo() == (at > 0) and session.can_redo() == (at < steps.size - 1)
+  }
+}
+
+// The paint and the name have no news, and Undo and Redo can't be pressed with no step to take.
+test "whatever is pressed gets its own news, and an old refusal doesn't stay" (
+  requests: List<Request>,
+) {
+  var session = Session(benny(), News { text: "Hello." })
+  refusal = News { text: "That can't be done.", is_refusal: true }
+  for seed, request in requests {
+    has_news = match request {
+      :paint(_) | :name(_) => false
+      :undo => session.can_undo()
+      :redo => session.can_redo()
+      else => true
+    }
+
+    session.announce(refusal)
+    ask(edit session, request, seed)
+    expect not has_news or session.news.text != refusal.text
   }
 }
 
