@@ -121,9 +121,14 @@ pub fn Session.swap(edit self, place: Place, part: Part) {
     @news.is_refusal and @news.text.ends_with(wording.explain(refusal, before))
   }
 
-  claim is_new or identical(self, old self)
+  // Pressing the part that's fitted changes nothing but the news.
+  claim is_new or (identical(self, Session { ..old self, news: @news }) and not @news.is_refusal)
 
-  if @design.robot.build.get(place) == part { return }
+  if @design.robot.build.get(place) == part {
+    @news = News { text: "The {part.label} is on the robot already." }
+    return
+  }
+
   next = @design.swapped(place, part) catch refusal {
     return @refuse("The {part.label} can't go on.", refusal)
   }
