@@ -178,3 +178,16 @@ test "a tool is moved in sight of the whole robot and of the button to move it b
     }
   }
 }
+
+// Whatever has the keyboard is in the window, clear of the message bar and under nothing else.
+fn Screen.shows_focus(self) -> Bool {
+  if @tab.count(css(".order :focus")) == 1 { return @shows_in_form(":focus") }
+  @shows(":focus", ".catalog")
+}
+
+test "on a small phone, the keyboard is in sight after a hand is picked" {
+  tab = open_tab("/?robot={mittens}")
+  screen = screen_of(tab, 375, 667)
+  tab.click("Change left hand")
+  expect screen.shows_robot() and screen.shows_focus() and screen.shows_choices(first_row)
+}
