@@ -191,3 +191,27 @@ test "on a small phone, the keyboard is in sight after a hand is picked" {
   tab.click("Change left hand")
   expect screen.shows_robot() and screen.shows_focus() and screen.shows_choices(first_row)
 }
+
+test "however a part is picked, the keyboard is in sight with the whole robot, in any window" {
+  set_time_limit(240s)
+  tab = open_tab("/?robot={giant}")
+  width = each(widths)
+  for height in heights {
+    screen = screen_of(tab, width, height)
+    for place in [Place.hand_1, :head] {
+      for source in ["list", "field", ".exploded", ".portrait"] {
+        match source {
+          "list" => tab.press_in("Change {place.label}", "enter")
+          "field" => tab.press("down")
+          else => tab.click(css("{source} [data-place={place.name}]"))
+        }
+
+        expect (screen.window, source, screen.shows_robot(), screen.shows_focus())
+          == (screen.window, source, true, true)
+
+        // The arrow keys have to go on working in the field.
+        expect tab.is_focused("Part to change") == (source is "list" | "field")
+      }
+    }
+  }
+}
