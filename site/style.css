@@ -118,9 +118,14 @@ h2, h3 { font-family: var(--font-heading); font-weight: 700 }
 .order [role="tabpanel"] { margin: 0; padding: 0 }
 
 /* The buttons that move a tool go three to a row, and take their room from the choices. */
-.swap-form { --moves-height: calc(var(--move-rows) * 3.1rem); display: grid; gap: 0.45rem }
+.swap-form { --moves-height: calc(var(--move-rows) * 3.1rem); display: flex; flex-direction: column; gap: 0.45rem }
 .prompt, .joint { color: #6b5543; font-size: 0.82rem; font-weight: 400 }
 .swap-form select { width: 100%; border: var(--edge); background-color: var(--sheet); font-weight: 700 }
+
+/* While it has the keyboard, the field stays in sight, and the rest of the form scrolls under it. */
+.swap-form > label { display: contents }
+#part-picker:focus { position: sticky; z-index: 1; top: 0 }
+
 .locks { display: flex; align-items: center; justify-content: space-between; font-weight: 700 }
 .moves { display: flex; flex-wrap: wrap; gap: 0.25rem }
 .moves button { display: block; flex: 1 0 min-content; min-width: 5.25rem; height: auto; min-height: 2.75rem; padding: 0 0.2rem; border: var(--edge); background: var(--sheet); font-size: 0.75rem; font-weight: 400; line-height: 1.2; white-space: normal }
@@ -399,6 +404,7 @@ h2, h3 { font-family: var(--font-heading); font-weight: 700 }
   :is(.exploded, .paperwork) :is(button, input), .kept, #my-catalog { scroll-margin: 0 0 var(--bench-room) }
   :where(.order) *, .keep { scroll-margin: calc(36dvh + 0.3rem) 0 calc(var(--bench-height) + 0.5rem) }
   #part-picker { scroll-margin: calc(36dvh + 5.5rem) 0 35dvh }
+  #part-picker:focus { top: calc(36dvh + 0.3rem) }
   .tile { font-size: 0.82rem }
   :is(.parts-list, .family-list) :is(th, td) { min-width: 0; padding-inline: 0.3rem; white-space: normal }
   .parts-list :is(th, td):first-child { width: auto }

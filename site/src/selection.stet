@@ -52,7 +52,12 @@ pub action show_with_robot(id: Text) {
 
   // A swap's message may make the message bar taller.
   await next_draw()
-  if not (was_watching and is_exploded_view_in_sight()) { Window.scroll_into_view("portrait") }
+  if not (was_watching and is_exploded_view_in_sight()) {
+    // A click on the exploded view has given it the keyboard, and it may now be scrolled away.
+    if page.exists(".exploded :focus") { Window.focus("portrait") }
+    Window.scroll_into_view("portrait")
+  }
+
   Window.scroll_into_view(id)
 }
 
