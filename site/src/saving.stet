@@ -27,7 +27,9 @@ pub fn save(change: Change) {
     if my_catalog.read(now) returns after and change is :keep(robot) | :replace(_, robot) {
       if change is :replace(card, _) and my_catalog.holds_twin(card, robot) {
         after.entries.has(card)
-      } else if character.write(robot) returns entry { after.entries.has(entry) }
+      } else if character.write(robot) returns entry {
+        after.entries.has(entry)
+      }
     }
   }
 

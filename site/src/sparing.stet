@@ -30,7 +30,13 @@ fn drafted(proposal: Build, wish: Wish) -> Build {
   claim is_draft_for(result, wish)
 
   var draft = copy wish.fixed
-  for place in Place.all {
+  for done, place in Place.all {
+    invariant every bay: Place {
+      bay.kind != :battery
+        or wish.fixed.has(bay)
+        or draft.get(bay) == if Int(bay) < done { wish.liked.get(bay) } else { none }
+    }
+
     if draft.has(place) or place != place.lead() or place == :base { continue }
     part = if place.kind == :battery { wish.liked.get(place) } else { proposal.get(place) }
     draft[place] = part else continue
