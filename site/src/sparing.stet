@@ -53,7 +53,11 @@ fn Search.proposals(self, before: Build) -> List<Build> {
   // A chore is done by the tool that the planner chose for it, or by one that did it before.
   workers = before.values().filter(part => part.kind() == :tool and @is_worker(part))
   spare = planned_tools + lost
+  handiwork = @wish.chores.filter(
+    chore => @planned.all((place, part) => place.kind == :tool or not can_do(part, chore))
+  )
   @deals([], spare + without(workers, spare), upset)
+    .filter(tools => handiwork.all(chore => tools.any(tool => can_do(tool, chore))))
     .filter(tools => {
       still_lost = @lost(tools)
       without(still_lost, lost).is_empty()
@@ -61,7 +65,9 @@ fn Search.proposals(self, before: Build) -> List<Build> {
     })
     .flat_map(tools => @with_arms(tools))
     .flat_map(build => @with_chores_done(build))
-    .sorted_by(build => @rank(build))
+    .map(build => (@rank(build), build))
+    .sorted_by(((rank, _)) => rank)
+    .map(((_, build)) => build)
 }
 
 fn Search.is_worker(self, part: Part) -> Bool { @wish.chores.any(chore => can_do(part, chore)) }
@@ -123,7 +129,7 @@ fn Search.with_arms(self, tools: [Part]) -> List<Build> {
   builds
 }
 
-// If a chore is left undone, these are the ways for an arm or the waist to take it on.
+// If the arms have left a chore undone, these are the ways for an arm or the waist to take it on.
 fn Search.with_chores_done(self, build: Build) -> List<Build> {
   undone = @wish.chores.filter(chore => not is_done(build, chore))
   if undone.is_empty() { return [build] }
