@@ -1,5 +1,7 @@
 # Reviews
 
+The four bugs below have since been fixed, and README.md has the owner's answers to the questions.
+
 ## 2027-01-09, of 323345b
 
 There are three small bugs. None breaks a rule in SPEC.md or loses a robot that's on a card, and I found none in moving a tool.
