@@ -33,6 +33,17 @@ test "a swap's news says why a chore's tool has turned up somewhere else" {
   expect news_of_swap(:hat, :bowler) == "Swapped the Best bow for the Daisy bowler."
 }
 
+test "a swap of the wheels names the part that takes over their chore, but doesn't say why" {
+  sweeper = changed(steady_gardener(), [
+    (:wheel_1, :brush_roller), (:wheel_2, :brush_roller), (:wheel_3, :brush_roller),
+    (:bay_2, :tin_cell),
+  ])
+  after = Design(Robot(copy sweeper, Set.of([Chore.floors]))).swapped(:wheel_1, :caster).robot
+  news = describe_swap(sweeper, after, :wheel_1)
+  expect news.contains("Broom") or news.contains("Vacuum snout")
+  expect not news.contains("That way")
+}
+
 test "a regrow's news names the jars that it added, and not one that's locked" {
   var design = linked(musical_cook).swapped(:bay_2, :lightning_jar)
   expect describe_regrown(design).ends_with("your locked parts. It needed 2 Lightning jars.")

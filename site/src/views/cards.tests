@@ -145,3 +145,23 @@ test "replacing Pip with a Pip who's named Pip changes nothing, so Ann can still
   tab.click("Put it back")
   expect card_names(tab) == ["Pip", "Ann"]
 }
+
+test "moving, removing and putting back each say what they did" {
+  tab = open_tab("/")
+  for name in ["Ann", "Bob", "Cat"] {
+    tab.visit("/?name={name}&robot={cook}")
+    tab.click("Keep this robot")
+  }
+
+  for (button, said) in [
+    ("Move Ann earlier", "That robot is first already."),
+    ("Move Cat earlier", "You moved Cat one place earlier."),
+    ("Remove Bob", "You removed Bob from your catalog."),
+    ("Put it back", "You put Bob back in your catalog."),
+  ] {
+    tab.press_in(button, "enter")
+    expect news(tab) == said and is_refused(tab, said) == (button == "Move Ann earlier")
+  }
+
+  expect card_names(tab) == ["Ann", "Cat", "Bob"]
+}

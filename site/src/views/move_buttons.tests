@@ -136,3 +136,16 @@ test "a locked tool stays in its hand, and stays picked, until it's unlocked" {
   tab.click("Move to the right hand")
   expect tools(tab) == ["dish_brush", "whisk"]
 }
+
+test "a move shifts a Tin battery to the other bay without a word, to keep the robot upright" {
+  tab = with_picked(
+    "mint.base-saucer-locked.wheel_1-caster.wheel_2-caster.bay_1-tin_cell.waist-swivel.body-egg.arm_1-twig_arm.arm_2-bead_arm.hand_1-glove.hand_2-mister.head-box_head.hat-antenna",
+    :hand_1,
+  )
+  tab.click("Move to the right hand")
+  expect tab.address().contains(".wheel_2-caster.bay_2-tin_cell.waist-")
+  totals = tab.texts(css(".totals"))[0]
+  expect totals.starts_with("12 pieces") and totals.ends_with(" 60 buttons")
+  expect news(tab)
+    == "The Waving glove is in the right hand now, and the Plant mister is in the left hand."
+}

@@ -36,3 +36,24 @@ test "nothing that's laid over the portrait covers a piece, in any window or on 
     expect not is_piece_covered(tab, picture: ".likeness")
   }
 }
+
+test "a robot with no name typed is named for its head" {
+  tab = open_tab("/")
+  tab.click("Change head")
+  for (head, name) in [
+    (Part.television, "Telly"),
+    (:bookworm, "Professor Page"),
+    (:spyglass, "Blinky"),
+  ] {
+    tab.click(css("[data-offer={head.name}]"))
+    expect tab.texts(css(".portrait h2")) == [name]
+  }
+}
+
+test "a model is named for its one chore, or for having none" {
+  tab = open_tab("/")
+  tab.click("Water the plants")
+  expect tab.texts(css(".model")) == ["The Stretch-o-Matic"]
+  tab.click("Reach high shelves")
+  expect tab.texts(css(".model")) == ["The Loaf-o-Matic"]
+}

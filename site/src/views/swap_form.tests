@@ -2,7 +2,7 @@ import random
 import test_tabs { BrowserTab, css, open_tab }
 import ../helpers { cook, musical_cook }
 import ../page_helpers { drawn, listed, tick_every_chore }
-import ../parts { Part }
+import ../parts { Part, parts_of }
 
 with test_tabs
 
@@ -262,4 +262,39 @@ test "pressing the part that's fitted says so, in place of a refusal, and isn't 
   swap_in(tab, :egg)
   expect tab.count(css(".refused")) == 0 and news(tab) == "The Egg body is on the robot already."
   expect tab.address() == "/?robot={cook}" and tab.is_disabled("Undo")
+}
+
+test "a lock shows on the choices that it rules out, and locking, Undo and Redo each have news" {
+  tab = open_tab("/")
+  tab.click("Change left hand")
+  tab.click("Lock this part")
+  expect news(tab) == "The Watering can is locked, so it stays when you regrow."
+  for tool in parts_of(:tool) {
+    expect outcome(tab, tool)
+      == [if tool == :watering_can { "On your robot" } else { "Unlock to swap" }]
+  }
+
+  tab.click("Change left arm")
+  expect parts_of(:arm).filter(arm => outcome(tab, arm) == ["Clashes with a lock"])
+    == [Part.noodle_arm, :bead_arm, :twig_arm, :long_arm]
+  for (button, said) in [
+    ("Undo", "That change has been undone."),
+    ("Redo", "That change has been made again."),
+    ("Unlock all", "Every part is unlocked."),
+  ] {
+    tab.click(button)
+    expect news(tab) == said
+  }
+}
+
+test "wheels that can't climb the stairs are refused for lack of room" {
+  tab = open_tab("/?robot={cook}")
+  tab.click("Change wheels")
+  expect tab.count(css("[data-offer=boot]:not(.unavailable)")) == 1
+  expect parts_of(:wheel).filter(wheel => outcome(tab, wheel) == ["No room for the chores"])
+    == [Part.caster, :spoked_wheel, :balloon_tire, :brush_roller]
+  swap_in(tab, :caster)
+  expect tab.address() == "/?robot={cook}"
+  expect news(tab)
+    == "The Button caster can't go on. There'd be no room for the parts that do all your chores. Unlock a part, or untick a chore."
 }
