@@ -4,7 +4,6 @@ import ./layout { Build }
 import ./parts { Part }
 import ./places { Place, places_of }
 import ./robot { Robot, is_done }
-import ./support { strong_battery }
 import ./wording { listed }
 
 // The parts that `after` has more of than `before`. The base is left out, and a set of wheels
@@ -63,7 +62,7 @@ pub fn describe_regrown(design: Design) -> Text {
   kept = if design.locks.is_empty() { "" } else { ", with your locked parts" }
   var text = "Here's a new robot for the same chores{kept}."
   jars =
-    design.robot.build.count((bay, part) => part == strong_battery and not design.is_locked(bay))
+    design.robot.build.count((bay, part) => part == :lightning_jar and not design.is_locked(bay))
   if jars > 0 {
     text.add(" It needed {jars.with_noun("Lightning jar", "Lightning jars")}.")
   }

@@ -11,7 +11,6 @@ import ./robot { Fault, Robot, is_assembled }
 import ./sparing
 import ./support {
   Unsupported, adds_no_jars, is_refilled, is_refit_of, needs_only_batteries, shows,
-  standard_battery, strong_battery,
 }
 
 part swapping, moving, proofs/design, proofs/moving
@@ -54,7 +53,7 @@ spec fn is_out_of_bays(tried: Build, fault: Fault, design: Design, swapped: Plac
       or not robot.has_socket(tried, bay)
       or swapped == bay
       or design.locks.has(bay)
-      or (tried.has(bay) and tried.get(bay) != standard_battery)
+      or (tried.has(bay) and tried.get(bay) != :tin_cell)
   }
 }
 
@@ -198,7 +197,7 @@ fn Design.swaps_for(self, chore: Chore) -> List<Design> {
 }
 
 fn Design.jars_added_in(self, other: Design) -> Int {
-  other.robot.build.count((bay, part) => part == strong_battery and @robot.build.get(bay) != part)
+  other.robot.build.count((bay, part) => part == :lightning_jar and @robot.build.get(bay) != part)
 }
 
 fn Design.places_changed_in(self, other: Design) -> Int {

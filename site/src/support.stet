@@ -8,12 +8,6 @@ import ./robot { Fault, Robot, has_fault, has_socket, is_assembled, works }
 
 part proofs/support
 
-// The kind of battery that the workshop adds, and takes out again when it's spare.
-pub const standard_battery = Part.tin_cell
-
-// The kind that it adds as a last resort. Once one is in, it's treated as the customer's choice.
-pub const strong_battery = Part.lightning_jar
-
 // Why a plan couldn't stand on `base`, which is the largest one that it was allowed.
 pub data Unsupported { base: Part, fault: Fault }
 
@@ -36,13 +30,13 @@ pub spec fn is_refilled(build: Build, bay: Place, was: Part?) -> Bool {
   now = build.get(bay)
   now == was
     or (now is none and not has_socket(build, bay))
-    or ((was is none or was == standard_battery)
-      and (now is none or now == standard_battery or now == strong_battery))
+    or ((was is none or was == :tin_cell)
+      and (now is none or now == :tin_cell or now == :lightning_jar))
 }
 
 pub spec fn adds_no_jars(build: Build, plan: Build) -> Bool {
   every bay: Place {
-    bay.kind != :battery or build.get(bay) != strong_battery or plan.get(bay) == strong_battery
+    bay.kind != :battery or build.get(bay) != :lightning_jar or plan.get(bay) == :lightning_jar
   }
 }
 
@@ -65,9 +59,9 @@ pub spec fn needs_jars(plan: Build, base: Part) -> Bool {
 pub spec fn is_topped_up(build: Build, plan: Build) -> Bool {
   keeps(build, plan) and every added, part in build {
     plan.has(added)
-      or (part == standard_battery
+      or (part == :tin_cell
         and is_free_bay(plan, added)
-        and physics.supply(build) - standard_battery.supply() < physics.demand(build)
+        and physics.supply(build) - Part.tin_cell.supply() < physics.demand(build)
         and every bay: Place { not is_free_bay(build, bay) or Int(bay) > Int(added) })
   }
 }
@@ -172,10 +166,10 @@ fn jarred_on(base: Part, plan: Build, chores: Set<Chore>, fixed: Build, shortfal
   bare = stand_on(base, copy plan, fixed)
   bays = open_bays(bare, fixed)
   prove if is_consistent {
-    every bay in bays { not plan.has(bay) or plan.get(bay) == standard_battery }
+    every bay in bays { not plan.has(bay) or plan.get(bay) == :tin_cell }
   }
 
-  fewest = shortfall.ceil_div(strong_battery.supply() - standard_battery.supply())
+  fewest = shortfall.ceil_div(Part.lightning_jar.supply() - Part.tin_cell.supply())
   var first_fault: Fault? = none
   for chosen in subsets(bays, fewest) {
     invariant if is_consistent and first_fault is some(fault) {
@@ -230,10 +224,10 @@ fn subsets(bays: [Place], fewest: Int) -> List<List<Place>> {
 
 fn with_jars(take build: Build, bays: [Place]) -> Build {
   claim every place: Place {
-    result.get(place) == if bays.has(place) { some(strong_battery) } else { build.get(place) }
+    result.get(place) == if bays.has(place) { some(Part.lightning_jar) } else { build.get(place) }
   }
 
-  for bay in bays { build[bay] = strong_battery }
+  for bay in bays { build[bay] = :lightning_jar }
   build
 }
 
@@ -296,7 +290,7 @@ fn ways_to_fill_bays(bare: Build, fixed: Build) -> List<Build> {
 }
 
 fn with_bay_toggled(take build: Build, bay: Place) -> Build {
-  if build.swap_remove(bay) is none { build[bay] = standard_battery }
+  if build.swap_remove(bay) is none { build[bay] = :tin_cell }
   build
 }
 
@@ -429,9 +423,7 @@ fn remove_spare_batteries(edit build: Build, fixed: Build) -> Bool {
   claim keeps(build, fixed)
   claim every place: Place {
     build.get(place) == (old build).get(place)
-      or (place.kind == :battery
-        and (old build).get(place) == standard_battery
-        and not build.has(place))
+      or (place.kind == :battery and (old build).get(place) == :tin_cell and not build.has(place))
   }
 
   // It takes out none that's needed.
@@ -444,7 +436,7 @@ fn remove_spare_batteries(edit build: Build, fixed: Build) -> Bool {
   var had_spares = false
   for bay in reverse places_of(:battery) {
     spare_watts = physics.watts_supplied(build) - physics.watts_used(build)
-    is_spare = build.get(bay) == standard_battery and spare_watts >= standard_battery.supply()
+    is_spare = build.get(bay) == :tin_cell and spare_watts >= Part.tin_cell.supply()
     if is_spare and not fixed.has(bay) {
       _ = build.swap_remove(bay)
       had_spares = true
@@ -467,8 +459,8 @@ fn add_batteries(edit build: Build) {
 
     bay = Place.all.first_where(place => is_free_bay(build, place)) else return
     spec before = build
-    build[bay] = standard_battery
-    proof physics.one_more_part(before, build, bay, standard_battery)
+    build[bay] = :tin_cell
+    proof physics.one_more_part(before, build, bay, Part.tin_cell)
     proof one_more_battery(old build, before, build, bay)
   }
 }
@@ -477,7 +469,7 @@ fn add_batteries(edit build: Build) {
 fn is_open_bay(build: Build, fixed: Build, bay: Place) -> Bool {
   bay.kind == :battery
     and not fixed.has(bay)
-    and (is_free_bay(build, bay) or build.get(bay) == standard_battery)
+    and (is_free_bay(build, bay) or build.get(bay) == :tin_cell)
 }
 
 fn is_free_bay(build: Build, place: Place) -> Bool {

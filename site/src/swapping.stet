@@ -87,7 +87,7 @@ spec fn demanded(design: Design, swapped: Place, part: Part, place: Place) -> Pa
 
 spec fn has_new_battery(after: Build, bare: Build) -> Bool {
   not adds_no_jars(after, bare)
-    or any bay: Place { not bare.has(bay) and after.get(bay) == standard_battery }
+    or any bay: Place { not bare.has(bay) and after.get(bay) == :tin_cell }
 }
 
 spec fn has_only_needed_jars(after: Build, bare: Build, design: Design) -> Bool {

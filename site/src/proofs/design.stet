@@ -27,8 +27,8 @@ spec fn has_batteries_for(build: Build, wish: Wish) -> Bool {
     and (wish.may_add_jars or every bay: Place {
       bay.kind != :battery
         or wish.fixed.has(bay)
-        or build.get(bay) != strong_battery
-        or wish.liked.get(bay) == strong_battery
+        or build.get(bay) != :lightning_jar
+        or wish.liked.get(bay) == :lightning_jar
     })
 }
 
@@ -115,7 +115,7 @@ proof fn power_comes_from_a_new_battery(after: Build, bare: Build) {
     place => physics.demand_at(bare, place),
     place => physics.demand_at(after, place),
   )
-  if every bay: Place { bare.has(bay) or after.get(bay) != standard_battery } {
+  if every bay: Place { bare.has(bay) or after.get(bay) != :tin_cell } {
     prove every place: Place {
       physics.supply_at(after, place) <= physics.supply_at(bare, place)
     } by {

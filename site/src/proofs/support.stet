@@ -6,8 +6,8 @@ spec fn differs_in_batteries(build: Build, bare: Build, fixed: Build) -> Bool {
     build.get(place) == bare.get(place)
       or (place.kind == :battery
         and not fixed.has(place)
-        and (not build.has(place) or build.get(place) == standard_battery)
-        and (not bare.has(place) or bare.get(place) == standard_battery))
+        and (not build.has(place) or build.get(place) == :tin_cell)
+        and (not bare.has(place) or bare.get(place) == :tin_cell))
   }
 }
 
@@ -16,8 +16,8 @@ spec fn only_gains_jars(jarred: Build, plan: Build) -> Bool {
   every place: Place {
     jarred.get(place) == plan.get(place)
       or (place.kind == :battery
-        and jarred.get(place) == strong_battery
-        and (not plan.has(place) or plan.get(place) == standard_battery))
+        and jarred.get(place) == :lightning_jar
+        and (not plan.has(place) or plan.get(place) == :tin_cell))
   }
 }
 
@@ -76,7 +76,7 @@ proof fn one_way_to_top_up(one: Build, other: Build, plan: Build, same_plan: Bui
 proof fn has_a_battery_more(more: Build, fewer: Build, plan: Build, bay: Place) {
   require is_topped_up(more, plan), is_topped_up(fewer, plan), more.has(bay), not fewer.has(bay)
   claim physics.demand(more) == physics.demand(fewer)
-  claim physics.supply(more) >= physics.supply(fewer) + standard_battery.supply()
+  claim physics.supply(more) >= physics.supply(fewer) + Part.tin_cell.supply()
 
   prove more.get(:base) == plan.get(:base) and fewer.get(:base) == plan.get(:base)
   prove is_free_bay(fewer, bay)
@@ -111,10 +111,10 @@ proof fn one_more_battery(plan: Build, before: Build, after: Build, bay: Place) 
   require is_topped_up(before, plan), is_free_bay(before, bay)
   require every other: Place { Int(other) >= Int(bay) or not is_free_bay(before, other) }
   require every place: Place {
-    after.get(place) == if place == bay { some(standard_battery) } else { before.get(place) }
+    after.get(place) == if place == bay { some(Part.tin_cell) } else { before.get(place) }
   }
 
-  require physics.supply(after) - standard_battery.supply() < physics.demand(after)
+  require physics.supply(after) - Part.tin_cell.supply() < physics.demand(after)
   claim is_topped_up(after, plan)
 
   prove before.get(:base) == plan.get(:base) and after.get(:base) == plan.get(:base)
@@ -137,12 +137,12 @@ pub proof fn some_plans_need_only_batteries(
       and is_free_bay(plan, bay)
       and (every other: Place { Int(other) >= Int(bay) or not is_free_bay(plan, other) })
       and (every place: Place {
-        better.get(place) == if place == bay { some(standard_battery) } else { plan.get(place) }
+        better.get(place) == if place == bay { some(Part.tin_cell) } else { plan.get(place) }
       })
       and works(better, chores) {
     needs_only_batteries(plan, chores)
   } by {
-    physics.one_more_part(plan, better, bay, standard_battery)
+    physics.one_more_part(plan, better, bay, Part.tin_cell)
     one_more_battery(plan, plan, better, bay)
   }
 }
@@ -152,14 +152,14 @@ pub proof fn no_battery_beats_a_jar(jarred: Build, other: Build) {
   require not physics.has_power(jarred)
   require every place: Place {
     other.get(place) == jarred.get(place)
-      or (jarred.get(place) == strong_battery
+      or (jarred.get(place) == :lightning_jar
         and (other.get(place)?.kind() else :battery) == :battery)
   }
 
   claim not physics.has_power(other)
 
   prove every part: Part {
-    part.kind() != :battery or (part.watts == 0 and part.supply() <= strong_battery.supply())
+    part.kind() != :battery or (part.watts == 0 and part.supply() <= Part.lightning_jar.supply())
   }
 
   physics.by_place(jarred)
