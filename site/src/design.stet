@@ -10,16 +10,10 @@ import ./planner { Clash, Wish }
 import ./robot { Fault, Robot, is_assembled }
 import ./sparing
 import ./support {
-  Unsupported, adds_no_jars, is_refilled, is_refit_of, needs_only_batteries, shows,
+  Batteries, Unsupported, adds_no_jars, is_refilled, is_refit_of, needs_only_batteries, shows,
 }
 
-part swapping, moving, proofs/design, proofs/moving
-
-// A plan may be too heavy or too hungry where another isn't, so this many are tried.
-const plans_to_try = 24
-
-// With few parts unlocked, the dice often pick the same ones. They're thrown again this many times.
-const rerolls = 24
+part swapping, moving, attempts, growing, proofs/design, proofs/moving
 
 const all_bases = parts_of(:base)
 
@@ -114,94 +108,7 @@ pub fn Design.with_chore(self, chore: Chore, seed: Int) -> Design {
   chores.add(chore)
   wish = Wish { chores, fixed: @locked_parts(), liked: @robot.build, may_shrink: false }
   proof batteries_of_a_wish(self, none, wish.fixed, wish.liked)
-  with_jars = Wish { ..wish, may_add_jars: true }
-  planned = @grown(wish, seed) catch refusal {
-    if refusal is not :unsupported(_) { fail refusal }
-
-    // The planner moves as little as it can, and a robot that moves more may stand up.
-    match @swaps_for(chore).min_by(other => (@jars_added_in(other), @places_changed_in(other))) {
-      some(nearest) => Design { robot: nearest.robot.entrusted_with(chore), locks: nearest.locks }
-      none => @grown(with_jars, seed)
-    }
-  }
-
-  @gentler_than(planned, with_jars) else planned
-}
-
-// Looks for a robot that leaves more tools alone than the `planned` one. It gets no more jars than
-// that, and no bigger a base than that or this one has.
-fn Design.gentler_than(self, planned: Design, wish: Wish) -> Design? {
-  proved require every place in @locks { wish.fixed.get(place) == @robot.build.get(place) }
-  claim if result is some(gentler) {
-    respects_locks(gentler, self)
-      and keeps(gentler.robot.build, wish.fixed)
-      and gentler.robot.chores == wish.chores
-      and has_batteries_for(gentler.robot.build, wish)
-  }
-
-  widest = max(planned.robot.build[:base].width, @robot.build[:base].width)
-  bases = bases_to_try(wish).filter(base => base.width <= widest)
-  jars = @jars_added_in(planned)
-  may_add_jars = wish.may_add_jars and jars > 0
-  for plan in sparing.gentler_plans(wish, @robot.build, planned.robot.build) {
-    sturdy = support.support(
-      plan,
-      wish.chores,
-      wish.fixed,
-      bases,
-      may_add_jars: may_add_jars,
-    ) catch _ {
-      continue
-    }
-
-    gentler = Design { robot: sturdy, locks: @locks }
-    if @jars_added_in(gentler) <= jars { return gentler }
-  }
-
-  none
-}
-
-// What would come of each swap that brings in a part for this chore.
-fn Design.swaps_for(self, chore: Chore) -> List<Design> {
-  claim every after in result { is_equipped_for(after, self, chore) }
-  claim if result.is_empty() {
-    every place, _ in @robot.build {
-      every part: Part { not is_on_offer(self, chore, place, part) }
-    }
-  }
-
-  var found = List<Design>()
-  for place, _ in @robot.build {
-    invariant if found.is_empty() {
-      every tried, _ in @robot.build {
-        _rest.has(tried) or every part: Part { not is_on_offer(self, chore, tried, part) }
-      }
-    }
-
-    spec had_none = found.is_empty()
-    for done, part in Part.all {
-      invariant every after in found { is_equipped_for(after, self, chore) }
-      invariant if found.is_empty() {
-        had_none and every tried: Part {
-          Int(tried) >= done or not is_on_offer(self, chore, place, tried)
-        }
-      }
-
-      if place == place.lead() and part.kind() == place.kind and can_do(part, chore) {
-        found.push(@swapped(place, part) catch _ { continue })
-      }
-    }
-  }
-
-  found
-}
-
-fn Design.jars_added_in(self, other: Design) -> Int {
-  other.robot.build.count((bay, part) => part == :lightning_jar and @robot.build.get(bay) != part)
-}
-
-fn Design.places_changed_in(self, other: Design) -> Int {
-  Place.all.count(place => other.robot.build.get(place) != @robot.build.get(place))
+  Grower { design: self, wish, seed }.grow_for_tick(chore)
 }
 
 // The part does the chore, and can be swapped into that place.
@@ -212,7 +119,8 @@ spec fn is_on_offer(design: Design, chore: Chore, place: Place, part: Part) -> B
     and design.swapped(place, part) succeeds
 }
 
-// The parts that were there only for this chore come off, and the robot shrinks if it can.
+// The parts that were there only for this chore come off, and the robot shrinks if it can. If it
+// can't stand without them, they stay.
 pub fn Design.without_chore(self, chore: Chore, seed: Int) -> Design {
   claim never fails
   claim respects_locks(result, self)
@@ -233,13 +141,9 @@ pub fn Design.without_chore(self, chore: Chore, seed: Int) -> Design {
   )
   wish = Wish { chores: excused.chores, fixed: @locked_parts(), liked, may_shrink: true }
   proof batteries_of_a_wish(self, none, wish.fixed, wish.liked)
-
-  // A new arm that matches the others may bring a heavier tool, where the lightest wouldn't.
-  planned = @grown(wish, seed) catch _ {
-    @grown_lean(wish, []) else return Design { robot: excused, locks: @locks }
+  Grower { design: self, wish, seed }.grow_for_untick() catch _ {
+    Design { robot: excused, locks: @locks }
   }
-
-  @gentler_than(planned, wish) else planned
 }
 
 // Starts afresh from the chores and the locked parts. If it finds no other robot, this one stays.
@@ -248,24 +152,7 @@ pub fn Design.regrown(self, seed: Int) -> Design {
   claim respects_locks(result, self) and result.robot.chores == @robot.chores
 
   wish = Wish { chores: @robot.chores, fixed: @locked_parts(), liked: Map(), may_shrink: true }
-  if @grown_anew(wish, seed) is some(next) { return next }
-  @grown_anew(Wish { ..wish, may_add_jars: true }, seed) else self
-}
-
-// Throws the dice until they give some other robot.
-fn Design.grown_anew(self, wish: Wish, seed: Int) -> Design? {
-  proved require every place in @locks { wish.fixed.get(place) == @robot.build.get(place) }
-  claim if result is some(next) {
-    respects_locks(next, self) and next.robot.chores == wish.chores
-  }
-
-  var rng = random.new(seed)
-  for throw in 0..=rerolls {
-    next = @grown(wish, if throw == 0 { seed } else { rng.below(1_000_000) }) catch _ { continue }
-    if next != self { return next }
-  }
-
-  none
+  Grower { design: self, wish, seed }.grow_anew() else self
 }
 
 fn Design.locked_parts(self) -> Build {
@@ -278,62 +165,29 @@ fn Design.locked_parts(self) -> Build {
   fixed
 }
 
-fn Design.grown(self, wish: Wish, seed: Int, plans: Int = plans_to_try) -> Design {
-  proved require every place in @locks { wish.fixed.get(place) == @robot.build.get(place) }
-  claim if succeeds {
-    respects_locks(result, self) and keeps(result.robot.build, wish.fixed)
+// The `bare` build needs no plan, but only its batteries and a base that's no smaller.
+fn Design.refitted(self, bare: Build, fixed: Build) -> Design {
+  proved require keeps(bare, fixed)
+  proved require every place in @locks { fixed.get(place) == @robot.build.get(place) }
+
+  bases = bases_to_try(fixed, bare.get(:base))
+  prove every base in bases { support.agrees(bare, fixed, base) }
+  sturdy = support.support(bare, @robot.chores, fixed, bases, :jars_too) catch trouble {
+    fail Refusal.unsupported(trouble)
   }
 
-  claim if succeeds {
-    result.robot.chores == wish.chores and has_batteries_for(result.robot.build, wish)
-  }
-
-  claim if fails refusal { is_true_of(refusal, wish) }
-
-  Design { robot: grow(wish, seed, plans), locks: @locks }
+  Design { robot: sturdy, locks: @locks }
 }
 
-// If no plan can support itself, the refusal gives the first one's trouble.
-fn grow(wish: Wish, seed: Int, plans: Int) -> Robot {
-  claim if succeeds {
-    keeps(result.build, wish.fixed)
-      and result.chores == wish.chores
-      and has_batteries_for(result.build, wish)
-  }
-
-  claim if fails refusal { is_true_of(refusal, wish) }
-
-  var rng = random.new(seed), stock = Part.all.map(part => part)
-  var refusal: Refusal? = none
-  for _ in 0..plans {
-    rng.shuffle(edit stock)
-    plan = planner.plan(wish, stock) else break
-    return support.support(
-      plan,
-      wish.chores,
-      wish.fixed,
-      bases_to_try(wish),
-      may_add_jars: wish.may_add_jars,
-    ) catch trouble {
-      if refusal is none { refusal = Refusal.unsupported(trouble) }
-      continue
-    }
-  }
-
-  fail refusal else Refusal.no_room
-}
-
-fn bases_to_try(wish: Wish) -> List<Part> {
-  claim if wish.fixed.get(:base) is some(base) { result == [base] }
-  claim if not wish.fixed.has(:base) and not result.is_empty() { result[result.size - 1] == :barge }
-  claim if not wish.fixed.has(:base)
-      and not wish.may_shrink
-      and wish.liked.get(:base) is some(was)
-      and was.kind() == :base {
+// The fixed base, or else each from the `smallest` up.
+fn bases_to_try(fixed: Build, smallest: Part?) -> List<Part> {
+  claim if fixed.get(:base) is some(base) { result == [base] }
+  claim if not fixed.has(:base) and not result.is_empty() { result[result.size - 1] == :barge }
+  claim if not fixed.has(:base) and smallest is some(was) and was.kind() == :base {
     result.first() == was and every base in result { base.axles() >= was.axles() }
   }
 
-  if wish.fixed.get(:base) is some(base) { return [base] }
-  narrowest = if wish.may_shrink { 0 } else { wish.liked.get(:base)?.width else 0 }
+  if fixed.get(:base) is some(base) { return [base] }
+  narrowest = smallest?.width else 0
   all_bases.filter(base => base.width >= narrowest)
 }

@@ -177,7 +177,7 @@ test "a plan that's near tipping gets the fewest jars that stand it up" (seed: u
     }
 
     plan = changed(plan, [(:wheel_2, plan[:wheel_1]), (:wheel_3, plan[:wheel_1])])
-    after = support.support(plan, Set(), Map(), [Part.tea_tray], may_add_jars: true) catch _ {
+    after = support.support(plan, Set(), Map(), [Part.tea_tray], :jars_too) catch _ {
       expect not allowed_fillings(plan, bays_of(:tea_tray)).any(build => works(build, Set()))
       continue
     }

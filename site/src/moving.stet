@@ -85,7 +85,7 @@ fn Design.trade(self, edit build: Build, one: Place, other: Place) {
 
 fn arm_of(hand: Place) -> Place { hand.host() else panic("every hand is on an arm") }
 
-// A build that works is left alone, since `support` would take out its spare batteries.
+// A build that works is left alone, since a refit would take out its spare batteries.
 fn Design.steadied(self, bare: Build) -> Design {
   proved require every place: Place {
     (place.kind is :arm | :tool and not @locks.has(place))
@@ -109,12 +109,8 @@ fn Design.steadied(self, bare: Build) -> Design {
 
   sturdy = Robot(copy bare, copy @robot.chores) catch _ {
     fixed = @locked_parts()
-    bases = bases_to_try(Wish { chores: @robot.chores, fixed, liked: bare, may_shrink: false })
-    prove every base in bases { support.agrees(bare, fixed, base) }
     proof batteries_of_a_wish(self, none, fixed, bare)
-    support.support(bare, @robot.chores, fixed, bases, may_add_jars: true) catch trouble {
-      fail Refusal.unsupported(trouble)
-    }
+    return @refitted(bare, fixed)
   }
 
   Design { robot: sturdy, locks: @locks }

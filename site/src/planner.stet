@@ -6,18 +6,12 @@ import ./parts { Part, can_do, fits }
 import ./places { Place }
 import ./robot { host_of, is_done }
 
-// The `fixed` parts have to be where they are, and the `liked` ones stay if they can. A body only
-// gets smaller if it `may_shrink`. If it `is_lean`, places that no chore needs get the lightest
-// parts. Lightning jars are a last resort, so a wish `may_add_jars` only once it has failed
-// without.
-pub data Wish {
-  chores: Set<Chore>,
-  fixed: Build,
-  liked: Build,
-  may_shrink: Bool,
-  is_lean: Bool = false,
-  may_add_jars: Bool = false,
-}
+// The `fixed` parts have to be where they are, and the `liked` ones stay if they can. The body and
+// the base only get smaller if they `may_shrink`.
+pub data Wish { chores: Set<Chore>, fixed: Build, liked: Build, may_shrink: Bool }
+
+// Which parts go in the places that no chore needs and no liked part fits.
+pub type Filling = matching | lightest
 
 // `stock` is every part, in the order that settles ties, and `chores` are in the order that they're
 // covered. While `keeps_workers` is set, a chore that a liked part does can only go to a liked
@@ -32,7 +26,7 @@ type Search {
   claim every place in @places { place.kind != :battery }
 
 // Returns none if no robot with the fixed parts has room for all the chores.
-pub fn plan(wish: Wish, stock: [Part]) -> Build? {
+pub fn plan(wish: Wish, stock: [Part], filling: Filling = :matching) -> Build? {
   claim if result is some(draft) { keeps(draft, wish.fixed) }
 
   // It neither adds a battery nor takes one away.
@@ -54,7 +48,7 @@ pub fn plan(wish: Wish, stock: [Part]) -> Build? {
 
       search = Search { wish, stock, chores, places: places_on(body), keeps_workers }
       if search.cover(edit draft) {
-        search.fill(edit draft)
+        search.fill(edit draft, filling)
         return draft
       }
     }
@@ -180,7 +174,7 @@ fn Search.upheaval(self, place: Place, part: Part) -> Int {
 fn Search.is_liked(self, part: Part) -> Bool { @wish.liked.any((_, liked) => liked == part) }
 
 // Puts something in each place that no chore needed, and keeps the liked batteries.
-fn Search.fill(self, edit draft: Build) {
+fn Search.fill(self, edit draft: Build, filling: Filling) {
   claim keeps(draft, old draft)
   claim every bay: Place {
     bay.kind != :battery or (old draft).has(bay) or draft.get(bay) == @wish.liked.get(bay)
@@ -191,7 +185,7 @@ fn Search.fill(self, edit draft: Build) {
       bay.kind != :battery or draft.get(bay) == (old draft).get(bay)
     }
 
-    if not draft.has(place) { draft[place] = @filler(draft, place) }
+    if not draft.has(place) { draft[place] = @filler(draft, place, filling) }
   }
 
   for place, part in @wish.liked {
@@ -205,15 +199,16 @@ fn Search.fill(self, edit draft: Build) {
   }
 }
 
-// A part that's on the robot already is preferred to a new one, so that its arms tend to match.
-fn Search.filler(self, draft: Build, place: Place) -> Part {
+// A matching part is one that's on the robot already, if there is one, so its arms tend to be
+// alike.
+fn Search.filler(self, draft: Build, place: Place, filling: Filling) -> Part {
   if @wish.liked.get(place) is some(liked) and can_join(draft, place, liked) { return liked }
 
   plain = @stock.filter(part => can_join(draft, place, part) and part.chores().is_empty())
-  best = if @wish.is_lean {
-    plain.min_by(part => part.grams)
-  } else {
-    plain.min_by(part => not (@is_liked(part) or draft.any((_, other) => other == part)))
+  best = match filling {
+    :matching =>
+      plain.min_by(part => not (@is_liked(part) or draft.any((_, other) => other == part)))
+    :lightest => plain.min_by(part => part.grams)
   }
 
   best else panic("the catalog has a plain part for every socket")

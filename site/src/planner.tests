@@ -20,7 +20,8 @@ test "every one of the 4,096 ways to fill in the order form gets a robot that wo
   for ticks in 0..4096 {
     wanted = wish(Chore.all.filter(chore => (ticks >> Int(chore)) & 1 == 1))
     draft = plan(wanted, shuffled(ticks)) else panic("no plan for {ticks}")
-    expect support.support(draft, wanted.chores, Map(), parts_of(:base)).chores == wanted.chores
+    expect support.support(draft, wanted.chores, Map(), parts_of(:base), :tin_only).chores
+      == wanted.chores
   }
 }
 

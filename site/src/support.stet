@@ -8,6 +8,9 @@ import ./robot { Fault, Robot, has_fault, has_socket, is_assembled, works }
 
 part proofs/support
 
+// The batteries that the workshop may add.
+pub type Batteries = tin_only | jars_too
+
 // Why a plan couldn't stand on `base`, which is the largest one that it was allowed.
 pub data Unsupported { base: Part, fault: Fault }
 
@@ -93,13 +96,13 @@ spec fn is_powered_or_full(build: Build) -> Bool {
 }
 
 // Stands `plan` on the first of `bases` that will do. The parts that are `fixed` stay as they are.
-// If it `may_add_jars`, it does so only on the last base, and only if Tin batteries can't power it.
+// It adds jars only on the last base, and only if Tin batteries can't power it.
 pub fn support(
   plan: Build,
   chores: Set<Chore>,
   fixed: Build,
   bases: [Part],
-  may_add_jars: Bool = false,
+  batteries: Batteries,
 ) -> Robot {
   require not bases.is_empty()
   spec is_consistent = every base in bases { agrees(plan, fixed, base) }
@@ -113,7 +116,7 @@ pub fn support(
   }
 
   claim if succeeds and is_consistent and not adds_no_jars(result.build, plan) {
-    may_add_jars
+    batteries == :jars_too
       and result.build.get(:base) == bases[bases.size - 1]
       and needs_jars(plan, bases[bases.size - 1])
   }
@@ -124,7 +127,7 @@ pub fn support(
       is_refit_of(tried, plan)
         and keeps(tried, fixed)
         and shows(tried, chores, trouble)
-        and (not may_add_jars or has_tried_jars(tried, fixed, trouble.fault))
+        and (batteries == :tin_only or has_tried_jars(tried, fixed, trouble.fault))
     }
   }
 
@@ -139,7 +142,7 @@ pub fn support(
 
   base = bases[bases.size - 1]
   steadied_on(base, plan, chores, fixed) catch fault {
-    if may_add_jars and fault is :underpowered(used, supplied) {
+    if batteries == :jars_too and fault is :underpowered(used, supplied) {
       return jarred_on(base, plan, chores, fixed, used - supplied) catch last_fault {
         fail Unsupported { base, fault: last_fault }
       }

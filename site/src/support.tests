@@ -8,7 +8,7 @@ fn light_plan() -> Build {
 }
 
 fn supported(plan: Build, fixed: Build = Map()) -> Build {
-  support(plan, Set(), fixed, parts_of(:base)).build
+  support(plan, Set(), fixed, parts_of(:base), :tin_only).build
 }
 
 fn batteries(build: Build) -> List<Part> { places_of(:battery).filter_map(bay => build.get(bay)) }
@@ -32,7 +32,7 @@ test "when the bays run out, the base grows and gains a wheel" {
   expect physics.watts_used(build) == 87
   expect build.get(:base) == Part.tea_tray and build.get(:wheel_3) == Part.caster
   expect batteries(build).size == 3
-  expect support(plan, Set(), Map(), [Part.saucer]) fails Unsupported {
+  expect support(plan, Set(), Map(), [Part.saucer], :tin_only) fails Unsupported {
     base: :saucer,
     fault: :underpowered(84, 80),
   }
@@ -56,9 +56,9 @@ test "a fixed battery keeps a base that has its bay" {
 
 test "jars go only on the last base, and only if they're allowed" {
   plan = changed(light_plan(), [(:hand_1, :whisk), (:hand_2, :whisk), (:head, :television)])
-  expect batteries(support(plan, Set(), Map(), [Part.saucer], may_add_jars: true).build)
+  expect batteries(support(plan, Set(), Map(), [Part.saucer], :jars_too).build)
     == [Part.lightning_jar, :tin_cell]
-  expect batteries(support(plan, Set(), Map(), [Part.saucer, :tea_tray], may_add_jars: true).build)
+  expect batteries(support(plan, Set(), Map(), [Part.saucer, :tea_tray], :jars_too).build)
     == List.filled(3, Part.tin_cell)
 }
 
@@ -69,6 +69,6 @@ test "the hungriest robot gets four jars among the eight bays of the largest bas
   ])
   for arm in places_of(:arm) { plan[arm] = :piston_arm }
   for hand in places_of(:tool) { plan[hand] = :vacuum }
-  build = support(plan, Set(), Map(), parts_of(:base), may_add_jars: true).build
+  build = support(plan, Set(), Map(), parts_of(:base), :jars_too).build
   expect physics.watts_used(build) == 436 and physics.watts_supplied(build) == 4 * 70 + 4 * 40
 }

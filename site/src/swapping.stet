@@ -38,9 +38,9 @@ pub fn Design.swapped(self, place: Place, part: Part) -> Design {
 
   if @locked_parts().get(place.lead()) is some(held) { fail Refusal.locked(held) }
   if is_straight(@robot, place, part) {
-    @refitted(place, part, with_part(@robot.build, place, part))
+    @swapped_straight(place, part, with_part(@robot.build, place, part))
   } else {
-    @replanned(place, part)
+    @swapped_by_plan(place, part)
   }
 }
 
@@ -102,7 +102,7 @@ spec fn is_fault_of(refusal: Refusal, bare: Build, chores: Set<Chore>) -> Bool {
 
 // There's nothing to plan after a straight swap, so the `bare` robot only needs its batteries and
 // its base.
-fn Design.refitted(self, place: Place, part: Part, bare: Build) -> Design {
+fn Design.swapped_straight(self, place: Place, part: Part, bare: Build) -> Design {
   proved require is_straight(@robot, place, part) and not @is_locked(place)
   proved require is_bare_swap(bare, @robot.build, place, part)
   claim if succeeds {
@@ -122,20 +122,19 @@ fn Design.refitted(self, place: Place, part: Part, bare: Build) -> Design {
   }
 
   fixed = @demanded_parts(place, part)
-  bases = bases_to_try(Wish { chores: @robot.chores, fixed, liked: bare, may_shrink: false })
   proof straight_swap_fits(@robot, place, part, bare)
   proof robot.is_in_its_socket(bare, :base)
-  prove every base in bases { support.agrees(bare, fixed, base) }
   proof refit_is_the_swap(self, place, part, fixed, bare)
-  sturdy = support.support(bare, @robot.chores, fixed, bases, may_add_jars: true) catch trouble {
-    fail Refusal.unsupported(trouble)
+  swapped = @refitted(bare, fixed)
+  proof if adds_no_jars(swapped.robot.build, bare) {
+    power_comes_from_a_new_battery(swapped.robot.build, bare)
   }
 
-  proof if adds_no_jars(sturdy.build, bare) { power_comes_from_a_new_battery(sturdy.build, bare) }
-  Design { robot: sturdy, locks: @locks }
+  swapped
 }
 
-fn Design.replanned(self, place: Place, part: Part) -> Design {
+// Any other swap leaves a socket empty or a chore undone, so the planner has to fill the gap.
+fn Design.swapped_by_plan(self, place: Place, part: Part) -> Design {
   proved require not @is_locked(place)
   claim if succeeds { is_swap_of(result, self, place, part) }
   claim if fails refusal { is_true_reason(refusal, self, place, part) }
@@ -155,53 +154,7 @@ fn Design.replanned(self, place: Place, part: Part) -> Design {
   }
 
   wish = Wish { chores: @robot.chores, fixed, liked, may_shrink: false }
-  with_jars = Wish { ..wish, may_add_jars: true }
-  planned = @grown(wish, 0) catch refusal {
-    if refusal is not :unsupported(_) { fail refusal }
-    workers = stand_ins(@robot, place, part)
-    @grown_lean(wish, workers) else (@grown(with_jars, 0) catch last_refusal {
-      @grown_lean(with_jars, workers) else fail last_refusal
-    })
-  }
-
-  @gentler_than(planned, with_jars) else planned
-}
-
-// The usual plans match new limbs to the old, and tend to give a chore to the same hand. These have
-// the lightest limbs, and each of the `stand_ins` in turn.
-fn Design.grown_lean(self, wish: Wish, stand_ins: [(Place, Part)]) -> Design? {
-  proved require every place in @locks { wish.fixed.get(place) == @robot.build.get(place) }
-  proved require every worker in stand_ins { worker.0.kind != :battery }
-  claim if result is some(lean) {
-    respects_locks(lean, self)
-      and keeps(lean.robot.build, wish.fixed)
-      and lean.robot.chores == wish.chores
-      and has_batteries_for(lean.robot.build, wish)
-  }
-
-  var wishes: List<Wish> = [Wish { ..wish, is_lean: true }]
-  for (place, part) in stand_ins {
-    invariant every lean in wishes {
-      keeps(lean.fixed, wish.fixed)
-        and identical(lean.chores, wish.chores)
-        and identical(lean.liked, wish.liked)
-        and lean.may_add_jars == wish.may_add_jars
-        and every bay: Place {
-          bay.kind != :battery or lean.fixed.has(bay) == wish.fixed.has(bay)
-        }
-    }
-
-    if wish.fixed.has(place) { continue }
-    var lean = Wish { ..wish, is_lean: true }
-    lean.fixed[place] = part
-    wishes.push(lean)
-  }
-
-  for lean in wishes {
-    return @grown(lean, 0, plans: 1) catch _ { continue }
-  }
-
-  none
+  Grower { design: self, wish }.grow_for_swap(place, part)
 }
 
 // Each part that could take over the chores which a swap leaves undone, in each place where it

@@ -22,13 +22,19 @@ spec fn refills(build: Build, fixed: Build, liked: Build) -> Bool {
   }
 }
 
-spec fn has_batteries_for(build: Build, wish: Wish) -> Bool {
-  refills(build, wish.fixed, wish.liked)
-    and (wish.may_add_jars or every bay: Place {
+// `after` has the design's locks, and the wish's chores, fixed parts and batteries. Unless jars are
+// allowed, it has none that the wish didn't bring.
+spec fn Grower.is_granted_by(self, after: Design, batteries: Batteries) -> Bool {
+  build = after.robot.build
+  respects_locks(after, @design)
+    and after.robot.chores == @wish.chores
+    and keeps(build, @wish.fixed)
+    and refills(build, @wish.fixed, @wish.liked)
+    and (batteries == :jars_too or every bay: Place {
       bay.kind != :battery
-        or wish.fixed.has(bay)
+        or @wish.fixed.has(bay)
         or build.get(bay) != :lightning_jar
-        or wish.liked.get(bay) == :lightning_jar
+        or @wish.liked.get(bay) == :lightning_jar
     })
 }
 
@@ -58,14 +64,14 @@ proof fn batteries_of_a_wish(design: Design, swapped: Place?, fixed: Build, like
   }
 }
 
-spec fn is_true_of(refusal: Refusal, wish: Wish) -> Bool {
+spec fn is_true_of(refusal: Refusal, wish: Wish, batteries: Batteries) -> Bool {
   match refusal {
     :no_room => true
     :unsupported(trouble) => trouble.base == (wish.fixed.get(:base) else Part.barge)
       and any tried: Build {
         keeps(tried, wish.fixed)
           and shows(tried, wish.chores, trouble)
-          and (not wish.may_add_jars
+          and (batteries == :tin_only
             or (refills(tried, wish.fixed, wish.liked)
               and support.has_tried_jars(tried, wish.fixed, trouble.fault)))
       }
