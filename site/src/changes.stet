@@ -1,6 +1,6 @@
 // Tells how one robot differs from the one before it.
 import ./design { Design, takes_arm_along }
-import ./layout { Build }
+import ./layout { Build, with_part }
 import ./parts { Part }
 import ./places { Place, places_of }
 import ./robot { Robot, is_done }
@@ -20,12 +20,6 @@ fn tally(build: Build, part: Part) -> Int {
   build.count((place, other) => other == part and place != :base and place == place.lead())
 }
 
-// `before`, with just the one part swapped. It differs from the result by what the swap brought.
-pub fn bare_swap(take before: Build, place: Place, part: Part) -> Build {
-  before[place.lead()] = part
-  before
-}
-
 pub fn describe(before: Build, after: Build) -> Text {
   sentences = sentences_for(before, after) + say_where(after, hands_moved_to(before, after))
   if sentences.is_empty() { "It has the same parts as before." } else { sentences.join(" ") }
@@ -34,14 +28,17 @@ pub fn describe(before: Build, after: Build) -> Text {
 pub fn describe_swap(before: Build, after: Robot, place: Place) -> Text {
   (some(was), some(now)) =
     (before.get(place), after.build.get(place)) else return describe(before, after.build)
-  bare = bare_swap(before, place, now)
+
+  // This differs from the new robot by just what the swap brought.
+  bare = with_part(before, place, now)
   var sentences = sentences_for(bare, after.build)
   sentences.insert(0, "Swapped the {was.label} for the {now.label}.")
   sentences += say_where(after.build, hands_moved_to(before, after.build))
 
   // Without this, it would be a puzzle why a tool that was swapped out comes back on another hand.
+  // It isn't said of wheels, which never come back.
   rescued = was.chores().filter(chore => after.chores.has(chore) and not is_done(bare, chore))
-  if not rescued.is_empty() {
+  if place.kind != :wheel and not rescued.is_empty() {
     sentences.push("That way it still {wording.doings(rescued)}.")
   }
 

@@ -2,7 +2,7 @@
 // new Design, or fails with a Refusal and leaves the old one as it was.
 import random
 import ./chores { Chore }
-import ./layout { Build, keeps }
+import ./layout { Build, is_bare_swap, keeps, with_part }
 import ./parts { Part, can_do, parts_of }
 import ./physics
 import ./places { Place }

@@ -19,6 +19,32 @@ pub spec fn is_same(one: Build, other: Build) -> Bool {
   every place: Place { one.get(place) == other.get(place) }
 }
 
+// `bare` is the build with that one part put in, or that one set of wheels.
+pub spec fn is_bare_swap(bare: Build, build: Build, place: Place, part: Part) -> Bool {
+  every other: Place {
+    bare.get(other)
+      == if other == place or (build.has(other) and other.lead() == place.lead()) {
+        some(part)
+      } else {
+        build.get(other)
+      }
+  }
+}
+
+// Puts a part in, and changes nothing else to suit it. Wheels go in as a set.
+pub fn with_part(take build: Build, place: Place, part: Part) -> Build {
+  claim is_bare_swap(result, build, place, part)
+
+  if place.kind == :wheel {
+    for other, edit fitted in build {
+      if other.kind == :wheel { fitted = part }
+    }
+  }
+
+  build[place] = part
+  build
+}
+
 // `at` is where the part's plug meets its socket. `rise` is how far an arm's wrist is above its
 // shoulder, and is 0 for other parts.
 pub data Piece { place: Place, part: Part, at: Point, rise: Rise }

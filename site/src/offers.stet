@@ -1,6 +1,7 @@
 // The parts that could be swapped into a place, and what would come of each.
 import ./changes
 import ./design { Design, Refusal }
+import ./layout { with_part }
 import ./parts { Part, parts_of }
 import ./places { Place }
 
@@ -22,7 +23,7 @@ fn outcome_of(design: Design, place: Place, part: Part) -> Outcome {
 
   if design.robot.build.get(place) == part { return :fitted }
   after = (design.swapped(place, part) catch refusal { return :refused(refusal) }).robot.build
-  before = changes.bare_swap(design.robot.build, place, part)
+  before = with_part(design.robot.build, place, part)
   var extras = changes.gained(before, after)
   if before.get(:base) != after.get(:base) { extras.push("bigger base") }
   :possible(extras)

@@ -1,6 +1,6 @@
 // The planner finds a part for one chore at a time, so it can take off or move a tool that could
 // have stayed. This starts from the tools instead, and fits the arms to them.
-import ./layout { Build, keeps }
+import ./layout { Build, keeps, with_part }
 import ./parts { Part, can_do, parts_of }
 import ./places { Place, places_of }
 import ./planner { Wish }
@@ -159,9 +159,4 @@ fn Search.rank(self, build: Build) -> (Int, Int, Int, Int, Int) {
     build.count((_, part) => @is_worker(part)),
     build.count((_, part) => not familiar.has(part)),
   )
-}
-
-fn with_part(take build: Build, place: Place, part: Part) -> Build {
-  build[place] = part
-  build
 }

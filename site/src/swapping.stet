@@ -235,28 +235,6 @@ fn is_straight(robot: Robot, place: Place, part: Part) -> Bool {
     and keeps_its_workers(robot, place, part)
 }
 
-// `bare` is the build with that one part swapped, or that one set of wheels.
-spec fn is_bare_swap(bare: Build, build: Build, place: Place, part: Part) -> Bool {
-  every other: Place {
-    bare.get(other)
-      == if build.has(other) and other.lead() == place.lead() {
-        some(part)
-      } else {
-        build.get(other)
-      }
-  }
-}
-
-fn with_part(take build: Build, place: Place, part: Part) -> Build {
-  claim is_bare_swap(result, build, place, part)
-
-  for other, edit fitted in build {
-    if other.lead() == place.lead() { fitted = part }
-  }
-
-  build
-}
-
 // The part that's swapped out goes, and so does a tool that doesn't fit its new arm.
 fn left_after_swap(take build: Build, swapped: Place, part: Part) -> Build {
   build.retain((place, other) => {
