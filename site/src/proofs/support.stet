@@ -1,5 +1,86 @@
 part of support
 
+// `build` has just the parts that `plan` has, but for its base, the number of its wheels and the
+// batteries that the workshop adds.
+pub spec fn is_refit_of(build: Build, plan: Build) -> Bool {
+  every place: Place {
+    match place.kind {
+      :base => true
+      :wheel if place != :wheel_1 => true
+      :battery => is_refilled(build, place, plan.get(place))
+      else => build.get(place) == plan.get(place)
+    }
+  }
+}
+
+// A bay that was free or had a Tin battery may get one of those, a jar or nothing. Another battery
+// goes only if the base has no bay for it.
+pub spec fn is_refilled(build: Build, bay: Place, was: Part?) -> Bool {
+  now = build.get(bay)
+  now == was
+    or (now is none and not has_socket(build, bay))
+    or ((was is none or was == :tin_cell)
+      and (now is none or now == :tin_cell or now == :lightning_jar))
+}
+
+pub spec fn adds_no_jars(build: Build, plan: Build) -> Bool {
+  every bay: Place {
+    bay.kind != :battery or build.get(bay) != :lightning_jar or plan.get(bay) == :lightning_jar
+  }
+}
+
+pub spec fn is_tin_refit_of(build: Build, plan: Build) -> Bool {
+  is_refit_of(build, plan) and adds_no_jars(build, plan)
+}
+
+// On that base, the plan is short of power with a Tin battery in every free bay.
+pub spec fn needs_jars(plan: Build, base: Part) -> Bool {
+  any tried: Build {
+    is_tin_refit_of(tried, plan)
+      and tried.get(:base) == base
+      and is_powered_or_full(tried)
+      and not physics.has_power(tried)
+  }
+}
+
+// `build` is `plan` with Tin batteries in its first free bays, and with no more of them than it
+// needs.
+pub spec fn is_topped_up(build: Build, plan: Build) -> Bool {
+  keeps(build, plan) and every added, part in build {
+    plan.has(added)
+      or (part == :tin_cell
+        and is_free_bay(plan, added)
+        and physics.supply(build) - Part.tin_cell.supply() < physics.demand(build)
+        and every bay: Place { not is_free_bay(build, bay) or Int(bay) > Int(added) })
+  }
+}
+
+// The plan works as it is, or would with the batteries that it needs.
+pub spec fn needs_only_batteries(plan: Build, chores: Set<Chore>) -> Bool {
+  any better: Build { is_topped_up(better, plan) and works(better, chores) }
+}
+
+// The build was tried on that base and has that fault. If it's short of power, every bay is full.
+pub spec fn shows(tried: Build, chores: Set<Chore>, trouble: Unsupported) -> Bool {
+  tried.get(:base) == trouble.base
+    and has_fault(tried, chores, trouble.fault)
+    and is_powered_or_full(tried)
+}
+
+// If the fault is a lack of power, no bay is left where a jar could go.
+pub spec fn has_tried_jars(tried: Build, fixed: Build, fault: Fault) -> Bool {
+  fault is not :underpowered(_, _) or every bay: Place { not is_open_bay(tried, fixed, bay) }
+}
+
+// The plan has the fixed parts, and can have that base.
+pub spec fn agrees(plan: Build, fixed: Build, base: Part) -> Bool {
+  keeps(plan, fixed) and (not fixed.has(:base) or fixed.get(:base) == base)
+}
+
+spec fn is_powered_or_full(build: Build) -> Bool {
+  physics.has_power(build) or every bay: Place { not is_free_bay(build, bay) }
+}
+
 // The two differ only in which bays have a Tin battery, and none of those is fixed.
 spec fn differs_in_batteries(build: Build, bare: Build, fixed: Build) -> Bool {
   every place: Place {
