@@ -56,15 +56,36 @@ fn open_bays(build: Build, fixed: Build) -> List<Place> {
   places_of(:battery).filter(bay => is_open_bay(build, fixed, bay))
 }
 
-// Each way to choose at least `fewest` of the bays, with the smallest first.
-fn subsets(bays: [Place], fewest: Int) -> List<List<Place>> {
+// Each way to choose some of the bays.
+fn subsets(bays: [Place]) -> List<List<Place>> {
   claim every chosen in result {
     every bay in chosen { bays.has(bay) }
   }
 
   var found: List<List<Place>> = [[]]
   for bay in bays { found += found.map(others => others + [bay]) }
-  found.filter(chosen => chosen.size >= fewest).sorted_by(chosen => chosen.size)
+  found
+}
+
+// Each open bay is tried with a Tin battery and without.
+fn tin_fillings(bare: Build, fixed: Build) -> List<Build> {
+  claim every build in result { differs_in_batteries(build, bare, fixed) }
+
+  subsets(open_bays(bare, fixed)).map(chosen => with_tin_toggled(copy bare, chosen))
+}
+
+// Each of these bays loses its battery, or gets a Tin one if it had none.
+fn with_tin_toggled(take build: Build, bays: [Place]) -> Build {
+  claim every place: Place {
+    result.get(place) == build.get(place)
+      or (bays.has(place) and (not result.has(place) or result.get(place) == :tin_cell))
+  }
+
+  for bay in bays {
+    if build.swap_remove(bay) is none { build[bay] = :tin_cell }
+  }
+
+  build
 }
 
 fn with_jars(take build: Build, bays: [Place]) -> Build {

@@ -1,8 +1,7 @@
-// Puts a plan on a base, with a wheel on each axle and without the batteries that have no bay
-// there.
+// Puts a plan on a base. Each axle gets a wheel, and a battery that has no bay there comes off.
 part of support
 
-fn stand_on(base: Part, take plan: Build, fixed: Build) -> Build {
+fn mount(base: Part, take plan: Build, fixed: Build) -> Build {
   spec is_consistent = agrees(old plan, fixed, base)
   claim keeps(result, fixed)
   claim if is_consistent { result.get(:base) == base }

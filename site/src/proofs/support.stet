@@ -102,17 +102,37 @@ spec fn only_gains_jars(jarred: Build, plan: Build) -> Bool {
   }
 }
 
-spec fn fails_with_jars(
-  plan: Build,
-  chores: Set<Chore>,
-  fixed: Build,
-  trouble: Unsupported,
-) -> Bool {
-  any tried: Build {
-    is_refit_of(tried, plan)
-      and keeps(tried, fixed)
-      and shows(tried, chores, trouble)
-      and has_tried_jars(tried, fixed, trouble.fault)
+spec fn Trial.is_consistent(self) -> Bool { agrees(@plan, @fixed, @base) }
+
+// The plan is on its own base, and needs nothing but Tin batteries, or nothing at all.
+spec fn Trial.is_ready(self) -> Bool {
+  @is_consistent()
+    and is_assembled(@plan)
+    and @plan.get(:base) == @base
+    and needs_only_batteries(@plan, @chores)
+}
+
+// The build is the plan on this base, with no new batteries but those that are allowed.
+spec fn Trial.allows(self, build: Build, batteries: Batteries) -> Bool {
+  is_refit_of(build, @plan)
+    and build.get(:base) == @base
+    and (batteries == :jars_too or adds_no_jars(build, @plan))
+}
+
+// The robot has the chores and the fixed parts, and is one that the trial allows.
+spec fn Trial.can_give(self, found: Robot, batteries: Batteries) -> Bool {
+  found.chores == @chores
+    and keeps(found.build, @fixed)
+    and (not @is_consistent() or @allows(found.build, batteries))
+}
+
+// Some build that the trial allows has that fault, and has had every jar that it could.
+spec fn Trial.can_show(self, fault: Fault, batteries: Batteries) -> Bool {
+  not @is_consistent() or any tried: Build {
+    @allows(tried, batteries)
+      and keeps(tried, @fixed)
+      and shows(tried, @chores, Unsupported { base: @base, fault })
+      and (batteries == :tin_only or has_tried_jars(tried, @fixed, fault))
   }
 }
 
