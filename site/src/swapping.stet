@@ -169,10 +169,12 @@ fn stand_ins(before: Robot, swapped: Place, part: Part) -> List<(Place, Part)> {
   standing[swapped.lead()] = part
   for place in Place.all.filter(place => before.build.has(place) and place == place.lead()) {
     if place.kind == :battery { continue }
+    undone = before.chores.filter(
+      chore => not standing.any((other, kept) => other != place and can_do(kept, chore))
+    )
+
     for worker in parts_of(place.kind) {
-      var tried = copy standing
-      tried[place] = worker
-      if before.chores.all(chore => robot.is_done(tried, chore)) { found.push((place, worker)) }
+      if undone.all(chore => can_do(worker, chore)) { found.push((place, worker)) }
     }
   }
 
