@@ -23,7 +23,7 @@
 
 body { background: var(--paper); color: var(--ink) }
 
-.catalog { max-width: 100rem; margin: 0 auto; padding: 0 1.25rem 2rem; background: none; color: var(--ink) }
+.whole-page { max-width: 100rem; margin: 0 auto; padding: 0 1.25rem 2rem; background: none; color: var(--ink) }
 
 h1, h2, h3, p { margin: 0 }
 h2, h3 { font-family: var(--font-heading); font-weight: 700 }
@@ -140,9 +140,9 @@ h2, h3 { font-family: var(--font-heading); font-weight: 700 }
 .tile .extra { color: var(--blue) }
 .tile .reason { color: #a52a19 }
 
-.finish-form { display: grid; gap: 1rem }
-.finish-form .heading { margin: 0 }
-.finish-form input:not([type]) { width: 100%; border: var(--edge); background: var(--sheet); font-size: 1.1rem }
+.paint-form { display: grid; gap: 1rem }
+.paint-form .heading { margin: 0 }
+.paint-form input:not([type]) { width: 100%; border: var(--edge); background: var(--sheet); font-size: 1.1rem }
 .paints .part-icon { margin-left: 0.6rem }
 .paints .tile:last-child { grid-column: span 2 }
 
@@ -302,7 +302,7 @@ h2, h3 { font-family: var(--font-heading); font-weight: 700 }
 .kept .put-back { border-top: 2px dashed var(--rule) }
 .put-back button { min-height: 2.5rem; padding-inline: 0.5rem; border: var(--edge); background: var(--butter); font-weight: 700 }
 
-/* The family stands on shelves. Every drawing has the same box, whatever room its row has left over. */
+/* The family stands on ledges. Every drawing has the same box, whatever room its row has left over. */
 .family { container-type: inline-size }
 .family figcaption { font: italic 700 1rem/1.3 var(--font-heading); text-align: center }
 
@@ -371,7 +371,7 @@ h2, h3 { font-family: var(--font-heading); font-weight: 700 }
 /* On a phone, the portrait stays at the top while the form scrolls under it. */
 @media screen and (max-width: 44rem) {
   :root { --bench-height: max(5.5rem, 22dvh) }
-  .catalog { padding: 0 0.75rem calc(var(--bench-room) + 1rem) }
+  .whole-page { padding: 0 0.75rem calc(var(--bench-room) + 1rem) }
   .masthead { flex-wrap: nowrap; gap: 0.25rem }
   .masthead h1 { font-size: 1.15rem }
   .keepsakes button { padding-inline: 0.6rem }
@@ -433,8 +433,8 @@ h2, h3 { font-family: var(--font-heading); font-weight: 700 }
 
 @media print {
   html, body { background: white }
-  .catalog { padding: 0; print-color-adjust: exact }
-  .catalog > :not(.paper) { display: none }
+  .whole-page { padding: 0; print-color-adjust: exact }
+  .whole-page > :not(.paper) { display: none }
   .paper { display: block }
   .plate { background: none; box-shadow: none }
   .piece.selected { filter: none }

@@ -2,9 +2,9 @@
 import icons { Icon }
 import site
 import widgets/toasts
+import ./catalog_state
 import ./printer { BrowserPrinter, Printer }
 import ./saving
-import ./shelf
 import ./views/catalog_section { CatalogSection }
 import ./views/exploded { ExplodedView }
 import ./views/inspection { Inspection }
@@ -23,7 +23,7 @@ claim never uses Storage.set except [saving.save]
 const config = site.Config { base: "./" }
 
 view Page() {
-  <div class="catalog light" role="presentation" on.click={shelf.note_press(event)}>
+  <div class="whole-page light" role="presentation" on.click={catalog_state.note_press(event)}>
     <header class="masthead" id="masthead">
       <h1><small>"The"</small> " Household Robot " <small>"Catalog"</small></h1>
       <Keepsakes/>

@@ -2,7 +2,7 @@
 import json { Json }
 import ./art/paint { Paint }
 import ./design { Design }
-import ./link { Order }
+import ./link { PaintedDesign }
 import ./wording
 
 // `given_name` is what its owner has typed, which may be nothing.
@@ -20,7 +20,7 @@ pub fn Character.is_twin_of(self, other: Character) -> Bool {
   @design == other.design and @paint == other.paint and @name() == other.name()
 }
 
-// A character as it's kept. `robot` is its link's text, which lasts when the catalog gains a part.
+// A character as it's kept. `robot` is its link's text, which lasts when parts.stet gains a part.
 data Saved { robot: Text, name: Text }
 Saved is Json { is_saved = true }
 
@@ -30,16 +30,16 @@ pub type Entry = Text where not it.has('\n')
 pub fn write(character: Character) -> Entry {
   claim holds(result, character)
 
-  order = Order { design: character.design, paint: character.paint }
-  proof link.reads_back(order)
-  json.encode(Saved { robot: link.write(order), name: character.given_name })
+  painted = PaintedDesign { design: character.design, paint: character.paint }
+  proof link.reads_back(painted)
+  json.encode(Saved { robot: link.write(painted), name: character.given_name })
 }
 
 // Returns none unless the entry holds a robot that keeps every rule.
 pub fn read(entry: Str) -> Character? {
   saved = try json.try_decode<Saved>(entry)
-  order = try link.read(saved.robot)
-  Character { design: order.design, paint: order.paint, given_name: saved.name }
+  painted = try link.read(saved.robot)
+  Character { design: painted.design, paint: painted.paint, given_name: saved.name }
 }
 
 // It has the same parts, chores, locks and paint, and its name was typed in the same way.

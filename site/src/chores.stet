@@ -1,6 +1,6 @@
 // The jobs that a robot can be ordered for.
 
-// `label` is for the order form, `doing` for the catalog's blurb, and `brand` for a model's name.
+// `label` is for the order form, `doing` for a robot's blurb, and `brand` for a model's name.
 pub table Chore | label: Str             | doing: Str              | brand: Str {
   plants        | "Water the plants"     | "waters the plants"     | "Sprinkle"
   shelves       | "Reach high shelves"   | "reaches high shelves"  | "Stretch"

@@ -24,7 +24,7 @@ pub fn gather(entries: [Entry]) -> List<Member> {
   entries.filter_map(character.read).map(member)
 }
 
-// The lines are in the catalog's order, so that the parts of one sort are together.
+// The lines are in the order of parts.stet, so that the parts of one sort are together.
 pub fn list_parts(members: [Member]) -> List<Line> {
   // Every piece of every member is on just one line, and each line counts its pieces exactly.
   claim every member in members {

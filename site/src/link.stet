@@ -1,6 +1,6 @@
 // A robot as a line of text for the page's address, such as
 // "mint.plants.base-wagon.hat-bow-locked". It uses names and not numbers, so that old links still
-// work when the catalog gains a part.
+// work when parts.stet gains a part.
 import ./art/paint { Paint }
 import ./chores { Chore }
 import ./design { Design }
@@ -11,20 +11,21 @@ import ./robot { Robot }
 
 part proofs/link
 
-pub data Order { design: Design, paint: Paint }
+// All that a link's text holds. A name goes beside it, in the address or in My catalog.
+pub data PaintedDesign { design: Design, paint: Paint }
 
 // A link is its paint and then these, with a dot before each.
 type Word = chore(Chore) | fitted(place: Place, part: Part, is_locked: Bool)
 
-pub fn write(order: Order) -> Text {
+pub fn write(painted: PaintedDesign) -> Text {
   claim any words: List<Word> {
-    describes(words, order.design) and spells(result, order.paint, words)
+    describes(words, painted.design) and spells(result, painted.paint, words)
   }
 
-  words = words_for(order.design)
-  var text: Text = order.paint.name
+  words = words_for(painted.design)
+  var text: Text = painted.paint.name
   for done, word in words {
-    invariant spells(text, order.paint, words[..done])
+    invariant spells(text, painted.paint, words[..done])
 
     spelled = spelling(word)
     text.add(".{spelled}")
@@ -35,13 +36,13 @@ pub fn write(order: Order) -> Text {
 }
 
 // Anyone can edit a link, so this returns none unless it holds a robot that keeps every rule.
-pub fn read(text: Str) -> Order? {
-  claim every order: Order {
+pub fn read(text: Str) -> PaintedDesign? {
+  claim every painted: PaintedDesign {
     every meant: List<Word> {
-      if describes(meant, order.design) and spells(text, order.paint, meant) {
+      if describes(meant, painted.design) and spells(text, painted.paint, meant) {
         result is some(found)
-          and found.paint == order.paint
-          and is_same_design(found.design, order.design)
+          and found.paint == painted.paint
+          and is_same_design(found.design, painted.design)
       }
     }
   }
@@ -71,7 +72,7 @@ pub fn read(text: Str) -> Order? {
     prove every i, word in meant { words[i] == word } by { word_reads_back(word) }
   }
 
-  Order { design: try design_from(words), paint: try Paint.from_name(spellings[0]) }
+  PaintedDesign { design: try design_from(words), paint: try Paint.from_name(spellings[0]) }
 }
 
 fn words_for(design: Design) -> List<Word> {

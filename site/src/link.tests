@@ -2,7 +2,7 @@ import ./helpers { random_build }
 import ./showroom
 
 fn first_link() -> Text {
-  write(Order { design: showroom.first_design(), paint: :mint })
+  write(PaintedDesign { design: showroom.first_design(), paint: :mint })
 }
 
 test "a link reads back as the robot that it was written from" (
@@ -13,8 +13,8 @@ test "a link reads back as the robot that it was written from" (
   build = random_build(seed)
   var design = Design(Robot(build, Set.of(build.values().flat_map(part => part.chores()))))
   for place in locks { design.set_lock(place, true) }
-  order = Order { design, paint }
-  expect read(write(order)) == order
+  painted = PaintedDesign { design, paint }
+  expect read(write(painted)) == painted
 }
 
 test "a link to a robot that breaks a rule isn't read" {
@@ -36,6 +36,6 @@ test "a link that someone has saved is still read and written as it was" {
   var design = showroom.first_design()
   design.set_lock(:wheel_2, true)
   design.set_lock(:hat, true)
-  order = Order { design, paint: :plum }
-  expect read(saved) == order and write(order) == saved
+  painted = PaintedDesign { design, paint: :plum }
+  expect read(saved) == painted and write(painted) == saved
 }

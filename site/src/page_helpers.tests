@@ -11,7 +11,7 @@ import ./saving
 pub const widths: List<Int> = [360, 704, 705, 844, 1088, 1089, 1920]
 pub const heights: List<Int> = [390, 600, 768, 1180]
 
-// The parts that are in a picture, in the catalog's order, and once for each time that they're
+// The parts that are in a picture, in the order of parts.stet, and once for each time that they're
 // drawn.
 pub fn drawn(tab: BrowserTab, picture: Str) -> List<Part> {
   Part.all.flat_map(part => List.filled(tab.count(css("{picture} [data-part={part.name}]")), part))

@@ -1,4 +1,4 @@
-// Every part in the catalog, with its plug and its sockets.
+// Every part that a robot can have, with its plug and its sockets.
 import ./chores { Chore }
 import ./places { Kind, Place }
 
@@ -113,7 +113,7 @@ pub table can_do(part: Part, chore: Chore) -> Bool {
   _                                       | _         => false
 }
 
-// The order form offers nothing that the catalog can't supply.
+// The order form offers no chore that no part can do.
 claim every chore: Chore {
   any part: Part { can_do(part, chore) }
 }

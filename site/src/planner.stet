@@ -211,7 +211,7 @@ fn Search.filler(self, draft: Build, place: Place, filling: Filling) -> Part {
     :lightest => plain.min_by(part => part.grams)
   }
 
-  best else panic("the catalog has a plain part for every socket")
+  best else panic("there's a plain part for every socket")
 }
 
 // The wrist is the only socket that comes in more than one shape, so it's the only one to look at.

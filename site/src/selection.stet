@@ -7,7 +7,7 @@ import ./workshop
 pub table Panel | label: Str {
   chores        | "Chores"
   parts         | "Parts"
-  finish        | "Paint"
+  paint         | "Paint"
 }
 
 pub var panel = Panel.chores

@@ -48,7 +48,7 @@ fn Screen.can_scroll_to(self, picture: Str) -> Bool {
     scroll_page(@tab, @tab.bounding_box(css(picture)).y - top - 2.0)
   }
 
-  @shows(picture, ".catalog")
+  @shows(picture, ".whole-page")
 }
 
 test "a hat that's picked in the list is tried on in sight of the whole robot" {
@@ -182,7 +182,7 @@ test "a tool is moved in sight of the whole robot and of the button to move it b
 // Whatever has the keyboard is in the window, clear of the message bar and under nothing else.
 fn Screen.shows_focus(self) -> Bool {
   if @tab.count(css(".order :focus")) == 1 { return @shows_in_form(":focus") }
-  @shows(":focus", ".catalog")
+  @shows(":focus", ".whole-page")
 }
 
 test "on a small phone, the keyboard is in sight after a hand is picked" {

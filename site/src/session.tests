@@ -58,10 +58,10 @@ fn ask(edit session: Session, request: Request, seed: Int) {
 }
 
 // A step that opened a kept robot holds the paint and the name from its other side.
-data Step { design: Design, other_finish: (Paint, Text)? = none }
+data Step { design: Design, other_look: (Paint, Text)? = none }
 
-fn cross(edit step: Step, edit finish: (Paint, Text)) {
-  if edit step.other_finish is some(other) { finish = replace(edit other, copy finish) }
+fn cross(edit step: Step, edit look: (Paint, Text)) {
+  if edit step.other_look is some(other) { look = replace(edit other, copy look) }
 }
 
 fn is_a_step(news: News) -> Bool {
@@ -74,25 +74,25 @@ fn is_a_step(news: News) -> Bool {
 test "undo and redo agree with a plain list of the robots so far" (requests: List<Request>) {
   var session = Session(benny(), News { text: "Hello." })
   var steps: List<Step> = [Step { design: benny().design }], at = 0
-  var finish: (Paint, Text) = (:mint, "")
+  var look: (Paint, Text) = (:mint, "")
   for seed, request in requests {
     ask(edit session, request, seed)
     match request {
       :undo => if at > 0 {
-        cross(edit steps[at], edit finish)
+        cross(edit steps[at], edit look)
         at -= 1
       }
       :redo => if at < steps.size - 1 {
         at += 1
-        cross(edit steps[at], edit finish)
+        cross(edit steps[at], edit look)
       }
-      :paint(paint) => finish.0 = paint
-      :name(name) => finish.1 = name
+      :paint(paint) => look.0 = paint
+      :name(name) => look.1 = name
       :press_fitted(_) => {}
       :open(paint, name) => {
         at += 1
         steps.truncate(at)
-        steps.push(Step { design: pip().design, other_finish: replace(edit finish, (paint, name)) })
+        steps.push(Step { design: pip().design, other_look: replace(edit look, (paint, name)) })
       }
       else => if is_a_step(session.news) {
         at += 1
@@ -101,7 +101,7 @@ test "undo and redo agree with a plain list of the robots so far" (requests: Lis
       }
     }
 
-    expect session.design == steps[at].design and (session.paint, session.given_name) == finish
+    expect session.design == steps[at].design and (session.paint, session.given_name) == look
     expect session.can_undo() == (at > 0) and session.can_redo() == (at < steps.size - 1)
   }
 }

@@ -4,7 +4,7 @@ import ./art/paint { Paint }
 import ./character { Character }
 import ./chores { Chore }
 import ./layout
-import ./link { Order }
+import ./link { PaintedDesign }
 import ./parts { Part }
 import ./parts_list
 import ./places { Place }
@@ -26,25 +26,26 @@ pub live can_undo = @session.can_undo()
 pub live can_redo = @session.can_redo()
 
 // The address holds the whole robot, so that it can be reloaded, bookmarked or sent to a friend.
-pub live address = address_of(link.write(Order { design: @design, paint: @paint }), @given_name)
+pub live address =
+  address_of(link.write(PaintedDesign { design: @design, paint: @paint }), @given_name)
 
 fn address_of(robot: Str, name: Str) -> Href {
   if name.is_empty() { "?robot={robot}" } else { "?name={name}&robot={robot}" }
 }
 
-fn linked_order() -> Order? { try link.read(try router.query("robot")) }
+fn linked_design() -> PaintedDesign? { try link.read(try router.query("robot")) }
 
 fn first_character() -> Character {
-  order = linked_order()
+  painted = linked_design()
   Character {
-    design: order?.design else showroom.first_design(),
-    paint: order?.paint else Paint.mint,
+    design: painted?.design else showroom.first_design(),
+    paint: painted?.paint else Paint.mint,
     given_name: wording.shortened(router.query("name") else ""),
   }
 }
 
 fn greeting() -> News {
-  if router.query("robot") is not none and linked_order() is none {
+  if router.query("robot") is not none and linked_design() is none {
     News {
       text: "That link doesn't hold a robot that works, so here's ours instead.",
       is_refusal: true,

@@ -1,10 +1,10 @@
 part of link
 
 // A link brings back the robot that it was written from, with its chores, its locks and its paint.
-pub proof fn reads_back(order: Order) {
-  claim read(write(order)) is some(found)
-    and found.paint == order.paint
-    and is_same_design(found.design, order.design)
+pub proof fn reads_back(painted: PaintedDesign) {
+  claim read(write(painted)) is some(found)
+    and found.paint == painted.paint
+    and is_same_design(found.design, painted.design)
 }
 
 pub spec fn is_same_design(one: Design, other: Design) -> Bool {

@@ -1,16 +1,16 @@
 // A card for each robot in My catalog.
 import icons { Icon }
 import ../catalog_news
+import ../catalog_state
 import ../character { Character, Entry }
 import ../layout
 import ../my_catalog { Change, Taken, Way }
-import ../shelf
 import ../wording
 import ../workshop
 import ./drawing { StillPortrait }
 
 pub view Cards() {
-  live entries = shelf.catalog.entries
+  live entries = catalog_state.catalog.entries
 
   <ol class="cards" aria-label="Kept robots">
     // Text that has been edited by hand may have the same entry twice.
@@ -61,9 +61,9 @@ view Card(entry: Entry, at: Size) {
         <button
           id="move-{at + 1}-{way.name}"
           aria-label="Move {@name} {way.name}"
-          aria-disabled={shelf.catalog.entries.get(at + way.step) is none}
+          aria-disabled={catalog_state.catalog.entries.get(at + way.step) is none}
           on.click={
-            if shelf.change(:move(entry, way), event) {
+            if catalog_state.change(:move(entry, way), event) {
               Window.focus("move-{at + way.step + 1}-{way.name}")
             }
           }
@@ -72,7 +72,7 @@ view Card(entry: Entry, at: Size) {
         </button>
       }
     </div>
-    if shelf.catalog.taken is some(taken) and taken.was_replaced and taken.at == at {
+    if catalog_state.catalog.taken is some(taken) and taken.was_replaced and taken.at == at {
       <PutBack taken={taken}/>
     }
   </li>
@@ -80,7 +80,7 @@ view Card(entry: Entry, at: Size) {
 
 // Marks where a card was removed, if that's just before the position `at`.
 view Gap(at: Size) {
-  if shelf.catalog.taken is some(taken) and not taken.was_replaced and taken.at == at {
+  if catalog_state.catalog.taken is some(taken) and not taken.was_replaced and taken.at == at {
     <li class="gap"><PutBack taken={taken}/></li>
   }
 }
@@ -96,13 +96,13 @@ view PutBack(taken: Taken) {
 
 // The button that was pressed goes with its card, so the focus needs somewhere else to be.
 fn take_away(entry: Entry, change: Change, press: PointerEvent) {
-  if shelf.change(change, press) and shelf.catalog.taken?.entry == entry {
+  if catalog_state.change(change, press) and catalog_state.catalog.taken?.entry == entry {
     Window.focus("put-back")
   }
 }
 
 fn put_back(taken: Taken, press: PointerEvent) {
-  if shelf.change(:put_back(taken.entry), press) { Window.focus("card-{taken.at + 1}") }
+  if catalog_state.change(:put_back(taken.entry), press) { Window.focus("card-{taken.at + 1}") }
 }
 
 fn open(robot: Character) {

@@ -1,8 +1,8 @@
 // The part of the page that shows My catalog, and the buttons elsewhere that lead to it.
 import icons { Icon }
+import ../catalog_state
 import ../my_catalog { capacity }
-import ../sheet
-import ../shelf
+import ../svg_files
 import ../workshop
 import ./cards { Cards }
 import ./family_portrait { FamilyPortrait }
@@ -10,13 +10,13 @@ import ./paper
 import ./parts_table { FamilyTable }
 
 pub view KeepButton() {
-  <button class="keep" on.click={shelf.change(:keep(workshop.character), event)}>
+  <button class="keep" on.click={catalog_state.change(:keep(workshop.character), event)}>
     <Icon name={icons.heart}/>"Keep this robot"
   </button>
 }
 
 pub view CatalogButton() {
-  live count = shelf.catalog.entries.size
+  live count = catalog_state.catalog.entries.size
 
   <button
     class="ghost to-catalog"
@@ -32,13 +32,13 @@ pub view CatalogButton() {
 }
 
 pub view CatalogSection() {
-  live count = shelf.catalog.entries.size
+  live count = catalog_state.catalog.entries.size
 
   <section class="my-catalog" aria-labelledby="my-catalog">
     <header>
       <h2 id="my-catalog" tabindex="-1">"My catalog"</h2>
       <p class="count">"{@count} of {capacity} robots"</p>
-      if not shelf.members.is_empty() {
+      if not catalog_state.members.is_empty() {
         <button on.click={download()}><Icon name={icons.download}/>"Save the family as SVG"</button>
         <button on.click={paper.print(:book)}>
           <Icon name={icons.printer}/>"Print my catalog"
@@ -51,15 +51,19 @@ pub view CatalogSection() {
       </p>
     }
     <Cards/>
-    if not shelf.members.is_empty() {
-      <FamilyPortrait members={shelf.members}/>
-      <FamilyTable lines={shelf.lines}/>
+    if not catalog_state.members.is_empty() {
+      <FamilyPortrait members={catalog_state.members}/>
+      <FamilyTable lines={catalog_state.lines}/>
     }
   </section>
 }
 
 fn download() {
   Files.download(
-    Files.from_bytes("My robot family.svg", "image/svg+xml", sheet.family_page(shelf.members))
+    Files.from_bytes(
+      "My robot family.svg",
+      "image/svg+xml",
+      svg_files.family_file(catalog_state.members),
+    )
   )
 }

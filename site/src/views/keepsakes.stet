@@ -3,7 +3,7 @@ import browser
 import icons { Icon }
 import router
 import widgets/toasts
-import ../sheet
+import ../svg_files
 import ../workshop
 import ./catalog_section { CatalogButton }
 import ./paper
@@ -19,8 +19,8 @@ action copy_link() {
 }
 
 fn download() {
-  page = sheet.catalog_page(workshop.design.robot, workshop.name, workshop.paint)
-  Files.download(Files.from_bytes("{workshop.name}.svg", "image/svg+xml", page))
+  file = svg_files.robot_file(workshop.design.robot, workshop.name, workshop.paint)
+  Files.download(Files.from_bytes("{workshop.name}.svg", "image/svg+xml", file))
 }
 
 pub view Keepsakes() {

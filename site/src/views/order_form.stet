@@ -2,7 +2,7 @@
 import widgets/tabs
 import ../selection { Panel }
 import ./chore_form { ChoreForm }
-import ./finish_form { FinishForm }
+import ./paint_form { PaintForm }
 import ./swap_form { SwapForm }
 
 pub view OrderForm() {
@@ -20,7 +20,7 @@ pub view OrderForm() {
       match selection.panel {
         :chores => <ChoreForm/>
         :parts => <SwapForm/>
-        :finish => <FinishForm/>
+        :paint => <PaintForm/>
       }
     </tabs.Panel>
   </section>

@@ -14,7 +14,7 @@ fn overlaps_from_top_to_foot(tab: BrowserTab) -> List<F64> {
   var overlaps = List<F64>(), last_depth = -1.0
   scroll_page(tab, -10_000.0)
   loop {
-    depth = -tab.bounding_box(css(".catalog")).y
+    depth = -tab.bounding_box(css(".whole-page")).y
     if depth == last_depth { break }
     if covers_paperwork(tab) { overlaps.push(depth) }
     last_depth = depth

@@ -1,10 +1,10 @@
 // What's printed. Paper has drawings of its own, which no step or zoom on the screen can reach.
+import ../catalog_state
 import ../character { Character }
 import ../family
 import ../layout
 import ../parts_list
 import ../printer { Printer }
-import ../shelf
 import ../wording
 import ../workshop
 import ./drawing { PartIcon, StillPortrait }
@@ -36,7 +36,7 @@ pub action print(wanted: Printout) {
 pub view Paper() {
   <div class="paper">
     // Another tab may empty the catalog while the dialog is open.
-    if @printout == :book and not shelf.members.is_empty() {
+    if @printout == :book and not catalog_state.members.is_empty() {
       <Book/>
     } else {
       <RobotSheet robot={workshop.character}/>
@@ -45,7 +45,7 @@ pub view Paper() {
 }
 
 view Book() {
-  live count = shelf.members.size
+  live count = catalog_state.members.size
 
   <article class="sheet cover" style.--rows={@count.ceil_div(family.row_size(@count, 4))}>
     <header>
@@ -53,14 +53,14 @@ view Book() {
       <h2>"My catalog"</h2>
       <p class="model">"Starring {@count.with_noun("little robot", "little robots")}"</p>
     </header>
-    <FamilyPortrait members={shelf.members}/>
+    <FamilyPortrait members={catalog_state.members}/>
   </article>
-  for at, member in shelf.members key at { <RobotSheet robot={member.character}/> }
+  for at, member in catalog_state.members key at { <RobotSheet robot={member.character}/> }
   <article class="sheet shopping-list">
     <h2>"The family's parts list"</h2>
-    <p class="model">{wording.totals(shelf.lines)}</p>
+    <p class="model">{wording.totals(catalog_state.lines)}</p>
     <ul>
-      for line in shelf.lines key line.part {
+      for line in catalog_state.lines key line.part {
         <li>
           <PartIcon part={line.part} paint={:mint}/>
           <b>"{line.quantity}"</b>

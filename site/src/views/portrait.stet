@@ -1,4 +1,4 @@
-// The catalog's portrait of the robot, with its name and its price.
+// The portrait of the robot, with its name and its price.
 import ../art/backdrop { backdrop }
 import ../layout { Build }
 import ../staging { stage_size }

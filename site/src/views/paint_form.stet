@@ -5,11 +5,11 @@ import ../wording
 import ../workshop
 import ./drawing { PartIcon }
 
-pub view FinishForm() {
+pub view PaintForm() {
   live robot = workshop.design.robot
   live head = @robot.build.get(:head) else Part.box_head
 
-  <div class="finish-form">
+  <div class="paint-form">
     <label>
       <span class="heading">"Its name"</span>
       <input

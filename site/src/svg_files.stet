@@ -1,4 +1,4 @@
-// The robot's catalog page, and the family, as SVG files. Each piece is a named group, so that an
+// The SVG files of one robot and of the family. Each piece is a named group, so that an
 // illustrator can pick it up and move it.
 import markup
 import ./art/backdrop { backdrop }
@@ -21,11 +21,12 @@ const list_columns = 3
 const row_height = 40
 const robots_in_a_row = 6
 
-pub fn catalog_page(robot: Robot, name: Str, paint: Paint) -> Text {
+// The portrait, the exploded view and the parts list.
+pub fn robot_file(robot: Robot, name: Str, paint: Paint) -> Text {
   pieces = layout.lay_out(robot.build)
   lines = parts_list.list_parts(pieces)
   height = list_top + rows_for(lines) * row_height + margin
-  page: Html = """
+  file: Html = """
     <svg xmlns="http://www.w3.org/2000/svg" width="{width}" height="{height}" viewBox="0 0 {width} {height}"
     font-family="Georgia, serif" fill="{Ink.outline.color}" stroke-linecap="round" stroke-linejoin="round">
     <rect width="{width}" height="{height}" fill="white"/>
@@ -36,11 +37,11 @@ pub fn catalog_page(robot: Robot, name: Str, paint: Paint) -> Text {
     </svg>
     """
 
-  page.xml()
+  file.xml()
 }
 
 // Just the robots, each as a named group of its pieces.
-pub fn family_page(members: [Member]) -> Text {
+pub fn family_file(members: [Member]) -> Text {
   require not members.is_empty()
 
   stall = family.stall(members)
@@ -57,12 +58,12 @@ pub fn family_page(members: [Member]) -> Text {
       """)
   }
 
-  page: Html = """
+  file: Html = """
     <svg xmlns="http://www.w3.org/2000/svg" width="{across}" height="{down}" viewBox="0 0 {across} {down}"
     stroke-linecap="round" stroke-linejoin="round">{robots}</svg>
     """
 
-  page.xml()
+  file.xml()
 }
 
 fn heading(robot: Robot, name: Str) -> Html {
