@@ -3,12 +3,12 @@ import json { Json }
 import ./art/paint { Paint }
 import ./design { Design }
 import ./link { PaintedDesign }
-import ./wording
+import ./naming
 
 // `given_name` is what its owner has typed, which may be nothing.
 pub data Character { design: Design, paint: Paint, given_name: Text }
 
-pub fn Character.name(self) -> Text { wording.name(@design.robot, @given_name) }
+pub fn Character.name(self) -> Text { naming.name(@design.robot, @given_name) }
 
 // The names are compared as they're shown, so a Pip who has been named "Pip" is still the same Pip.
 pub fn Character.is_twin_of(self, other: Character) -> Bool {

@@ -1,6 +1,7 @@
-// The parts list. It's counted from the same pieces that the pictures are drawn from.
-import ./layout { Piece }
+// The parts list and what it adds up to. It's counted from the pieces that the pictures draw.
+import ./layout { Build, Piece }
 import ./parts { Part }
+import ./wording { kilograms }
 
 // `number` is on the part's balloons in the exploded view, and is the step at which it's fitted.
 pub data Line { number: Int, part: Part, quantity: Int }
@@ -23,4 +24,13 @@ pub fn list_parts(pieces: [Piece]) -> List<Line> {
   }
 
   lines
+}
+
+pub fn price(build: Build) -> Int { build.values().sum(part => part.price) }
+
+pub fn totals(lines: [Line]) -> Text {
+  pieces = lines.sum(line => line.quantity)
+  grams = lines.sum(line => line.quantity * line.part.grams)
+  buttons = lines.sum(line => line.quantity * line.part.price)
+  "{pieces} pieces · {kilograms(grams)} · {buttons} buttons"
 }

@@ -8,7 +8,7 @@ import ./chores { Chore }
 import ./design { Design, Refusal }
 import ./parts { Part }
 import ./places { Place }
-import ./wording
+import ./refusals
 
 pub data News { text: Text, is_refusal: Bool = false }
 
@@ -75,7 +75,7 @@ pub fn Session.set_chore(edit self, chore: Chore, is_wanted: Bool, seed: Int) {
   }
 
   claim if is_wanted and before.with_chore(chore, seed) fails refusal {
-    @news.is_refusal and @news.text.ends_with(wording.explain(refusal, before))
+    @news.is_refusal and @news.text.ends_with(refusals.explain(refusal, before))
   }
 
   next = if is_wanted {
@@ -118,7 +118,7 @@ pub fn Session.swap(edit self, place: Place, part: Part) {
   }
 
   claim if is_new and before.swapped(place, part) fails refusal {
-    @news.is_refusal and @news.text.ends_with(wording.explain(refusal, before))
+    @news.is_refusal and @news.text.ends_with(refusals.explain(refusal, before))
   }
 
   // Pressing the part that's fitted changes nothing but the news.
@@ -149,7 +149,7 @@ pub fn Session.move_tool(edit self, from: Place, to: Place) -> Bool {
   }
 
   claim if is_new and before.with_tool_moved(from, to) fails refusal {
-    not result and @news.is_refusal and @news.text.ends_with(wording.explain(refusal, before))
+    not result and @news.is_refusal and @news.text.ends_with(refusals.explain(refusal, before))
   }
 
   claim is_new or not result
@@ -280,7 +280,7 @@ fn Session.accept(edit self, take next: Design, text: Str) {
 }
 
 fn Session.refuse(edit self, what: Str, refusal: Refusal) {
-  @news = News { text: "{what} {wording.explain(refusal, @design)}", is_refusal: true }
+  @news = News { text: "{what} {refusals.explain(refusal, @design)}", is_refusal: true }
 }
 
 // A claim can't make a call that edits, so it asks these what Undo or Redo would bring back.

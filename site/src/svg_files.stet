@@ -5,13 +5,13 @@ import ./art/backdrop { backdrop }
 import ./art/paint { Ink, Paint }
 import ./art/pieces { drawing_of }
 import ./art/shapes { Shape }
+import ./blurbs
 import ./exploding { Balloon, Callout, balloon_radius }
 import ./family { Member }
 import ./layout { Piece }
 import ./parts_list { Line }
 import ./robot { Robot }
 import ./staging { Framing, stage_size }
-import ./wording
 
 const margin = 40
 const width = 2 * stage_size + 3 * margin
@@ -69,8 +69,8 @@ pub fn family_file(members: [Member]) -> Text {
 fn heading(robot: Robot, name: Str) -> Html {
   """
     <text x="{margin}" y="76" font-size="42" font-weight="bold">{name}</text>
-    <text x="{margin}" y="114" font-size="24" font-style="italic">{wording.model_name(robot)}</text>
-    <text x="{width - margin}" y="114" font-size="20" text-anchor="end">The Household Robot Catalog · {wording.price(robot.build)} buttons</text>
+    <text x="{margin}" y="114" font-size="24" font-style="italic">{blurbs.model_name(robot)}</text>
+    <text x="{width - margin}" y="114" font-size="20" text-anchor="end">The Household Robot Catalog · {parts_list.price(robot.build)} buttons</text>
     """
 }
 

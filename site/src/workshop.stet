@@ -5,12 +5,12 @@ import ./character { Character }
 import ./chores { Chore }
 import ./layout
 import ./link { PaintedDesign }
+import ./naming
 import ./parts { Part }
 import ./parts_list
 import ./places { Place }
 import ./session { News, Session }
 import ./showroom
-import ./wording
 
 var session = Session(first_character(), greeting())
 
@@ -40,7 +40,7 @@ fn first_character() -> Character {
   Character {
     design: painted?.design else showroom.first_design(),
     paint: painted?.paint else Paint.mint,
-    given_name: wording.shortened(router.query("name") else ""),
+    given_name: naming.shortened(router.query("name") else ""),
   }
 }
 

@@ -5,7 +5,7 @@ import ../catalog_state
 import ../character { Character, Entry }
 import ../layout
 import ../my_catalog { Change, Taken, Way }
-import ../wording
+import ../parts_list
 import ../workshop
 import ./drawing { StillPortrait }
 
@@ -34,7 +34,7 @@ view Card(entry: Entry, at: Size) {
         name={@name}
       />
       <h3>{robot.name()}</h3>
-      <p class="cost">"{wording.price(robot.design.robot.build)} buttons"</p>
+      <p class="cost">"{parts_list.price(robot.design.robot.build)} buttons"</p>
     } else {
       <div class="mystery" aria-hidden="true">"?"</div>
       <h3>"A mystery robot"</h3>

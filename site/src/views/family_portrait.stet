@@ -1,6 +1,6 @@
 // The kept robots side by side, and what they can and can't do between them.
+import ../blurbs
 import ../family { Member }
-import ../wording
 import ./drawing { StillRobot }
 
 // The style sheet picks whichever of the row sizes suits the width.
@@ -33,6 +33,6 @@ pub view FamilyPortrait(members: [Member]) {
         </li>
       }
     </ol>
-    <figcaption>{wording.chores_left(family.chores_left(members))}</figcaption>
+    <figcaption>{blurbs.chores_left(family.chores_left(members))}</figcaption>
   </figure>
 }

@@ -1,4 +1,5 @@
 // Gauges that show how near the robot is to needing another battery or a bigger base.
+import ../blurbs
 import ../physics
 import ../wording { kilograms }
 import ../workshop
@@ -20,7 +21,7 @@ pub view Inspection() {
       "Its base holds {kilograms(@load)}, and could hold {kilograms(@capacity)}."
     </Gauge>
     <Gauge label="Wobble" share={@wobble}>
-      <strong>{wording.steadiness(@wobble)}</strong>
+      <strong>{blurbs.steadiness(@wobble)}</strong>
       " It can lean {@tipping.floor().to_fixed(0)}°, and our test ramp is {physics.ramp_degrees().to_fixed(0)}°."
     </Gauge>
   </section>

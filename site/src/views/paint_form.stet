@@ -1,7 +1,7 @@
 // The page of the order form where the robot is named and painted.
 import ../art/paint { Paint }
+import ../naming
 import ../parts { Part }
-import ../wording
 import ../workshop
 import ./drawing { PartIcon }
 
@@ -13,8 +13,8 @@ pub view PaintForm() {
     <label>
       <span class="heading">"Its name"</span>
       <input
-        maxlength={wording.longest_name}
-        placeholder={wording.pet_name(@robot)}
+        maxlength={naming.longest_name}
+        placeholder={naming.pet_name(@robot)}
         autocomplete="off"
         value={workshop.given_name}
         on.input={workshop.set_name(value)}

@@ -1,11 +1,11 @@
 // What's printed. Paper has drawings of its own, which no step or zoom on the screen can reach.
+import ../blurbs
 import ../catalog_state
 import ../character { Character }
 import ../family
 import ../layout
 import ../parts_list
 import ../printer { Printer }
-import ../wording
 import ../workshop
 import ./drawing { PartIcon, StillPortrait }
 import ./exploded { Diagram, legend }
@@ -58,7 +58,7 @@ view Book() {
   for at, member in catalog_state.members key at { <RobotSheet robot={member.character}/> }
   <article class="sheet shopping-list">
     <h2>"The family's parts list"</h2>
-    <p class="model">{wording.totals(catalog_state.lines)}</p>
+    <p class="model">{parts_list.totals(catalog_state.lines)}</p>
     <ul>
       for line in catalog_state.lines key line.part {
         <li>
@@ -80,8 +80,8 @@ view RobotSheet(robot: Character) {
   <article class="sheet robot-sheet" class.to-color={@is_to_color}>
     <header>
       <h2>{robot.name()}</h2>
-      <p class="model">{wording.model_name(robot.design.robot)}</p>
-      <p class="blurb">{wording.blurb(robot.design.robot)}</p>
+      <p class="model">{blurbs.model_name(robot.design.robot)}</p>
+      <p class="blurb">{blurbs.blurb(robot.design.robot)}</p>
     </header>
     <div class="plate likeness">
       <StillPortrait

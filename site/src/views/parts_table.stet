@@ -47,7 +47,7 @@ pub view PartsTable() {
   <section class="plate parts-list">
     <header>
       <h2>"Parts list"</h2>
-      <p class="totals">{wording.totals(workshop.lines)}</p>
+      <p class="totals">{parts_list.totals(workshop.lines)}</p>
     </header>
     <data_table.Table table={@table} label="Parts list" cards={false}>
       view cell(row, field) {
@@ -82,7 +82,7 @@ pub view FamilyTable(lines: [Line]) {
   <section class="plate family-list">
     <header>
       <h3>"The family's parts list"</h3>
-      <p class="family-totals">{wording.totals(lines)}</p>
+      <p class="family-totals">{parts_list.totals(lines)}</p>
     </header>
     <data_table.Table table={@table} label="The family's parts list" cards={false}>
       view cell(row, field) {
@@ -108,7 +108,7 @@ pub view PrintedTable(lines: [Line], paint: Paint) {
   live table = data_table.table(lines.map(row_for), row => row.part.name, @columns)
 
   <section class="plate printed-list" style.--lines={lines.size}>
-    <header><h3>"Parts list"</h3><p>{wording.totals(lines)}</p></header>
+    <header><h3>"Parts list"</h3><p>{parts_list.totals(lines)}</p></header>
     <data_table.Table table={@table} label="Parts list" cards={false}>
       view cell(row, field) {
         match field {

@@ -1,8 +1,9 @@
 // The portrait of the robot, with its name and its price.
 import ../art/backdrop { backdrop }
+import ../blurbs
 import ../layout { Build }
+import ../parts_list
 import ../staging { stage_size }
-import ../wording
 import ../workshop
 import ./catalog_section { KeepButton }
 import ./drawing { PieceArt, Shapes, Stage }
@@ -30,13 +31,13 @@ pub view Portrait() {
     </div>
     <figcaption>
       <h2>{workshop.name}</h2>
-      <p class="model">{wording.model_name(@robot)}</p>
-      <p class="blurb">{wording.blurb(@robot)}</p>
+      <p class="model">{blurbs.model_name(@robot)}</p>
+      <p class="blurb">{blurbs.blurb(@robot)}</p>
       <KeepButton/>
     </figcaption>
   </figure>
 }
 
 pub view Price(build: Build) {
-  <p class="price">"Only " <strong>"{wording.price(build)}"</strong> " buttons"</p>
+  <p class="price">"Only " <strong>"{parts_list.price(build)}"</strong> " buttons"</p>
 }

@@ -1,10 +1,11 @@
 // The page of the order form where one part is locked, swapped or moved.
 import icons { Icon }
+import ../blurbs
 import ../design
 import ../offers { Offer }
 import ../places { Place }
+import ../refusals
 import ../selection
-import ../wording
 import ../workshop
 import ./drawing { PartIcon }
 
@@ -29,7 +30,7 @@ pub view SwapForm() {
         }
       </select>
     </label>
-    <p class="joint">{wording.joint(workshop.design.robot.build, @place)}</p>
+    <p class="joint">{blurbs.joint(workshop.design.robot.build, @place)}</p>
     <div class="locks">
       <label>
         <input
@@ -83,13 +84,13 @@ view OfferTile(offer: Offer, place: Place) {
     <PartIcon part={offer.part} paint={workshop.paint}/>
     <span>
       {offer.part.label}
-      <small>{wording.selling_point(offer.part)}</small>
+      <small>{blurbs.selling_point(offer.part)}</small>
       match offer.outcome {
         :fitted => <small class="outcome">"On your robot"</small>
         :possible(extras) => for extra in extras {
           <small class="outcome extra">"+ {extra}"</small>
         }
-        :refused(refusal) => <small class="outcome reason">{wording.in_brief(refusal)}</small>
+        :refused(refusal) => <small class="outcome reason">{refusals.in_brief(refusal)}</small>
       }
     </span>
   </button>

@@ -1,6 +1,7 @@
 import ./helpers { steady_gardener }
+import ./places { Place }
 import ./planner { Clash }
-import ./robot { Fault }
+import ./robot { Fault, Robot }
 
 fn locking(locks: [Place]) -> Design {
   var design = Design(Robot(steady_gardener(), Set()))
@@ -42,13 +43,4 @@ test "a refusal for power, load or balance ends with what to try" {
 test "unlocking is only suggested if something is locked" {
   expect explain(:no_room, locking([])).ends_with("chores. Untick a chore.")
   expect explain(:no_room, locking([:hat])).ends_with("chores. Unlock a part, or untick a chore.")
-}
-
-test "a part's selling point has its own figures" {
-  expect selling_point(:wagon) == "6 bays, carries 37.0 kg"
-  expect selling_point(:lightning_jar) == "gives 70 watts"
-  expect selling_point(:barrel) == "takes 4 arms"
-  expect selling_point(:piston_arm) == "takes a square peg"
-  expect selling_point(:antenna) == "uses 1 watt"
-  expect selling_point(:vacuum) == "sweeps the floor and does the dusting"
 }
