@@ -1,7 +1,7 @@
 import test_tabs { BoundingBox, BrowserTab, css, open_tab }
 import ./chores { Chore }
-import ./helpers { musical_cook }
 import ./page_helpers { drawn, listed, with_three_kept }
+import ./sample_robots { marconi_link }
 
 with test_tabs
 
@@ -49,7 +49,7 @@ test "regrowing gives another robot for the same chores" {
 }
 
 test "Regrow brings a new robot on a locked base that needs a Lightning jar" {
-  tab = open_tab("/?robot={musical_cook}")
+  tab = open_tab("/?robot={marconi_link}")
   blurb = tab.texts(css(".blurb"))
   for _ in 0..10 {
     before = tab.address()

@@ -1,8 +1,8 @@
 import test_tabs { css, open_tab }
-import ./helpers { benny, cook, pip }
 import ./page_helpers {
   card_names, drawn, is_painted, is_refused, line_for, news, with_saved, with_three_kept,
 }
+import ./sample_robots { benny, pip, pip_link }
 
 with test_tabs
 
@@ -16,7 +16,7 @@ test "an empty catalog says how to start one, until a robot is kept" {
 
 test "kept robots are there after the page is closed, each with its portrait, name and price" {
   with_three_kept().close()
-  tab = open_tab("/?robot={cook}")
+  tab = open_tab("/?robot={pip_link}")
   expect card_names(tab) == ["Benny", "Pip", "Marconi"]
   expect tab.texts(css(".cost")) == ["89 buttons", "76 buttons", "91 buttons"]
   expect drawn(tab, "#card-2") == drawn(tab, ".portrait")
@@ -34,7 +34,7 @@ test "opening a robot is one step, and Undo brings back the name and the paint" 
   for button in ["Open Pip", "Redo"] {
     tab.click(button)
     expect tab.texts(css(".portrait h2")) == ["Pip"] and is_painted(tab, ".portrait", :mint)
-    expect tab.is_visible("Change base (locked)") and tab.address() == "/?robot={cook}"
+    expect tab.is_visible("Change base (locked)") and tab.address() == "/?robot={pip_link}"
     expect tab.value("Its name") == ""
 
     tab.click("Undo")

@@ -1,5 +1,6 @@
 import ./chores { Chore }
-import ./helpers { changed, gardener, linked, musical_cook, steady_gardener }
+import ./helpers { changed, linked }
+import ./sample_robots { gardener, gardener_design, marconi_link, steady_gardener }
 
 test "a change names what came and went, and counts parts that are alike" {
   after = changed(gardener(), [
@@ -19,8 +20,7 @@ test "a base is said to grow or shrink, and its extra wheel isn't news" {
 }
 
 fn news_of_swap(place: Place, part: Part) -> Text {
-  design = Design(Robot(steady_gardener(), Set.of([Chore.plants])))
-  describe_swap(steady_gardener(), design.swapped(place, part).robot, place)
+  describe_swap(steady_gardener(), gardener_design().swapped(place, part).robot, place)
 }
 
 test "a swap's news has the battery that it added, though another one came out" {
@@ -45,7 +45,7 @@ test "a swap of the wheels names the part that takes over their chore, but doesn
 }
 
 test "a regrow's news names the jars that it added, and not one that's locked" {
-  var design = linked(musical_cook).swapped(:bay_2, :lightning_jar)
+  var design = linked(marconi_link).swapped(:bay_2, :lightning_jar)
   expect describe_regrown(design).ends_with("your locked parts. It needed 2 Lightning jars.")
   design.set_lock(:bay_1, true)
   expect describe_regrown(design).ends_with("your locked parts. It needed 1 Lightning jar.")

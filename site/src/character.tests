@@ -1,6 +1,8 @@
-import ./helpers { benny, cook, pip, random_build }
+import ./helpers { locked }
 import ./places { Place }
+import ./random_robots { random_build }
 import ./robot { Robot }
+import ./sample_robots { benny, pip, pip_link }
 
 test "a character reads back exactly as it was written" (
   seed: u32,
@@ -9,15 +11,15 @@ test "a character reads back exactly as it was written" (
   given_name: Text,
 ) {
   build = random_build(seed)
-  var design = Design(Robot(build, Set.of(build.values().flat_map(part => part.chores()))))
-  for place in locks { design.set_lock(place, true) }
+  robot = Robot(build, Set.of(build.values().flat_map(part => part.chores())))
+  design = locked(Design(robot), locks)
   character = Character { design, paint, given_name }
   expect read(write(character)) == character
 }
 
 // `write` and `read` could change together, which would lose what people have kept.
 test "an entry that someone has kept is still read and written as it was" {
-  entry = `{"robot":"` + cook + `","name":" Zoë \"Z\"\n"}`
+  entry = `{"robot":"` + pip_link + `","name":" Zoë \"Z\"\n"}`
   character = Character { ..pip(), given_name: " Zoë \"Z\"\n" }
   expect read(entry) == character and write(character) == entry
 }
@@ -30,9 +32,11 @@ test "an entry that's cut short, or whose robot doesn't work, isn't read" {
 
 test "a difference in any one of the five ways makes another robot" {
   design = benny().design
-  var locked = copy design
-  locked.set_lock(:hat, true)
-  designs = [design.swapped(:hat, :bow), Design(design.robot.excused_from(:plants)), locked]
+  designs = [
+    design.swapped(:hat, :bow),
+    Design(design.robot.excused_from(:plants)),
+    locked(design, [:hat]),
+  ]
   for other in designs {
     expect not benny().is_twin_of(Character { ..benny(), design: other })
   }

@@ -1,26 +1,23 @@
-import ./helpers { allowed_fillings, changed, linked, random_build, steady_gardener, works }
+import ./helpers { allowed_fillings, changed, leads, linked, locked, works }
 import ./physics
 import ./places
+import ./random_robots { cramped, lightly_worked, random_build }
+import ./sample_robots { gardener_design, steady_gardener }
 import ./showroom
 
-fn gardener(locks: [Place] = []) -> Design {
-  var design = Design(Robot(steady_gardener(), Set.of([Chore.plants])))
-  for place in locks { design.set_lock(place, true) }
-  design
-}
-
 test "a swap that needs nothing more changes only that part" {
-  expect gardener().swapped(:hat, :bowler).robot.build
+  expect gardener_design().swapped(:hat, :bowler).robot.build
     == changed(steady_gardener(), [(:hat, :bowler)])
 }
 
 test "a swap that's one watt over adds a battery" {
   expected = changed(steady_gardener(), [(:hat, :antenna), (:bay_2, :tin_cell)])
-  expect gardener().swapped(:hat, :antenna).robot.build == expected
+  expect gardener_design().swapped(:hat, :antenna).robot.build == expected
 }
 
 test "a swap is refused if a locked base has no bay left" {
-  var design = gardener(locks: [:base]).swapped(:waist, :scissor_lift).swapped(:hat, :rain_cloud)
+  var design =
+    locked(gardener_design(), [:base]).swapped(:waist, :scissor_lift).swapped(:hat, :rain_cloud)
   design = design.swapped(:bay_1, :potato).swapped(:bay_2, :potato).swapped(:bay_3, :potato)
   expect physics.watts_used(design.robot.build) == 80
 
@@ -38,50 +35,50 @@ test "a swap is refused if a locked base has no bay left" {
 }
 
 test "swapping one wheel swaps them all" {
-  build = gardener().swapped(:wheel_3, :spoked_wheel).robot.build
+  build = gardener_design().swapped(:wheel_3, :spoked_wheel).robot.build
   expect [Place.wheel_1, :wheel_2, :wheel_3].all(place => build.get(place) == Part.spoked_wheel)
 }
 
 test "a chore whose tool is swapped out goes to another part" {
-  build = gardener().swapped(:hand_2, :magnet).robot.build
+  build = gardener_design().swapped(:hand_2, :magnet).robot.build
   expect build.get(:hand_2) == Part.magnet
   expect build.get(:hand_1) is some(:mister | :watering_can)
 }
 
 test "a new arm gets a tool that fits it" {
-  build = gardener(locks: [:hand_1]).swapped(:arm_2, :twig_arm).robot.build
+  build = locked(gardener_design(), [:hand_1]).swapped(:arm_2, :twig_arm).robot.build
   expect build.get(:hand_2) == Part.mister and build.get(:body) == Part.can
 }
 
 test "a swap can't disturb a locked part" {
-  expect gardener(locks: [:hat]).swapped(:hat, :bowler) fails :locked(:bow)
-  expect gardener(locks: [:wheel_2]).swapped(:wheel_3, :boot) fails :locked(:caster)
-  expect gardener(locks: [:hand_2]).swapped(:arm_2, :twig_arm) fails :clash(_)
-  expect gardener(locks: [:arm_2]).swapped(:hand_2, :mister) fails :clash(_)
-  expect gardener(locks: [:body, :hand_1, :hat]).swapped(:hand_2, :magnet) fails :no_room
+  expect locked(gardener_design(), [:hat]).swapped(:hat, :bowler) fails :locked(:bow)
+  expect locked(gardener_design(), [:wheel_2]).swapped(:wheel_3, :boot) fails :locked(:caster)
+  expect locked(gardener_design(), [:hand_2]).swapped(:arm_2, :twig_arm) fails :clash(_)
+  expect locked(gardener_design(), [:arm_2]).swapped(:hand_2, :mister) fails :clash(_)
+  expect locked(gardener_design(), [:body, :hand_1, :hat]).swapped(:hand_2, :magnet) fails :no_room
 }
 
 test "a base that's too small is refused, and a larger one stays" {
-  expect gardener().swapped(:base, :saucer) fails :unsupported(Unsupported {
+  expect gardener_design().swapped(:base, :saucer) fails :unsupported(Unsupported {
     base: :saucer,
     fault: :unsteady,
   })
 
-  expect gardener().swapped(:base, :barge).swapped(:hat, :bowler).robot.build.get(:base)
+  expect gardener_design().swapped(:base, :barge).swapped(:hat, :bowler).robot.build.get(:base)
     == Part.barge
 }
 
 test "unticking a chore takes its tool off, and the base shrinks" {
-  build = gardener().swapped(:base, :barge).without_chore(:plants, 1).robot.build
+  build = gardener_design().swapped(:base, :barge).without_chore(:plants, 1).robot.build
   expect build.get(:hand_2) == Part.magnet and build.get(:base) == Part.tea_tray
-  expect gardener(locks: [:hand_2]).without_chore(:plants, 1).robot.build.get(:hand_2)
+  expect locked(gardener_design(), [:hand_2]).without_chore(:plants, 1).robot.build.get(:hand_2)
     == Part.watering_can
 }
 
 test "with nothing locked, the chores can be ticked in any order" (seed: u32) {
   var order = Chore.all.map(chore => chore), rng = random.new(seed)
   rng.shuffle(edit order)
-  var design = gardener().regrown(seed)
+  var design = gardener_design().regrown(seed)
   for chore in order { design = design.with_chore(chore, rng.below(1000)) }
   expect design.robot.chores.size == 12
 
@@ -141,7 +138,7 @@ fn after(take design: Design, step: Step) -> Design {
 
 // The other faults would be slips in the planner, and would mean nothing to a customer.
 test "a plan is only ever refused for its power, its weight or its balance" (steps: List<Step>) {
-  var design = gardener()
+  var design = gardener_design()
   for step in steps {
     design = after(copy design, step) catch refusal {
       if refusal is :unsupported(trouble) {
@@ -162,8 +159,7 @@ test "a spare battery stays in if the robot would tip without it" {
 }
 
 test "a new battery goes on the light side, if it would tip the robot on the heavy one" {
-  var design = showroom.first_design()
-  design.set_lock(:base, true)
+  design = locked(showroom.first_design(), [:base])
   expect design.swapped(:bay_2, :potato) succeeds
   expect design.swapped(:bay_2, :potato).robot.build
     == changed(design.robot.build, [(:bay_2, :potato), (:bay_4, :tin_cell)])
@@ -196,13 +192,6 @@ test "a swap that would work just as it is is accepted, on the same base" (
     _ = Robot(bare, Set()) catch _ { continue }
     expect design.swapped(place, part).robot.build.get(:base) == before.get(:base)
   }
-}
-
-// A robot grown for a few chores, which leaves room for any of them to move.
-fn lightly_worked(seed: Int) -> Design {
-  var rng = random.new(seed), design = gardener().without_chore(:plants, seed)
-  for chore in rng.sample(Chore.all, 4) { design = design.with_chore(chore, seed) }
-  design.regrown(seed)
 }
 
 fn is_in_limb(place: Place, other: Place) -> Bool {
@@ -291,8 +280,7 @@ test "there's always room for a swap that leaves each chore its worker" (
   part: Part,
   locks: List<Place>,
 ) {
-  var design = lightly_worked(seed)
-  for place in locks { design.set_lock(place, true) }
+  design = locked(lightly_worked(seed), locks)
   for place in design.robot.build.keys() {
     if place.kind != part.kind() or not keeps_its_workers(design.robot, place, part) { continue }
     _ = design.swapped(place, part) catch refusal { expect refusal != :no_room }
@@ -321,7 +309,7 @@ fn works_with_some_batteries(build: Build, design: Design) -> Bool {
 // The swaps that are refused for power, load or balance.
 fn unsupported_swaps(design: Design) -> List<(Place, Part)> {
   var refused = List<(Place, Part)>()
-  for place in design.robot.build.keys().filter(place => place == place.lead()) {
+  for place in leads(design) {
     for part in parts_of(place.kind) {
       _ = design.swapped(place, part) catch refusal {
         if refusal is :unsupported(_) { refused.push((place, part)) }
@@ -330,14 +318,6 @@ fn unsupported_swaps(design: Design) -> List<(Place, Part)> {
   }
 
   refused
-}
-
-// It's on the smallest base that will do, which is usually locked. So are two other parts.
-fn cramped(seed: Int) -> Design {
-  var rng = random.new(seed), design = lightly_worked(seed)
-  for place in rng.sample(design.robot.build.keys(), 2) { design.set_lock(place, true) }
-  design.set_lock(:base, rng.below(4) > 0)
-  design
 }
 
 test "no swap is refused that some choice of batteries would make work" (seed: u32) {

@@ -1,6 +1,8 @@
-import ./helpers { changed, gardener, random_build }
+import ./helpers { changed }
 import ./layout { Build }
 import ./parts_list { list_parts }
+import ./random_robots { random_build }
+import ./sample_robots { gardener }
 
 fn exploded(build: Build, steps_done: Int) -> List<Callout> {
   pieces = layout.lay_out(build)

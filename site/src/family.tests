@@ -1,5 +1,5 @@
-import ./helpers { random_character }
 import ./parts { Part }
+import ./random_robots { random_character }
 
 fn members_from(seeds: [u8]) -> List<Member> {
   seeds[..min(seeds.size, 12)].map(seed => member(random_character(seed)))

@@ -2,12 +2,14 @@
 import random
 import ./chores { Chore }
 import ./design { Design, Refusal }
-import ./helpers { allowed_fillings, changed, cook, linked, musical_cook, tin_can_power, works }
+import ./helpers { allowed_fillings, changed, leads, linked, locked, tin_can_power, works }
 import ./layout { Build }
 import ./parts { Part, parts_of }
 import ./physics
 import ./places { Place, places_of }
+import ./random_robots { hungry }
 import ./robot { Robot }
+import ./sample_robots { marconi_link, pip_link }
 import ./showroom
 import ./support
 
@@ -53,29 +55,6 @@ fn expect_all_the_watts(refusal: Refusal, kept: Build) {
 
 fn largest_base(design: Design) -> Part {
   if design.is_locked(:base) { design.robot.build[:base] } else { :barge }
-}
-
-fn leads(design: Design) -> List<Place> {
-  design.robot.build.keys().filter(place => place == place.lead())
-}
-
-// A robot with little power to spare, batteries of every kind, and a few locks.
-fn hungry(seed: Int) -> Design {
-  var rng = random.new(seed), design = showroom.first_design()
-  for chore in [Chore.plants, :shelves] { design = design.without_chore(chore, seed) }
-  for chore in rng.sample(Chore.all, rng.below(7)) { design = design.with_chore(chore, seed) }
-  design = design.regrown(seed)
-  design.set_lock(:base, rng.below(5) > 0)
-  for place in rng.sample(leads(design), 8) {
-    choices = rng.sample(parts_of(place.kind), 2)
-    part = choices.max_by(part => part.watts) else panic("every kind has parts")
-    if design.robot.build.has(place) {
-      design = design.swapped(place, part) catch _ { continue }
-    }
-  }
-
-  for place in rng.sample(leads(design), 2) { design.set_lock(place, true) }
-  design
 }
 
 test "a swap gets the fewest jars, and only where Tin batteries can't power it" (seed: u32) {
@@ -135,8 +114,8 @@ test "unticking adds no jars" (seed: u32) {
 test "a swap is refused only if no batteries that the page may add would do" (seed: u32) {
   set_time_limit(120s)
   worker = hungry(seed)
-  var design = Design(Robot(copy worker.robot.build, Set()))
-  for place in worker.locks.keys() + [Place.base] { design.set_lock(place, true) }
+  idle = Design(Robot(copy worker.robot.build, Set()))
+  design = locked(idle, worker.locks.keys() + [Place.base])
   before = design.robot.build
   for place in leads(design) {
     for part in parts_of(place.kind) {
@@ -204,16 +183,16 @@ test "a tick takes a swap that needs no jar, though one with a jar would change 
 }
 
 test "a regrow takes no jar while it can find a robot that needs none" {
-  expect not linked(cook).regrown(each(0..20)).robot.build.values().has(:lightning_jar)
+  expect not linked(pip_link).regrown(each(0..20)).robot.build.values().has(:lightning_jar)
 }
 
 test "a Tin battery that's swapped in for a jar stays, and the other bay gets the jar" {
-  design = linked(musical_cook)
+  design = linked(marconi_link)
   expect design.swapped(:bay_1, :tin_cell).robot.build
     == changed(design.robot.build, [(:bay_1, :tin_cell), (:bay_2, :lightning_jar)])
 }
 
 test "a jar that the page added stays when it's spare, as one swapped in by hand does" {
-  build = linked(cook).swapped(:hat, :propeller).swapped(:hat, :bow).robot.build
+  build = linked(pip_link).swapped(:hat, :propeller).swapped(:hat, :bow).robot.build
   expect jars_in(build, bays_of(:saucer)) == 1
 }

@@ -1,4 +1,5 @@
-import ./helpers { changed, gardener }
+import ./helpers { changed }
+import ./sample_robots { gardener }
 
 fn plug_at(build: Build, place: Place) -> (Int, Int)? {
   piece = try lay_out(build).first_where(piece => piece.place == place)

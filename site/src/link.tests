@@ -1,4 +1,5 @@
-import ./helpers { random_build }
+import ./helpers { locked }
+import ./random_robots { random_build }
 import ./showroom
 
 fn first_link() -> Text {
@@ -11,8 +12,8 @@ test "a link reads back as the robot that it was written from" (
   locks: List<Place>,
 ) {
   build = random_build(seed)
-  var design = Design(Robot(build, Set.of(build.values().flat_map(part => part.chores()))))
-  for place in locks { design.set_lock(place, true) }
+  robot = Robot(build, Set.of(build.values().flat_map(part => part.chores())))
+  design = locked(Design(robot), locks)
   painted = PaintedDesign { design, paint }
   expect read(write(painted)) == painted
 }
@@ -33,9 +34,7 @@ test "a link that was cut short isn't read" {
 // The proof would allow `write` and `read` to change together, which would break saved links.
 test "a link that someone has saved is still read and written as it was" {
   saved = "plum.plants.shelves.base-tea_tray.wheel_1-spoked_wheel-locked.wheel_2-spoked_wheel.wheel_3-spoked_wheel.bay_1-tin_cell.bay_2-tin_cell.waist-scissor_lift.body-can.arm_1-piston_arm.arm_2-noodle_arm.hand_1-watering_can.hand_2-glove.head-box_head.hat-antenna-locked"
-  var design = showroom.first_design()
-  design.set_lock(:wheel_2, true)
-  design.set_lock(:hat, true)
+  design = locked(showroom.first_design(), [:wheel_2, :hat])
   painted = PaintedDesign { design, paint: :plum }
   expect read(saved) == painted and write(painted) == saved
 }

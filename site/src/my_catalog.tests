@@ -1,4 +1,4 @@
-import ./helpers { benny, pip }
+import ./sample_robots { benny, pip }
 
 // There are enough robots to fill a catalog, and few enough that the same one often comes twice.
 type Number = Int where 0 <= it < 16

@@ -1,10 +1,7 @@
-import ./chores { Chore }
-import ./helpers { steady_gardener }
-import ./robot { Robot }
+import ./sample_robots { gardener_design }
 
 fn outcome(place: Place, part: Part) -> Outcome? {
-  design = Design(Robot(steady_gardener(), Set.of([Chore.plants])))
-  offers_for(design, place).first_where(offer => offer.part == part)?.outcome
+  offers_for(gardener_design(), place).first_where(offer => offer.part == part)?.outcome
 }
 
 test "an offer names what else its swap would bring" {

@@ -2,8 +2,8 @@ import test_tabs { BoundingBox, BrowserTab, css, open_tab }
 import ./art/paint { Paint }
 import ./character { Character }
 import ./chores { Chore }
-import ./helpers { cook, musical_cook }
 import ./parts { Part }
+import ./sample_robots { marconi_link, pip_link }
 import ./saving
 
 // The narrowest and lowest windows that the page is made for, some larger ones, and a width on each
@@ -58,7 +58,7 @@ pub fn link_to_sprawling(body: Part, arm: Part) -> Text {
 pub fn with_three_kept() -> BrowserTab {
   tab = open_tab("/")
   tab.click("Keep this robot")
-  for robot in [cook, musical_cook] {
+  for robot in [pip_link, marconi_link] {
     tab.visit("/?robot={robot}")
     tab.click("Keep this robot")
   }

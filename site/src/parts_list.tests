@@ -1,5 +1,6 @@
-import ./helpers { changed, steady_gardener }
+import ./helpers { changed }
 import ./layout
+import ./sample_robots { steady_gardener }
 
 test "parts that are alike share a line, even when they aren't side by side" {
   build = changed(steady_gardener(), [(:bay_2, :potato), (:bay_3, :tin_cell)])

@@ -1,4 +1,6 @@
-import ./helpers { changed, gardener, random_build }
+import ./helpers { changed }
+import ./random_robots { random_build }
+import ./sample_robots { gardener }
 
 test "the totals count every piece" {
   expect watts_used(gardener()) == 3 + 3 + 2 + 5 + 4 + 8 + 1 + 5 + 6 + 1

@@ -1,6 +1,7 @@
 import random
-import ./helpers { changed, gardener }
+import ./helpers { changed }
 import ./parts { parts_of }
+import ./sample_robots { gardener }
 import ./support
 
 fn wish(chores: [Chore], fixed: [(Place, Part)] = [], liked: Build = Map()) -> Wish {

@@ -1,4 +1,5 @@
-import ./helpers { changed, gardener, steady_gardener, without }
+import ./helpers { changed, without }
+import ./sample_robots { gardener, steady_gardener }
 
 fn inspect(build: Build) -> Robot { Robot(build, Set.of([Chore.plants])) }
 

@@ -1,7 +1,7 @@
 import random
 import test_tabs { BoundingBox, BrowserTab, css, open_blank_tab, open_tab, wait }
-import ./helpers { cook, giant, mittens }
 import ./page_helpers { drawn, heights, inset, is_inside, scroll_page, tick_every_chore, widths }
+import ./sample_robots { giant_link, mittens_link, pip_link }
 
 with test_tabs
 
@@ -129,7 +129,7 @@ fn tab_to(tab: BrowserTab, control: Str) {
 
 test "on a phone, the keyboard alone moves a tool and moves it back, in sight of the robot" {
   set_time_limit(120s)
-  tab = open_tab("/?robot={mittens}")
+  tab = open_tab("/?robot={mittens_link}")
   screen = screen_of(tab, 390, 800)
   tab_to(tab, "Change left hand")
   tab.press("enter")
@@ -141,13 +141,14 @@ test "on a phone, the keyboard alone moves a tool and moves it back, in sight of
   expect not tab.overflows_horizontally(css("html"))
 
   tab.press("space")
-  expect tab.address() == "/?robot={mittens}" and tab.is_focused("Move to the upper right hand")
+  expect tab.address() == "/?robot={mittens_link}"
+    and tab.is_focused("Move to the upper right hand")
 }
 
 test "a finger moves a tool, with a button that's big enough for it" {
   tab = open_blank_tab()
   tab.add_touch_screen()
-  tab.visit("/?robot={mittens}")
+  tab.visit("/?robot={mittens_link}")
   screen = screen_of(tab, 360, 768)
   tab.tap(css(".portrait [data-place=hand_1]"))
   expect tab.bounding_boxes(css(".moves button")).all(box => min(box.width, box.height) >= 44.0)
@@ -157,7 +158,7 @@ test "a finger moves a tool, with a button that's big enough for it" {
 
 test "a tool is moved in sight of the whole robot and of the button to move it back, in any window" {
   set_time_limit(240s)
-  tab = open_tab("/?robot={each(cook, giant)}")
+  tab = open_tab("/?robot={each(pip_link, giant_link)}")
   width = each(widths)
   for height in heights {
     screen = screen_of(tab, width, height)
@@ -186,7 +187,7 @@ fn Screen.shows_focus(self) -> Bool {
 }
 
 test "on a small phone, the keyboard is in sight after a hand is picked" {
-  tab = open_tab("/?robot={mittens}")
+  tab = open_tab("/?robot={mittens_link}")
   screen = screen_of(tab, 375, 667)
   tab.click("Change left hand")
   expect screen.shows_robot() and screen.shows_focus() and screen.shows_choices(first_row)
@@ -194,7 +195,7 @@ test "on a small phone, the keyboard is in sight after a hand is picked" {
 
 test "however a part is picked, the keyboard is in sight with the whole robot, in any window" {
   set_time_limit(240s)
-  tab = open_tab("/?robot={giant}")
+  tab = open_tab("/?robot={giant_link}")
   width = each(widths)
   for height in heights {
     screen = screen_of(tab, width, height)

@@ -1,8 +1,10 @@
 import random
-import ./helpers { benny, fiddled, linked, mittens, pip, teeterer }
+import ./helpers { linked }
 import ./layout { Build }
 import ./parts { parts_of }
 import ./places { places_of }
+import ./random_robots { fiddled }
+import ./sample_robots { benny, mittens_link, pip, teeterer_link }
 
 type Request =
   | tick(Chore)
@@ -155,7 +157,7 @@ test "a move's news says where both tools are, and what else has changed" {
     == "The Whizzy whisk is in the right hand now, and the Dish brush is in the left hand."
   expect news_of_move(benny().design).text
     == "The Watering can is in the right hand now, and the Waving glove is in the left hand. Their pegs are different shapes, so their arms traded places too."
-  expect news_of_move(linked(teeterer)).text
+  expect news_of_move(linked(teeterer_link)).text
     == "The Ball flinger is in the right hand now, and the Feather duster is in the left hand. It stands on a bigger base now."
 }
 
@@ -164,16 +166,17 @@ test "a move that's refused says why, and what to try" {
     == "The Whizzy whisk can't move to the right hand. The Dish brush is locked. Unlock it first."
   expect news_of_move(benny().design, locks: [:arm_2]).text
     == "The Watering can can't move to the right hand unless the arms trade places too. The Noodle arm is locked. Unlock it first."
-  expect news_of_move(linked(teeterer), locks: [:base]).text
+  expect news_of_move(linked(teeterer_link), locks: [:base]).text
     == "The Ball flinger can't move to the right hand. It would tip over on the locked Saucer base. Unlock the base."
 }
 
 test "a move between two tools of a kind adds nothing to Undo, and takes nothing from Redo" {
-  var session = Session(Character { ..pip(), design: linked(mittens) }, News { text: "Hello." })
+  var session =
+    Session(Character { ..pip(), design: linked(mittens_link) }, News { text: "Hello." })
   session.swap(:hat, :bowler)
   session.undo()
   expect not session.move_tool(:hand_2, :hand_3)
-  expect session.design == linked(mittens) and not session.can_undo() and session.can_redo()
+  expect session.design == linked(mittens_link) and not session.can_undo() and session.can_redo()
 }
 
 // The tools that have left one hand and are in another that didn't have them, and where they are.

@@ -1,7 +1,7 @@
 import ./exploding
-import ./helpers { random_build }
 import ./layout
 import ./parts_list
+import ./random_robots { random_build }
 
 fn is_in_picture(extent: Bounds, framing: Framing) -> Bool {
   across = [extent.left, extent.right].map(x => framing.x + F64(x) * framing.scale)

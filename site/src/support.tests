@@ -1,5 +1,6 @@
-import ./helpers { changed, gardener, without }
+import ./helpers { changed, without }
 import ./parts { parts_of }
+import ./sample_robots { gardener }
 
 // The gardener with its weight evened out, so that it can stand on the smallest base.
 fn light_plan() -> Build {

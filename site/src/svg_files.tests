@@ -1,6 +1,7 @@
 import ./geometry { Bounds, Point }
-import ./helpers { benny, crowd, random_build, steady_gardener }
 import ./parts { Part }
+import ./random_robots { crowd, random_build }
+import ./sample_robots { benny, steady_gardener }
 
 fn times(text: Str, wanted: Str) -> Int { text.split_text(wanted).list().size - 1 }
 

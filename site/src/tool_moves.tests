@@ -1,26 +1,23 @@
 // Holds the moving of a tool against worked cases, and against a model that goes by the sockets.
 import random
 import ./design { Design, other_hands }
-import ./helpers { changed, cook, giant, linked, mittens, teeterer, works }
+import ./helpers { changed, linked, locked, works }
 import ./layout { Build }
 import ./parts { Part, parts_of }
 import ./places { Place, places_of }
+import ./random_robots { laden }
+import ./sample_robots { giant_link, mittens_link, teeterer_link }
 import ./showroom
 import ./support { Unsupported }
 
-fn locked(take design: Design, place: Place) -> Design {
-  design.set_lock(place, true)
-  design
-}
-
 test "only a tool has other hands, and they're those that the robot has" {
-  build = linked(mittens).robot.build
+  build = linked(mittens_link).robot.build
   expect other_hands(build, :hand_3) == [Place.hand_1, :hand_2, :hand_4]
   expect build.keys().count(place => not other_hands(build, place).is_empty()) == 4
 }
 
 test "tools with the same peg trade places, and leave their arms, locked or not" {
-  before = locked(linked(giant), :arm_4)
+  before = locked(linked(giant_link), [:arm_4])
   after = before.with_tool_moved(:hand_4, :hand_5)
   expect after.robot.build
     == changed(before.robot.build, [(:hand_4, :dish_brush), (:hand_5, :whisk)])
@@ -41,39 +38,25 @@ test "a move is refused if either tool is locked, or an arm that would go with i
     (Place.arm_1, Part.piston_arm),
     (Place.arm_2, Part.noodle_arm),
   )
-  expect locked(showroom.first_design(), place).with_tool_moved(:hand_1, :hand_2) fails :locked(
+  expect locked(showroom.first_design(), [place]).with_tool_moved(:hand_1, :hand_2) fails :locked(
     part
   )
 }
 
 test "a robot that still works keeps its spare battery" {
-  spare = mittens.replace(".waist", ".bay_5-tin_cell.waist")
+  spare = mittens_link.replace(".waist", ".bay_5-tin_cell.waist")
   expect linked(spare).with_tool_moved(:hand_1, :hand_2).robot.build.get(:bay_5) == Part.tin_cell
 }
 
 test "a robot that would tip gets a bigger base, unless its own is locked" {
-  before = linked(teeterer)
+  before = linked(teeterer_link)
   expect before.with_tool_moved(:hand_1, :hand_2).robot.build == changed(before.robot.build, [
     (:base, :tea_tray), (:wheel_3, :caster), (:hand_1, :duster), (:hand_2, :ball_flinger),
   ])
-  expect locked(before, :base).with_tool_moved(:hand_1, :hand_2) fails :unsupported(Unsupported {
+  expect locked(before, [:base]).with_tool_moved(:hand_1, :hand_2) fails :unsupported(Unsupported {
     base: :saucer,
     fault: :unsteady,
   })
-}
-
-// A robot that has been loaded up on a locked base, so it's often near tipping. It has a few locks.
-fn laden(seed: Int) -> Design {
-  var rng = random.new(seed)
-  var design = locked(linked([cook, mittens, teeterer][seed % 3]), :base)
-  for _ in 0..20 {
-    place = rng.sample(design.robot.build.keys(), 1)[0]
-    design = design.swapped(place, rng.sample(parts_of(place.kind), 1)[0]) catch _ { continue }
-  }
-
-  design.set_lock(:base, rng.below(2) == 0)
-  for place in rng.sample(design.robot.build.keys(), rng.below(3)) { design.set_lock(place, true) }
-  design
 }
 
 // The robot with the two tools traded, and their arms too if a plug wouldn't fit its socket.
@@ -121,7 +104,7 @@ fn expect_model(before: Design, from: Place, to: Place) -> Ending {
 test "every move of a laden robot or the largest agrees with the model, and they end in every way" {
   set_time_limit(120s)
   var endings = Set<Ending>()
-  for design in List.filled_by(300, laden) + [linked(giant)] {
+  for design in List.filled_by(300, laden) + [linked(giant_link)] {
     for from, tool in design.robot.build {
       for to in other_hands(design.robot.build, from) {
         if design.robot.build[to] != tool { endings.add(expect_model(design, from, to)) }

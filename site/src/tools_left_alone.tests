@@ -3,11 +3,13 @@
 import random
 import ./chores { Chore }
 import ./design { Design }
-import ./helpers { busy, changed, fiddled, linked, mittens, works }
+import ./helpers { changed, linked, works }
 import ./layout { Build }
 import ./parts { Part, can_do, parts_of }
 import ./places { Place, places_of }
+import ./random_robots { fiddled }
 import ./robot
+import ./sample_robots { busy_link, mittens_link }
 
 // `asked` are the parts that were swapped in, and `dismissed` the places whose parts were swapped
 // out, or were there only for a chore that was unticked.
@@ -182,14 +184,14 @@ test "unticking takes off a Long-reach arm where only a light one can take its p
 }
 
 test "when the body shrinks, a tool from a hand that goes takes the one that's free" {
-  design = linked(mittens.replace("hand_1-whisk.hand_2-glove", "hand_1-pincer.hand_2-whisk"))
+  design = linked(mittens_link.replace("hand_1-whisk.hand_2-glove", "hand_1-pincer.hand_2-whisk"))
   after = design.without_chore(:pancakes, each(0..4)).robot.build
   expect after[:hand_1] == :pincer and after[:hand_2] == :dish_brush and not after.has(:hand_3)
 }
 
 test "a tool that gives way to one that has to move takes its hand, if it fits there" {
   design = linked(
-    busy
+    busy_link
       .replace("hand_1-pincer", "hand_1-storybook")
       .replace(".dog", "")
       .replace("ball_flinger", "maraca")

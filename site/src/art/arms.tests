@@ -1,8 +1,9 @@
 import ../exploding
-import ../helpers { changed, gardener }
+import ../helpers { changed }
 import ../layout { Piece }
 import ../parts { parts_of }
 import ../places { Place, places_of }
+import ../sample_robots { gardener }
 import ./pieces { drawing_of }
 import ./shapes { Shape }
 

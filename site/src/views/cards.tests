@@ -1,9 +1,10 @@
 import test_tabs { BrowserTab, css, open_tab, wait }
 import ../character { Character }
-import ../helpers { benny, cook, linked, mittens, pip }
+import ../helpers { linked }
 import ../page_helpers {
   card_names, drawn, is_painted, is_refused, line_for, news, with_saved, with_three_kept,
 }
+import ../sample_robots { benny, mittens_link, pip, pip_link }
 import ../saving
 
 with test_tabs
@@ -136,10 +137,10 @@ test "a double click on Remove takes one robot, though the next moves under the 
 test "replacing Pip with a Pip who's named Pip changes nothing, so Ann can still be put back" {
   tab = with_saved([
     line_for(pip()),
-    line_for(Character { design: linked(mittens), paint: :tomato, given_name: "Ann" }),
+    line_for(Character { design: linked(mittens_link), paint: :tomato, given_name: "Ann" }),
   ])
   tab.click("Remove Ann")
-  tab.visit("/?name={each("Pip", "+Pip+")}&robot={cook}")
+  tab.visit("/?name={each("Pip", "+Pip+")}&robot={pip_link}")
   tab.click("Replace Pip")
   expect news(tab) == "That card has this very robot already."
   tab.click("Put it back")
@@ -149,7 +150,7 @@ test "replacing Pip with a Pip who's named Pip changes nothing, so Ann can still
 test "moving, removing and putting back each say what they did" {
   tab = open_tab("/")
   for name in ["Ann", "Bob", "Cat"] {
-    tab.visit("/?name={name}&robot={cook}")
+    tab.visit("/?name={name}&robot={pip_link}")
     tab.click("Keep this robot")
   }
 

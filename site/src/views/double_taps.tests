@@ -3,9 +3,9 @@ import random
 import test_tabs { BoundingBox, BrowserTab, css, open_blank_tab, wait }
 import ../catalog_news
 import ../character { Character }
-import ../helpers { pip }
 import ../my_catalog
 import ../page_helpers { card_names, line_for, news, scroll_page }
+import ../sample_robots { pip }
 import ../saving
 
 with test_tabs

@@ -1,12 +1,13 @@
 import test_tabs { BoundingBox, BrowserTab, css }
 import extra/data_table { Query }
 import ../character { Character }
-import ../helpers { benny, crowd, giant, pip }
 import ../layout
 import ../page_helpers {
   drawn, inset, is_inside, is_painted, line_for, parts_named, widths, with_saved, with_three_kept,
 }
 import ../parts { Part }
+import ../random_robots { crowd }
+import ../sample_robots { benny, giant_link, pip }
 
 with test_tabs
 
@@ -69,7 +70,7 @@ test "a robot that can't be read is in neither the portrait nor the list" {
 
 test "a chore counts only if it's ticked, and a family that has them all is cheered" {
   tab = with_saved([])
-  tab.visit("/?robot={giant.replace(".socks", "")}")
+  tab.visit("/?robot={giant_link.replace(".socks", "")}")
   tab.click("Keep this robot")
   expect tab.texts(css(".family figcaption")) == ["Nobody finds lost socks."]
   tab.click("Find lost socks")

@@ -1,8 +1,8 @@
 // The buttons on the Parts page that move a tool. selection.tests has where they are in the window.
 import test_tabs { BrowserTab, css, open_tab }
-import ../helpers { cook, mittens, teeterer }
 import ../page_helpers { card_names, is_refused, news }
 import ../places { Place }
+import ../sample_robots { mittens_link, pip_link, teeterer_link }
 
 with test_tabs
 
@@ -34,7 +34,7 @@ fn lines(tab: BrowserTab) -> List<Text> {
 }
 
 test "Pip's whisk and brush trade hands in both pictures, the list and the address" {
-  tab = with_picked(cook, :hand_1)
+  tab = with_picked(pip_link, :hand_1)
   expect buttons(tab) == ["Move to the right hand"]
   tab.click("Move to the right hand")
   expect news(tab)
@@ -56,12 +56,12 @@ test "Pip's whisk and brush trade hands in both pictures, the list and the addre
 }
 
 test "a tool stays picked so that it can be moved back, and each move is a step to undo" {
-  tab = with_picked(cook, :hand_1)
+  tab = with_picked(pip_link, :hand_1)
   tab.click("Move to the right hand")
   expect tab.value("Part to change") == "hand_2" and buttons(tab) == ["Move to the left hand"]
   expect tab.attribute(css(".portrait .selected"), "data-part") == "whisk"
   tab.click("Move to the left hand")
-  expect tab.address() == "/?robot={cook}"
+  expect tab.address() == "/?robot={pip_link}"
 
   tab.click("Undo")
   expect tools(tab) == ["dish_brush", "whisk"]
@@ -72,7 +72,7 @@ test "a tool stays picked so that it can be moved back, and each move is a step 
 }
 
 test "Mittens's whisk can go to three other hands, and only two hands change" {
-  tab = with_picked(mittens, :hand_1)
+  tab = with_picked(mittens_link, :hand_1)
   expect buttons(tab)
     == ["Move to the right hand", "Move to the upper left hand", "Move to the upper right hand"]
   tab.click("Move to the upper left hand")
@@ -82,15 +82,15 @@ test "Mittens's whisk can go to three other hands, and only two hands change" {
 }
 
 test "moving a glove to a hand that holds a glove changes nothing, and says why" {
-  tab = with_picked(mittens, :hand_2)
+  tab = with_picked(mittens_link, :hand_2)
   tab.click("Move to the upper left hand")
   expect news(tab) == "Both hands hold a Waving glove, so there's nothing to move."
-  expect tab.address() == "/?robot={mittens}" and tab.is_disabled("Undo")
+  expect tab.address() == "/?robot={mittens_link}" and tab.is_disabled("Undo")
   expect tab.value("Part to change") == "hand_2" and tab.is_focused("Move to the upper left hand")
 }
 
 test "no other kind of part has a button to move it" {
-  tab = with_picked(cook, :hand_1)
+  tab = with_picked(pip_link, :hand_1)
   expect buttons(tab).size == 1
   for place in ["hat", "arm_1", "bay_1", "base", "wheel_1", "waist", "body", "head"] {
     tab.type("Part to change", place)
@@ -106,7 +106,7 @@ fn cards_with_whisk_on_left(tab: BrowserTab) -> List<Int> {
 }
 
 test "a move leaves a kept robot alone, and makes another one to keep" {
-  tab = with_picked(cook, :hand_1)
+  tab = with_picked(pip_link, :hand_1)
   tab.click("Keep this robot")
   tab.click("Move to the right hand")
   expect cards_with_whisk_on_left(tab) == [1]
@@ -116,7 +116,7 @@ test "a move leaves a kept robot alone, and makes another one to keep" {
 }
 
 test "one Undo takes back the arms and the base that a move has changed" {
-  (address, change) = each(("/", "arm_2-piston_arm"), ("/?robot={teeterer}", "base-tea_tray"))
+  (address, change) = each(("/", "arm_2-piston_arm"), ("/?robot={teeterer_link}", "base-tea_tray"))
   tab = open_tab(address)
   before = tab.address()
   tab.click("Change left hand")
@@ -127,7 +127,7 @@ test "one Undo takes back the arms and the base that a move has changed" {
 }
 
 test "a locked tool stays in its hand, and stays picked, until it's unlocked" {
-  tab = with_picked(cook, :hand_1)
+  tab = with_picked(pip_link, :hand_1)
   tab.click("Lock this part")
   tab.click("Move to the right hand")
   expect is_refused(tab, "The Whizzy whisk is locked. Unlock it first.")

@@ -1,10 +1,11 @@
 import test_tabs { BoundingBox, BrowserTab, css, open_tab }
-import ../helpers { benny, cook, crowd, giant, widest_name }
 import ../page_helpers {
   drawn, inset, is_inside, line_for, listed, parts_named, with_saved, with_three_kept,
 }
 import ../parts { Part }
 import ../printer { Printer }
+import ../random_robots { crowd }
+import ../sample_robots { benny, giant_link, pip_link, widest_name }
 
 with test_tabs
 
@@ -40,7 +41,7 @@ test "the largest robot fits a sheet of A4 or Letter, and can be read" {
   paint = each("mint", "blank")
 
   // The Dusting propeller has the longest name.
-  robot = giant.replace("mint", paint).replace("gramophone", "propeller").replace(".music", "")
+  robot = giant_link.replace("mint", paint).replace("gramophone", "propeller").replace(".music", "")
   tab = open_tab("/?name={widest_name}&robot={robot}")
   tab.set_printing(true)
   for (width, height) in papers {
@@ -72,7 +73,7 @@ test "the largest robot fits a sheet of A4 or Letter, and can be read" {
 
 test "a robot to color in is the biggest thing on its sheet, however small it is" {
   set_time_limit(120s)
-  tab = open_tab("/?robot={each(cook, giant).replace("mint", "blank")}")
+  tab = open_tab("/?robot={each(pip_link, giant_link).replace("mint", "blank")}")
   tab.set_printing(true)
   for (width, height) in papers {
     tab.resize(width, height)

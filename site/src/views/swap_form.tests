@@ -1,8 +1,8 @@
 import random
 import test_tabs { BrowserTab, css, open_tab }
-import ../helpers { cook, musical_cook }
 import ../page_helpers { drawn, listed, tick_every_chore }
 import ../parts { Part, parts_of }
+import ../sample_robots { marconi_link, pip_link }
 
 with test_tabs
 
@@ -60,7 +60,7 @@ fn power(tab: BrowserTab) -> Text { tab.texts(css(".gauge p"))[0] }
 fn batteries(tab: BrowserTab) -> List<Part> { listed(tab).filter(part => part.kind() == :battery) }
 
 test "a swap that Tin batteries can't power gets a Lightning jar, as its tile says it will" {
-  tab = open_tab("/?robot={cook}")
+  tab = open_tab("/?robot={pip_link}")
   before = tab.address()
   tab.click("Change hat")
   expect outcome(tab, :propeller) == ["+ Lightning jar"]
@@ -75,14 +75,14 @@ test "a swap that Tin batteries can't power gets a Lightning jar, as its tile sa
 }
 
 test "a chore that Tin batteries can't power gets a Lightning jar" {
-  tab = open_tab("/?robot={cook}")
+  tab = open_tab("/?robot={pip_link}")
   tab.click("Do the dusting")
   expect tab.is_checked("Do the dusting") and news(tab).starts_with("Added: Lightning jar")
   expect listed(tab).has(:saucer) and batteries(tab).has(:lightning_jar)
 }
 
 test "a robot that would tip with one jar, in either bay, gets two" {
-  tab = open_tab("/?robot={cook}")
+  tab = open_tab("/?robot={pip_link}")
   tab.click("Change waist")
   expect outcome(tab, :mast) == ["+ 2 × Lightning jar"]
   swap_in(tab, :mast)
@@ -91,7 +91,7 @@ test "a robot that would tip with one jar, in either bay, gets two" {
 }
 
 test "a swap that jars would power, but that would then tip, is refused for tipping" {
-  tab = open_tab("/?robot={musical_cook}")
+  tab = open_tab("/?robot={marconi_link}")
   before = tab.address()
   tab.click("Change waist")
   expect outcome(tab, :mast) == ["Would tip over"]
@@ -102,7 +102,7 @@ test "a swap that jars would power, but that would then tip, is refused for tipp
 }
 
 test "a jar doesn't replace a locked battery" {
-  tab = open_tab("/?robot={cook.replace("tin_cell", "tin_cell-locked")}")
+  tab = open_tab("/?robot={pip_link.replace("tin_cell", "tin_cell-locked")}")
   tab.click("Change hat")
   swap_in(tab, :propeller)
   expect news(tab)
@@ -118,7 +118,7 @@ test "a base that's too small is refused, with the advice to choose a bigger one
 }
 
 test "a base that isn't locked grows before any jar is used" {
-  tab = open_tab("/?robot={cook.replace("-locked", "")}")
+  tab = open_tab("/?robot={pip_link.replace("-locked", "")}")
   tab.click("Change hat")
   swap_in(tab, :propeller)
   expect listed(tab).has(:tea_tray) and batteries(tab) == List.filled(3, Part.tin_cell)
@@ -189,7 +189,7 @@ test "with everything locked, regrowing says that nothing can change" {
 }
 
 test "a robot that grows back the same isn't refused, and isn't a step to undo" {
-  tab = open_tab("/?robot={cook}")
+  tab = open_tab("/?robot={pip_link}")
   tab.click("Parts")
   for place in "wheel_1 bay_1 bay_2 waist body arm_1 arm_2 hand_1 hand_2 head hat".words() {
     tab.type("Part to change", place)
@@ -255,13 +255,13 @@ test "the form leaves a part only when that comes off, however the robot shrinks
 }
 
 test "pressing the part that's fitted says so, in place of a refusal, and isn't a step" {
-  tab = open_tab("/?robot={cook}")
+  tab = open_tab("/?robot={pip_link}")
   tab.click("Change body")
   swap_in(tab, :boiler)
   expect tab.count(css(".refused")) == 1 and news(tab).contains("carries only")
   swap_in(tab, :egg)
   expect tab.count(css(".refused")) == 0 and news(tab) == "The Egg body is on the robot already."
-  expect tab.address() == "/?robot={cook}" and tab.is_disabled("Undo")
+  expect tab.address() == "/?robot={pip_link}" and tab.is_disabled("Undo")
 }
 
 test "a lock shows on the choices that it rules out, and locking, Undo and Redo each have news" {
@@ -288,13 +288,13 @@ test "a lock shows on the choices that it rules out, and locking, Undo and Redo 
 }
 
 test "wheels that can't climb the stairs are refused for lack of room" {
-  tab = open_tab("/?robot={cook}")
+  tab = open_tab("/?robot={pip_link}")
   tab.click("Change wheels")
   expect tab.count(css("[data-offer=boot]:not(.unavailable)")) == 1
   expect parts_of(:wheel).filter(wheel => outcome(tab, wheel) == ["No room for the chores"])
     == [Part.caster, :spoked_wheel, :balloon_tire, :brush_roller]
   swap_in(tab, :caster)
-  expect tab.address() == "/?robot={cook}"
+  expect tab.address() == "/?robot={pip_link}"
   expect news(tab)
     == "The Button caster can't go on. There'd be no room for the parts that do all your chores. Unlock a part, or untick a chore."
 }

@@ -1,8 +1,8 @@
 // What becomes of the tools on the page when an arm comes or goes.
 import test_tabs { BrowserTab, css, open_tab }
-import ../helpers { busy, mittens }
 import ../page_helpers { drawn, news }
 import ../parts { Part }
+import ../sample_robots { busy_link, mittens_link }
 
 with test_tabs
 
@@ -57,7 +57,7 @@ test "ticking the shelves leaves the hamper and the glove in their hands" {
 }
 
 test "a hamper that doesn't fit its new arm trades hands with just one other tool" {
-  tab = open_tab("/?robot={busy}")
+  tab = open_tab("/?robot={busy_link}")
   swap(tab, "upper left arm", :noodle_arm)
   expect parts_in(tab, "hand_1 hand_2 hand_3 hand_4")
     == ["pincer", "dish_brush", "ball_flinger", "hamper"]
@@ -71,7 +71,7 @@ test "the message says where both tools are, when an arm makes them trade hands"
   expect news(tab)
     == "Swapped the Piston arm for the Noodle arm. Added: Piston arm. Taken off: Noodle arm. The Watering can is in the right hand now, and the Waving glove is in the left hand."
 
-  tab.visit("/?robot={busy}")
+  tab.visit("/?robot={busy_link}")
   swap(tab, "upper left arm", :noodle_arm)
   expect news(tab).ends_with(
     " The Laundry hamper is in the upper right hand now, and the Ball flinger is in the upper left hand."
@@ -79,7 +79,7 @@ test "the message says where both tools are, when an arm makes them trade hands"
 }
 
 test "the message says where a tool has gone, when the body shrinks" {
-  tab = open_tab("/?robot={mittens}")
+  tab = open_tab("/?robot={mittens_link}")
   tab.click("Make pancakes")
   expect parts_in(tab, "hand_1 hand_2") == ["dish_brush", "glove"]
     and not tab.is_visible("Change upper left arm")
