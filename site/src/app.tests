@@ -1,6 +1,6 @@
 import test_tabs { BoundingBox, BrowserTab, css, open_tab }
 import ./chores { Chore }
-import ./page_helpers { drawn, listed, with_three_kept }
+import ./page_helpers { drawn, listed, news, swap_in, with_three_kept }
 import ./sample_robots { marconi_link }
 
 with test_tabs
@@ -20,7 +20,7 @@ test "ticking a chore grows a part for it, and unticking takes that off" {
   tab = open_tab("/")
   tab.click("Carry the laundry")
   expect tab.texts(css(".chores small")) == ["Watering can", "Scissor lift", "Laundry hamper"]
-  expect tab.texts(css(".news"))[0]
+  expect news(tab)
     .starts_with("Added: Piston arm and Laundry hamper. Taken off: Noodle arm and Waving glove.")
   expect drawn(tab, ".portrait").has(:hamper)
 
@@ -97,7 +97,7 @@ test "undo and redo go through the changes, and a refusal isn't one" {
   tab.click("Play music")
   musical = drawn(tab, ".portrait")
   tab.click("Change base")
-  tab.click(css("[data-offer=saucer]"))
+  swap_in(tab, :saucer)
   expect tab.count(css(".refused")) == 1
 
   tab.click("Undo")

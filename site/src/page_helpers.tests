@@ -1,8 +1,10 @@
+// What the tests of the page share. screen_helpers.tests has what's in sight.
 import test_tabs { BoundingBox, BrowserTab, css, open_tab }
 import ./art/paint { Paint }
 import ./character { Character }
 import ./chores { Chore }
 import ./parts { Part }
+import ./printer { Printer }
 import ./sample_robots { marconi_link, pip_link }
 import ./saving
 
@@ -34,6 +36,16 @@ pub fn parts_named(names: [Text], quantities: [Text]) -> List<Part> {
 
 pub fn is_styled(tab: BrowserTab, selector: Str, wanted: Str) -> Bool {
   tab.attribute(css(selector), "style") is some(style) and style.contains(wanted)
+}
+
+// A part's tile on the Parts page, as a target to click.
+pub fn choice(part: Part) -> Text { css("[data-offer={part.name}]") }
+
+pub fn swap_in(tab: BrowserTab, part: Part) { tab.click(choice(part)) }
+
+// What a part's tile says would come of swapping it in.
+pub fn outcome(tab: BrowserTab, part: Part) -> List<Text> {
+  tab.texts(css("[data-offer={part.name}] .outcome"))
 }
 
 pub fn tick_every_chore(tab: BrowserTab) {
@@ -97,4 +109,11 @@ pub fn inset(box: BoundingBox) -> BoundingBox {
 pub fn is_inside(box: BoundingBox, frame: BoundingBox) -> Bool {
   frame.x <= box.x <= frame.x + frame.width - box.width
     and frame.y <= box.y <= frame.y + frame.height - box.height
+}
+
+// Stands in for the print dialog, so that a test can count the times that it's opened.
+pub data FakePrinter {}
+
+pub FakePrinter is Printer {
+  fn print(self) {}
 }

@@ -1,6 +1,8 @@
 import random
 import test_tabs { BoundingBox, BrowserTab, css, open_blank_tab, open_tab, wait }
-import ./page_helpers { drawn, heights, inset, is_inside, scroll_page, tick_every_chore, widths }
+import ./page_helpers {
+  drawn, heights, inset, is_inside, scroll_page, swap_in, tick_every_chore, widths,
+}
 import ./sample_robots { giant_link, mittens_link, pip_link }
 
 with test_tabs
@@ -58,7 +60,7 @@ test "a hat that's picked in the list is tried on in sight of the whole robot" {
   tab.click("Change hat")
   expect screen.shows_robot() and screen.shows_choices(first_row)
 
-  tab.click(css("[data-offer=party_hat]"))
+  swap_in(tab, :party_hat)
   expect screen.shows_robot() and drawn(tab, ".portrait").has(:party_hat)
   expect tab.texts(css(".totals")) == ["14 pieces · 22.2 kg · 90 buttons"]
 }
@@ -115,11 +117,11 @@ test "picking and swapping stay with the exploded view, until it's zoomed in on"
   expect screen.can_scroll_to(".exploded .picture")
   before = tab.bounding_box(css(".exploded .picture"))
   tab.click(css(".exploded [data-place=hat]"))
-  tab.click(css("[data-offer=party_hat]"))
+  swap_in(tab, :party_hat)
   expect tab.bounding_box(css(".exploded .picture")) == before
 
   tab.click("Zoom in")
-  tab.click(css("[data-offer=bow]"))
+  swap_in(tab, :bow)
   expect screen.shows(".portrait .piece", ".portrait .picture")
 }
 

@@ -1,6 +1,6 @@
 import random
 import test_tabs { BrowserTab, css, open_tab }
-import ./page_helpers { drawn, listed }
+import ./page_helpers { choice, drawn, listed, news }
 
 with test_tabs
 
@@ -29,7 +29,7 @@ const steps: List<List<Text>> = [
   ["Change wheels", "Lock this part"],
   ["Change left hand", "Lock this part"],
   ["Regrow"],
-  ["Change head", css("[data-offer=cat_head]")],
+  ["Change head", choice(:cat_head)],
   ["Lock this part"],
   ["Chores", "Water the plants"],
   ["Change wheels (locked)", "Lock this part"],
@@ -79,15 +79,15 @@ test "a refusal leaves the robot, its locks, the assembly step, Undo and Redo as
   tab.type("Assembly step", "3")
   refused: List<List<Text>> = [
     ["Chores", "Climb the stairs"],
-    ["Change wheels (locked)", css("[data-offer=boot]")],
-    ["Change left arm", css("[data-offer=twig_arm]")],
-    ["Change base", css("[data-offer=saucer]")],
+    ["Change wheels (locked)", choice(:boot)],
+    ["Change left arm", choice(:twig_arm)],
+    ["Change base", choice(:saucer)],
   ]
 
   for clicks in refused {
-    said = tab.texts(css(".news"))
+    said = news(tab)
     for target in clicks { tab.click(target) }
-    expect tab.count(css(".refused")) == 1 and tab.texts(css(".news")) != said
+    expect tab.count(css(".refused")) == 1 and news(tab) != said
     expect look(tab) == sights[3] and tab.value("Assembly step") == "3"
   }
 

@@ -2,7 +2,7 @@ import test_tabs { BrowserTab, css, open_tab, wait }
 import ../character { Character }
 import ../helpers { linked }
 import ../page_helpers {
-  card_names, drawn, is_painted, is_refused, line_for, news, with_saved, with_three_kept,
+  card_names, drawn, is_painted, is_refused, line_for, news, swap_in, with_saved, with_three_kept,
 }
 import ../sample_robots { benny, mittens_link, pip, pip_link }
 import ../saving
@@ -15,7 +15,7 @@ test "a card changes only when it's replaced, and can be put back" {
   tab = with_three_kept()
   tab.click("Open Pip")
   tab.click("Change hat")
-  tab.click(css("[data-offer=bowler]"))
+  swap_in(tab, :bowler)
   expect drawn(tab, "#card-2").has(:bow) and tab.texts(css(".cost"))[1] == "76 buttons"
 
   tab.click("Replace Pip")

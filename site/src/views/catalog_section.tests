@@ -1,5 +1,5 @@
 import test_tabs { BoundingBox, BrowserTab, css, open_tab }
-import ../page_helpers { inset, is_inside, with_three_kept }
+import ../page_helpers { inset, is_inside, swap_in, with_three_kept }
 
 with test_tabs
 
@@ -50,7 +50,7 @@ test "the masthead leads to the catalog, and Open leads back to the whole robot"
   tab.click("Open Marconi")
   expect is_in_sight(tab, css(".portrait .art"), width, height)
   tab.click("Change hat")
-  tab.click(css("[data-offer=bow]"))
+  swap_in(tab, :bow)
   expect is_in_sight(tab, css(".portrait .art"), width, height)
 }
 

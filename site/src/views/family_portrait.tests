@@ -3,7 +3,8 @@ import extra/data_table { Query }
 import ../character { Character }
 import ../layout
 import ../page_helpers {
-  drawn, inset, is_inside, is_painted, line_for, parts_named, widths, with_saved, with_three_kept,
+  drawn, inset, is_inside, is_painted, line_for, parts_named, swap_in, widths, with_saved,
+  with_three_kept,
 }
 import ../parts { Part }
 import ../random_robots { crowd }
@@ -48,7 +49,7 @@ test "the portrait and the list follow the cards, and not the robot on the page"
   tab = with_three_kept()
   tab.click("Open Pip")
   tab.click("Change hat")
-  tab.click(css("[data-offer=bowler]"))
+  swap_in(tab, :bowler)
   expect totals(tab).ends_with("256 buttons")
   tab.click("Replace Pip")
   expect totals(tab).ends_with("257 buttons") and drawn(tab, ".lineup") == family_list(tab)

@@ -1,5 +1,5 @@
 import test_tabs { css, open_tab }
-import ../page_helpers { drawn }
+import ../page_helpers { FakePrinter, drawn, swap_in }
 import ../printer { Printer }
 
 with test_tabs
@@ -45,17 +45,11 @@ test "a broken link says so, and shows a robot that works" {
 test "the saved file is the robot that's on the page" {
   tab = open_tab("/")
   tab.click("Change head")
-  tab.click(css("[data-offer=cat_head]"))
+  swap_in(tab, :cat_head)
   tab.click("Save as SVG")
   [file] = tab.downloads()[..] else panic("there should be one download")
   expect file.name == "Mittens.svg"
   expect file.text().contains(">1 × Kitten head<") and file.text().contains("· 91 buttons<")
-}
-
-data FakePrinter {}
-
-FakePrinter is Printer {
-  fn print(self) {}
 }
 
 test "Print opens the print dialog once for each press, and the other buttons never do"

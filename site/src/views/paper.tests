@@ -1,6 +1,6 @@
 import test_tabs { BoundingBox, BrowserTab, css, open_tab }
 import ../page_helpers {
-  drawn, inset, is_inside, line_for, listed, parts_named, with_saved, with_three_kept,
+  FakePrinter, drawn, inset, is_inside, line_for, listed, parts_named, with_saved, with_three_kept,
 }
 import ../parts { Part }
 import ../printer { Printer }
@@ -83,12 +83,6 @@ test "a robot to color in is the biggest thing on its sheet, however small it is
     price = tab.bounding_box(css(".sheet .price"))
     expect not tab.bounding_boxes(css(".likeness [data-part]")).any(box => box.overlaps(price))
   }
-}
-
-data FakePrinter {}
-
-FakePrinter is Printer {
-  fn print(self) {}
 }
 
 fn headings(tab: BrowserTab) -> List<Text> {

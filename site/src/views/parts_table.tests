@@ -1,6 +1,6 @@
 import test_tabs { css, open_tab }
 import ../chores { Chore }
-import ../page_helpers { drawn, is_styled, listed }
+import ../page_helpers { drawn, is_styled, listed, swap_in }
 
 with test_tabs
 
@@ -47,8 +47,8 @@ test "sorting the list keeps each part's number and quantity" {
 test "the Wobble gauge's words get steadier as the base gets wider" {
   tab = open_tab("/")
   tab.click("Change base")
-  for (base, words) in [("wagon", "Nice and steady."), ("barge", "Rock steady!")] {
-    tab.click(css("[data-offer={base}]"))
+  for (base, words) in [(Part.wagon, "Nice and steady."), (:barge, "Rock steady!")] {
+    swap_in(tab, base)
     expect tab.texts(css(".gauge p"))[2].starts_with(words)
   }
 }

@@ -1,5 +1,5 @@
 import test_tabs { BrowserTab, css, open_tab }
-import ../page_helpers { heights, link_to_sprawling, widths }
+import ../page_helpers { heights, link_to_sprawling, swap_in, widths }
 import ../parts { Part }
 
 with test_tabs
@@ -45,7 +45,7 @@ test "a robot with no name typed is named for its head" {
     (:bookworm, "Professor Page"),
     (:spyglass, "Blinky"),
   ] {
-    tab.click(css("[data-offer={head.name}]"))
+    swap_in(tab, head)
     expect tab.texts(css(".portrait h2")) == [name]
   }
 }

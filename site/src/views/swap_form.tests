@@ -1,18 +1,10 @@
 import random
 import test_tabs { BrowserTab, css, open_tab }
-import ../page_helpers { drawn, listed, tick_every_chore }
+import ../page_helpers { drawn, listed, news, outcome, swap_in, tick_every_chore }
 import ../parts { Part, parts_of }
 import ../sample_robots { marconi_link, pip_link }
 
 with test_tabs
-
-fn swap_in(tab: BrowserTab, part: Part) { tab.click(css("[data-offer={part.name}]")) }
-
-fn outcome(tab: BrowserTab, part: Part) -> List<Text> {
-  tab.texts(css("[data-offer={part.name}] .outcome"))
-}
-
-fn news(tab: BrowserTab) -> Text { tab.texts(css(".news")).join("") }
 
 test "clicking a part in either picture offers the others of its kind" {
   tab = open_tab("/")
@@ -290,7 +282,7 @@ test "a lock shows on the choices that it rules out, and locking, Undo and Redo 
 test "wheels that can't climb the stairs are refused for lack of room" {
   tab = open_tab("/?robot={pip_link}")
   tab.click("Change wheels")
-  expect tab.count(css("[data-offer=boot]:not(.unavailable)")) == 1
+  expect tab.count(css("#offer-boot:not(.unavailable)")) == 1
   expect parts_of(:wheel).filter(wheel => outcome(tab, wheel) == ["No room for the chores"])
     == [Part.caster, :spoked_wheel, :balloon_tire, :brush_roller]
   swap_in(tab, :caster)

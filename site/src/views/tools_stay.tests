@@ -1,15 +1,10 @@
 // What becomes of the tools on the page when an arm comes or goes.
 import test_tabs { BrowserTab, css, open_tab }
-import ../page_helpers { drawn, news }
+import ../page_helpers { drawn, news, outcome, swap_in }
 import ../parts { Part }
 import ../sample_robots { busy_link, mittens_link }
 
 with test_tabs
-
-fn swap(tab: BrowserTab, place: Str, part: Part) {
-  tab.click("Change {place}")
-  tab.click(css("[data-offer={part.name}]"))
-}
 
 fn parts_in(tab: BrowserTab, places: Str) -> List<Text> {
   places.words().list().map(place => {
@@ -20,8 +15,10 @@ fn parts_in(tab: BrowserTab, places: Str) -> List<Text> {
 test "the Storybook stays in its hand when the Long-reach arm goes" {
   set_time_limit(120s)
   tab = open_tab("/")
-  swap(tab, "right arm", :long_arm)
-  swap(tab, "right hand", :storybook)
+  tab.click("Change right arm")
+  swap_in(tab, :long_arm)
+  tab.click("Change right hand")
+  swap_in(tab, :storybook)
   tab.click("Chores")
   for _ in 0..10 {
     tab.click("Reach high shelves")
@@ -35,10 +32,11 @@ test "the Storybook stays in its hand when the Long-reach arm goes" {
 test "a Long-reach arm that takes over the shelves goes where the tool fits it" {
   tab = open_tab("/")
   tab.click("Water the plants")
-  swap(tab, "left hand", :hamper)
+  tab.click("Change left hand")
+  swap_in(tab, :hamper)
   tab.click("Change waist")
-  expect tab.texts(css("[data-offer=swivel] .outcome")) == ["+ Long-reach arm"]
-  tab.click(css("[data-offer=swivel]"))
+  expect outcome(tab, :swivel) == ["+ Long-reach arm"]
+  swap_in(tab, :swivel)
   expect parts_in(tab, "arm_1 hand_1 arm_2 hand_2") == ["piston_arm", "hamper", "long_arm", "glove"]
   expect tab.texts(css(".totals")) == ["14 pieces · 21.7 kg · 87 buttons"]
 }
@@ -58,21 +56,24 @@ test "ticking the shelves leaves the hamper and the glove in their hands" {
 
 test "a hamper that doesn't fit its new arm trades hands with just one other tool" {
   tab = open_tab("/?robot={busy_link}")
-  swap(tab, "upper left arm", :noodle_arm)
+  tab.click("Change upper left arm")
+  swap_in(tab, :noodle_arm)
   expect parts_in(tab, "hand_1 hand_2 hand_3 hand_4")
     == ["pincer", "dish_brush", "ball_flinger", "hamper"]
 }
 
 test "the message says where both tools are, when an arm makes them trade hands" {
   tab = open_tab("/")
-  swap(tab, "left arm", :noodle_arm)
+  tab.click("Change left arm")
+  swap_in(tab, :noodle_arm)
   expect parts_in(tab, "arm_1 hand_1 arm_2 hand_2")
     == ["noodle_arm", "glove", "piston_arm", "watering_can"]
   expect news(tab)
     == "Swapped the Piston arm for the Noodle arm. Added: Piston arm. Taken off: Noodle arm. The Watering can is in the right hand now, and the Waving glove is in the left hand."
 
   tab.visit("/?robot={busy_link}")
-  swap(tab, "upper left arm", :noodle_arm)
+  tab.click("Change upper left arm")
+  swap_in(tab, :noodle_arm)
   expect news(tab).ends_with(
     " The Laundry hamper is in the upper right hand now, and the Ball flinger is in the upper left hand."
   )
