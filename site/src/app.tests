@@ -1,7 +1,8 @@
-import test_tabs { BoundingBox, BrowserTab, css, open_tab }
+import test_tabs { css, open_tab }
 import ./chores { Chore }
 import ./page_helpers { drawn, listed, news, swap_in, with_three_kept }
 import ./sample_robots { marconi_link }
+import ./screen_helpers { screen_of }
 
 with test_tabs
 
@@ -127,37 +128,18 @@ test "in a narrow window, Shift+Tab doesn't go to a chore that's under the portr
   expect not tab.bounding_box("Do the dusting").overlaps(tab.bounding_box(css("#portrait")))
 }
 
-// Whether the middle of the focused control is in the window, with nothing floating over it.
-fn is_focus_in_sight(tab: BrowserTab, window_height: Int) -> Bool {
-  focused = css(":is(button, input, select):focus")
-  if tab.count(focused) == 0 { return true }
-
-  box = tab.bounding_box(focused)
-  middle = BoundingBox {
-    x: box.x + box.width / 2.0,
-    y: box.y + box.height / 2.0,
-    width: 1.0,
-    height: 1.0,
-  }
-
-  0.0 <= middle.y <= F64(window_height)
-    and (tab.count(css(".bench :focus")) == 1
-      or not tab.bounding_boxes(css(".bench, #portrait")).any(cover => cover.overlaps(middle)))
-}
-
 test "each control can be seen when Tab or Shift+Tab gets to it, in each layout" {
   set_time_limit(240s)
   (width, height) = each((360, 768), (704, 390), (705, 768), (1088, 390), (1089, 390))
   tab = open_tab("/")
-  tab.set_reduced_motion(true)
-  tab.resize(width, height)
+  screen = screen_of(tab, width, height)
   tab.click(each("Chores", "Parts", "Paint", "Change left hand"))
   tab.focus("Copy link")
   for (key, last) in [("tab", "Change hat"), ("shift+tab", "Copy link")] {
     while not tab.is_focused(last) {
       tab.press(key)
       name = tab.name_of(css(":focus"))
-      expect (key, name, is_focus_in_sight(tab, height)) == (key, name, true)
+      expect (key, name, screen.shows_middle_of_focus()) == (key, name, true)
     }
   }
 }
@@ -173,15 +155,14 @@ test "each of the catalog's controls can be seen when Tab or Shift+Tab gets to i
   set_time_limit(240s)
   (width, height) = each((360, 390), (705, 768), (1089, 390))
   tab = with_three_kept()
-  tab.set_reduced_motion(true)
-  tab.resize(width, height)
+  screen = screen_of(tab, width, height)
   tab.click("Remove Pip")
   tab.focus("Change hat")
   for (key, last) in [("tab", "Move Marconi later"), ("shift+tab", "Change hat")] {
     while not tab.is_focused(last) {
       tab.press(key)
       name = tab.name_of(css(":focus"))
-      expect (key, name, is_focus_in_sight(tab, height)) == (key, name, true)
+      expect (key, name, screen.shows_middle_of_focus()) == (key, name, true)
     }
   }
 }

@@ -1,5 +1,5 @@
 // What the tests of the page share. screen_helpers.tests has what's in sight.
-import test_tabs { BoundingBox, BrowserTab, css, open_tab }
+import test_tabs { BrowserTab, css, open_tab }
 import ./art/paint { Paint }
 import ./character { Character }
 import ./chores { Chore }
@@ -7,11 +7,6 @@ import ./parts { Part }
 import ./printer { Printer }
 import ./sample_robots { marconi_link, pip_link }
 import ./saving
-
-// The narrowest and lowest windows that the page is made for, some larger ones, and a width on each
-// side of every change of layout. README.md lists them.
-pub const widths: List<Int> = [360, 704, 705, 844, 1088, 1089, 1920]
-pub const heights: List<Int> = [390, 600, 768, 1180]
 
 // The parts that are in a picture, in the order of parts.stet, and once for each time that they're
 // drawn.
@@ -53,9 +48,6 @@ pub fn tick_every_chore(tab: BrowserTab) {
     if not tab.is_checked(chore.label) { tab.click(chore.label) }
   }
 }
-
-// The wheel is turned over the message bar, which is always in the window.
-pub fn scroll_page(tab: BrowserTab, pixels: F64) { tab.scroll_by("Regrow", 0.0, pixels) }
 
 // The widest base and large tools, with the lowest waist, head and hat.
 pub fn link_to_sprawling(body: Part, arm: Part) -> Text {
@@ -99,16 +91,6 @@ pub fn is_refused(tab: BrowserTab, reason: Str) -> Bool {
 
 pub fn is_painted(tab: BrowserTab, picture: Str, paint: Paint) -> Bool {
   tab.count(css("{picture} [data-part] path[fill='{paint.coat}']")) > 0
-}
-
-// The browser scrolls by whole pixels, so an edge may be out by a part of one.
-pub fn inset(box: BoundingBox) -> BoundingBox {
-  BoundingBox { x: box.x + 1.0, y: box.y + 1.0, width: box.width - 2.0, height: box.height - 2.0 }
-}
-
-pub fn is_inside(box: BoundingBox, frame: BoundingBox) -> Bool {
-  frame.x <= box.x <= frame.x + frame.width - box.width
-    and frame.y <= box.y <= frame.y + frame.height - box.height
 }
 
 // Stands in for the print dialog, so that a test can count the times that it's opened.

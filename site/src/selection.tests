@@ -1,56 +1,22 @@
 import random
-import test_tabs { BoundingBox, BrowserTab, css, open_blank_tab, open_tab, wait }
-import ./page_helpers {
-  drawn, heights, inset, is_inside, scroll_page, swap_in, tick_every_chore, widths,
-}
+import test_tabs { BrowserTab, css, open_blank_tab, open_tab, wait }
+import ./page_helpers { drawn, swap_in, tick_every_chore }
 import ./sample_robots { giant_link, mittens_link, pip_link }
+import ./screen_helpers { Screen, heights, screen_of, scroll_page, widths }
 
 with test_tabs
-
-// A tab that knows its size. Nothing in it glides, so it can be measured at once.
-data Screen { tab: BrowserTab, window: BoundingBox }
-
-fn screen_of(tab: BrowserTab, width: Int, height: Int) -> Screen {
-  tab.set_reduced_motion(true)
-  tab.resize(width, height)
-  Screen { tab, window: BoundingBox { x: 0.0, y: 0.0, width: F64(width), height: F64(height) } }
-}
-
-// Whether every match is in the window, clear of the message bar, and inside all of `frames`.
-fn Screen.shows(self, selector: Str, frames: Str) -> Bool {
-  edges = @tab.bounding_boxes(css(frames)) + [@window]
-  bench = @tab.bounding_box(css(".bench"))
-  @tab.bounding_boxes(css(selector))
-    .map(inset)
-    .all(box => edges.all(frame => is_inside(box, frame)) and not box.overlaps(bench))
-}
-
-fn Screen.shows_robot(self) -> Bool {
-  @shows(".portrait .piece", ".portrait .picture")
-    or @shows(".exploded .piece", ".exploded .picture")
-}
-
-fn Screen.shows_in_form(self, selector: Str) -> Bool {
-  portrait = @tab.bounding_box(css(".portrait .picture"))
-  @shows(selector, ".order")
-    and not @tab.bounding_boxes(css(selector)).any(box => inset(box).overlaps(portrait))
-}
-
-fn Screen.shows_choices(self, selector: Str) -> Bool {
-  @shows_in_form(selector) and @shows(selector, ".offers")
-}
 
 const first_row = ".offers .tile:nth-child(-n + 2)"
 
 // Tries to put the picture just under the message bar, or else at the top of the window.
-fn Screen.can_scroll_to(self, picture: Str) -> Bool {
+fn can_scroll_to(screen: Screen, picture: Str) -> Bool {
   for _ in 0..2 {
-    bench = @tab.bounding_box(css(".bench"))
-    top = if bench.y < @window.height / 2.0 { bench.y + bench.height } else { 0.0 }
-    scroll_page(@tab, @tab.bounding_box(css(picture)).y - top - 2.0)
+    bench = screen.tab.bounding_box(css(".bench"))
+    top = if bench.y < screen.window.height / 2.0 { bench.y + bench.height } else { 0.0 }
+    scroll_page(screen.tab, screen.tab.bounding_box(css(picture)).y - top - 2.0)
   }
 
-  @shows(picture, ".whole-page")
+  screen.shows_all(picture, ".whole-page")
 }
 
 test "a hat that's picked in the list is tried on in sight of the whole robot" {
@@ -68,16 +34,17 @@ test "a hat that's picked in the list is tried on in sight of the whole robot" {
 test "a phone held sideways has room for each picture, and for the robot beside its heads" {
   tab = open_tab("/")
   screen = screen_of(tab, 844, 390)
-  expect screen.can_scroll_to(".portrait .picture") and screen.can_scroll_to(".exploded .picture")
+  expect can_scroll_to(screen, ".portrait .picture") and can_scroll_to(screen, ".exploded .picture")
   tab.click("Change head")
   expect screen.shows_robot() and screen.shows_choices(first_row)
 }
 
 // Presses a choice, whether or not it can go on. Its message may make the message bar taller.
-fn Screen.try_on(self, index: Int) {
-  tile = ".offers .tile:nth-child({index % @tab.count(css(".offers .tile")) + 1})"
-  @tab.click(css(tile))
-  expect (@window, @shows_robot(), @shows_choices(tile)) == (@window, true, true)
+fn try_on(screen: Screen, index: Int) {
+  tile = ".offers .tile:nth-child({index % screen.tab.count(css(".offers .tile")) + 1})"
+  screen.tab.click(css(tile))
+  expect (screen.window, screen.shows_robot(), screen.shows_choices(tile))
+    == (screen.window, true, true)
 }
 
 test "however a part is picked, its choices and the whole robot show together, in any window" {
@@ -98,14 +65,14 @@ test "however a part is picked, its choices and the whole robot show together, i
 
       expect (screen.window, source, screen.shows_robot(), screen.shows_choices(first_row))
         == (screen.window, source, true, true)
-      screen.try_on(rng.below(100))
+      try_on(screen, rng.below(100))
     }
 
     // On a wide page the form comes along, and can still be used.
     scroll_page(tab, 10_000.0)
-    screen.try_on(rng.below(100))
+    try_on(screen, rng.below(100))
     for picture in [".portrait .picture", ".exploded .picture"] {
-      expect (screen.window, picture, screen.can_scroll_to(picture))
+      expect (screen.window, picture, can_scroll_to(screen, picture))
         == (screen.window, picture, true)
     }
   }
@@ -114,7 +81,7 @@ test "however a part is picked, its choices and the whole robot show together, i
 test "picking and swapping stay with the exploded view, until it's zoomed in on" {
   tab = open_tab("/")
   screen = screen_of(tab, 1024, 768)
-  expect screen.can_scroll_to(".exploded .picture")
+  expect can_scroll_to(screen, ".exploded .picture")
   before = tab.bounding_box(css(".exploded .picture"))
   tab.click(css(".exploded [data-place=hat]"))
   swap_in(tab, :party_hat)
@@ -122,7 +89,7 @@ test "picking and swapping stay with the exploded view, until it's zoomed in on"
 
   tab.click("Zoom in")
   swap_in(tab, :bow)
-  expect screen.shows(".portrait .piece", ".portrait .picture")
+  expect screen.shows_all(".portrait .piece", ".portrait .picture")
 }
 
 fn tab_to(tab: BrowserTab, control: Str) {
@@ -180,12 +147,6 @@ test "a tool is moved in sight of the whole robot and of the button to move it b
         and not tab.overflows_horizontally(css(".moves"))
     }
   }
-}
-
-// Whatever has the keyboard is in the window, clear of the message bar and under nothing else.
-fn Screen.shows_focus(self) -> Bool {
-  if @tab.count(css(".order :focus")) == 1 { return @shows_in_form(":focus") }
-  @shows(":focus", ".whole-page")
 }
 
 test "on a small phone, the keyboard is in sight after a hand is picked" {

@@ -1,5 +1,6 @@
-import test_tabs { BoundingBox, BrowserTab, css, open_tab }
-import ../page_helpers { inset, is_inside, swap_in, with_three_kept }
+import test_tabs { css, open_tab }
+import ../page_helpers { swap_in, with_three_kept }
+import ../screen_helpers { screen_of }
 
 with test_tabs
 
@@ -36,26 +37,19 @@ test "the masthead leads to the catalog, and Open leads back to the whole robot"
   set_time_limit(120s)
   (width, height) = each((360, 390), (360, 768), (844, 390), (1366, 768))
   tab = with_three_kept()
-  tab.set_reduced_motion(true)
-  tab.resize(width, height)
+  screen = screen_of(tab, width, height)
   tab.click("My catalog")
-  expect is_in_sight(tab, css("#my-catalog"), width, height)
+  expect screen.shows(css("#my-catalog"))
   for button in ["Move Benny later", "Move Benny later"] {
     tab.press_in(button, "enter")
-    expect is_in_sight(tab, button, width, height)
+    expect screen.shows(button)
   }
 
   tab.click("Remove Pip")
-  expect is_in_sight(tab, "Put it back", width, height)
+  expect screen.shows("Put it back")
   tab.click("Open Marconi")
-  expect is_in_sight(tab, css(".portrait .art"), width, height)
+  expect screen.shows(css(".portrait .art"))
   tab.click("Change hat")
   swap_in(tab, :bow)
-  expect is_in_sight(tab, css(".portrait .art"), width, height)
-}
-
-fn is_in_sight(tab: BrowserTab, target: Str, width: Int, height: Int) -> Bool {
-  box = inset(tab.bounding_box(target))
-  is_inside(box, BoundingBox { x: 0.0, y: 0.0, width: F64(width), height: F64(height) })
-    and not box.overlaps(tab.bounding_box(css(".bench")))
+  expect screen.shows(css(".portrait .art"))
 }

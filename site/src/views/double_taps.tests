@@ -4,9 +4,10 @@ import test_tabs { BoundingBox, BrowserTab, css, open_blank_tab, wait }
 import ../catalog_news
 import ../character { Character }
 import ../my_catalog
-import ../page_helpers { card_names, line_for, news, scroll_page }
+import ../page_helpers { card_names, line_for, news }
 import ../sample_robots { pip }
 import ../saving
+import ../screen_helpers { scroll_page }
 
 with test_tabs
 

@@ -1,8 +1,9 @@
 import random
 import test_tabs { BoundingBox, BrowserTab, css, open_tab, wait }
 import ../chores { Chore }
-import ../page_helpers { drawn, is_styled, link_to_sprawling, listed, widths }
+import ../page_helpers { drawn, is_styled, link_to_sprawling, listed }
 import ../parts { Part }
+import ../screen_helpers { widths }
 
 with test_tabs
 

@@ -3,12 +3,12 @@ import extra/data_table { Query }
 import ../character { Character }
 import ../layout
 import ../page_helpers {
-  drawn, inset, is_inside, is_painted, line_for, parts_named, swap_in, widths, with_saved,
-  with_three_kept,
+  drawn, is_painted, line_for, parts_named, swap_in, with_saved, with_three_kept,
 }
 import ../parts { Part }
 import ../random_robots { crowd }
 import ../sample_robots { benny, giant_link, pip }
+import ../screen_helpers { inset, is_inside, widths }
 
 with test_tabs
 

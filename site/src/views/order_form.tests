@@ -1,5 +1,6 @@
 import test_tabs { BrowserTab, css, open_tab }
-import ../page_helpers { heights, scroll_page, tick_every_chore, widths }
+import ../page_helpers { tick_every_chore }
+import ../screen_helpers { heights, scroll_page, widths }
 import ../selection { Panel }
 
 with test_tabs

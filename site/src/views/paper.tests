@@ -1,11 +1,12 @@
 import test_tabs { BoundingBox, BrowserTab, css, open_tab }
 import ../page_helpers {
-  FakePrinter, drawn, inset, is_inside, line_for, listed, parts_named, with_saved, with_three_kept,
+  FakePrinter, drawn, line_for, listed, parts_named, with_saved, with_three_kept,
 }
 import ../parts { Part }
 import ../printer { Printer }
 import ../random_robots { crowd }
 import ../sample_robots { benny, giant_link, pip_link, widest_name }
+import ../screen_helpers { inset, is_inside }
 
 with test_tabs
 

@@ -1,6 +1,7 @@
 import test_tabs { BrowserTab, css, open_tab }
-import ../page_helpers { heights, link_to_sprawling, swap_in, widths }
+import ../page_helpers { link_to_sprawling, swap_in }
 import ../parts { Part }
+import ../screen_helpers { heights, widths }
 
 with test_tabs
 
