@@ -8,7 +8,7 @@ fn numbered(number: Int) -> Character { benny(given_name: "No. {number}") }
 
 fn entry_of(number: Int) -> Entry { character.write(numbered(number)) }
 
-// What the ticket says that a step does, or none if it's refused.
+// The list that a step should leave, or none if it's refused.
 fn modeled(step: Step, kept: List<Int>, before: List<Int>?) -> List<Int>? {
   match step {
     :keep(new) => if kept.has(new) or kept.size == 12 { none } else { kept + [new] }

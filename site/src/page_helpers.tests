@@ -19,6 +19,10 @@ pub fn listed(tab: BrowserTab) -> List<Part> {
   parts_named(tab.texts(css("tbody .part-name")), tab.texts(css("tbody .quantity")))
 }
 
+pub fn listed_batteries(tab: BrowserTab) -> List<Part> {
+  listed(tab).filter(part => part.kind() == :battery)
+}
+
 pub fn parts_named(names: [Text], quantities: [Text]) -> List<Part> {
   var parts = List<Part>()
   for i, name in names {

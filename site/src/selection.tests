@@ -179,3 +179,40 @@ test "however a part is picked, the keyboard is in sight with the whole robot, i
     }
   }
 }
+
+// Unticking leaves the new waist to the dice, and only the spring can do with one battery.
+fn lose_picked_battery(tab: BrowserTab) {
+  for target in ["Reach high shelves", "Change waist"] { tab.click(target) }
+  swap_in(tab, :spring)
+  for target in ["Change bay 2", "Chores", "Water the plants", "Parts"] { tab.click(target) }
+}
+
+test "when the picked part comes off, the form moves to the body" {
+  tab = open_tab("/")
+  lose_picked_battery(tab)
+  expect not tab.is_visible("Change bay 2") and tab.value("Part to change") == "body"
+}
+
+test "trying on a body doesn't send the form back to a battery that had come off" {
+  tab = open_tab("/")
+  lose_picked_battery(tab)
+  swap_in(tab, :boiler)
+  expect tab.is_visible("Change bay 2") and tab.value("Part to change") == "body"
+}
+
+test "the form leaves a part only when that comes off, however the robot shrinks and grows" {
+  set_time_limit(120s)
+  tab = open_tab("/")
+  tick_every_chore(tab)
+  tab.click("Parts")
+  var shown: Text = each("bay_3", "bay_5", "arm_3", "hand_6", "hat"), rng = random.new(shown.size)
+  tab.type("Part to change", shown)
+
+  var buttons = List.filled(10, "Undo") + List.filled(10, "Redo")
+  for _ in 0..10 { buttons.push(["Undo", "Undo", "Regrow"][rng.below(3)]) }
+  for button in buttons {
+    tab.click(button)
+    if tab.count(css(".portrait [data-place={shown}]")) == 0 { shown = "body" }
+    expect tab.value("Part to change") == shown
+  }
+}

@@ -1,6 +1,6 @@
-import random
+// Swapping and locking a part on the page.
 import test_tabs { BrowserTab, css, open_tab }
-import ../page_helpers { drawn, listed, news, outcome, swap_in, tick_every_chore }
+import ../page_helpers { drawn, listed, listed_batteries, news, outcome, swap_in }
 import ../parts { Part, parts_of }
 import ../sample_robots { marconi_link, pip_link }
 
@@ -49,8 +49,6 @@ test "a swap that can't be powered is refused with its reason, and changes nothi
 
 fn power(tab: BrowserTab) -> Text { tab.texts(css(".gauge p"))[0] }
 
-fn batteries(tab: BrowserTab) -> List<Part> { listed(tab).filter(part => part.kind() == :battery) }
-
 test "a swap that Tin batteries can't power gets a Lightning jar, as its tile says it will" {
   tab = open_tab("/?robot={pip_link}")
   before = tab.address()
@@ -59,18 +57,11 @@ test "a swap that Tin batteries can't power gets a Lightning jar, as its tile sa
   swap_in(tab, :propeller)
   expect news(tab)
     == "Swapped the Best bow for the Dusting propeller. Added: Lightning jar. Taken off: Tin battery."
-  expect batteries(tab) == [Part.tin_cell, :lightning_jar]
+  expect listed_batteries(tab) == [Part.tin_cell, :lightning_jar]
   expect power(tab) == "Uses 83 of its 110 watts."
   expect tab.address().replace("lightning_jar", "tin_cell") == before.replace("bow", "propeller")
   tab.click("Undo")
   expect tab.address() == before
-}
-
-test "a chore that Tin batteries can't power gets a Lightning jar" {
-  tab = open_tab("/?robot={pip_link}")
-  tab.click("Do the dusting")
-  expect tab.is_checked("Do the dusting") and news(tab).starts_with("Added: Lightning jar")
-  expect listed(tab).has(:saucer) and batteries(tab).has(:lightning_jar)
 }
 
 test "a robot that would tip with one jar, in either bay, gets two" {
@@ -78,7 +69,7 @@ test "a robot that would tip with one jar, in either bay, gets two" {
   tab.click("Change waist")
   expect outcome(tab, :mast) == ["+ 2 × Lightning jar"]
   swap_in(tab, :mast)
-  expect batteries(tab) == [Part.lightning_jar, :lightning_jar]
+  expect listed_batteries(tab) == [Part.lightning_jar, :lightning_jar]
   expect power(tab) == "Uses 95 of its 140 watts."
 }
 
@@ -113,25 +104,7 @@ test "a base that isn't locked grows before any jar is used" {
   tab = open_tab("/?robot={pip_link.replace("-locked", "")}")
   tab.click("Change hat")
   swap_in(tab, :propeller)
-  expect listed(tab).has(:tea_tray) and batteries(tab) == List.filled(3, Part.tin_cell)
-}
-
-test "a locked part stays through regrowing, until it's unlocked" {
-  tab = open_tab("/")
-  tab.click("Change head")
-  tab.click("Lock this part")
-  expect tab.count(css(".padlock")) == 1 and tab.is_visible("Change head (locked)")
-  for _ in 0..4 {
-    tab.click("Regrow")
-    expect tab.texts(css(".portrait h2")) == ["Benny"]
-  }
-
-  swap_in(tab, :radio)
-  expect news(tab) == "The Radio head can't go on. The Lunchbox head is locked. Unlock it first."
-  tab.click("Unlock all")
-  expect not tab.is_checked("Lock this part") and tab.count(css(".padlock")) == 0
-  swap_in(tab, :radio)
-  expect tab.texts(css(".portrait h2")) == ["Marconi"]
+  expect listed(tab).has(:tea_tray) and listed_batteries(tab) == List.filled(3, Part.tin_cell)
 }
 
 test "an arm that wouldn't fit a locked tool is refused" {
@@ -142,108 +115,6 @@ test "an arm that wouldn't fit a locked tool is refused" {
   swap_in(tab, :twig_arm)
   expect news(tab)
     == "The Twig arm can't go on. The Twig arm has no socket for the Watering can, and the Watering can is locked."
-}
-
-test "a chore that the locks leave no room for stays unticked" {
-  tab = open_tab("/")
-  tab.click("Change wheels")
-  tab.click("Lock this part")
-  tab.click("Chores")
-  tab.click("Climb the stairs")
-  expect not tab.is_checked("Climb the stairs")
-  expect news(tab).starts_with("“Climb the stairs” can't be added. There'd be no room")
-}
-
-test "a chore is taken on if a part that does it could be swapped in" {
-  tab = open_tab("/")
-  tab.click("Change right hand")
-  swap_in(tab, :whisk)
-  for target in ["Change base", "Lock this part", "Chores", "Make pancakes", "Change right hand"] {
-    tab.click(target)
-  }
-
-  expect outcome(tab, :hamper)[0].starts_with("+ ")
-  tab.click("Chores")
-  tab.click("Carry the laundry")
-  expect news(tab).starts_with("Added: ") and tab.is_checked("Carry the laundry")
-}
-
-test "with everything locked, regrowing says that nothing can change" {
-  tab = open_tab("/")
-  tab.click("Parts")
-  for place in "base wheel_1 bay_1 bay_2 waist body arm_1 arm_2 hand_1 hand_2 head hat".words() {
-    tab.type("Part to change", place)
-    tab.click("Lock this part")
-  }
-
-  tab.click("Regrow")
-  expect news(tab) == "It grew back just the same. Unlock some parts to see something new."
-}
-
-test "a robot that grows back the same isn't refused, and isn't a step to undo" {
-  tab = open_tab("/?robot={pip_link}")
-  tab.click("Parts")
-  for place in "wheel_1 bay_1 bay_2 waist body arm_1 arm_2 hand_1 hand_2 head hat".words() {
-    tab.type("Part to change", place)
-    tab.click("Lock this part")
-  }
-
-  before = tab.address()
-  tab.click("Regrow")
-  expect tab.address() == before and tab.count(css(".refused")) == 0
-  tab.click("Undo")
-  expect tab.address() == before.replace("hat-bow-locked", "hat-bow") and tab.address() != before
-}
-
-test "with just the hat unlocked, each press of Regrow brings another hat" {
-  tab = open_tab("/")
-  tab.click("Parts")
-  for place in "base wheel_1 bay_1 bay_2 waist body arm_1 arm_2 hand_1 hand_2 head".words() {
-    tab.type("Part to change", place)
-    tab.click("Lock this part")
-  }
-
-  for _ in 0..12 {
-    tab.click("Regrow")
-    expect news(tab) == "Here's a new robot for the same chores, with your locked parts."
-  }
-}
-
-// Unticking leaves the new waist to the dice, and only the spring can do with one battery.
-fn lose_picked_battery(tab: BrowserTab) {
-  for target in ["Reach high shelves", "Change waist"] { tab.click(target) }
-  swap_in(tab, :spring)
-  for target in ["Change bay 2", "Chores", "Water the plants", "Parts"] { tab.click(target) }
-}
-
-test "when the picked part comes off, the form moves to the body" {
-  tab = open_tab("/")
-  lose_picked_battery(tab)
-  expect not tab.is_visible("Change bay 2") and tab.value("Part to change") == "body"
-}
-
-test "trying on a body doesn't send the form back to a battery that had come off" {
-  tab = open_tab("/")
-  lose_picked_battery(tab)
-  swap_in(tab, :boiler)
-  expect tab.is_visible("Change bay 2") and tab.value("Part to change") == "body"
-}
-
-test "the form leaves a part only when that comes off, however the robot shrinks and grows" {
-  set_time_limit(120s)
-  tab = open_tab("/")
-  tick_every_chore(tab)
-  tab.click("Parts")
-  var shown: Text = each("bay_3", "bay_5", "arm_3", "hand_6", "hat"), rng = random.new(shown.size)
-  tab.type("Part to change", shown)
-
-  var buttons = List.filled(10, "Undo") + List.filled(10, "Redo")
-  for _ in 0..10 { buttons.push(["Undo", "Undo", "Regrow"][rng.below(3)]) }
-  for button in buttons {
-    tab.click(button)
-    if tab.count(css(".portrait [data-place={shown}]")) == 0 { shown = "body" }
-    expect tab.value("Part to change") == shown
-  }
 }
 
 test "pressing the part that's fitted says so, in place of a refusal, and isn't a step" {

@@ -1,5 +1,5 @@
 // Holds the moving of a tool against worked cases, and against a model that goes by the sockets.
-import random
+// views/move_buttons.tests has the buttons.
 import ./design { Design, other_hands }
 import ./helpers { changed, linked, locked, works }
 import ./layout { Build }

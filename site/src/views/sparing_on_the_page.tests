@@ -1,4 +1,4 @@
-// What becomes of the tools on the page when an arm comes or goes.
+// What becomes of the tools on the page when an arm comes or goes. sparing.tests has the model.
 import test_tabs { BrowserTab, css, open_tab }
 import ../page_helpers { drawn, news, outcome, swap_in }
 import ../parts { Part }

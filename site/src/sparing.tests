@@ -1,5 +1,5 @@
 // Holds ticks, unticks and swaps against a slow model, which looks for a robot that would have left
-// more tools in their hands.
+// more tools in their hands. It uses nothing of sparing.stet.
 import random
 import ./chores { Chore }
 import ./design { Design }
