@@ -4,6 +4,7 @@
 
 :root {
   --ink: #33272a;
+  --faded-ink: #6b5543;
   --paper: #fbf1dc;
   --sheet: #fffcf4;
   --rule: #e0d1b4;
@@ -12,10 +13,6 @@
   --blue: #23618f;
   --edge: 2px solid var(--ink);
   --radius: 10px;
-
-  /* The message bar floats, and is never taller than this. What has to be seen leaves it room. */
-  --bench-height: 5.5rem;
-  --bench-room: calc(var(--bench-height) + 1rem);
 
   --font-sans: ui-rounded, "Nunito", "Trebuchet MS", system-ui, sans-serif;
   --font-heading: "Rockwell", "Roboto Slab", "Bookman Old Style", Georgia, "DejaVu Serif", serif;
@@ -62,7 +59,7 @@ h2, h3 { font-family: var(--font-heading); font-weight: 700 }
 
 .spread > *, .showcase > *, .counter > * { min-width: 0 }
 .showcase, .counter { display: contents }
-.order { grid-area: order; position: sticky; top: 0.75rem; align-self: start; max-height: calc(100dvh - 1.5rem); overflow-y: auto; scrollbar-width: thin }
+.order { grid-area: order; position: sticky; align-self: start; overflow-y: auto; scrollbar-width: thin }
 
 .bench {
   grid-area: bench;
@@ -107,7 +104,7 @@ h2, h3 { font-family: var(--font-heading); font-weight: 700 }
 .tile:hover { border-color: var(--ink) }
 .tile:has(:checked), .tile[aria-pressed="true"] { border-color: var(--ink); background: var(--butter) }
 .tile input { position: absolute; top: 0.35rem; left: 0.35rem; margin: 0 }
-.tile small { display: block; margin-top: 0.15rem; color: #6b5543; font-size: 0.75rem; font-weight: 400 }
+.tile small { display: block; margin-top: 0.15rem; color: var(--faded-ink); font-size: 0.75rem; font-weight: 400 }
 .part-icon { flex: none; width: 3.9rem; height: 3.9rem }
 .chores .part-icon { margin-top: 0.5rem }
 
@@ -117,21 +114,15 @@ h2, h3 { font-family: var(--font-heading); font-weight: 700 }
 .order [role="tab"] { flex: 1; justify-content: center; font: 700 1.05rem var(--font-heading) }
 .order [role="tabpanel"] { margin: 0; padding: 0 }
 
-/* The buttons that move a tool go three to a row, and take their room from the choices. */
-.swap-form { --moves-height: calc(var(--move-rows) * 3.1rem); display: flex; flex-direction: column; gap: 0.45rem }
-.prompt, .joint { color: #6b5543; font-size: 0.82rem; font-weight: 400 }
+.swap-form { display: flex; flex-direction: column; gap: 0.45rem }
+.prompt, .joint { color: var(--faded-ink); font-size: 0.82rem; font-weight: 400 }
 .swap-form select { width: 100%; border: var(--edge); background-color: var(--sheet); font-weight: 700 }
-
-/* While it has the keyboard, the field stays in sight, and the rest of the form scrolls under it. */
-.swap-form > label { display: contents }
-#part-picker:focus { position: sticky; z-index: 1; top: 0 }
-
 .locks { display: flex; align-items: center; justify-content: space-between; font-weight: 700 }
 .moves { display: flex; flex-wrap: wrap; gap: 0.25rem }
 .moves button { display: block; flex: 1 0 min-content; min-width: 5.25rem; height: auto; min-height: 2.75rem; padding: 0 0.2rem; border: var(--edge); background: var(--sheet); font-size: 0.75rem; font-weight: 400; line-height: 1.2; white-space: normal }
 .moves button:only-child { font-size: 0.9rem }
 .moves b { white-space: nowrap }
-.offers { grid-auto-rows: max-content; align-content: start; max-height: calc(100dvh - 18rem - var(--moves-height)); min-height: 12rem; overflow-y: auto; scrollbar-width: thin }
+.offers { grid-auto-rows: max-content; align-content: start; min-height: 12rem; overflow-y: auto; scrollbar-width: thin }
 .offers .tile { flex-direction: column; gap: 0; justify-content: start; height: auto; text-align: center; white-space: normal }
 .offers .part-icon { width: 100%; height: 4.6rem }
 .offers .unavailable { border-style: dashed; background: none }
@@ -258,7 +249,7 @@ h2, h3 { font-family: var(--font-heading); font-weight: 700 }
 .place-buttons { display: flex; flex-wrap: wrap; gap: 0.25rem }
 .named-part { display: flex; gap: 0.6rem; align-items: center }
 .named-part .part-icon { width: 3rem; height: 2.7rem }
-.named-part small { display: block; color: #6b5543 }
+.named-part small { display: block; color: var(--faded-ink) }
 
 .item-number {
   display: inline-grid;
@@ -280,7 +271,7 @@ h2, h3 { font-family: var(--font-heading); font-weight: 700 }
 #my-catalog { color: var(--red); font-size: 1.7rem }
 #my-catalog, #portrait { outline: none }
 .my-catalog > header button { border: var(--edge); background: var(--sheet); font-weight: 700 }
-.count { flex: 1; color: #6b5543; white-space: nowrap }
+.count { flex: 1; color: var(--faded-ink); white-space: nowrap }
 .invitation { padding: 1.2rem; border: 2px dashed var(--ink); border-radius: 14px; background: var(--sheet); text-align: center }
 
 /* A full catalog has thousands of shapes, which the browser would otherwise repaint at every tick. */
@@ -337,14 +328,6 @@ h2, h3 { font-family: var(--font-heading); font-weight: 700 }
 .family-part { display: flex; gap: 0.6rem; align-items: center }
 .family-part .part-icon { width: 2.6rem; height: 2rem }
 
-/* Each picture fits in the window, clear of the message bar. So does a focused control. */
-@media screen {
-  .picture .art { max-height: calc(100dvh - var(--bench-room) - 1rem) }
-  #portrait { scroll-margin: var(--bench-room) 0 0.5rem }
-  #part-picker { scroll-margin-top: 4.5rem }
-  :is(.exploded, .paperwork) :is(button, input), .keep, .kept, #my-catalog { scroll-margin-top: var(--bench-room) }
-}
-
 /* Narrow screens */
 
 @media screen and (max-width: 68rem) {
@@ -352,12 +335,6 @@ h2, h3 { font-family: var(--font-heading); font-weight: 700 }
 
   /* A sticky form can slide out of its grid area, but not out of this box, which ends above the list. */
   .showcase { grid-area: showcase; display: grid; grid-template: "order portrait" "order exploded" / 21rem 1fr; gap: inherit }
-  .order { top: var(--bench-room); max-height: calc(100dvh - var(--bench-room) - 0.75rem) }
-  .offers { max-height: calc(100dvh - var(--bench-room) - 13rem - var(--moves-height)) }
-
-  /* The choices are left out, since making room above one would scroll the robot away. */
-  :where(.order :not(.offers *)) { scroll-margin-top: var(--bench-room) }
-  #part-picker { scroll-margin-top: calc(var(--bench-room) + 4.5rem) }
 }
 
 /* The masthead keeps to one row, which matters on a phone that's held sideways. */
@@ -370,7 +347,6 @@ h2, h3 { font-family: var(--font-heading); font-weight: 700 }
 
 /* On a phone, the portrait stays at the top while the form scrolls under it. */
 @media screen and (max-width: 44rem) {
-  :root { --bench-height: max(5.5rem, 22dvh) }
   .whole-page { padding: 0 0.75rem calc(var(--bench-room) + 1rem) }
   .masthead { flex-wrap: nowrap; gap: 0.25rem }
   .masthead h1 { font-size: 1.15rem }
@@ -395,21 +371,89 @@ h2, h3 { font-family: var(--font-heading); font-weight: 700 }
     background: var(--sheet);
   }
 
-  #portrait { scroll-margin: 0 }
-
-  /* The backdrop is three times as wide as it's high. */
-  .portrait .art { max-width: 108dvh; max-height: 36dvh; margin-inline: auto }
-  .order { position: static; max-height: none; overflow: visible }
-  .offers { max-height: none }
-  :is(.exploded, .paperwork) :is(button, input), .kept, #my-catalog { scroll-margin: 0 0 var(--bench-room) }
-  :where(.order) *, .keep { scroll-margin: calc(36dvh + 0.3rem) 0 calc(var(--bench-height) + 0.5rem) }
-  #part-picker { scroll-margin: calc(36dvh + 5.5rem) 0 35dvh }
-  #part-picker:focus { top: calc(36dvh + 0.3rem) }
+  .portrait .art { margin-inline: auto }
+  .order { position: static; overflow: visible }
   .tile { font-size: 0.82rem }
   :is(.parts-list, .family-list) :is(th, td) { min-width: 0; padding-inline: 0.3rem; white-space: normal }
   .parts-list :is(th, td):first-child { width: auto }
   .family-list :is(th, td):nth-child(2) { padding-inline-end: 1.4rem }
   .parts-list :is(th, td):nth-child(n + 5), .family-list :is(th, td):nth-child(n + 3), .named-part :is(small, .part-icon), .blurb { display: none }
+}
+
+/* Keeping things in sight. The message bar, the order form and a phone's portrait all float over the
+   page, so whatever is scrolled to has to leave them room. Every figure for that is here. */
+
+:root {
+  /* The message bar is never taller than this, and its room includes a gap on each side. */
+  --bench-height: 5.5rem;
+  --bench-room: calc(var(--bench-height) + 1rem);
+
+  /* The form keeps this far from the window's top and foot. */
+  --form-gap: 0.75rem;
+
+  /* What's above the form when its choices have to fit in the window. Here that's the masthead. */
+  --above-form: 5rem;
+
+  /* The rest of the Parts page: about 11rem from the tabs down to the lock, and 2rem at the foot. */
+  --around-choices: 13rem;
+
+  /* A row of the buttons that move a tool, with its gap. They go three to a row. */
+  --move-row-height: 3.1rem;
+
+  /* A pick scrolls to the "Part to change" field, and shows the tabs and the prompt above it. */
+  --above-picker: 4.5rem;
+
+  /* The room that it also leaves for whatever floats over the form, and under the field. A wide
+     screen needs neither. */
+  --form-cover: 0rem;
+  --below-picker: 0rem;
+}
+
+/* While it has the keyboard, the field stays in sight, and the rest of the form scrolls under it. */
+.swap-form > label { display: contents }
+#part-picker:focus { position: sticky; z-index: 1; top: 0 }
+
+@media screen {
+  .order { top: var(--form-gap); max-height: calc(100dvh - 2 * var(--form-gap)) }
+  .offers { max-height: calc(100dvh - var(--above-form) - var(--around-choices) - var(--move-rows) * var(--move-row-height)) }
+  #part-picker { scroll-margin: calc(var(--form-cover) + var(--above-picker)) 0 var(--below-picker) }
+
+  /* Each picture fits in the window, clear of the message bar. So does a focused control. */
+  .picture .art { max-height: calc(100dvh - var(--bench-room) - 1rem) }
+  #portrait { scroll-margin: var(--bench-room) 0 0.5rem }
+  :is(.exploded, .paperwork) :is(button, input), .keep, .kept, #my-catalog { scroll-margin-top: var(--bench-room) }
+}
+
+/* On a narrow screen, the message bar is over the form too. */
+@media screen and (max-width: 68rem) {
+  :root { --above-form: var(--bench-room); --form-cover: var(--bench-room) }
+  .order { top: var(--bench-room); max-height: calc(100dvh - var(--bench-room) - var(--form-gap)) }
+
+  /* The choices are left out, since making room above one would scroll the robot away. */
+  :where(.order :not(.offers *)) { scroll-margin-top: var(--bench-room) }
+}
+
+/* On a phone, the portrait is over the form and the message bar is at the foot. */
+@media screen and (max-width: 44rem) {
+  :root {
+    --bench-height: max(5.5rem, 22dvh);
+
+    /* The portrait's room includes its border. */
+    --portrait-height: 36dvh;
+    --portrait-room: calc(var(--portrait-height) + 0.3rem);
+    --form-cover: calc(var(--portrait-height) + 1rem);
+
+    /* This keeps the field off the foot of the window, so that the lock and the buttons under it show. */
+    --below-picker: 35dvh;
+  }
+
+  /* The backdrop is three times as wide as it's high. */
+  .portrait .art { max-width: calc(3 * var(--portrait-height)); max-height: var(--portrait-height) }
+  .order, .offers { max-height: none }
+  #part-picker:focus { top: var(--portrait-room) }
+  #portrait { scroll-margin: 0 }
+  :is(.exploded, .paperwork) :is(button, input), .kept, #my-catalog { scroll-margin: 0 0 var(--bench-room) }
+  :where(.order) *, .keep { scroll-margin: var(--portrait-room) 0 calc(var(--bench-height) + 0.5rem) }
 }
 
 /* Here the buttons would leave too little room for a tall choice, so the whole form scrolls instead. */
@@ -499,6 +543,8 @@ h2, h3 { font-family: var(--font-heading); font-weight: 700 }
   color: black;
 }
 
+/* A drawing's colors are attributes, so these find the outline by its color, which is Ink.outline in
+   src/art/paint.stet. src/art/paint.tests fails if the two differ. */
 .to-color [fill="#33272a"] { fill: black }
 .to-color [stroke="#33272a"] { stroke: black }
 .to-color .picture { background: none }

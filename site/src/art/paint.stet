@@ -1,6 +1,7 @@
 // The colors of the drawings. A part is drawn in inks, and a paint job says what color each one is.
 
-// The inks from `coat` to `ray` come from the paint job, and `clear` is no color at all.
+// The inks from `coat` to `ray` come from the paint job, and `clear` is no color at all. The
+// outline's color is also in style.css, which turns it black on a sheet to color in.
 pub table Ink | color: Literal {
   clear       | "none"
   outline     | "#33272a"
