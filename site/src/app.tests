@@ -1,6 +1,6 @@
 import test_tabs { css, open_tab }
 import ./chores { Chore }
-import ./page_helpers { drawn, listed, swap_in, with_three_kept }
+import ./page_helpers { card_names, drawn, listed, news, outcome, swap_in, with_three_kept }
 import ./screen_helpers { screen_of }
 
 with test_tabs
@@ -90,4 +90,27 @@ test "each of the catalog's controls can be seen when Tab or Shift+Tab gets to i
       expect (key, name, screen.shows_middle_of_focus()) == (key, name, true)
     }
   }
+}
+
+test "the example in README.md goes as it says" {
+  tab = open_tab("/")
+  tab.click("Carry the laundry")
+  expect news(tab)
+    == "Added: Piston arm and Laundry hamper. Taken off: Noodle arm and Waving glove."
+
+  tab.click(css(".portrait [data-place=head]"))
+  swap_in(tab, :cat_head)
+  expect news(tab) == "Swapped the Lunchbox head for the Kitten head."
+  expect tab.texts(css(".portrait h2")) == ["Mittens"]
+
+  tab.click(css(".portrait [data-place=base]"))
+  tab.click("Lock this part")
+  tab.click(css(".portrait [data-place=body]"))
+  expect outcome(tab, :boiler) == ["Too heavy"]
+  swap_in(tab, :boiler)
+  expect news(tab)
+    == "The Boiler body can't go on. It would put 33.6 kg on the locked Tea-tray base, which carries only 25.0 kg. Unlock the base."
+
+  tab.click("Keep this robot")
+  expect news(tab) == "Mittens has joined your catalog!" and card_names(tab) == ["Mittens"]
 }
