@@ -131,9 +131,7 @@ pub fn Design.without_chore(self, chore: Chore, seed: Int) -> Design {
   }
 
   excused = @robot.excused_from(chore)
-  prove every bay, part in excused.build { bay.kind != :battery or not can_do(part, chore) } by {
-    robot.is_in_its_socket(excused.build, bay)
-  }
+  prove every bay, part in excused.build { bay.kind != :battery or not can_do(part, chore) }
 
   var liked = copy excused.build
   liked.retain(

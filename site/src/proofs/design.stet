@@ -195,7 +195,6 @@ pub proof fn plain_swaps_are_straight(before: Robot, place: Place, part: Part, b
   } by {
     spec lead = other.lead()
     robot.is_in_its_socket(bare, other)
-    robot.is_in_its_socket(bare, lead)
     prove fitted.kind() is not :base | :battery
     prove lead == lead.lead() and lead != place.lead() and lead.kind == other.kind
     what_fits_stays(before.build, place, part, lead)
